@@ -1,0 +1,168 @@
+// The kinds of page, and their images on disk.
+//
+// An image has a CRC-32C of the rest of it, the page's number, its kind, its fields, and zeros to
+// fill it. Numbers are little-endian. The page's number shows up an image that's in the wrong
+// place.
+import crc
+import cursor { Cursor }
+import ./branch { Branch, Link, PageNumber, Tally }
+import ./leaf { Leaf }
+
+pub const page_bytes = 4096
+const magic = "wavelet1"
+const max_leaf_bits = 30_720
+const max_children = 170
+
+// A code is an Int that isn't negative, so it has this many bits.
+pub const max_layers = 63
+
+// How much a page may hold. The defaults fill it, and tests use less to get deep trees cheaply.
+pub data Capacity { leaf_bits: Int = max_leaf_bits, children: Int = max_children }
+  where 8 <= leaf_bits <= max_leaf_bits and 4 <= children <= max_children
+
+// Page 0.
+pub data Header {
+  capacity: Capacity,
+  page_count: PageNumber = 1,
+  first_free: PageNumber? = none,
+  roots: List<Link> = [],  // one for each layer, starting with that of the codes' highest bit
+}
+
+pub type Page = header(Header) | branch(Branch) | leaf(Leaf) | free(next: PageNumber?)
+
+pub type Damage = in_page(Int) | in_journal | wrong_file_size
+
+pub Damage is Shown {
+  fn text(self) -> LogLine {
+    match self {
+      :in_page(number) => "page {number} is damaged"
+      :in_journal => "the journal is damaged"
+      :wrong_file_size => "the file of pages has the wrong size"
+    }
+  }
+}
+
+pub fn encode(number: PageNumber, page: Page) -> List<u8> {
+  var image = List.filled(4, u8(0))
+  image.reserve(page_bytes)
+  image.put_le64(u64(number))
+  match page {
+    :header(header) => put_header(edit image, header)
+    :branch(branch) => put_branch(edit image, branch)
+    :leaf(leaf) => put_leaf(edit image, leaf)
+    :free(next) => {
+      image.push('F')
+      image.put_le64(u64(next else 0))
+    }
+  }
+
+  image.grow_by(page_bytes - image.size, 0)
+  image.store_le32(0, crc.crc32c(0, image[4..]))
+  image
+}
+
+// Returns the page and its number, or none if the image is damaged.
+pub fn decode(image: [u8]) -> (PageNumber, Page)? {
+  if image.size != page_bytes or image.load_le32(0) != crc.crc32c(0, image[4..]) { return none }
+  var fields = cursor.new(image[4..])
+  read_page(edit fields) catch cursor.Error(_) { none }
+}
+
+fn put_header(edit image: List<u8>, header: Header) {
+  image.push('H')
+  image.extend(magic)
+  image.put_le16(u16(header.capacity.leaf_bits))
+  image.put_le16(u16(header.capacity.children))
+  image.put_le64(u64(header.page_count))
+  image.put_le64(u64(header.first_free else 0))
+  image.put_le16(u16(header.roots.size))
+  for root in header.roots { put_counts(edit image, root.page, root.tally) }
+}
+
+fn put_branch(edit image: List<u8>, branch: Branch) {
+  image.push('B')
+  image.put_le16(u16(branch.children.size))
+  for child in branch.children { put_counts(edit image, child.page, child.through) }
+}
+
+fn put_leaf(edit image: List<u8>, leaf: Leaf) {
+  image.push('L')
+  image.put_le16(u16(leaf.size))
+  for word in leaf.words { image.put_le64(word) }
+  for ones in leaf.running { image.put_le16(u16(ones)) }
+}
+
+fn put_counts(edit image: List<u8>, page: PageNumber, tally: Tally) {
+  for number in [page, tally.size, tally.ones] { image.put_le64(u64(number)) }
+}
+
+fn read_page(edit fields: Cursor) -> (PageNumber, Page)? {
+  number = try PageNumber.of(fields.le64())
+  page: Page = match fields.u8() {
+    'H' => :header(try read_header(edit fields))
+    'B' => :branch(try read_branch(edit fields))
+    'L' => :leaf(try read_leaf(edit fields))
+    'F' => :free(unless_zero(try PageNumber.of(fields.le64())))
+    else => return none
+  }
+
+  (number, page)
+}
+
+fn read_header(edit fields: Cursor) -> Header? {
+  if fields.bytes(magic.size) != magic.bytes { return none }
+  leaf_bits = Int(fields.le16())
+  children = Int(fields.le16())
+  if not (8 <= leaf_bits <= max_leaf_bits and 4 <= children <= max_children) { return none }
+  page_count = try PageNumber.of(fields.le64())
+  first_free = unless_zero(try PageNumber.of(fields.le64()))
+
+  var roots = List<Link>()
+  for _ in 0..Int(fields.le16()) {
+    (page, tally) = try read_counts(edit fields)
+    roots.push(Link { page, tally })
+  }
+
+  if roots.size > max_layers { return none }
+  Header { capacity: Capacity { leaf_bits, children }, page_count, first_free, roots }
+}
+
+fn read_branch(edit fields: Cursor) -> Branch? {
+  var links = List<Link>(), before = Tally {}
+  for _ in 0..Int(fields.le16()) {
+    (page, through) = try read_counts(edit fields)
+    tally = through.minus(before)
+    if tally.size < 1 or not (0 <= tally.ones <= tally.size) { return none }
+    links.push(Link { page, tally })
+    before = through
+  }
+
+  // With two children or more, each step down leads to fewer bits, so no descent can go in circles.
+  if links.size < 2 { return none }
+  Branch.of(links)
+}
+
+fn read_leaf(edit fields: Cursor) -> Leaf? {
+  size = Int(fields.le16())
+  if size > max_leaf_bits { return none }
+  words = List.filled_by(leaf.word_count(size), _ => fields.le64())
+  found = try Leaf.from_words(size, words)
+  for ones in found.running {
+    if fields.le16() != ones { return none }
+  }
+
+  found
+}
+
+fn read_counts(edit fields: Cursor) -> (PageNumber, Tally)? {
+  page = try PageNumber.of(fields.le64())
+  size = try Size.of(fields.le64())
+  ones = try Size.of(fields.le64())
+  if ones > size { return none }
+  (page, Tally { size, ones })
+}
+
+// Page 0 is never free, so 0 stands for none.
+fn unless_zero(number: PageNumber) -> PageNumber? {
+  if number == 0 { none } else { number }
+}
