@@ -68,6 +68,9 @@ pub fn decode(image: [u8]) -> (PageNumber, Page)? {
   read_page(edit fields) catch cursor.Error(_) { none }
 }
 
+// Returns the number of the page that `encode` made this image for.
+pub fn number_of(image: [u8]) -> PageNumber { PageNumber(image.load_le64(4)) }
+
 fn put_header(edit image: List<u8>, header: Header) {
   image.push('H')
   image.extend(magic)

@@ -1,0 +1,180 @@
+// A store's pages, and the only code that touches its files.
+//
+// Changed pages stay in memory until a commit. That saves them all as one journal entry, which
+// appears whole or not at all, and only then writes them in place and removes the entry. There's no
+// separate recovery: the pages of an entry that a crash left behind are simply still changed, so
+// readers see them, and the next commit's entry includes them.
+import io
+import lru { Lru }
+import ./branch { PageNumber }
+import ./journal { Entry }
+import ./page { Capacity, Damage, Header, Page, page_bytes }
+
+const pages_name = "codes.pages"
+const journal_name = "codes.journal"
+
+// This is 64 MiB. It doesn't limit the size of a store.
+const cached_pages = 16_384
+
+pub type Access = reading | editing
+
+pub table FolderError | message: LogLine {
+  no_store            | "there's no store in this folder"
+  has_store           | "there's already a store in this folder"
+}
+
+// It holds the folder's lock until it's dropped. Readers share the lock, and an editor is alone.
+pub type Pager {
+  pub header: Header,
+  folder: Path,
+  access: Access,
+  lock: io.Lock,
+  file: io.File?,  // none if the file has no pages that count yet
+  changed: Entry,
+  cache: Lru<PageNumber, Page> = Lru.new(cached_pages, cached_pages),  // never has a changed page
+}
+
+// Begins a store, which exists from its first commit.
+pub fn Pager.create(folder: Path, capacity: Capacity) -> Pager {
+  io.make_folders(folder)
+  lock = io.lock("{folder}/")
+  if io.exists("{folder}/{pages_name}") or io.exists("{folder}/{journal_name}") {
+    fail FolderError.has_store
+  }
+
+  changed = Entry { kept_pages: 0, pages: Map() }
+  Pager { header: Header { capacity }, folder, access: :editing, lock, file: none, changed }
+}
+
+pub fn Pager.open(folder: Path, access: Access) -> Pager {
+  lock = io.lock("{folder}/", shared: access is :reading) catch io.Error { reason: :missing, .. } {
+    fail FolderError.no_store
+  }
+
+  (changed, file) = match read_journal(folder) {
+    some(entry) => open_with_journal(folder, entry)
+    none => open_without_journal(folder)
+  }
+
+  first = match changed.pages.get(0) {
+    some(found) => copy found
+    none => read_page(file, 0)
+  }
+
+  :header(header) = first else fail Damage.in_page(0)
+  if changed.pages.is_empty() and header.page_count != changed.kept_pages {
+    fail Damage.wrong_file_size
+  }
+
+  Pager { header, folder, access, lock, file, changed }
+}
+
+// Returns the page for reading only. An edit has to go through `change`, or it won't be saved.
+pub fn Pager.page(edit self, number: PageNumber) -> edit Page fails Damage | io.Error {
+  if edit @changed.pages.get(number) is some(found) { return found }
+  if @cache.find_index(number) is some(index) { return @cache.value(index) }
+  _ = @cache.put(number, @load(number), 1)
+  @cache.lookup(number) else panic("the cache dropped its newest page")
+}
+
+// Returns the page for editing, and makes it part of the next commit.
+pub fn Pager.change(edit self, number: PageNumber) -> edit Page fails Damage | io.Error {
+  if not @changed.pages.has(number) { @put(number, copy @page(number)) }
+  @changed.pages.get(number) else panic("a changed page is missing")
+}
+
+pub fn Pager.put(edit self, number: PageNumber, take contents: Page) {
+  @cache.remove(number)
+  @changed.pages[number] = contents
+}
+
+// Stores a new page, in the place of a freed one if there is any.
+pub fn Pager.add(edit self, take contents: Page) -> PageNumber {
+  number = @header.first_free else @header.page_count
+  if @header.first_free is none {
+    @header.page_count += 1
+  } else {
+    :free(next) = @page(number) else fail Damage.in_page(number)
+    @header.first_free = next
+  }
+
+  @put(number, contents)
+  number
+}
+
+pub fn Pager.free(edit self, number: PageNumber) {
+  @put(number, :free(@header.first_free))
+  @header.first_free = number
+}
+
+pub fn Pager.changed_count(self) -> Size { @changed.pages.size }
+
+// Where a commit has left its pages. They're durable in either case.
+pub type Committed = in_place | in_journal(why: io.Error)
+
+// If this fails, the store on disk has either all of the changes or none.
+pub fn Pager.commit(edit self) -> Committed {
+  require @access is :editing
+
+  if @changed.pages.is_empty() { return :in_place }
+  @put(0, :header(@header))
+  entry = @changed.encode()
+  io.save("{@folder}/{journal_name}", entry)
+
+  // The change is made now. A caller who was told of a failure would make it a second time.
+  @write_in_place(entry) catch why { return :in_journal(why) }
+  :in_place
+}
+
+fn Pager.write_in_place(edit self, entry: [u8]) {
+  file = io.open_to_write("{@folder}/{pages_name}", create: @changed.kept_pages == 0)
+
+  // Blocks that an earlier attempt added and failed to sync can't be trusted until they're cut off.
+  file.resize(@changed.kept_pages * page_bytes)
+  for image in journal.images(entry).chunks(page_bytes) {
+    file.write_at(page.number_of(image) * page_bytes, image)
+  }
+
+  file.sync()
+  @file = file
+  @changed = Entry { kept_pages: @header.page_count, pages: Map() }
+
+  // If a power cut brings the entry back, it only repeats what the file has.
+  io.remove("{@folder}/{journal_name}", durable: false)
+}
+
+fn Pager.load(self, number: PageNumber) -> Page {
+  if number >= @changed.kept_pages { fail Damage.in_page(number) }
+  read_page(@file, number)
+}
+
+fn read_page(file: read io.File?, number: PageNumber) -> Page {
+  opened = file else fail Damage.in_page(number)
+  image = opened.read_exact(number * page_bytes, page_bytes) else fail Damage.wrong_file_size
+  (stated_number, found) = page.decode(image) else fail Damage.in_page(number)
+  if stated_number != number { fail Damage.in_page(number) }
+  found
+}
+
+fn read_journal(folder: Path) -> Entry? {
+  bytes = io.read("{folder}/{journal_name}") catch io.Error { reason: :missing, .. } { return none }
+  entry = journal.decode(bytes) else fail Damage.in_journal
+  entry
+}
+
+fn open_with_journal(folder: Path, take entry: Entry) -> (Entry, io.File?) {
+  if entry.kept_pages == 0 { return (entry, none) }
+  file = io.open("{folder}/{pages_name}")
+  if file.size() < entry.kept_pages * page_bytes { fail Damage.wrong_file_size }
+  (entry, file)
+}
+
+fn open_without_journal(folder: Path) -> (Entry, io.File?) {
+  file = io.open("{folder}/{pages_name}") catch io.Error { reason: :missing, .. } {
+    fail FolderError.no_store
+  }
+
+  size = file.size()
+  if size % page_bytes != 0 { fail Damage.wrong_file_size }
+  (Entry { kept_pages: size / page_bytes, pages: Map() }, file)
+}

@@ -1,0 +1,101 @@
+import system { FakeDisk }
+import ./leaf { Leaf }
+
+with Fs, Disk, FileInfo, FileControl = FakeDisk.new()
+
+// A page that can be told from others by its size.
+fn marked(mark: Size) -> Page { :leaf(Leaf.of(mark, _ => true)) }
+
+fn create_with(marks: [Size]) {
+  var pager = Pager.create("s", Capacity {})
+  for mark in marks { _ = pager.add(marked(mark)) }
+  expect pager.commit() is :in_place
+}
+
+fn stored_marks() -> List<Int> {
+  var pager = Pager.open("s", :reading), marks = List<Int>()
+  for number in 1..pager.header.page_count {
+    if pager.page(number) is :leaf(leaf) { marks.push(leaf.size) }
+  }
+
+  marks
+}
+
+// Changes both pages of a store and adds a third.
+fn change_everything() -> Committed {
+  var pager = Pager.open("s", :editing)
+  pager.put(1, marked(11))
+  if edit pager.change(2) is :leaf(leaf) { leaf.insert(0, true) }
+  _ = pager.add(marked(31))
+  pager.commit()
+}
+
+test "only committed changes are stored" {
+  create_with([10, 20])
+  var pager = Pager.open("s", :editing)
+  pager.put(1, marked(99))
+  _ = take pager
+  expect stored_marks() == [10, 20]
+
+  expect change_everything() is :in_place
+  expect stored_marks() == [11, 21, 31]
+  expect Fs.files.keys() == ["s/codes.pages"]
+}
+
+test "freed pages are used again before the file grows" {
+  create_with([10, 20, 30])
+  var pager = Pager.open("s", :editing)
+  pager.free(1)
+  pager.free(3)
+  _ = pager.commit()
+  expect [pager.add(marked(1)), pager.add(marked(2)), pager.add(marked(3))] == [3, 1, 4]
+}
+
+test "a store is neither made twice nor made by opening it" {
+  expect Pager.open("s", :editing) fails FolderError.no_store
+  create_with([10])
+  expect Pager.create("s", Capacity {}) fails FolderError.has_store
+}
+
+test "a power cut leaves all of a commit or none, and all if it had returned" {
+  create_with([10, 20])
+  Disk.power_loss_after = each(0..20)
+  is_acknowledged = {
+    _ = change_everything()
+    true
+  } catch _ {
+    false
+  }
+
+  Disk.restart(each(0..8))
+  marks = stored_marks()
+  expect marks == [11, 21, 31] or (marks == [10, 20] and not is_acknowledged)
+}
+
+test "a commit that only reached the journal is read, and the next one finishes it" {
+  create_with([10, 20])
+  Disk.resize.answer_next(:failed(:full))
+  expect change_everything() is :in_journal(_)
+  expect stored_marks() == [11, 21, 31]
+
+  expect Pager.open("s", :editing).commit() is :in_place
+  expect Fs.files.keys() == ["s/codes.pages"]
+  expect stored_marks() == [11, 21, 31]
+}
+
+test "damaged, misplaced and missing pages are reported" {
+  create_with([10, 20])
+  good = io.read("s/codes.pages")
+  (header, first, second) = (good[..4096], good[4096..8192], good[8192..])
+
+  io.save("s/codes.pages", concat([header, second, first]))
+  expect stored_marks() fails Damage.in_page(1)
+  io.save("s/codes.pages", concat([header, first, second[1..], "x"]))
+  expect stored_marks() fails Damage.in_page(2)
+  io.save("s/codes.pages", concat([header, first]))
+  expect stored_marks() fails Damage.wrong_file_size
+
+  io.save("s/codes.pages", good)
+  io.save("s/codes.journal", "not an entry")
+  expect stored_marks() fails Damage.in_journal
+}
