@@ -28,7 +28,17 @@ pub data Header {
   roots: List<Link> = [],  // one for each layer, starting with that of the codes' highest bit
 }
 
-pub type Page = header(Header) | branch(Branch) | leaf(Leaf) | free(next: PageNumber?)
+pub type Page = header(Header) | node(Node) | free(next: PageNumber?)
+
+// A page that's part of a layer.
+pub type Node = branch(Branch) | leaf(Leaf)
+
+pub fn Node.tally(self) -> Tally {
+  match self {
+    :branch(branch) => branch.tally()
+    :leaf(leaf) => Tally { size: leaf.size, ones: leaf.ones() }
+  }
+}
 
 pub type Damage = in_page(Int) | in_journal | wrong_file_size
 
@@ -48,8 +58,8 @@ pub fn encode(number: PageNumber, page: Page) -> List<u8> {
   image.put_le64(u64(number))
   match page {
     :header(header) => put_header(edit image, header)
-    :branch(branch) => put_branch(edit image, branch)
-    :leaf(leaf) => put_leaf(edit image, leaf)
+    :node(:branch(branch)) => put_branch(edit image, branch)
+    :node(:leaf(leaf)) => put_leaf(edit image, leaf)
     :free(next) => {
       image.push('F')
       image.put_le64(u64(next else 0))
@@ -103,8 +113,8 @@ fn read_page(edit fields: Cursor) -> (PageNumber, Page)? {
   number = try PageNumber.of(fields.le64())
   page: Page = match fields.u8() {
     'H' => :header(try read_header(edit fields))
-    'B' => :branch(try read_branch(edit fields))
-    'L' => :leaf(try read_leaf(edit fields))
+    'B' => :node(:branch(try read_branch(edit fields)))
+    'L' => :node(:leaf(try read_leaf(edit fields)))
     'F' => :free(unless_zero(try PageNumber.of(fields.le64())))
     else => return none
   }

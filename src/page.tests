@@ -15,10 +15,10 @@ fn samples() -> List<Page> {
       roots: links(max_layers),
     }),
     :header(Header { capacity: Capacity { leaf_bits: 8, children: 4 } }),
-    :branch(Branch.of(links(max_children))),
-    :branch(Branch.of(links(2))),
-    :leaf(Leaf.of(max_leaf_bits, at => at % 3 != 0)),
-    :leaf(Leaf.of(0, _ => true)),
+    :node(:branch(Branch.of(links(max_children)))),
+    :node(:branch(Branch.of(links(2)))),
+    :node(:leaf(Leaf.of(max_leaf_bits, at => at % 3 != 0))),
+    :node(:leaf(Leaf.of(0, _ => true))),
     :free(12),
     :free(none),
   ]
@@ -33,7 +33,7 @@ test "every kind of page fits its image and reads back" (number: PageNumber) {
 }
 
 test "a changed bit is noticed wherever it is" {
-  var image = encode(3, :leaf(Leaf.of(700, at => at % 5 == 0)))
+  var image = encode(3, :node(:leaf(Leaf.of(700, at => at % 5 == 0))))
   for at in 0..page_bytes {
     image[at] ^= u8(1) << (at % 8)
     expect decode(image) is none

@@ -4,7 +4,7 @@ import ./leaf { Leaf }
 with Fs, Disk, FileInfo, FileControl = FakeDisk.new()
 
 // A page that can be told from others by its size.
-fn marked(mark: Size) -> Page { :leaf(Leaf.of(mark, _ => true)) }
+fn marked(mark: Size) -> Page { :node(:leaf(Leaf.of(mark, _ => true))) }
 
 fn create_with(marks: [Size]) {
   var pager = Pager.create("s", Capacity {})
@@ -15,7 +15,7 @@ fn create_with(marks: [Size]) {
 fn stored_marks() -> List<Int> {
   var pager = Pager.open("s", :reading), marks = List<Int>()
   for number in 1..pager.header.page_count {
-    if pager.page(number) is :leaf(leaf) { marks.push(leaf.size) }
+    if pager.page(number) is :node(:leaf(leaf)) { marks.push(leaf.size) }
   }
 
   marks
@@ -25,7 +25,7 @@ fn stored_marks() -> List<Int> {
 fn change_everything() -> Committed {
   var pager = Pager.open("s", :editing)
   pager.put(1, marked(11))
-  if edit pager.change(2) is :leaf(leaf) { leaf.insert(0, true) }
+  if edit pager.change(2) is :node(:leaf(leaf)) { leaf.insert(0, true) }
   _ = pager.add(marked(31))
   pager.commit()
 }
