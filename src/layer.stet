@@ -1,9 +1,9 @@
 // One layer: a sequence of bits, kept as a B+ tree of pages and known by the link to its root.
 // Each operation follows one path from the root, guided by the pages' running counts.
 import io
-import ./branch { Branch, Link, Tally }
+import ./branch { Branch, Link, PageNumber, Tally }
 import ./leaf { Leaf }
-import ./page { Damage, Node }
+import ./page { Capacity, Damage, Node }
 import ./pager { Pager }
 
 // Stores a new layer whose bit at each position is `bit_at(position)`.
@@ -71,6 +71,52 @@ pub fn find(edit pager: Pager, root: Link, bit: Bool, skipped: Int) -> Int {
   }
 }
 
+// Returns the total of the bits before the new one.
+pub fn insert(edit pager: Pager, edit root: Link, at: Int, bit: Bool) -> Tally {
+  change_leaf(edit pager, edit root, at, (edit leaf, before) => {
+    leaf.insert(at - before.size, bit)
+    Tally { size: at, ones: before.ones + leaf.ones_before(at - before.size) }
+  })
+}
+
+// Returns the bit that was removed, and the total of those before it.
+pub fn remove(edit pager: Pager, edit root: Link, at: Int) -> (Bool, Tally) {
+  change_leaf(edit pager, edit root, at, (edit leaf, before) => {
+    bit = leaf.remove(at - before.size)
+    (bit, Tally { size: at, ones: before.ones + leaf.ones_before(at - before.size) })
+  })
+}
+
+// Reads every page of a layer, and returns their numbers. It fails unless the counts agree, no
+// page is too full or too empty, and all the leaves are at the same depth.
+pub fn check(edit pager: Pager, root: Link) -> List<PageNumber> {
+  capacity = pager.header.capacity
+  var pages = List<PageNumber>(), level: List<Link> = [root]
+  while not level.is_empty() {
+    is_last_level = follow(edit pager, level[0]) is :leaf(_)
+    var below = List<Link>()
+    for link in level {
+      node = follow(edit pager, link)
+      is_filled_right = match fill_of(node, capacity) {
+        :fine => true
+        :sparse => link == root
+        :overfull => false
+      }
+
+      if not is_filled_right or (node is :leaf(_)) != is_last_level {
+        fail Damage.in_page(link.page)
+      }
+
+      pages.push(link.page)
+      if node is :branch(branch) { below.append(branch.links()) }
+    }
+
+    level = below
+  }
+
+  pages
+}
+
 // Calls `visit` with the leaf that holds a position, and the total of the leaves before it.
 fn with_leaf<T: Owned>(edit pager: Pager, root: Link, at: Int, visit: fn(Leaf, Tally) -> T) -> T {
   require 0 <= at <= root.tally.size
@@ -86,6 +132,109 @@ fn with_leaf<T: Owned>(edit pager: Pager, root: Link, at: Int, visit: fn(Leaf, T
       }
     }
   }
+}
+
+// Like `with_leaf`, but `change` adds or removes a bit. The pages above are brought up to date.
+fn change_leaf<T: Owned>(
+  edit pager: Pager,
+  edit root: Link,
+  at: Int,
+  change: fn(edit Leaf, Tally) -> T,
+) -> T {
+  require 0 <= at <= root.tally.size
+
+  var path = List<(PageNumber, Int)>(), link = root, before = Tally {}
+  while follow(edit pager, link) is :branch(branch) {
+    index = branch.child_at(at - before.size)
+    path.push((link.page, index))
+    before = before.plus(branch.before(index))
+    link = branch.link(index)
+  }
+
+  outcome = change(edit leaf_to_change(edit pager, link.page), before)
+  var (tally, fill) = measure(edit pager, link.page)
+  for (parent, index) in reverse path {
+    branch_to_change(edit pager, parent).set_tally(index, tally)
+    if fill is not :fine { rebalance(edit pager, parent, index, fill) }
+    (tally, fill) = measure(edit pager, parent)
+  }
+
+  root.tally = tally
+  if fill is not :fine { root = rebalanced_root(edit pager, root, fill) }
+  outcome
+}
+
+type Fill = sparse | fine | overfull
+
+// A split leaves pages half full, and they only count as sparse below a quarter. So edits that go
+// back and forth in one place don't keep splitting and joining them.
+fn fill_of(node: Node, capacity: Capacity) -> Fill {
+  (held, most) = match node {
+    :leaf(leaf) => (leaf.size, capacity.leaf_bits)
+    :branch(branch) => (branch.children.size, capacity.children)
+  }
+
+  if held > most { :overfull } else if held < max(most / 4, 2) { :sparse } else { :fine }
+}
+
+fn measure(edit pager: Pager, number: PageNumber) -> (Tally, Fill) {
+  capacity = pager.header.capacity
+  :node(node) = pager.page(number) else panic("a page on the path isn't a node")
+  (node.tally(), fill_of(node, capacity))
+}
+
+// Splits a child that's overfull, or joins a sparse one to a neighbor.
+fn rebalance(edit pager: Pager, parent: PageNumber, index: Int, fill: Fill) {
+  links = branch_to_change(edit pager, parent).links()
+  from = if fill is :sparse { min(index, links.size - 2) } else { index }
+  var node = take_out(edit pager, links[from]), to = from + 1
+  if fill is :sparse {
+    node = node.joined(take_out(edit pager, links[to])) else fail Damage.in_page(parent)
+    to += 1
+  }
+
+  pieces = add_in_pieces(edit pager, node)
+  branch_to_change(edit pager, parent).replace(from, to, pieces)
+}
+
+// The tree gets taller when its root splits, and shorter when its root has one child left.
+fn rebalanced_root(edit pager: Pager, root: Link, fill: Fill) -> Link {
+  if fill is :overfull {
+    node = take_out(edit pager, root)
+    halves = add_in_pieces(edit pager, node)
+    return add(edit pager, :branch(Branch.of(halves)))
+  }
+
+  if follow(edit pager, root) is :branch(branch) and branch.children.size == 1 {
+    child = branch.link(0)
+    pager.free(root.page)
+    return child
+  }
+
+  root
+}
+
+// Stores a node in one page, or in two if it's overfull.
+fn add_in_pieces(edit pager: Pager, take node: Node) -> List<Link> {
+  if fill_of(node, pager.header.capacity) is not :overfull { return [add(edit pager, node)] }
+  (first, second) = node.halves()
+  [add(edit pager, first), add(edit pager, second)]
+}
+
+fn take_out(edit pager: Pager, link: Link) -> Node {
+  node = copy follow(edit pager, link)
+  pager.free(link.page)
+  node
+}
+
+fn leaf_to_change(edit pager: Pager, number: PageNumber) -> edit Leaf fails Damage | io.Error {
+  if edit pager.change(number) is :node(:leaf(leaf)) { return leaf }
+  panic("the page at the end of the path isn't a leaf")
+}
+
+fn branch_to_change(edit pager: Pager, number: PageNumber) -> edit Branch fails Damage | io.Error {
+  if edit pager.change(number) is :node(:branch(branch)) { return branch }
+  panic("a page on the path isn't a branch")
 }
 
 // Returns a page for reading. One that disagrees with its link is damaged, whatever its checksum.

@@ -40,3 +40,58 @@ test "a page that disagrees with its link is reported" {
   pager.free(1)
   expect find(edit pager, root, true, 0) fails Damage.in_page(1)
 }
+
+type Place = front | back | middle | anywhere
+
+fn Place.among(self, count: Int, edit rng: random.Rng) -> Int {
+  match self {
+    :front => 0
+    :back => count - 1
+    :middle => count / 2
+    :anywhere => rng.below(count)
+  }
+}
+
+test "a layer grows and shrinks to nothing, and stays balanced" (
+  inserts: Place,
+  removals: Place,
+  seed: u64,
+) {
+  var pager = small_pager(), rng = random.new(seed), plain = List<Bool>()
+  var root = build(edit pager, 0, _ => false)
+  for _ in 0..200 {
+    at = inserts.among(plain.size + 1, edit rng)
+    bit = rng.below(3) == 0
+    expect insert(edit pager, edit root, at, bit).ones == plain[..at].count(each => each)
+    plain.insert(at, bit)
+    _ = check(edit pager, root)
+  }
+
+  expect_answers_of(edit pager, root, plain)
+  while not plain.is_empty() {
+    at = removals.among(plain.size, edit rng)
+    (bit, before) = remove(edit pager, edit root, at)
+    expect before.ones == plain[..at].count(each => each)
+    expect bit == plain.remove(at)
+    _ = check(edit pager, root)
+    if plain.size % 50 == 0 { expect_answers_of(edit pager, root, plain) }
+  }
+
+  expect check(edit pager, root).size == 1
+}
+
+test "a new layer of any size is balanced" {
+  var pager = small_pager()
+  for size in 0..300 {
+    root = build(edit pager, size, at => at % 2 == 0)
+    expect check(edit pager, root) succeeds
+  }
+}
+
+test "a check reports leaves at different depths" {
+  var pager = small_pager()
+  deep = build(edit pager, 14, _ => true)
+  shallow = build(edit pager, 7, _ => true)
+  root = add(edit pager, :branch(Branch.of([deep, shallow])))
+  expect check(edit pager, root) fails Damage.in_page(_)
+}

@@ -40,6 +40,29 @@ pub fn Node.tally(self) -> Tally {
   }
 }
 
+// Returns none if the two are of different kinds.
+pub fn Node.joined(self, next: Node) -> Node? {
+  if self is :leaf(first) and next is :leaf(second) { return :leaf(first.joined(second)) }
+  if self is :branch(first) and next is :branch(second) {
+    return :branch(Branch.of(first.links() + second.links()))
+  }
+
+  none
+}
+
+pub fn Node.halves(self) -> (Node, Node) {
+  match self {
+    :leaf(leaf) => {
+      (first, second) = leaf.halves()
+      (:leaf(first), :leaf(second))
+    }
+    :branch(branch) => {
+      links = branch.links()
+      (:branch(Branch.of(links[..links.size / 2])), :branch(Branch.of(links[links.size / 2..])))
+    }
+  }
+}
+
 pub type Damage = in_page(Int) | in_journal | wrong_file_size
 
 pub Damage is Shown {
