@@ -107,7 +107,18 @@ pub fn Pager.free(edit self, number: PageNumber) {
   @header.first_free = number
 }
 
-pub fn Pager.changed_count(self) -> Size { @changed.pages.size }
+pub fn Pager.free_pages(edit self) -> List<PageNumber> {
+  var pages = List<PageNumber>(), next = @header.first_free
+  while next is some(number) {
+    // A list that's longer than the file goes in a circle.
+    if pages.size >= @header.page_count { fail Damage.in_page(number) }
+    :free(after) = @page(number) else fail Damage.in_page(number)
+    pages.push(number)
+    next = after
+  }
+
+  pages
+}
 
 // Where a commit has left its pages. They're durable in either case.
 pub type Committed = in_place | in_journal(why: io.Error)

@@ -17,7 +17,9 @@ pub data Stretch { from: Int, to: Int } where 0 <= from <= to
 
 pub fn Stretch.size(self) -> Int { @to - @from }
 
-pub type Sequence { pager: Pager }
+// An edit that fails partway, as when a page can't be read, leaves the sequence torn: in memory,
+// some layers have the edit and others don't. Then it can only be dropped, and opened again.
+pub type Sequence { pager: Pager, pub readonly is_torn: Bool = false }
 
 // Begins a store with these codes. It exists from the first commit.
 pub fn Sequence.create(
@@ -45,20 +47,46 @@ pub fn Sequence.open(folder: Path, access: Access) -> Sequence {
   Sequence { pager }
 }
 
-pub fn Sequence.commit(edit self) -> Committed { @pager.commit() }
+// Saves all the edits since the last commit, in every layer, under one journal entry.
+pub fn Sequence.commit(edit self) -> Committed {
+  require not @is_torn
+
+  @pager.commit()
+}
+
+// Reads every page, and fails if one is damaged, or isn't in exactly one layer or the free list.
+pub fn Sequence.check(edit self) {
+  require not @is_torn
+
+  var pages = @pager.free_pages()
+  for depth in 0..@layer_count() {
+    root = @root(depth)
+    pages.append(layer.check(edit @pager, root))
+  }
+
+  var seen = Set<Int>()
+  for number in pages {
+    if seen.has(number) { fail Damage.in_page(number) }
+    seen.add(number)
+  }
+
+  for number in 1..@pager.header.page_count {
+    if not seen.has(number) { fail Damage.in_page(number) }
+  }
+}
 
 pub fn Sequence.size(self) -> Int { @root(0).tally.size }
 pub fn Sequence.layer_count(self) -> Int { @pager.header.roots.size }
 
 pub fn Sequence.count(edit self, code: Code, stretch: Stretch) -> Int {
-  require stretch.to <= @size()
+  require not @is_torn, stretch.to <= @size()
 
   @narrow(code, stretch).size()
 }
 
 // Returns the position of the appearance that has `skipped` others before it in the stretch.
 pub fn Sequence.find(edit self, code: Code, skipped: Int, stretch: Stretch) -> Int? {
-  require skipped >= 0, stretch.to <= @size()
+  require not @is_torn, skipped >= 0, stretch.to <= @size()
 
   appearances = @narrow(code, stretch)
   if skipped >= appearances.size() { return none }
@@ -74,13 +102,40 @@ pub fn Sequence.find(edit self, code: Code, skipped: Int, stretch: Stretch) -> I
 }
 
 pub fn Sequence.codes(edit self, stretch: Stretch) -> List<Code> {
-  require stretch.to <= @size()
+  require not @is_torn, stretch.to <= @size()
 
   @codes_from(0, 0, stretch)
 }
 
+pub fn Sequence.insert(edit self, at: Int, code: Code) {
+  require not @is_torn, 0 <= at <= @size()
+
+  @is_torn = true
+  @insert_bits(at, code)
+  @is_torn = false
+}
+
+pub fn Sequence.delete(edit self, at: Int) {
+  require not @is_torn, 0 <= at < @size()
+
+  @is_torn = true
+  @remove_bits(at)
+  @is_torn = false
+}
+
+pub fn Sequence.recode(edit self, at: Int, code: Code) {
+  require not @is_torn, 0 <= at < @size()
+
+  @is_torn = true
+  @remove_bits(at)
+  @insert_bits(at, code)
+  @is_torn = false
+}
+
 // Returns where a stretch of one layer goes in the next: the part with zeros, and that with ones.
 pub fn Sequence.divide(edit self, depth: Int, stretch: Stretch) -> (Stretch, Stretch) {
+  require not @is_torn
+
   root = @root(depth)
   from = layer.tally_before(edit @pager, root, stretch.from)
   to = layer.tally_before(edit @pager, root, stretch.to)
@@ -88,6 +143,34 @@ pub fn Sequence.divide(edit self, depth: Int, stretch: Stretch) -> (Stretch, Str
     Stretch { from: position_below(root, false, from), to: position_below(root, false, to) },
     Stretch { from: position_below(root, true, from), to: position_below(root, true, to) },
   )
+}
+
+fn Sequence.insert_bits(edit self, position: Int, code: Code) {
+  // A layer of zeros reorders nothing, so a longer code only needs such layers put on top.
+  while @layer_count() < layers_for(code) {
+    size = @size()
+    root = layer.build(edit @pager, size, _ => false)
+    @pager.header.roots.insert(0, root)
+  }
+
+  var at = position
+  for depth in 0..@layer_count() {
+    var root = @root(depth)
+    bit = @bit_of(code, depth)
+    before = layer.insert(edit @pager, edit root, at, bit)
+    @pager.header.roots[depth] = root
+    at = position_below(root, bit, before)
+  }
+}
+
+fn Sequence.remove_bits(edit self, position: Int) {
+  var at = position
+  for depth in 0..@layer_count() {
+    var root = @root(depth)
+    (bit, before) = layer.remove(edit @pager, edit root, at)
+    @pager.header.roots[depth] = root
+    at = position_below(root, bit, before)
+  }
 }
 
 // Returns where a code's appearances in a stretch end up, below the last layer.

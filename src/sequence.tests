@@ -1,3 +1,4 @@
+import io
 import random
 import system { FakeDisk }
 import ./model { Codebook }
@@ -63,4 +64,119 @@ test "a query reads a few pages of each layer, however long its stretch" {
 
   expect sequence.find(5, 600, stretch) == model.positions(plain, 5, 100, 19_900)[600]
   expect Disk.read_at.calls.size - after_count <= 4 * 2
+}
+
+type Step = insert(Codebook) | insert_run | delete | delete_run | recode(Codebook) | save | abandon
+type Steps = List<Step> where it.size <= 24
+
+test "edits, commits and restarts agree with a plain list" (steps: Steps, size: u8, seed: u64) {
+  var rng = random.new(seed)
+  var plain = Codebook.few.draw_list(Int(size) / 4, edit rng)
+  var saved = copy plain, sequence = created(plain)
+  _ = sequence.commit()
+
+  for step in steps {
+    at = rng.below(plain.size + 1)
+    match step {
+      :insert(book) => {
+        plain.insert(at, book.draw(edit rng))
+        sequence.insert(at, plain[at])
+      }
+      :insert_run => for _ in 0..20 {
+        plain.insert(at, Codebook.dozens.draw(edit rng))
+        sequence.insert(at, plain[at])
+      }
+      :delete | :delete_run => for _ in 0..min(
+        if step is :delete { 1 } else { 20 },
+        plain.size - at,
+      ) {
+        _ = plain.remove(at)
+        sequence.delete(at)
+      }
+      :recode(book) => if at < plain.size {
+        plain[at] = book.draw(edit rng)
+        sequence.recode(at, plain[at])
+      }
+      :save => {
+        expect sequence.commit() is :in_place
+        saved = copy plain
+      }
+      :abandon => {
+        _ = take sequence
+        sequence = Sequence.open("s", :editing)
+        plain = copy saved
+      }
+    }
+
+    (from, to) = model.draw_stretch(plain.size, edit rng)
+    sequence.expect_answers_of(plain, plain.get(from) else 0, from, to)
+  }
+
+  expect sequence.all_codes() == plain
+  sequence.check()
+}
+
+test "an edit writes one path of pages in each layer, under one journal entry" {
+  _ = created(List.filled_by(20_000, at => at % 16), Capacity { leaf_bits: 64, children: 32 })
+    .commit()
+  var sequence = Sequence.open("s", :editing)
+  sequence.insert(9000, 5)
+
+  // This keeps the entry in the journal, to be measured.
+  Disk.resize.answer_next(:failed(:full))
+  _ = sequence.commit()
+  expect io.read("s/codes.journal").size / 4096 == 4 * 3 + 1
+}
+
+// These split some pages, join others and add a layer.
+fn make_edits() {
+  var sequence = Sequence.open("s", :editing)
+  for _ in 0..3 { sequence.insert(0, 1) }
+  for _ in 0..6 { sequence.delete(17) }
+  sequence.recode(0, 4)
+  _ = sequence.commit()
+}
+
+test "a power cut never leaves an edit in only some layers" {
+  earlier = List.filled_by(28, at => at % 4)
+  later = [4, 1, 1] + earlier[..14] + earlier[20..]
+  _ = created(earlier).commit()
+
+  Disk.power_loss_after = each(0..40)
+  is_acknowledged = {
+    make_edits()
+    true
+  } catch _ {
+    false
+  }
+
+  Disk.restart(each(0..4))
+
+  var sequence = Sequence.open("s", :editing)
+  sequence.check()
+  found = sequence.all_codes()
+  expect found == later or (found == earlier and not is_acknowledged)
+
+  // The store goes on working, and what it showed after the cut stays.
+  sequence.insert(0, 2)
+  expect sequence.commit() is :in_place
+  _ = take sequence
+  Disk.restart(0)
+  expect Sequence.open("s", :reading).all_codes() == [2] + found
+}
+
+test "an edit that meets a damaged page leaves the sequence torn" {
+  _ = created([0, 1, 2, 3]).commit()
+  Fs.files["s/codes.pages"] = concat([io.read("s/codes.pages")[..8192], List.filled(4096, u8(0))])
+  var sequence = Sequence.open("s", :editing)
+  expect sequence.insert(0, 3) fails Damage.in_page(2)
+  expect sequence.is_torn
+}
+
+test "a check reports a page that nothing leads to" {
+  var sequence = created([0, 1])
+  stray = sequence.pager.add(:free(none))
+  expect sequence.check() fails Damage.in_page(2)
+  sequence.pager.free(stray)
+  expect sequence.check() succeeds
 }
