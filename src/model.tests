@@ -16,6 +16,14 @@ pub fn positions(codes: [Int], code: Int, from: Int, to: Int) -> List<Int> {
   found
 }
 
+// Returns each topic of the stretch with its count, the most frequent first, and then by code.
+pub fn ranking(codes: [Int], from: Int, to: Int) -> List<(Int, Int)> {
+  Set.of(codes[from..to])
+    .keys()
+    .map(code => (code, count(codes, code, from, to)))
+    .sorted_by(((code, times)) => (-times, code))
+}
+
 // The codes that a test draws from.
 pub type Codebook = one_topic | few | dozens | far_apart
 

@@ -1,0 +1,50 @@
+// The groups that a search for leading topics has reached and not yet opened.
+import ./sequence { Code, Stretch }
+
+// The paragraphs of the searched stretch whose codes share their first `depth` bits. They're at
+// `stretch` in the layer at that depth. `lowest` is the lowest code that has those bits.
+pub data Group { depth: Int, lowest: Code, stretch: Stretch }
+
+pub type Frontier { groups: Heap<Group> = Heap() }
+  claim is_heap(@groups.items(), (a, b) => comes_before(a, b))
+
+pub fn Frontier.new() -> Frontier {
+  claim result.remaining().is_empty()
+
+  Frontier {}
+}
+
+pub spec fn Frontier.remaining(self) -> [Group] { @groups.items() }
+
+pub fn Frontier.add(edit self, group: Group) {
+  claim is_permutation(@remaining(), (old self).remaining() + [group])
+
+  @groups.push(group, (a, b) => comes_before(a, b))
+}
+
+pub fn Frontier.take_most_populous(edit self) -> Group? {
+  claim (result is none) == (old self).remaining().is_empty()
+  claim if result is none { @remaining().is_empty() }
+
+  // Just that group is taken out.
+  claim if result is some(taken) {
+    is_permutation(@remaining() + [taken], (old self).remaining())
+  }
+
+  // No group has more paragraphs, and none with as many has lower codes.
+  claim if result is some(taken) {
+    every other in (old self).remaining() {
+      population(other) < population(taken)
+        or (population(other) == population(taken) and other.lowest >= taken.lowest)
+    }
+  }
+
+  @groups.pop((a, b) => comes_before(a, b))
+}
+
+pub spec fn population(group: Group) -> Int { group.stretch.to - group.stretch.from }
+
+fn comes_before(a: Group, b: Group) -> Bool {
+  a.stretch.size() > b.stretch.size()
+    or (a.stretch.size() == b.stretch.size() and a.lowest < b.lowest)
+}

@@ -1,0 +1,72 @@
+import random
+import system { FakeDisk }
+import ./model { Codebook }
+import ./page { Capacity }
+
+with Fs, Disk, FileInfo, FileControl = FakeDisk.new()
+
+fn created(codes: [Int]) -> Sequence {
+  Sequence.create("s", codes.map(code => Code(code)), Capacity { leaf_bits: 8, children: 4 })
+}
+
+fn pairs(leaders: [Leader]) -> List<(Int, Int)> {
+  leaders.map(leader => (Int(leader.code), leader.count))
+}
+
+// Returns the groups that a search opens until none remain.
+fn opened_groups(edit sequence: Sequence, stretch: Stretch) -> List<Group> {
+  var remaining = start(stretch), opened = List<Group>()
+  while open_next(edit sequence, edit remaining) is some(group) { opened.push(group) }
+  opened
+}
+
+test "the leading topics are those of a plain list" (book: Codebook, size: u8, seed: u64) {
+  var rng = random.new(seed)
+  plain = book.draw_list(Int(size) / 2, edit rng)
+  var sequence = created(plain)
+  for limit in [0, 1, 3, 1000] {
+    (from, to) = model.draw_stretch(plain.size, edit rng)
+    expect pairs(leading(edit sequence, limit, Stretch { from, to }))
+      == model.ranking(plain, from, to).first_items(limit)
+  }
+}
+
+test "the leader may be in the smaller half, and ties go to the lower code" {
+  var sequence = created([0, 1, 2, 3, 7, 7, 7, 3, 1])
+  expect pairs(leading(edit sequence, 4, Stretch { from: 0, to: 9 }))
+    == [(7, 3), (1, 2), (3, 2), (0, 1)]
+}
+
+test "each group is opened once, with its true population, and never before a larger one" (
+  book: Codebook,
+  size: u8,
+  seed: u64,
+) {
+  var rng = random.new(seed)
+  plain = book.draw_list(Int(size) / 2, edit rng)
+  (from, to) = model.draw_stretch(plain.size, edit rng)
+  var sequence = created(plain), populations = Map<(Int, Int), Int>()
+  layers = sequence.layer_count()
+  for code in plain[from..to] {
+    for depth in 0..=layers {
+      populations.increment((depth, code >> (layers - depth) << (layers - depth)))
+    }
+  }
+
+  opened = opened_groups(edit sequence, Stretch { from, to })
+  expect opened.size == populations.size
+  expect Map.of(opened, group => ((group.depth, Int(group.lowest)), group.stretch.size()))
+    == populations
+  expect opened.map(group => -group.stretch.size()).is_sorted()
+}
+
+test "the search stops at the last leader that was asked for" {
+  // Topic 0 has most of the paragraphs, so only the groups on the way to it are opened.
+  _ = created(List.filled_by(1000, at => if at % 4 == 0 { at % 64 } else { 0 })).commit()
+  var sequence = Sequence.open("s", :reading)
+  stretch = Stretch { from: 0, to: 1000 }
+  _ = sequence.count(0, stretch)
+  reads = Disk.read_at.calls.size
+  expect pairs(leading(edit sequence, 1, stretch)) == [(0, 766)]
+  expect Disk.read_at.calls.size == reads
+}
