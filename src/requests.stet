@@ -1,0 +1,107 @@
+// What a user can ask of a store. Paragraphs are numbered from 1 here, and a stretch includes both
+// of its ends. Each number is checked against the store before it reaches the engine.
+import cli
+import ./leaders
+import ./sequence { Code, Sequence, Stretch }
+
+pub type Ordinal = Int where it >= 1
+
+pub type Request =
+  | create  // make an empty store
+  | load  // make a store from the codes on standard input
+  | insert(position: Ordinal, code: Code)  // add a paragraph, which gets this position
+  | append(code: Code)  // add a paragraph at the end
+  | delete(position: Ordinal)  // remove a paragraph
+  | recode(position: Ordinal, code: Code)  // change a paragraph's topic
+  | size  // print the number of paragraphs
+  | get(position: Ordinal)  // print a paragraph's code
+  | list(Within)  // print the codes in a stretch
+  | count(code: Code, Within)  // count a topic in a stretch
+  | find(code: Code, nth: Ordinal, Within)  // print where a topic appears for the nth time
+  | top(limit: Ordinal, Within)  // print the leading topics in a stretch, with their counts
+  | check  // read every page, and report any damage
+
+pub Request is cli.Cli
+
+pub data Within {
+  from: Ordinal?,  // the stretch's first paragraph (default: the first of all)
+  to: Ordinal?,    // the stretch's last paragraph (default: the last of all)
+} where (from else 1) <= (to else Int.max_value()), "--from is after --to"
+
+pub Within is cli.Cli { from as "--from POSITION", to as "--to POSITION" }
+
+pub type Refusal = no_paragraph(position: Int, size: Int) | gap(position: Int, size: Int)
+
+pub Refusal is Shown {
+  fn text(self) -> LogLine {
+    match self {
+      :no_paragraph(position, size) => "there's no paragraph {position}, as the store has {size}"
+      :gap(position, size) => "can't insert at {position}, as the store has only {size}"
+    }
+  }
+}
+
+pub fn Request.is_edit(self) -> Bool {
+  match self {
+    :create | :load | :insert(_, _) | :append(_) | :delete(_) | :recode(_, _) => true
+    :size | :get(_) | :list(_) | :count(_, _) | :find(_, _, _) | :top(_, _) | :check => false
+  }
+}
+
+// A long list is read from the layers in pieces of this many codes.
+const list_piece = 65_536
+
+// Carries out a request on an open store, and returns the lines of its answer. It commits nothing.
+pub fn perform(edit sequence: Sequence, request: Request) -> Text {
+  size = sequence.size()
+  var answer = ""
+  match request {
+    :create | :load => panic("the store is open already")
+    :insert(position, code) => {
+      if position - 1 > size { fail Refusal.gap(position, size) }
+      sequence.insert(position - 1, code)
+    }
+    :append(code) => sequence.insert(size, code)
+    :delete(position) => sequence.delete(index_of(position, size))
+    :recode(position, code) => sequence.recode(index_of(position, size), code)
+    :size => answer.add("{size}\n")
+    :get(position) => {
+      at = index_of(position, size)
+      answer.add("{sequence.codes(Stretch { from: at, to: at + 1 })[0]}\n")
+    }
+    :list(within) => {
+      stretch = stretch_of(within, size)
+      for from in stretch.from..stretch.to by list_piece {
+        piece = Stretch { from, to: min(from + list_piece, stretch.to) }
+        for code in sequence.codes(piece) { answer.add("{code}\n") }
+      }
+    }
+    :count(code, within) => answer.add("{sequence.count(code, stretch_of(within, size))}\n")
+    :find(code, nth, within) => match sequence.find(code, nth - 1, stretch_of(within, size)) {
+      some(at) => answer.add("{at + 1}\n")
+      none => answer.add("none\n")
+    }
+    :top(limit, within) => {
+      for leader in leaders.leading(edit sequence, limit, stretch_of(within, size)) {
+        answer.add("{leader.code} {leader.count}\n")
+      }
+    }
+    :check => {
+      sequence.check()
+      answer.add("ok\n")
+    }
+  }
+
+  answer
+}
+
+fn index_of(position: Ordinal, size: Int) -> Int {
+  if position > size { fail Refusal.no_paragraph(position, size) }
+  position - 1
+}
+
+fn stretch_of(within: Within, size: Int) -> Stretch {
+  from = if within.from is some(first) { index_of(first, size) } else { 0 }
+  to = if within.to is some(last) { index_of(last, size) + 1 } else { size }
+  Stretch { from, to }
+}
