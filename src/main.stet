@@ -36,6 +36,23 @@ fn read_codes() -> List<Code> {
   codes
 }
 
+// Returns each request with the number of its line. Blank lines and # comments are skipped.
+fn read_batch() -> List<(Int, Request)> {
+  var batch = List<(Int, Request)>(), number = 0
+  io.each_stdin_line(line => {
+    number += 1
+    text = line.cut('#').0.utf8() else fail BadLine { number, problem: "it isn't UTF-8" }
+    if text.is_blank() { return }
+    request = cli.parse<Request>("codes", text.words().list()) catch e {
+      fail BadLine { number, problem: e.text() }
+    }
+
+    batch.push((number, request))
+  })
+
+  batch
+}
+
 fn save(edit sequence: Sequence) {
   committed = sequence.commit() catch cause { fail SaveFailed { cause } }
   if committed is :in_journal(why) {
@@ -55,11 +72,28 @@ fn run_one(folder: Path, request: Request) -> Text {
   answer
 }
 
+// Each query's answer takes one line, so that a caller can tell which is which.
+fn run_batch(folder: Path, batch: [(Int, Request)]) -> Text {
+  has_edits = batch.any(((_, request)) => request.is_edit())
+  var sequence = Sequence.open(folder, if has_edits { :editing } else { :reading }), answers = ""
+  for (number, request) in batch {
+    answer = requests.perform(edit sequence, request) catch Refusal(refusal) {
+      fail BadLine { number, problem: refusal.text() }
+    }
+
+    if not request.is_edit() { answers.add("{answer.trim_end().replace("\n", ", ")}\n") }
+  }
+
+  if has_edits { save(edit sequence) }
+  answers
+}
+
 // Returns what to print.
 fn run(folder: Path, request: Request) -> Text {
   match request {
     :create => create(folder, [])
     :load => create(folder, read_codes())
+    :batch => return run_batch(folder, read_batch())
     else => return run_one(folder, request)
   }
 

@@ -1,5 +1,6 @@
 // These tests run the real main on a simulated machine.
 import server/scenarios { CommandResult, run_command, start_command }
+import ./model
 
 // Runs a test's commands on a machine that has a store s, with ten paragraphs.
 fn with_store(scene: fn()) {
@@ -89,5 +90,80 @@ test "a reader that goes away ends the tool with 141" with scenarios {
     process = start_command("s list")
     process.close_output()
     expect process.wait_for_exit(1m) == 141
+  })
+}
+
+test "a batch's queries see its edits, and each answer takes one line" with scenarios {
+  with_store(() => {
+    input = "# Tidy up.\ndelete 1\nappend 1  # late\n\ntop 2\nlist --to 3\nfind 7 1\n"
+    expect run_command("s batch", input: input)
+      == CommandResult { stdout: "1 3, 5 2\n1, 4, 1\nnone\n" }
+    expect_codes("1 4 1 5 9 2 6 5 3 1")
+  })
+}
+
+test "one bad line refuses a whole batch" with scenarios {
+  with_store(() => {
+    expect run_command("s batch", input: "delete 1\nsize\ndelete 10\n")
+      == failure(1, "line 3: there's no paragraph 10, as the store has 9")
+    expect run_command("s batch", input: "delete 1\nload\n")
+      == failure(1, "line 2: create, load and batch can't be part of a batch")
+    for line in ["delete", "delete 0", "sort", "--help"] {
+      result = run_command("s batch", input: "delete 1\n{line}\n")
+      expect result.exit_code == 1 and result.stdout == ""
+      expect result.stderr.starts_with("codes: line 2: ")
+    }
+
+    expect_codes("3 1 4 1 5 9 2 6 5 3")
+  })
+}
+
+type Verb = insert | delete | recode | count | find | top
+data Line { verb: Verb, first: u8, second: u8, topic: u8 }
+
+test "a batch prints what a plain list would" (lines: List<Line>) with scenarios {
+  var plain: List<Int> = [3, 1, 4, 1, 5, 9, 2, 6, 5, 3], input = "", expected = ""
+  for line in lines {
+    code = Int(line.topic) % 20
+    if line.verb is :insert or plain.is_empty() {
+      at = Int(line.first) % (plain.size + 1)
+      input.add("insert {at + 1} {code}\n")
+      plain.insert(at, code)
+      continue
+    }
+
+    from = Int(line.first) % plain.size
+    to = plain.size - Int(line.second) % (plain.size - from)
+    within = "--from {from + 1} --to {to}"
+    match line.verb {
+      :insert => {}
+      :delete => {
+        input.add("delete {from + 1}\n")
+        _ = plain.remove(from)
+      }
+      :recode => {
+        input.add("recode {from + 1} {code}\n")
+        plain[from] = code
+      }
+      :count => {
+        input.add("count {code} {within}\n")
+        expected.add("{model.count(plain, code, from, to)}\n")
+      }
+      :find => {
+        input.add("find {code} 2 {within}\n")
+        second = model.positions(plain, code, from, to).get(1)
+        expected.add(if second is some(at) { "{at + 1}\n" } else { "none\n" })
+      }
+      :top => {
+        input.add("top 3 {within}\n")
+        rows = model.ranking(plain, from, to).first_items(3).map(row => "{row.0} {row.1}")
+        expected.add("{rows.join(", ")}\n")
+      }
+    }
+  }
+
+  with_store(() => {
+    expect run_command("s batch", input: input) == CommandResult { stdout: expected }
+    expect_answer("s list", plain.map(code => "{code}\n").join(""))
   })
 }

@@ -19,6 +19,7 @@ pub type Request =
   | count(code: Code, Within)  // count a topic in a stretch
   | find(code: Code, nth: Ordinal, Within)  // print where a topic appears for the nth time
   | top(limit: Ordinal, Within)  // print the leading topics in a stretch, with their counts
+  | batch  // run the commands on standard input, one on each line, and save all their edits or none
   | check  // read every page, and report any damage
 
 pub Request is cli.Cli
@@ -30,20 +31,24 @@ pub data Within {
 
 pub Within is cli.Cli { from as "--from POSITION", to as "--to POSITION" }
 
-pub type Refusal = no_paragraph(position: Int, size: Int) | gap(position: Int, size: Int)
+pub type Refusal =
+  | no_paragraph(position: Int, size: Int)
+  | gap(position: Int, size: Int)
+  | not_in_batch
 
 pub Refusal is Shown {
   fn text(self) -> LogLine {
     match self {
       :no_paragraph(position, size) => "there's no paragraph {position}, as the store has {size}"
       :gap(position, size) => "can't insert at {position}, as the store has only {size}"
+      :not_in_batch => "create, load and batch can't be part of a batch"
     }
   }
 }
 
 pub fn Request.is_edit(self) -> Bool {
   match self {
-    :create | :load | :insert(_, _) | :append(_) | :delete(_) | :recode(_, _) => true
+    :create | :load | :batch | :insert(_, _) | :append(_) | :delete(_) | :recode(_, _) => true
     :size | :get(_) | :list(_) | :count(_, _) | :find(_, _, _) | :top(_, _) | :check => false
   }
 }
@@ -56,7 +61,7 @@ pub fn perform(edit sequence: Sequence, request: Request) -> Text {
   size = sequence.size()
   var answer = ""
   match request {
-    :create | :load => panic("the store is open already")
+    :create | :load | :batch => fail Refusal.not_in_batch
     :insert(position, code) => {
       if position - 1 > size { fail Refusal.gap(position, size) }
       sequence.insert(position - 1, code)
