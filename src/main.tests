@@ -1,5 +1,8 @@
 // These tests run the real main on a simulated machine.
-import server/scenarios { CommandResult, run_command, start_command }
+import server/scenarios {
+  CommandResult, check_all_or_nothing, check_concurrent, read_file_bytes, run_command,
+  start_command, write_file,
+}
 import ./model
 
 // Runs a test's commands on a machine that has a store s, with ten paragraphs.
@@ -165,5 +168,58 @@ test "a batch prints what a plain list would" (lines: List<Line>) with scenarios
   with_store(() => {
     expect run_command("s batch", input: input) == CommandResult { stdout: expected }
     expect_answer("s list", plain.map(code => "{code}\n").join(""))
+  })
+}
+
+// One edit of each kind. The recoding adds layers, and so makes the file grow.
+table Edit | arguments: Str  | input: Str {
+  insert   | "s insert 4 7"  | ""
+  delete   | "s delete 6"    | ""
+  recode   | "s recode 2 40" | ""
+  batch    | "s batch"       | "delete 1\nappend 20\nrecode 3 0\n"
+}
+
+test "after a kill, a power cut or a disk fault, every layer has an edit or none has"
+    with scenarios {
+  chosen = each(Edit.all)
+  with_store(() => {
+    check_all_or_nothing(chosen.arguments, input: chosen.input, reads: ["s list", "s check"])
+  })
+}
+
+test "whatever fails, a store is loaded whole or not at all" with scenarios {
+  with_store(() => check_all_or_nothing("t load", input: "5 0 2", reads: ["t list", "t check"]))
+}
+
+table Concurrent | arguments: Str {
+  insert         | "s insert 1 40"
+  delete         | "s delete 1"
+  list           | "s list"
+}
+
+test "two commands at once act as if one ran after the other" with scenarios {
+  (first, second) = (each(Concurrent.all), each(Concurrent.all))
+  with_store(() => check_concurrent(first.arguments, second.arguments, reads: [
+    "s list", "s check",
+  ]))
+}
+
+test "of two loads at once, just one makes the store" with scenarios {
+  with_store(() => {
+    check_concurrent("t load", "t load", reads: ["t list"], first_input: "1 2", second_input: "9")
+  })
+}
+
+test "damage anywhere in the file is reported" (place: u16, flip: u8) with scenarios {
+  with_store(() => {
+    var bytes = read_file_bytes("s/codes.pages") else panic("the store has no pages")
+    at = Int(place) * 331 % bytes.size
+    bytes[at] ^= max(flip, 1)
+    write_file("s/codes.pages", bytes)
+    for command in ["s list", "s check", "s delete 1"] {
+      expect run_command(command) == failure(3, "page {at / 4096} is damaged")
+    }
+
+    expect read_file_bytes("s/codes.pages") == bytes
   })
 }
