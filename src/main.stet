@@ -9,6 +9,9 @@ import ./pager { FolderError }
 import ./requests { Refusal, Request }
 import ./sequence { Code, Sequence }
 
+// Apart from making a store's folder and locking it, only a commit changes anything on disk.
+claim never uses files except [files.read, io.make_folders, io.lock, pager.Pager.commit]
+
 // Keeps a sequence of topic codes in a folder, and counts, locates and ranks topics in any stretch.
 data Options { store: cli.File, request: Request }
 
@@ -54,6 +57,8 @@ fn read_batch() -> List<(Int, Request)> {
 }
 
 fn save(edit sequence: Sequence) {
+  proved require not sequence.is_torn
+
   committed = sequence.commit() catch cause { fail SaveFailed { cause } }
   if committed is :in_journal(why) {
     Log.line("codes: the change is saved, but stays in the journal until the next edit: {why}")
@@ -66,6 +71,10 @@ fn create(folder: Path, take codes: List<Code>) {
 }
 
 fn run_one(folder: Path, request: Request) -> Text {
+  claim Sequence.commit.calls.size <= 1
+  claim if succeeds and request.is_edit() { Sequence.commit returned _ }
+  claim before Sequence.commit(_) { request.is_edit() and requests.perform returned _ }
+
   var sequence = Sequence.open(folder, if request.is_edit() { :editing } else { :reading })
   answer = requests.perform(edit sequence, request)
   if request.is_edit() { save(edit sequence) }
@@ -74,6 +83,15 @@ fn run_one(folder: Path, request: Request) -> Text {
 
 // Each query's answer takes one line, so that a caller can tell which is which.
 fn run_batch(folder: Path, batch: [(Int, Request)]) -> Text {
+  claim Sequence.commit.calls.size <= 1
+  claim if succeeds and batch.any(((_, request)) => request.is_edit()) {
+    Sequence.commit returned _
+  }
+
+  claim before Sequence.commit(_) {
+    requests.perform.calls.size == batch.size and requests.perform never failed
+  }
+
   has_edits = batch.any(((_, request)) => request.is_edit())
   var sequence = Sequence.open(folder, if has_edits { :editing } else { :reading }), answers = ""
   for (number, request) in batch {

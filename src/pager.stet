@@ -127,6 +127,26 @@ pub type Committed = in_place | in_journal(why: io.Error)
 pub fn Pager.commit(edit self) -> Committed {
   require @access is :editing
 
+  // Changes are saved as one entry, and the file of pages isn't touched until that's durable.
+  claim io.save.calls.size <= 1
+  claim if succeeds and not (old @changed.pages).is_empty() { io.save returned _ }
+  claim before io.open_to_write(_, _, _) { io.save returned _ }
+  claim before io.File.resize(_, _) { io.save returned _ }
+  claim before io.File.write_at(_, _, _) { io.save returned _ }
+
+  // The entry stays until the pages have been written without a failure, and then synced.
+  claim before io.remove(_, _) { io.File.sync returned _ and io.File.write_at never failed }
+  claim before io.File.write_at(_, _, _) { io.File.sync never called }
+
+  claim never uses files except [
+    io.save,
+    io.open_to_write,
+    io.File.resize,
+    io.File.write_at,
+    io.File.sync,
+    io.remove,
+  ]
+
   if @changed.pages.is_empty() { return :in_place }
   @put(0, :header(@header))
   entry = @changed.encode()

@@ -58,6 +58,9 @@ const list_piece = 65_536
 
 // Carries out a request on an open store, and returns the lines of its answer. It commits nothing.
 pub fn perform(edit sequence: Sequence, request: Request) -> Text {
+  require not sequence.is_torn
+  claim if succeeds { not sequence.is_torn }
+
   size = sequence.size()
   var answer = ""
   match request {

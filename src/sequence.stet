@@ -49,7 +49,7 @@ pub fn Sequence.open(folder: Path, access: Access) -> Sequence {
 
 // Saves all the edits since the last commit, in every layer, under one journal entry.
 pub fn Sequence.commit(edit self) -> Committed {
-  require not @is_torn
+  proved require not @is_torn
 
   @pager.commit()
 }
@@ -109,6 +109,7 @@ pub fn Sequence.codes(edit self, stretch: Stretch) -> List<Code> {
 
 pub fn Sequence.insert(edit self, at: Int, code: Code) {
   require not @is_torn, 0 <= at <= @size()
+  claim @is_torn == fails
 
   @is_torn = true
   @insert_bits(at, code)
@@ -117,6 +118,7 @@ pub fn Sequence.insert(edit self, at: Int, code: Code) {
 
 pub fn Sequence.delete(edit self, at: Int) {
   require not @is_torn, 0 <= at < @size()
+  claim @is_torn == fails
 
   @is_torn = true
   @remove_bits(at)
@@ -125,6 +127,7 @@ pub fn Sequence.delete(edit self, at: Int) {
 
 pub fn Sequence.recode(edit self, at: Int, code: Code) {
   require not @is_torn, 0 <= at < @size()
+  claim @is_torn == fails
 
   @is_torn = true
   @remove_bits(at)
