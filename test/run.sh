@@ -16,3 +16,7 @@ expect_answer 6 survey find 5 2
 expect_answer "5 3" survey top 1
 expect_answer ok survey check
 "$PROGRAM" --help | grep -q usage
+
+# A pipeline may read and edit the same store.
+"$PROGRAM" survey find 9 1 | sed 's/.*/recode & 5/' | "$PROGRAM" survey batch
+expect_answer "5 4" survey top 1

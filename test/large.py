@@ -1,0 +1,61 @@
+#!/usr/bin/env python3
+# Compares the built program with a plain list, on four million paragraphs. The edits are enough
+# to split and join full-sized pages, and to make the layers' trees taller.
+import collections
+import os
+import random
+import subprocess
+
+rng = random.Random(1)
+
+
+def run(command, lines=()):
+    text = "".join(f"{line}\n" for line in lines)
+    done = subprocess.run(
+        [os.environ["PROGRAM"], "store", command],
+        input=text, stdout=subprocess.PIPE, text=True, check=True,
+    )
+    return done.stdout.splitlines()
+
+
+def draw(count):
+    return rng.choices(range(20), weights=range(20, 0, -1), k=count)
+
+
+def compare(plain):
+    assert run("check") == ["ok"]
+    assert run("list") == [str(code) for code in plain]
+    queries, expected = [], []
+    for _ in range(10):
+        first = rng.randrange(len(plain))
+        stretch = plain[first:first + rng.choice([50, 5000, 500_000, len(plain)])]
+        within = f"--from {first + 1} --to {first + len(stretch)}"
+        code = rng.randrange(21)
+        places = [first + at + 1 for at, each in enumerate(stretch) if each == code]
+        ranking = sorted(collections.Counter(stretch).items(), key=lambda row: (-row[1], row[0]))
+        queries += [f"count {code} {within}", f"find {code} 100 {within}", f"top 5 {within}"]
+        expected += [
+            str(len(places)),
+            str(places[99]) if len(places) >= 100 else "none",
+            ", ".join(f"{code} {count}" for code, count in ranking[:5]),
+        ]
+    assert run("batch", queries) == expected
+
+
+plain = draw(4_000_000)
+run("load", plain)
+compare(plain)
+
+added = draw(400_000)
+edits = [f"insert {1_000_001 + offset} {code}" for offset, code in enumerate(added)]
+plain[1_000_000:1_000_000] = added
+for _ in range(2000):
+    at, code = rng.randrange(len(plain)), rng.randrange(40)
+    edits.append(f"recode {at + 1} {code}")
+    plain[at] = code
+run("batch", edits)
+compare(plain)
+
+run("batch", ["delete 2000001"] * 300_000)
+del plain[2_000_000:2_300_000]
+compare(plain)
