@@ -15,3 +15,20 @@
 5. A query never scans its stretch, and an edit touches only a few pages in each layer.
 6. A damaged page is reported, and is never turned into a wrong answer.
 7. Commands that run at the same time act as if one ran after the other.
+
+## Other rules that a user would notice
+- A position, `--from` or `--to` that names no paragraph is refused, and isn't cut down to fit. An
+  insert may also go just after the last paragraph.
+- `find` counts appearances from the start of the stretch, and prints a position in the whole store.
+- A code that was never used isn't an error: its count is 0.
+- Only `create` and `load` make a store, and they never replace one.
+- A code with more bits than any before it adds layers, which takes time and space in proportion to
+  the store's size. So small codes are cheaper than large ones.
+- Layers are never removed and the file never shrinks, though freed pages are used again. To make a
+  compact copy, pipe `list` into another store's `load`.
+- Queries share a store. An edit waits until it has the store to itself, with no time limit.
+- A command reads all its input before it takes the store, and prints only after it has let go. So
+  its input, its answers and its changed pages have to fit in memory.
+- A batch skips blank lines and anything after a `#`. If a line is refused, it prints no answers.
+- An edit that reached the journal is done, even if the file of pages can't be written. It exits
+  with 0 and a warning, and the next edit finishes the writing.
