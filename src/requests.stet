@@ -61,6 +61,11 @@ pub fn perform(edit sequence: Sequence, request: Request) -> Text {
   require not sequence.is_torn
   claim if succeeds { not sequence.is_torn }
 
+  // Callers only commit what `is_edit` calls an edit, so nothing else may be one.
+  claim if not request.is_edit() {
+    Sequence.insert never called and Sequence.delete never called and Sequence.recode never called
+  }
+
   size = sequence.size()
   var answer = ""
   match request {

@@ -50,6 +50,7 @@ pub fn Sequence.open(folder: Path, access: Access) -> Sequence {
 // Saves all the edits since the last commit, in every layer, under one journal entry.
 pub fn Sequence.commit(edit self) -> Committed {
   proved require not @is_torn
+  claim if succeeds { Pager.commit returned _ }
 
   @pager.commit()
 }
