@@ -51,3 +51,10 @@ test "nonsense with a good checksum doesn't panic" (at: u8, byte: u8) {
     }
   }
 }
+
+// If this fails, the format has changed, and stores that already exist may no longer be readable.
+test "the images are the ones that existing stores have" {
+  expect samples().map(page => encode(1, page).load_le32(0)) == [
+    1522929916, 4237908409, 2043696363, 3078966642, 2175690493, 3495870699, 3210120348, 2749333888,
+  ]
+}

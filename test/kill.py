@@ -10,7 +10,9 @@ codes = [os.environ["PROGRAM"], "store"]
 
 
 def run(command, text=""):
-    done = subprocess.run(codes + [command], input=text, stdout=subprocess.PIPE, text=True, check=True)
+    done = subprocess.run(
+        codes + [command], input=text, stdout=subprocess.PIPE, text=True, check=True
+    )
     return done.stdout.split()
 
 
