@@ -1,6 +1,7 @@
 // These tests run the real main on a simulated machine.
+import crc
 import server/scenarios {
-  CommandResult, check_all_or_nothing, check_concurrent, read_file_bytes, run_command,
+  CommandResult, check_all_or_nothing, check_concurrent, read_file_bytes, remove_file, run_command,
   start_command, write_file,
 }
 import ./model
@@ -85,6 +86,27 @@ test "a refused command says why, and changes nothing" with scenarios {
     }
 
     expect_codes("3 1 4 1 5 9 2 6 5 3")
+  })
+}
+
+test "neither create nor load replaces a store that's only in its journal" with scenarios {
+  with_store(() => {
+    // This is what a kill leaves just after a load has saved its entry.
+    pages = read_file_bytes("s/codes.pages") else panic("the store has no pages")
+    var entry = concat([List.filled(8, u8(0)), pages])
+    entry.put_le32(crc.crc32c(0, entry))
+    write_file("s/codes.journal", entry)
+    remove_file("s/codes.pages")
+
+    for command in ["s create", "s load"] {
+      expect run_command(command, input: "7")
+        == failure(1, "there's already a store in this folder")
+    }
+
+    expect_codes("3 1 4 1 5 9 2 6 5 3")
+    expect_answer("s delete 1", "")
+    expect_codes("1 4 1 5 9 2 6 5 3")
+    expect read_file_bytes("s/codes.journal") is none
   })
 }
 

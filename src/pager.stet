@@ -10,8 +10,8 @@ import ./branch { PageNumber }
 import ./journal { Entry }
 import ./page { Capacity, Damage, Header, Page, page_bytes }
 
-const pages_name = "codes.pages"
-const journal_name = "codes.journal"
+fn pages_path(folder: Path) -> Path { "{folder}/codes.pages" }
+fn journal_path(folder: Path) -> Path { "{folder}/codes.journal" }
 
 // This is 64 MiB. It doesn't limit the size of a store.
 const cached_pages = 16_384
@@ -36,11 +36,14 @@ pub type Pager {
 
 // Begins a store, which exists from its first commit.
 pub fn Pager.create(folder: Path, capacity: Capacity) -> Pager {
+  // Either file is a store. The looks come after the lock, so no other run can make one meanwhile.
+  claim if succeeds { io.exists(pages_path(folder)) returned false }
+  claim if succeeds { io.exists(journal_path(folder)) returned false }
+  claim before io.exists(_) { io.lock(shared: false) returned _ }
+
   io.make_folders(folder)
   lock = io.lock("{folder}/")
-  if io.exists("{folder}/{pages_name}") or io.exists("{folder}/{journal_name}") {
-    fail FolderError.has_store
-  }
+  if io.exists(pages_path(folder)) or io.exists(journal_path(folder)) { fail FolderError.has_store }
 
   changed = Entry { kept_pages: 0, pages: Map() }
   Pager { header: Header { capacity }, folder, access: :editing, lock, file: none, changed }
@@ -150,7 +153,7 @@ pub fn Pager.commit(edit self) -> Committed {
   if @changed.pages.is_empty() { return :in_place }
   @put(0, :header(@header))
   entry = @changed.encode()
-  io.save("{@folder}/{journal_name}", entry)
+  io.save(journal_path(@folder), entry)
 
   // The change is made now. A caller who was told of a failure would make it a second time.
   @write_in_place(entry) catch why { return :in_journal(why) }
@@ -158,7 +161,7 @@ pub fn Pager.commit(edit self) -> Committed {
 }
 
 fn Pager.write_in_place(edit self, entry: [u8]) {
-  file = io.open_to_write("{@folder}/{pages_name}", create: @changed.kept_pages == 0)
+  file = io.open_to_write(pages_path(@folder), create: @changed.kept_pages == 0)
 
   // Blocks that an earlier attempt added and failed to sync can't be trusted until they're cut off.
   file.resize(@changed.kept_pages * page_bytes)
@@ -171,7 +174,7 @@ fn Pager.write_in_place(edit self, entry: [u8]) {
   @changed = Entry { kept_pages: @header.page_count, pages: Map() }
 
   // If a power cut brings the entry back, it only repeats what the file has.
-  io.remove("{@folder}/{journal_name}", durable: false)
+  io.remove(journal_path(@folder), durable: false)
 }
 
 fn Pager.load(self, number: PageNumber) -> Page {
@@ -188,20 +191,20 @@ fn read_page(file: read io.File?, number: PageNumber) -> Page {
 }
 
 fn read_journal(folder: Path) -> Entry? {
-  bytes = io.read("{folder}/{journal_name}") catch io.Error { reason: :missing, .. } { return none }
+  bytes = io.read(journal_path(folder)) catch io.Error { reason: :missing, .. } { return none }
   entry = journal.decode(bytes) else fail Damage.in_journal
   entry
 }
 
 fn open_with_journal(folder: Path, take entry: Entry) -> (Entry, io.File?) {
   if entry.kept_pages == 0 { return (entry, none) }
-  file = io.open("{folder}/{pages_name}")
+  file = io.open(pages_path(folder))
   if file.size() < entry.kept_pages * page_bytes { fail Damage.wrong_file_size }
   (entry, file)
 }
 
 fn open_without_journal(folder: Path) -> (Entry, io.File?) {
-  file = io.open("{folder}/{pages_name}") catch io.Error { reason: :missing, .. } {
+  file = io.open(pages_path(folder)) catch io.Error { reason: :missing, .. } {
     fail FolderError.no_store
   }
 

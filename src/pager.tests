@@ -57,6 +57,20 @@ test "a store is neither made twice nor made by opening it" {
   expect Pager.create("s", Capacity {}) fails FolderError.has_store
 }
 
+test "a store whose first commit only reached the journal isn't made again" {
+  var pager = Pager.create("s", Capacity {})
+  _ = pager.add(marked(10))
+  Disk.resize.answer_next(:failed(:full))
+  expect pager.commit() is :in_journal(_)
+  _ = take pager
+
+  // A kill just after the entry was saved leaves no file of pages at all.
+  io.remove("s/codes.pages")
+  expect Fs.files.keys() == ["s/codes.journal"]
+  expect Pager.create("s", Capacity {}) fails FolderError.has_store
+  expect stored_marks() == [10]
+}
+
 test "a power cut leaves all of a commit or none, and all if it had returned" {
   create_with([10, 20])
   Disk.power_loss_after = each(0..20)
