@@ -119,6 +119,13 @@ fn run(folder: Path, request: Request) -> Text {
 }
 
 fn main() -> u8 {
+  // These spell out README's exit codes, so that a slip in the constants above can't hide.
+  // A caller who is told that a request was refused can be sure that nothing was changed.
+  claim if result == 1 or result == 2 { pager.Pager.commit never called }
+  claim if run failed _ { result == 1 or result == 3 }
+  claim if run returned _ and io.write_stdout never failed { result == 0 }
+  claim if io.write_stdout failed _ { result == 4 or result == 141 }
+
   options = cli.read<Options>("codes") catch e { return cli.report(e) }
   answer = run(options.store.path(), options.request) catch e {
     return match e {

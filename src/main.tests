@@ -1,8 +1,8 @@
 // These tests run the real main on a simulated machine.
 import crc
 import server/scenarios {
-  CommandResult, check_all_or_nothing, check_concurrent, read_file_bytes, remove_file, run_command,
-  start_command, write_file,
+  CommandResult, check_all_or_nothing, check_concurrent, power_loss, read_file_bytes, remove_file,
+  run_command, set_disk_fault, start_command, write_file,
 }
 import ./model
 
@@ -115,6 +115,42 @@ test "a reader that goes away ends the tool with 141" with scenarios {
     process = start_command("s list")
     process.close_output()
     expect process.wait_for_exit(1m) == 141
+  })
+}
+
+test "output that's lost after the work was done ends the tool with 4" with scenarios {
+  with_store(() => {
+    Stdout.write_unbuffered.answer_next(:failed(:full))
+    result = run_command("s batch", input: "append 8\nsize\n")
+    expect result.exit_code == 4
+    expect result.stderr.starts_with("codes: the work is done, but its output was lost: ")
+    expect_codes("3 1 4 1 5 9 2 6 5 3 8")
+  })
+}
+
+test "a save that fails ends the tool with 3, and doesn't count as a refusal" with scenarios {
+  with_store(() => {
+    set_disk_fault(:full)
+    result = run_command("s delete 1")
+    expect result.exit_code == 3
+    expect result.stderr.starts_with("codes: the change may not have been saved: ")
+    set_disk_fault(:ok)
+    expect_codes("3 1 4 1 5 9 2 6 5 3")
+  })
+}
+
+test "an edit that only reached the journal is done, with a warning" with scenarios {
+  with_store(() => {
+    set_disk_fault(:error_after(2))  // Saving the entry syncs it and its folder.
+    result = run_command("s delete 1")
+    expect result.exit_code == 0
+    expect result.stderr.starts_with("codes: the change is saved, but stays in the journal")
+    set_disk_fault(:ok)
+    power_loss()
+    expect_codes("1 4 1 5 9 2 6 5 3")
+    expect_answer("s delete 1", "")
+    expect read_file_bytes("s/codes.journal") is none
+    expect_codes("4 1 5 9 2 6 5 3")
   })
 }
 

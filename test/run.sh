@@ -20,3 +20,12 @@ expect_answer ok survey check
 # A pipeline may read and edit the same store.
 "$PROGRAM" survey find 9 1 | sed 's/.*/recode & 5/' | "$PROGRAM" survey batch
 expect_answer "5 4" survey top 1
+
+# If only the output is lost, the exit code says that the work was done, so it isn't repeated.
+if [ -w /dev/full ]; then
+  status=0
+  printf 'append 8\nsize\n' | "$PROGRAM" survey batch > /dev/full 2> complaint || status=$?
+  [ "$status" = 4 ] || { echo "lost output: expected exit code 4, but got $status"; exit 1; }
+  grep -q "the work is done, but its output was lost" complaint
+  expect_answer 8 survey get 12
+fi
