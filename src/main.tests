@@ -1,10 +1,11 @@
 // These tests run the real main on a simulated machine.
 import crc
 import server/scenarios {
-  CommandResult, check_all_or_nothing, check_concurrent, power_loss, read_file_bytes, remove_file,
-  run_command, set_disk_fault, start_command, write_file,
+  CommandResult, check_all_or_nothing, check_concurrent, main_host, power_loss, read_file_bytes,
+  remove_file, run_command, set_disk_fault, start_command, write_file,
 }
 import ./model
+import ./page { Capacity }
 
 // Runs a test's commands on a machine that has a store s, with ten paragraphs.
 fn with_store(scene: fn()) {
@@ -279,5 +280,74 @@ test "damage anywhere in the file is reported" (place: u16, flip: u8) with scena
     }
 
     expect read_file_bytes("s/codes.pages") == bytes
+  })
+}
+
+// Runs a test's commands on a store s that's far larger than what any of them should touch. Each
+// of its 4 layers has 358 leaves below two levels of branches, so a path through them all is 12
+// pages. Topic 0 has nearly half of the paragraphs.
+fn with_deep_store(scene: fn()) {
+  scenarios.run(main, autostart: false, () => {
+    main_host().run_function(() => {
+      codes = List.filled_by(20_000, at => Code(if at % 5 < 2 { 0 } else { at * 7 % 16 }))
+      _ = Sequence.create("s", codes, Capacity { leaf_bits: 64, children: 32 }).commit()
+    })
+
+    scene()
+  })
+}
+
+const path_pages = 4 * 3
+
+// Runs a command, and returns how many pages it read and how many it wrote, to any file.
+fn pages_touched(command: Str, input: Str = "") -> (Int, Int) {
+  (reads, writes) = (Disk.read_at.calls.size, Disk.write_at.calls.size)
+  expect run_command("s {command}", input: input).exit_code == 0
+  bytes_read =
+    Disk.read_at.calls[reads..].sum(call => if call.result is some(:ok(n)) { n } else { 0 })
+  bytes_written = Disk.write_at.calls[writes..].sum(call => call.args.data.size)
+  (bytes_read / 4096, bytes_written / 4096)
+}
+
+test "a query reads a few paths of pages, however long its stretch" with scenarios {
+  with_deep_store(() => {
+    // A stretch has two ends, and a find then follows a third path back up.
+    for (command, paths) in [
+      ("size", 0),
+      ("get 9000", 1),
+      ("list --from 9000 --to 9003", 2),
+      ("count 5", 2),
+      ("count 5 --from 100 --to 19900", 2),
+      ("find 5 300", 3),
+      ("find 5 300 --from 100 --to 19900", 3),
+      ("find 5 20000", 2),
+      ("top 1", 2),
+      ("top 1 --from 100 --to 19900", 2),
+    ] {
+      for (reads, writes) in [pages_touched(command), pages_touched("batch", command)] {
+        expect 0 < reads <= 1 + paths * path_pages and writes == 0
+      }
+    }
+  })
+}
+
+test "an edit reads and writes one path of pages in each layer" with scenarios {
+  with_deep_store(() => {
+    // A recoding takes the old code out along one path, and puts the new one in along another.
+    for (command, paths) in [
+      ("insert 9000 5", 1),
+      ("append 9", 1),
+      ("delete 1", 1),
+      ("delete 15000", 1),
+      ("recode 7000 11", 2),
+    ] {
+      for (reads, writes) in [pages_touched(command), pages_touched("batch", command)] {
+        expect 0 < reads <= 1 + paths * path_pages
+
+        // Each page is written twice, to the journal and then in place. The extra one is the
+        // header.
+        expect 2 * (1 + path_pages) <= writes <= 2 * (1 + paths * path_pages)
+      }
+    }
   })
 }

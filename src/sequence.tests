@@ -128,6 +128,29 @@ test "an edit writes one path of pages in each layer, under one journal entry" {
   expect io.read("s/codes.journal").size / 4096 == 4 * 3 + 1
 }
 
+// Commits, and returns the number of pages that were written in place.
+fn Sequence.pages_committed(edit self) -> Int {
+  writes = Disk.write_at.calls.size
+  expect @commit() is :in_place
+  Disk.write_at.calls[writes..].count(call => call.args.data.size == 4096)
+}
+
+test "an edit that splits or joins pages still writes only a few in each layer" {
+  // Each of the 2 layers has 358 leaves, and is 5 pages deep.
+  var sequence = created(List.filled_by(2500, at => at % 4), Capacity { leaf_bits: 8, children: 8 })
+  _ = sequence.commit()
+  var written = List<Int>()
+  for step in 0..200 {
+    if step < 60 { sequence.insert(1000, 3) } else { sequence.delete(500) }
+    written.push(sequence.pages_committed())
+  }
+
+  // At each level an edit changes the page on its path, and at most one beside it.
+  expect written.min() == 1 + 2 * 5
+  expect written.any(pages => pages > 1 + 2 * 6)
+  expect written.all(pages => pages <= 1 + 2 * 5 * 2)
+}
+
 // These split some pages, join others and add a layer.
 fn make_edits() {
   var sequence = Sequence.open("s", :editing)
