@@ -14,7 +14,7 @@ fn pages_path(folder: Path) -> Path { "{folder}/codes.pages" }
 fn journal_path(folder: Path) -> Path { "{folder}/codes.journal" }
 
 // This is 64 MiB. It doesn't limit the size of a store.
-const cached_pages = 16_384
+pub const usual_cache_size = 16_384
 
 pub type Access = reading | editing
 
@@ -31,7 +31,7 @@ pub type Pager {
   lock: io.Lock,
   file: io.File?,  // none if the file has no pages that count yet
   changed: Entry,
-  cache: Lru<PageNumber, Page> = Lru.new(cached_pages, cached_pages),  // never has a changed page
+  cache: Lru<PageNumber, Page> = cache_of(usual_cache_size),  // never has a changed page
 }
 
 // Begins a store, which exists from its first commit.
@@ -49,7 +49,8 @@ pub fn Pager.create(folder: Path, capacity: Capacity) -> Pager {
   Pager { header: Header { capacity }, folder, access: :editing, lock, file: none, changed }
 }
 
-pub fn Pager.open(folder: Path, access: Access) -> Pager {
+// `cache_size` is the most unchanged pages that it keeps in memory.
+pub fn Pager.open(folder: Path, access: Access, cache_size: Int = usual_cache_size) -> Pager {
   lock = io.lock("{folder}/", shared: access is :reading) catch io.Error { reason: :missing, .. } {
     fail FolderError.no_store
   }
@@ -69,7 +70,7 @@ pub fn Pager.open(folder: Path, access: Access) -> Pager {
     fail Damage.wrong_file_size
   }
 
-  Pager { header, folder, access, lock, file, changed }
+  Pager { header, folder, access, lock, file, changed, cache: cache_of(cache_size) }
 }
 
 // Returns the page for reading only. An edit has to go through `change`, or it won't be saved.
@@ -181,6 +182,8 @@ fn Pager.load(self, number: PageNumber) -> Page {
   if number >= @changed.kept_pages { fail Damage.in_page(number) }
   read_page(@file, number)
 }
+
+fn cache_of(size: Int) -> Lru<PageNumber, Page> { Lru.new(size, size) }
 
 fn read_page(file: read io.File?, number: PageNumber) -> Page {
   opened = file else fail Damage.in_page(number)

@@ -42,6 +42,36 @@ test "only committed changes are stored" {
   expect Fs.files.keys() == ["s/codes.pages"]
 }
 
+test "a page that was dropped from the cache is read again, and no other is" {
+  create_with([10, 20, 30])
+  var pager = Pager.open("s", :reading, cache_size: 2)
+  for (number, reads) in [(1, 1), (2, 1), (1, 0), (3, 1), (1, 0), (2, 1), (3, 1), (1, 1)] {
+    earlier = Disk.read_at.calls.size
+    expect pager.page(number) == marked(number * 10)
+    expect Disk.read_at.calls.size - earlier == reads
+  }
+}
+
+test "a changed page outlasts the cache, and its old contents never come back" {
+  create_with([10, 20, 30])
+  var pager = Pager.open("s", :editing, cache_size: each(1, 2, 9))
+  for mark in [11, 12] {
+    if edit pager.change(1) is :node(:leaf(leaf)) { leaf.insert(0, true) }
+    for number in [2, 3, 2] { expect pager.page(number) == marked(number * 10) }
+    expect pager.page(1) == marked(mark)
+    expect pager.commit() is :in_place
+    expect pager.page(1) == marked(mark)
+  }
+}
+
+test "a page that's damaged after it left the cache is reported when it's read again" {
+  create_with([10, 20])
+  var pager = Pager.open("s", :reading, cache_size: 1)
+  for number in [1, 2] { expect pager.page(number) == marked(number * 10) }
+  io.open_to_write("s/codes.pages").write_at(4096 + 20, "x")
+  expect pager.page(1) fails Damage.in_page(1)
+}
+
 test "freed pages are used again before the file grows" {
   create_with([10, 20, 30])
   var pager = Pager.open("s", :editing)

@@ -8,7 +8,7 @@
 import ./branch { Link, Tally }
 import ./layer
 import ./page { Capacity, Damage }
-import ./pager { Access, Committed, Pager }
+import ./pager { Access, Committed, Pager, usual_cache_size }
 
 pub type Code = Int where it >= 0
 
@@ -37,8 +37,8 @@ pub fn Sequence.create(
   Sequence { pager }
 }
 
-pub fn Sequence.open(folder: Path, access: Access) -> Sequence {
-  pager = Pager.open(folder, access)
+pub fn Sequence.open(folder: Path, access: Access, cache_size: Int = usual_cache_size) -> Sequence {
+  pager = Pager.open(folder, access, cache_size)
   roots = pager.header.roots
   if roots.is_empty() or roots.any(root => root.tally.size != roots[0].tally.size) {
     fail Damage.in_page(0)

@@ -69,11 +69,23 @@ test "a query reads a few pages of each layer, however long its stretch" {
 type Step = insert(Codebook) | insert_run | delete | delete_run | recode(Codebook) | save | abandon
 type Steps = List<Step> where it.size <= 24
 
-test "edits, commits and restarts agree with a plain list" (steps: Steps, size: u8, seed: u64) {
+// With the small ones, pages are dropped from the cache in the middle of an edit or a query.
+table Cache | size: Int {
+  usual     | usual_cache_size
+  one_page  | 1
+  few_pages | 5
+}
+
+test "edits, commits and restarts agree with a plain list" (
+  steps: Steps,
+  size: u8,
+  seed: u64,
+  cache: Cache,
+) {
   var rng = random.new(seed)
   var plain = Codebook.few.draw_list(Int(size) / 4, edit rng)
-  var saved = copy plain, sequence = created(plain)
-  _ = sequence.commit()
+  _ = created(plain).commit()
+  var saved = copy plain, sequence = Sequence.open("s", :editing, cache.size)
 
   for step in steps {
     at = rng.below(plain.size + 1)
@@ -103,7 +115,7 @@ test "edits, commits and restarts agree with a plain list" (steps: Steps, size: 
       }
       :abandon => {
         _ = take sequence
-        sequence = Sequence.open("s", :editing)
+        sequence = Sequence.open("s", :editing, cache.size)
         plain = copy saved
       }
     }
