@@ -40,8 +40,20 @@ pub fn Node.tally(self) -> Tally {
   }
 }
 
+// Whether two nodes have just the bits or the children of a third, in the same order.
+pub spec fn is_split_into(whole: Node, first: Node, second: Node) -> Bool {
+  match whole {
+    :leaf(all) => first is :leaf(a) and second is :leaf(b) and all.bits() == a.bits() + b.bits()
+    :branch(all) =>
+      first is :branch(a) and second is :branch(b) and all.shares() == a.shares() + b.shares()
+  }
+}
+
 // Returns none if the two are of different kinds.
 pub fn Node.joined(self, next: Node) -> Node? {
+  claim (result is none) == ((self is :leaf(_)) != (next is :leaf(_)))
+  claim if result is some(whole) { is_split_into(whole, self, next) }
+
   if self is :leaf(first) and next is :leaf(second) { return :leaf(first.joined(second)) }
   if self is :branch(first) and next is :branch(second) {
     return :branch(Branch.of(first.links() + second.links()))
@@ -51,6 +63,8 @@ pub fn Node.joined(self, next: Node) -> Node? {
 }
 
 pub fn Node.halves(self) -> (Node, Node) {
+  claim is_split_into(self, result.0, result.1)
+
   match self {
     :leaf(leaf) => {
       (first, second) = leaf.halves()
