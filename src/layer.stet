@@ -1,10 +1,45 @@
 // One layer: a sequence of bits, kept as a B+ tree of pages and known by the link to its root.
 // Each operation follows one path from the root, guided by the pages' running counts.
+part proofs/layer
+
 import io
 import ./branch { Branch, Link, PageNumber, Tally }
 import ./leaf { Leaf }
-import ./page { Capacity, Damage, Node }
-import ./pager { Pager }
+import ./page { Capacity, Damage, Node, Page }
+import ./pager { Pager, has_only_read, reads_from }
+import ./plain { is_appearance }
+
+// Whether these pages hold a layer that has this root and these bits.
+pub spec fn is_layer(pages: [Page], root: Link, bits: [Bool]) -> Bool {
+  is_tally_of(root.tally, bits) and is_tree(pages, root.page, bits)
+}
+
+pub spec fn is_tally_of(tally: Tally, bits: [Bool]) -> Bool {
+  tally.size == bits.size and tally.ones == bits.count_of(true)
+}
+
+// Whether a page is a leaf with these bits, or a branch whose children have them between them, and
+// whose running counts are right.
+spec fn is_tree(pages: [Page], number: Int, bits: [Bool]) -> Bool {
+  opaque
+
+  decreases bits.size
+
+  some(:node(node)) = pages.get(number) else return false
+  match node {
+    :leaf(leaf) => leaf.bits() == bits
+    :branch(branch) => branch.children.size > 0
+      and branch.size_before(branch.children.size) == bits.size
+      and every index, child in branch.children {
+        from = branch.size_before(index)
+        to = child.through.size
+        0 <= from < to <= bits.size
+          and to - from < bits.size
+          and child.through.ones == bits[..to].count_of(true)
+          and is_tree(pages, child.page, bits[from..to])
+      }
+  }
+}
 
 // Stores a new layer whose bit at each position is `bit_at(position)`.
 pub fn build(edit pager: Pager, size: Size, bit_at: fn(Int) -> Bool) -> Link {
@@ -35,6 +70,15 @@ fn shares(total: Size, capacity: Int) -> List<(Int, Int)> {
 
 // Counts the bits before a position, which may be the layer's end.
 pub fn tally_before(edit pager: Pager, root: Link, at: Int) -> Tally {
+  claim if succeeds { has_only_read(old pager, pager) }
+  claim every pages: List<Page> {
+    every plain: List<Bool> {
+      if succeeds and reads_from(old pager, pages) and is_layer(pages, root, plain) {
+        0 <= at <= plain.size and is_tally_of(result, plain[..at])
+      }
+    }
+  }
+
   with_leaf(edit pager, root, at, (leaf, before) => {
     Tally { size: at, ones: before.ones + leaf.ones_before(at - before.size) }
   })
@@ -42,11 +86,38 @@ pub fn tally_before(edit pager: Pager, root: Link, at: Int) -> Tally {
 
 // Returns the bits in `from..to`.
 pub fn bits(edit pager: Pager, root: Link, from: Int, to: Int) -> List<Bool> {
+  claim if succeeds { has_only_read(old pager, pager) }
+  claim every pages: List<Page> {
+    every plain: List<Bool> {
+      if succeeds and reads_from(old pager, pages) and is_layer(pages, root, plain) {
+        if 0 <= from <= to <= plain.size { result == plain[from..to] }
+      }
+    }
+  }
+
   var found = List<Bool>()
   while from + found.size < to {
+    invariant has_only_read(old pager, pager) and (from > to or from + found.size <= to)
+    invariant every pages: List<Page> {
+      every plain: List<Bool> {
+        if reads_from(old pager, pages)
+            and is_layer(pages, root, plain)
+            and 0 <= from <= to <= plain.size {
+          found == plain[from..from + found.size]
+        }
+      }
+    }
+
     next = from + found.size
     with_leaf(edit pager, root, next, (leaf, before) => {
-      for at in next - before.size..min(to - before.size, leaf.size) { found.push(leaf.bit(at)) }
+      spec earlier = found
+      for at in next - before.size..min(to - before.size, leaf.size) {
+        invariant found
+          == earlier
+            + range_list(next - before.size, at).map(each => leaf.bits().get(each) else false)
+
+        found.push(leaf.bit(at))
+      }
     })
   }
 
@@ -56,13 +127,35 @@ pub fn bits(edit pager: Pager, root: Link, from: Int, to: Int) -> List<Bool> {
 // Returns the position of the `bit` that has `skipped` others like it before it.
 pub fn find(edit pager: Pager, root: Link, bit: Bool, skipped: Int) -> Int {
   require 0 <= skipped < root.tally.count(bit)
+  claim if succeeds { has_only_read(old pager, pager) }
+  claim every pages: List<Page> {
+    every plain: List<Bool> {
+      if succeeds and reads_from(old pager, pages) and is_layer(pages, root, plain) {
+        is_appearance(plain, bit, skipped, result)
+      }
+    }
+  }
 
   var link = root, before = Tally {}
   loop {
+    invariant has_only_read(old pager, pager) and is_on_path(old pager, root, link, before)
+    invariant every pages: List<Page> {
+      every plain: List<Bool> {
+        if reads_from(old pager, pages) and is_layer(pages, root, plain) {
+          0 <= skipped - before.count(bit) < link.tally.count(bit)
+        }
+      }
+    }
+
     left = skipped - before.count(bit)
     match follow(edit pager, link) {
-      :leaf(leaf) => return before.size + leaf.find(bit, left)
+      :leaf(leaf) => {
+        at = leaf.find(bit, left)
+        prove has_reached_leaf(old pager, root, link, before, leaf, at)
+        return before.size + at
+      }
       :branch(branch) => {
+        prove has_reached_branch(old pager, root, link, before, branch)
         index = branch.child_with(bit, left)
         before = before.plus(branch.before(index))
         link = branch.link(index)
@@ -120,12 +213,19 @@ pub fn check(edit pager: Pager, root: Link) -> List<PageNumber> {
 // Calls `visit` with the leaf that holds a position, and the total of the leaves before it.
 fn with_leaf<T: Owned>(edit pager: Pager, root: Link, at: Int, visit: fn(Leaf, Tally) -> T) -> T {
   require 0 <= at <= root.tally.size
+  claim if succeeds { has_only_read(old pager, pager) }
 
   var link = root, before = Tally {}
   loop {
+    invariant has_only_read(old pager, pager) and is_on_path(old pager, root, link, before)
+
     match follow(edit pager, link) {
-      :leaf(leaf) => return visit(leaf, before)
+      :leaf(leaf) => {
+        prove has_reached_leaf(old pager, root, link, before, leaf, at - before.size)
+        return visit(leaf, before)
+      }
       :branch(branch) => {
+        prove has_reached_branch(old pager, root, link, before, branch)
         index = branch.child_at(at - before.size)
         before = before.plus(branch.before(index))
         link = branch.link(index)

@@ -31,7 +31,32 @@ pub type Pager {
   lock: io.Lock,
   file: io.File?,  // none if the file has no pages that count yet
   changed: Entry,
-  cache: Lru<PageNumber, Page> = cache_of(usual_cache_size),  // never has a changed page
+  cache: Lru<PageNumber, Page> = cache_of(usual_cache_size),
+}
+  claim lru.is_well_formed(@cache)
+
+  // The cache never has a changed page, whose old contents would come back after the commit.
+  claim every entry in @cache.entries { not @changed.pages.has(entry.key) }
+
+// A proof can't know what a disk holds. So the claims about queries are about any list of pages
+// that agrees with those in memory when the query starts, and with each that it then reads.
+pub spec fn Pager.agrees_with(self, pages: [Page]) -> Bool {
+  (every number, held in @changed.pages { number < pages.size and pages[number] == held })
+    and every entry in @cache.entries { entry.key < pages.size and pages[entry.key] == entry.value }
+}
+
+pub spec fn reads_from(start: Pager, pages: [Page]) -> Bool {
+  start.agrees_with(pages)
+    and every Pager.load(_, number) returned found {
+      number < pages.size and pages[number] == found
+    }
+}
+
+// Whether nothing has been changed, and the cache has only gained pages that were read.
+pub spec fn has_only_read(start: Pager, now: Pager) -> Bool {
+  now.header == start.header and every pages: List<Page> {
+    if reads_from(start, pages) { now.agrees_with(pages) }
+  }
 }
 
 // Begins a store, which exists from its first commit.
@@ -76,9 +101,8 @@ pub fn Pager.open(folder: Path, access: Access, cache_size: Int = usual_cache_si
 // Returns the page for reading only. An edit has to go through `change`, or it won't be saved.
 pub fn Pager.page(edit self, number: PageNumber) -> edit Page fails Damage | io.Error {
   if edit @changed.pages.get(number) is some(found) { return found }
-  if @cache.find_index(number) is some(index) { return @cache.value(index) }
-  _ = @cache.put(number, @load(number), 1)
-  @cache.lookup(number) else panic("the cache dropped its newest page")
+  index = @cached_index(number)
+  @cache.value(index)
 }
 
 // Returns the page for editing, and makes it part of the next commit.
@@ -176,6 +200,23 @@ fn Pager.write_in_place(edit self, entry: [u8]) {
 
   // If a power cut brings the entry back, it only repeats what the file has.
   io.remove(journal_path(@folder), durable: false)
+}
+
+// Returns where the cache has an unchanged page, which is read first if it isn't there.
+fn Pager.cached_index(edit self, number: PageNumber) -> Int {
+  proved require not @changed.pages.has(number)
+  claim identical(@changed, old @changed) and @header == old @header
+  claim if succeeds {
+    0 <= result < @cache.entries.size and @cache.entries[result].key == number
+  }
+
+  claim if succeeds { has_only_read(old self, self) }
+
+  proof lru.index_of_key_is_valid(@cache, number)
+  if @cache.find_index(number) is some(index) { return index }
+  _ = @cache.put(number, @load(number), 1)
+  proof lru.index_of_key_is_valid(@cache, number)
+  @cache.find_index(number) else panic("the cache dropped its newest page")
 }
 
 fn Pager.load(self, number: PageNumber) -> Page {
