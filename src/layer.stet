@@ -7,7 +7,7 @@ import ./branch { Branch, Link, PageNumber, Tally }
 import ./leaf { Leaf }
 import ./page { Capacity, Damage, Node, Page }
 import ./pager { Pager, has_only_read, reads_from }
-import ./plain { is_appearance }
+import ./plain { is_appearance, zeros_are_the_rest }
 
 // Whether these pages hold a layer that has this root and these bits.
 pub spec fn is_layer(pages: [Page], root: Link, bits: [Bool]) -> Bool {
@@ -70,7 +70,7 @@ fn shares(total: Size, capacity: Int) -> List<(Int, Int)> {
 
 // Counts the bits before a position, which may be the layer's end.
 pub fn tally_before(edit pager: Pager, root: Link, at: Int) -> Tally {
-  claim if succeeds { has_only_read(old pager, pager) }
+  claim if succeeds { has_only_read(old pager, pager) and result.size == at }
   claim every pages: List<Page> {
     every plain: List<Bool> {
       if succeeds and reads_from(old pager, pages) and is_layer(pages, root, plain) {

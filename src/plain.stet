@@ -5,3 +5,35 @@
 pub spec fn is_appearance<T: Exact>(items: [T], item: T, skipped: Int, at: Int) -> Bool {
   0 <= at < items.size and identical(items[at], item) and items[..at].count_of(item) == skipped
 }
+
+pub proof fn zeros_are_the_rest(bits: [Bool]) {
+  claim bits.count_of(false) == bits.size - bits.count_of(true)
+}
+
+pub proof fn count_of_run(codes: [Int], code: Int) {
+  require every each in codes { each == code }
+  claim codes.count_of(code) == codes.size
+}
+
+pub proof fn appearance_in_stretch(
+  codes: [Int],
+  code: Int,
+  skipped: Int,
+  from: Int,
+  to: Int,
+  at: Int,
+) {
+  require 0 <= from <= to <= codes.size, 0 <= skipped < codes[from..to].count_of(code)
+  require is_appearance(codes, code, codes[..from].count_of(code) + skipped, at)
+  claim is_appearance(codes[from..to], code, skipped, at - from)
+
+  prove codes[..to] == codes[..from] + codes[from..to]
+
+  if at < from {
+    prove codes[..from] == codes[..at] + [code] + codes[at + 1..from]
+  }
+
+  if at >= to { prove codes[..at] == codes[..to] + codes[to..at] }
+  prove from <= at < to
+  prove codes[..at] == codes[..from] + codes[from..to][..at - from]
+}

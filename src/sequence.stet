@@ -5,10 +5,14 @@
 // first, then those with a one, each in the order that they had. (This layout of the tree is known
 // as a wavelet matrix.) So the paragraphs of a stretch whose codes begin with the same bits are
 // next to each other in the layer below those bits, and two counts in each layer lead to them.
+part proofs/sequence
+
 import ./branch { Link, Tally }
-import ./layer
-import ./page { Capacity, Damage }
-import ./pager { Access, Committed, Pager, usual_cache_size }
+import ./layer { is_layer }
+import ./matrix { below, bit_at, having, layer_at, order_at, starting_with }
+import ./page { Capacity, Damage, Page, max_layers }
+import ./pager { Access, Committed, Pager, has_only_read, reads_from, usual_cache_size }
+import ./plain { is_appearance }
 
 pub type Code = Int where it >= 0
 
@@ -20,6 +24,49 @@ pub fn Stretch.size(self) -> Int { @to - @from }
 // An edit that fails partway, as when a page can't be read, leaves the sequence torn: in memory,
 // some layers have the edit and others don't. Then it can only be dropped, and opened again.
 pub type Sequence { pager: Pager, pub readonly is_torn: Bool = false }
+
+// The claims about a query cover any pages that agree with those that it reads, and any plain list
+// of codes whose layers those pages hold.
+pub data Contents { pages: List<Page>, codes: List<Int> }
+
+pub spec fn Sequence.holds(self, store: Contents) -> Bool {
+  reads_from(@pager, store.pages) and is_store(store.pages, @pager.header.roots, store.codes)
+}
+
+pub spec fn is_store(pages: [Page], roots: [Link], codes: [Int]) -> Bool {
+  1 <= roots.size <= max_layers
+    and (every code in codes { code >= 0 and code >> roots.size == 0 })
+    and every depth, root in roots { is_layer(pages, root, layer_at(codes, roots.size, depth)) }
+}
+
+pub spec fn Sequence.is_same_as(self, start: Sequence) -> Bool {
+  has_only_read(start.pager, @pager) and @is_torn == start.is_torn
+}
+
+// Whether `next` is where the paragraphs of a stretch that have `bit` go in the next layer.
+pub spec fn is_below(bits: [Bool], bit: Bool, stretch: Stretch, next: Stretch) -> Bool {
+  stretch.to <= bits.size
+    and next.from == below(bits, bit, stretch.from)
+    and next.to == below(bits, bit, stretch.to)
+}
+
+// Whether `place`, in the layer at `depth`, has just those codes of a stretch that start with
+// `prefix`.
+pub spec fn is_group(
+  codes: [Int],
+  layers: Int,
+  stretch: Stretch,
+  depth: Int,
+  prefix: Int,
+  place: Stretch,
+) -> Bool {
+  0 <= depth <= layers <= max_layers
+    and stretch.to <= codes.size
+    and place.to <= codes.size
+    and (every code in codes { code >= 0 })
+    and order_at(codes, layers, depth)[place.from..place.to]
+      == starting_with(codes[stretch.from..stretch.to], prefix, layers - depth)
+}
 
 // Begins a store with these codes. It exists from the first commit.
 pub fn Sequence.create(
@@ -81,6 +128,12 @@ pub fn Sequence.layer_count(self) -> Int { @pager.header.roots.size }
 
 pub fn Sequence.count(edit self, code: Code, stretch: Stretch) -> Int {
   require not @is_torn, stretch.to <= @size()
+  claim if succeeds { @is_same_as(old self) }
+  claim every store: Contents {
+    if succeeds and (old self).holds(store) {
+      result == store.codes[stretch.from..stretch.to].count_of(code)
+    }
+  }
 
   @narrow(code, stretch).size()
 }
@@ -88,15 +141,58 @@ pub fn Sequence.count(edit self, code: Code, stretch: Stretch) -> Int {
 // Returns the position of the appearance that has `skipped` others before it in the stretch.
 pub fn Sequence.find(edit self, code: Code, skipped: Int, stretch: Stretch) -> Int? {
   require not @is_torn, skipped >= 0, stretch.to <= @size()
+  claim if succeeds { @is_same_as(old self) }
+  claim every store: Contents {
+    if succeeds and (old self).holds(store) {
+      codes = store.codes[stretch.from..stretch.to]
+      match result {
+        some(at) => is_appearance(codes, code, skipped, at - stretch.from)
+        none => codes.count_of(code) <= skipped
+      }
+    }
+  }
 
   appearances = @narrow(code, stretch)
   if skipped >= appearances.size() { return none }
 
   var at = appearances.from + skipped
+  spec layers = @layer_count()
+  prove every store: Contents {
+    if (old self).holds(store) {
+      is_sought(store.codes, layers, layers, code, skipped, stretch, at)
+    }
+  } by {
+    sought_at_bottom(store.codes, layers, code, skipped, stretch, appearances)
+  }
+
   for depth in reverse 0..@layer_count() {
+    invariant @is_same_as(old self)
+    invariant every store: Contents {
+      if (old self).holds(store) {
+        is_sought(store.codes, layers, depth, code, skipped, stretch, at)
+      }
+    }
+
     root = @root(depth)
     bit = @bit_of(code, depth)
+    spec next = at
     at = layer.find(edit @pager, root, bit, at - start_below(root, bit))
+    prove every store: Contents {
+      if (old self).holds(store) {
+        is_appearance(layer_at(store.codes, layers, depth), bit, next - start_below(root, bit), at)
+          and is_sought(store.codes, layers, depth, code, skipped, stretch, at)
+      }
+    } by {
+      sought_above(store.codes, layers, depth, code, skipped, stretch, root, next, at)
+    }
+  }
+
+  prove every store: Contents {
+    if (old self).holds(store) {
+      is_appearance(store.codes[stretch.from..stretch.to], code, skipped, at - stretch.from)
+    }
+  } by {
+    sought_at_top(store.codes, layers, code, skipped, stretch, at)
   }
 
   at
@@ -139,10 +235,31 @@ pub fn Sequence.recode(edit self, at: Int, code: Code) {
 // Returns where a stretch of one layer goes in the next: the part with zeros, and that with ones.
 pub fn Sequence.divide(edit self, depth: Int, stretch: Stretch) -> (Stretch, Stretch) {
   require not @is_torn
+  claim if succeeds {
+    @is_same_as(old self) and result.0.size() + result.1.size() == stretch.size()
+  }
+
+  claim every store: Contents {
+    if succeeds and (old self).holds(store) {
+      bits = layer_at(store.codes, @layer_count(), depth)
+      0 <= depth < @layer_count()
+        and is_below(bits, false, stretch, result.0)
+        and is_below(bits, true, stretch, result.1)
+    }
+  }
 
   root = @root(depth)
   from = layer.tally_before(edit @pager, root, stretch.from)
   to = layer.tally_before(edit @pager, root, stretch.to)
+  prove every store: Contents {
+    if (old self).holds(store) {
+      bits = layer_at(store.codes, @layer_count(), depth)
+      is_layer(store.pages, root, bits)
+        and leads_below(bits, root, from)
+        and leads_below(bits, root, to)
+    }
+  }
+
   (
     Stretch { from: position_below(root, false, from), to: position_below(root, false, to) },
     Stretch { from: position_below(root, true, from), to: position_below(root, true, to) },
@@ -179,13 +296,51 @@ fn Sequence.remove_bits(edit self, position: Int) {
 
 // Returns where a code's appearances in a stretch end up, below the last layer.
 fn Sequence.narrow(edit self, code: Code, stretch: Stretch) -> Stretch {
-  if layers_for(code) > @layer_count() { return Stretch { from: 0, to: 0 } }
+  proved require stretch.to <= @size()
+  claim if succeeds { @is_same_as(old self) }
+  claim every store: Contents {
+    if succeeds and (old self).holds(store) {
+      result.size() == store.codes[stretch.from..stretch.to].count_of(code)
+        and (result.size() == 0
+          or is_narrowed(store.codes, @layer_count(), @layer_count(), code, stretch, result))
+    }
+  }
+
+  spec layers = @layer_count()
+  if layers_for(code) > @layer_count() {
+    prove every store: Contents {
+      if (old self).holds(store) { store.codes[stretch.from..stretch.to].count_of(code) == 0 }
+    } by {
+      too_long(store.codes, layers, code, stretch)
+    }
+
+    return Stretch { from: 0, to: 0 }
+  }
 
   var rest = stretch
+  prove every store: Contents {
+    if (old self).holds(store) { is_narrowed(store.codes, layers, 0, code, stretch, rest) }
+  } by {
+    narrowed_at_top(store.codes, layers, code, stretch)
+  }
+
   for depth in 0..@layer_count() {
+    invariant @is_same_as(old self)
+    invariant every store: Contents {
+      if (old self).holds(store) { is_narrowed(store.codes, layers, depth, code, stretch, rest) }
+    }
+
     if rest.size() == 0 { break }
     (zeros, ones) = @divide(depth, rest)
+    spec wider = rest
     rest = if @bit_of(code, depth) { ones } else { zeros }
+    prove every store: Contents {
+      if (old self).holds(store) {
+        is_narrowed(store.codes, layers, depth + 1, code, stretch, rest)
+      }
+    } by {
+      narrowed_further(store.codes, layers, depth, code, stretch, wider, rest)
+    }
   }
 
   rest
@@ -226,8 +381,18 @@ fn position_below(root: Link, bit: Bool, before: Tally) -> Int {
   start_below(root, bit) + before.count(bit)
 }
 
-fn layers_for(code: Code) -> Int { max(u64(code).bit_width(), 1) }
-fn has_bit(code: Code, shift: Int) -> Bool { (code >> shift) & 1 == 1 }
+fn layers_for(code: Code) -> Int {
+  claim 1 <= result <= max_layers
+  claim every layers in 1..=63 { (result <= layers) == (code >> layers == 0) }
+
+  max(u64(code).bit_width(), 1)
+}
+
+fn has_bit(code: Code, shift: Int) -> Bool {
+  claim result == bit_at(code, shift)
+
+  (code >> shift) & 1 == 1
+}
 
 // Puts one layer's codes in the order of the next.
 fn move_ones_last(edit codes: List<Code>, shift: Int) {

@@ -25,10 +25,6 @@ proof fn counts_add(bits: [Bool], from: Int, end: Int, at: Int) {
   prove bits[..from + at] == bits[..from] + bits[from..end][..at]
 }
 
-proof fn zeros_are_the_rest(bits: [Bool]) {
-  claim bits.count_of(false) == bits.size - bits.count_of(true)
-}
-
 // Whether a leaf is the part of a layer that its link says, so that the counts up to `at` in the
 // leaf add to those before it.
 spec fn is_leaf_part(link: Link, before: Tally, bits: [Bool], leaf: Leaf, at: Int) -> Bool {

@@ -1,0 +1,162 @@
+// The layers of a plain list of codes, and why counts in one layer lead to the right place in the
+// next. This is only for proofs, and knows nothing of pages.
+import ./plain { is_appearance }
+
+pub spec fn bit_at(code: Int, shift: Int) -> Bool { shift >= 0 and (code >> shift) % 2 == 1 }
+
+pub spec fn bits_at(codes: [Int], shift: Int) -> [Bool] {
+  claim result.size == codes.size
+
+  codes.map(code => bit_at(code, shift))
+}
+
+pub spec fn having(codes: [Int], shift: Int, bit: Bool) -> [Int] {
+  codes.filter(code => bit_at(code, shift) == bit)
+}
+
+// One layer's codes in the order of the next.
+pub spec fn ones_last(codes: [Int], shift: Int) -> [Int] {
+  opaque
+
+  claim result.size == codes.size by { sizes_of_halves(codes, shift) }
+
+  having(codes, shift, false) + having(codes, shift, true)
+}
+
+// The codes in the order of the layer at `depth`, of `layers` in all.
+pub spec fn order_at(codes: [Int], layers: Int, depth: Int) -> [Int] {
+  decreases depth
+  claim result.size == codes.size
+
+  if depth <= 0 {
+    codes
+  } else {
+    ones_last(order_at(codes, layers, depth - 1), layers - depth)
+  }
+}
+
+pub spec fn layer_at(codes: [Int], layers: Int, depth: Int) -> [Bool] {
+  claim result.size == codes.size
+
+  bits_at(order_at(codes, layers, depth), layers - 1 - depth)
+}
+
+// Where position `at` of a layer leads in the next, for the codes that have `bit`.
+pub spec fn below(bits: [Bool], bit: Bool, at: Int) -> Int {
+  require 0 <= at <= bits.size
+
+  (if bit { bits.count_of(false) } else { 0 }) + bits[..at].count_of(bit)
+}
+
+// The codes that are `prefix` once their lowest `shift` bits are dropped.
+pub spec fn starting_with(codes: [Int], prefix: Int, shift: Int) -> [Int] {
+  require shift >= 0
+
+  codes.filter(code => code >> shift == prefix)
+}
+
+proof fn sizes_of_halves(codes: [Int], shift: Int) {
+  claim having(codes, shift, true).size == bits_at(codes, shift).count_of(true)
+  claim having(codes, shift, false).size == bits_at(codes, shift).count_of(false)
+  claim having(codes, shift, true).size + having(codes, shift, false).size == codes.size
+}
+
+// The step from one layer to the next: two counts lead to just those codes of a stretch that have a
+// bit, in the order that they had.
+pub proof fn stretch_below(codes: [Int], shift: Int, bit: Bool, from: Int, to: Int) {
+  require 0 <= from <= to <= codes.size
+
+  spec bits = bits_at(codes, shift)
+  claim 0 <= below(bits, bit, from) <= below(bits, bit, to) <= codes.size
+  claim ones_last(codes, shift)[below(bits, bit, from)..below(bits, bit, to)]
+    == having(codes[from..to], shift, bit)
+
+  prove codes == codes[..from] + codes[from..to] + codes[to..]
+  prove codes[..to] == codes[..from] + codes[from..to]
+  prove having(codes[..to], shift, bit)
+    == having(codes[..from], shift, bit) + having(codes[from..to], shift, bit)
+  prove having(codes, shift, bit)
+    == having(codes[..to], shift, bit) + having(codes[to..], shift, bit)
+  prove bits[..from] == bits_at(codes[..from], shift) and bits[..to] == bits_at(codes[..to], shift)
+  sizes_of_halves(codes, shift)
+  sizes_of_halves(codes[..from], shift)
+  sizes_of_halves(codes[..to], shift)
+  unfold ones_last(codes, shift)
+}
+
+proof fn count_in_halves(codes: [Int], shift: Int, code: Int) {
+  claim having(codes, shift, bit_at(code, shift)).count_of(code) == codes.count_of(code)
+  claim having(codes, shift, not bit_at(code, shift)).count_of(code) == 0
+}
+
+// The appearances of one code stay in their order.
+pub proof fn count_below(codes: [Int], shift: Int, code: Int, at: Int) {
+  require 0 <= at <= codes.size
+
+  spec next = below(bits_at(codes, shift), bit_at(code, shift), at)
+  claim 0 <= next <= codes.size
+  claim ones_last(codes, shift)[..next].count_of(code) == codes[..at].count_of(code)
+
+  bit = bit_at(code, shift)
+  start = below(bits_at(codes, shift), bit, 0)
+  stretch_below(codes, shift, bit, 0, at)
+  sizes_of_halves(codes, shift)
+  count_in_halves(codes, shift, code)
+  count_in_halves(codes[..at], shift, code)
+  prove ones_last(codes, shift)[..start].count_of(code) == 0 by {
+    unfold ones_last(codes, shift)
+    if bit {
+      prove ones_last(codes, shift)[..start] == having(codes, shift, false)
+    }
+  }
+
+  prove ones_last(codes, shift)[..next]
+    == ones_last(codes, shift)[..start] + having(codes[..at], shift, bit)
+}
+
+// The step back up: an appearance of a code in the next layer comes from the bit that's found.
+pub proof fn appearance_above(
+  codes: [Int],
+  shift: Int,
+  code: Int,
+  skipped: Int,
+  next: Int,
+  at: Int,
+) {
+  spec bits = bits_at(codes, shift)
+  spec bit = bit_at(code, shift)
+
+  require is_appearance(ones_last(codes, shift), code, skipped, next)
+  require is_appearance(bits, bit, next - below(bits, bit, 0), at)
+
+  claim is_appearance(codes, code, skipped, at)
+
+  count_below(codes, shift, code, at)
+  stretch_below(codes, shift, bit, at, at + 1)
+  prove codes[at..at + 1] == [codes[at]]
+  prove having(codes[at..at + 1], shift, bit) == [codes[at]]
+}
+
+pub proof fn one_more_bit(code: Int, shift: Int) {
+  require code >= 0, 0 <= shift < 63
+  claim code >> shift == 2 * (code >> (shift + 1)) + Int(bit_at(code, shift)) by { cases shift }
+}
+
+// Dividing a group by its next bit gives the group that has a longer prefix.
+pub proof fn longer_prefix(codes: [Int], prefix: Int, shift: Int, bit: Bool) {
+  require 0 <= shift < 63, every code in codes { code >= 0 }
+  decreases codes.size
+  claim having(starting_with(codes, prefix, shift + 1), shift, bit)
+    == starting_with(codes, 2 * prefix + Int(bit), shift)
+
+  if codes.size > 0 {
+    longer_prefix(codes[..codes.size - 1], prefix, shift, bit)
+    one_more_bit(codes[codes.size - 1], shift)
+  }
+}
+
+pub proof fn size_of_group(codes: [Int], code: Int, shift: Int) {
+  require shift >= 0
+  claim codes.count_of(code) <= starting_with(codes, code >> shift, shift).size
+  claim codes.count_of(code) == starting_with(codes, code, 0).size
+}
