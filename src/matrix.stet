@@ -160,3 +160,37 @@ pub proof fn size_of_group(codes: [Int], code: Int, shift: Int) {
   claim codes.count_of(code) <= starting_with(codes, code >> shift, shift).size
   claim codes.count_of(code) == starting_with(codes, code, 0).size
 }
+
+pub spec fn interleaved(bits: [Bool], low: [Int], high: [Int]) -> [Int] {
+  claim result.size == bits.size
+
+  range_list(0, bits.size).map(at => {
+    highs = bits[..at].count_of(true)
+    (if bits[at] { high.get(highs) } else { low.get(at - highs) }) else 0
+  })
+}
+
+// A code's bit and the count before it lead to that code in the next layer.
+pub proof fn item_below(codes: [Int], shift: Int, at: Int) {
+  require 0 <= at < codes.size
+
+  spec bit = bit_at(codes[at], shift)
+  claim having(codes, shift, bit).get(bits_at(codes, shift)[..at].count_of(bit)) == codes[at]
+
+  prove codes == codes[..at] + [codes[at]] + codes[at + 1..]
+  prove having(codes, shift, bit)
+    == having(codes[..at], shift, bit) + [codes[at]] + having(codes[at + 1..], shift, bit)
+  prove bits_at(codes, shift)[..at] == bits_at(codes[..at], shift)
+  sizes_of_halves(codes[..at], shift)
+}
+
+pub proof fn halves_interleave(codes: [Int], shift: Int) {
+  spec joined =
+    interleaved(bits_at(codes, shift), having(codes, shift, false), having(codes, shift, true))
+  claim joined == codes
+
+  prove every at in 0..codes.size { joined[at] == codes[at] } by {
+    item_below(codes, shift, at)
+    plain.zeros_are_the_rest(bits_at(codes, shift)[..at])
+  }
+}

@@ -200,6 +200,10 @@ pub fn Sequence.find(edit self, code: Code, skipped: Int, stretch: Stretch) -> I
 
 pub fn Sequence.codes(edit self, stretch: Stretch) -> List<Code> {
   require not @is_torn, stretch.to <= @size()
+  claim if succeeds { @is_same_as(old self) }
+  claim every store: Contents {
+    if succeeds and (old self).holds(store) { result == store.codes[stretch.from..stretch.to] }
+  }
 
   @codes_from(0, 0, stretch)
 }
@@ -348,16 +352,56 @@ fn Sequence.narrow(edit self, code: Code, stretch: Stretch) -> Stretch {
 
 // Returns the codes in a stretch of the layer at `depth`, whose higher bits are all `prefix`.
 fn Sequence.codes_from(edit self, depth: Int, prefix: Code, stretch: Stretch) -> List<Code> {
+  claim if succeeds { @is_same_as(old self) }
+  claim every store: Contents {
+    if succeeds
+        and (old self).holds(store)
+        and is_run(store.codes, @layer_count(), depth, prefix, stretch) {
+      result == order_at(store.codes, @layer_count(), depth)[stretch.from..stretch.to]
+    }
+  }
+
   if depth == @layer_count() or stretch.size() == 0 { return List.filled(stretch.size(), prefix) }
 
+  spec layers = @layer_count()
   (zeros, ones) = @divide(depth, stretch)
+  prove every store: Contents {
+    if (old self).holds(store) and is_run(store.codes, layers, depth, prefix, stretch) {
+      is_half_of_run(store.codes, layers, depth, prefix, stretch, false, zeros)
+        and is_half_of_run(store.codes, layers, depth, prefix, stretch, true, ones)
+    }
+  }
+
   low = @codes_from(depth + 1, prefix * 2, zeros)
   high = @codes_from(depth + 1, prefix * 2 + 1, ones)
 
   // This layer's bits say how the two halves are interleaved.
   root = @root(depth)
+  bits = layer.bits(edit @pager, root, stretch.from, stretch.to)
+  prove every store: Contents {
+    if (old self).holds(store) and is_run(store.codes, layers, depth, prefix, stretch) {
+      is_divided(
+        order_at(store.codes, layers, depth)[stretch.from..stretch.to],
+        layers - 1 - depth,
+        bits,
+        low,
+        high,
+      )
+    }
+  }
+
+  interleaved(bits, low, high)
+}
+
+// Takes the next of `high` for each one in `bits`, and the next of `low` for each zero.
+fn interleaved(bits: [Bool], low: [Code], high: [Code]) -> List<Code> {
+  claim result == matrix.interleaved(bits, low, high)
+
   var codes = List<Code>(), highs_taken = 0
-  for at, bit in layer.bits(edit @pager, root, stretch.from, stretch.to) {
+  for at, bit in bits {
+    invariant highs_taken == bits[..at].count_of(true)
+    invariant codes == matrix.interleaved(bits, low, high)[..at]
+
     codes.push(if bit { high[highs_taken] } else { low[at - highs_taken] })
     highs_taken += Int(bit)
   }

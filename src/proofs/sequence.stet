@@ -222,3 +222,71 @@ proof fn sought_at_top(
     plain.appearance_in_stretch(codes, code, skipped, stretch.from, stretch.to, at)
   }
 }
+
+// Whether all the codes in a stretch of the layer at `depth` start with `prefix`.
+spec fn is_run(codes: [Int], layers: Int, depth: Int, prefix: Int, stretch: Stretch) -> Bool {
+  0 <= depth <= layers <= max_layers
+    and stretch.to <= codes.size
+    and every code in order_at(codes, layers, depth)[stretch.from..stretch.to] {
+      code >= 0 and code >> (layers - depth) == prefix
+    }
+}
+
+spec fn is_half_of_run(
+  codes: [Int],
+  layers: Int,
+  depth: Int,
+  prefix: Int,
+  stretch: Stretch,
+  bit: Bool,
+  half: Stretch,
+) -> Bool {
+  stretch.to <= codes.size
+    and is_run(codes, layers, depth + 1, 2 * prefix + Int(bit), half)
+    and order_at(codes, layers, depth + 1)[half.from..half.to]
+      == having(order_at(codes, layers, depth)[stretch.from..stretch.to], layers - 1 - depth, bit)
+}
+
+proof fn half_of_run(
+  codes: [Int],
+  layers: Int,
+  depth: Int,
+  prefix: Int,
+  stretch: Stretch,
+  bit: Bool,
+  half: Stretch,
+) {
+  about is_half_of_run(codes, layers, depth, prefix, stretch, bit, half)
+  spec is_step = is_run(codes, layers, depth, prefix, stretch)
+    and depth < layers
+    and is_below(layer_at(codes, layers, depth), bit, stretch, half)
+  claim if is_step {
+    is_half_of_run(codes, layers, depth, prefix, stretch, bit, half)
+  }
+
+  if is_step {
+    shift = layers - 1 - depth
+    order = order_at(codes, layers, depth)
+    matrix.stretch_below(order, shift, bit, stretch.from, stretch.to)
+    prove every code in having(order[stretch.from..stretch.to], shift, bit) {
+      code >= 0 and code >> shift == 2 * prefix + Int(bit)
+    } by {
+      matrix.one_more_bit(code, shift)
+    }
+  }
+}
+
+spec fn is_divided(codes: [Int], shift: Int, bits: [Bool], low: [Int], high: [Int]) -> Bool {
+  bits == matrix.bits_at(codes, shift)
+    and low == having(codes, shift, false)
+    and high == having(codes, shift, true)
+}
+
+proof fn divided_codes_interleave(codes: [Int], shift: Int, bits: [Bool], low: [Int], high: [Int]) {
+  about is_divided(codes, shift, bits, low, high)
+  claim if is_divided(codes, shift, bits, low, high) {
+    matrix.interleaved(bits, low, high) == codes
+  }
+
+  matrix.halves_interleave(codes, shift)
+}
