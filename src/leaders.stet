@@ -3,27 +3,111 @@
 // It starts with the whole stretch as one group, and keeps opening the most populous group that
 // remains, which the next layer divides in two. No topic has more paragraphs than its group, so a
 // single topic that comes up ahead of all the remaining groups is the next in rank.
-import ./frontier { Frontier, Group }
-import ./sequence { Code, Sequence, Stretch }
+part proofs/leaders
+
+import ./frontier { Frontier, Group, population }
+import ./matrix
+import ./sequence { Code, Contents, Sequence, Stretch, is_below, is_group }
 
 pub data Leader { code: Code, count: Int }
+
+// Whether these are the `limit` leading topics of a plain list, or all its topics if it has fewer.
+pub spec fn is_ranking(leaders: [Leader], codes: [Int], limit: Int) -> Bool {
+  leaders.size <= max(limit, 0) and are_in_order(leaders, codes) and every code in codes {
+    leaders.any(leader => leader.code == code)
+      or (leaders.size >= limit and every leader in leaders { outranks(codes, leader.code, code) })
+  }
+}
+
+spec fn are_in_order(leaders: [Leader], codes: [Int]) -> Bool {
+  (every leader in leaders {
+    leader.count == codes.count_of(leader.code) and leader.count > 0
+  })
+    and every later in 0..leaders.size {
+      every earlier in 0..later { outranks(codes, leaders[earlier].code, leaders[later].code) }
+    }
+}
+
+spec fn outranks(codes: [Int], code: Int, other: Int) -> Bool {
+  codes.count_of(code) > codes.count_of(other)
+    or (codes.count_of(code) == codes.count_of(other) and code < other)
+}
 
 // Returns up to `limit` topics, the most frequent first, and the lower code first among equals.
 pub fn leading(edit sequence: Sequence, limit: Int, stretch: Stretch) -> List<Leader> {
   require stretch.to <= sequence.size()
+  claim if succeeds { sequence.is_same_as(old sequence) }
+  claim every store: Contents {
+    if succeeds and (old sequence).holds(store) {
+      is_ranking(result, store.codes[stretch.from..stretch.to], limit)
+    }
+  }
 
+  // It only opens the group that the queue has just given out as its most populous,
+  claim before Sequence.divide(_, depth, opened) {
+    last Frontier.take_most_populous returned some(group)
+      and group.depth == depth
+      and group.stretch == opened
+  }
+
+  // so no group is opened after a smaller one.
+  claim before Sequence.divide(_, _, opened) {
+    every Sequence.divide(_, _, earlier) returned _ {
+      earlier.to - earlier.from >= opened.to - opened.from
+    }
+  }
+
+  spec layers = sequence.layer_count()
   var remaining = start(stretch), leaders = List<Leader>()
+  prove every store: Contents {
+    if (old sequence).holds(store) {
+      is_under_way(store.codes, layers, stretch, remaining.remaining(), leaders)
+    }
+  } by {
+    started(store.codes, layers, stretch, remaining.remaining())
+  }
+
   while leaders.size < limit {
+    invariant sequence.is_same_as(old sequence) and leaders.size <= max(limit, 0)
+    invariant every Sequence.divide(_, _, earlier) returned _ {
+      every group in remaining.remaining() { population(group) <= earlier.to - earlier.from }
+    }
+
+    invariant every store: Contents {
+      if (old sequence).holds(store) {
+        is_under_way(store.codes, layers, stretch, remaining.remaining(), leaders)
+      }
+    }
+
+    spec (had, ranked) = (remaining.remaining(), leaders)
     group = open_next(edit sequence, edit remaining) else break
     if group.depth == sequence.layer_count() {
       leaders.push(Leader { code: group.lowest, count: group.stretch.size() })
     }
+
+    prove every store: Contents {
+      if (old sequence).holds(store) {
+        is_under_way(store.codes, layers, stretch, remaining.remaining(), leaders)
+      }
+    } by {
+      went_on(store.codes, layers, stretch, had, ranked, group, remaining.remaining(), leaders)
+    }
+  }
+
+  prove every store: Contents {
+    if (old sequence).holds(store) {
+      is_ranking(leaders, store.codes[stretch.from..stretch.to], limit)
+    }
+  } by {
+    finished(store.codes, layers, stretch, remaining.remaining(), leaders, limit)
   }
 
   leaders
 }
 
 fn start(stretch: Stretch) -> Frontier {
+  claim result.remaining() == unless_empty(Group { depth: 0, lowest: 0, stretch })
+
   var remaining = Frontier.new()
   add_unless_empty(edit remaining, Group { depth: 0, lowest: 0, stretch })
   remaining
@@ -31,18 +115,56 @@ fn start(stretch: Stretch) -> Frontier {
 
 // Takes out the most populous group, and puts in its halves unless it's a single topic.
 fn open_next(edit sequence: Sequence, edit remaining: Frontier) -> Group? {
+  spec had = (old remaining).remaining()
+  claim if succeeds { sequence.is_same_as(old sequence) }
+  claim if succeeds and result is none { had.is_empty() and remaining.remaining().is_empty() }
+  claim if succeeds and result is some(group) {
+    had.has(group) and is_ahead_of_all(group, had) and is_ahead_of_all(group, remaining.remaining())
+  }
+
+  // No topic of the stretch is lost from the groups, and none is in two of them.
+  claim every store: Contents {
+    every stretch: Stretch {
+      if succeeds and result is some(group) and (old sequence).holds(store) {
+        is_opened(store.codes, sequence.layer_count(), stretch, had, group, remaining.remaining())
+      }
+    }
+  }
+
+  spec layers = sequence.layer_count()
   group = try remaining.take_most_populous()
+  spec rest = remaining.remaining()
   if group.depth < sequence.layer_count() {
     (zeros, ones) = sequence.divide(group.depth, group.stretch)
     depth = group.depth + 1
     middle = group.lowest + (1 << (sequence.layer_count() - depth))
-    add_unless_empty(edit remaining, Group { depth, lowest: group.lowest, stretch: zeros })
-    add_unless_empty(edit remaining, Group { depth, lowest: middle, stretch: ones })
+    low = Group { depth, lowest: group.lowest, stretch: zeros }
+    high = Group { depth, lowest: middle, stretch: ones }
+    add_unless_empty(edit remaining, low)
+    add_unless_empty(edit remaining, high)
+    prove is_permutation(remaining.remaining(), rest + unless_empty(low) + unless_empty(high))
+    prove every store: Contents {
+      every stretch: Stretch {
+        if (old sequence).holds(store) {
+          is_opened(store.codes, layers, stretch, had, group, remaining.remaining())
+        }
+      }
+    } by {
+      divided(store.codes, layers, stretch, had, group, rest, low, high, remaining.remaining())
+    }
+  } else {
+    prove every store: Contents {
+      every stretch: Stretch { is_opened(store.codes, layers, stretch, had, group, rest) }
+    } by {
+      taken_out(store.codes, layers, stretch, had, group, rest)
+    }
   }
 
   group
 }
 
 fn add_unless_empty(edit remaining: Frontier, group: Group) {
+  claim is_permutation(remaining.remaining(), (old remaining).remaining() + unless_empty(group))
+
   if group.stretch.size() > 0 { remaining.add(group) }
 }

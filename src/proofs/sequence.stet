@@ -1,7 +1,7 @@
 // Why following a code's bits through the layers counts it and finds it.
 part of sequence
 
-spec fn are_codes(codes: [Int], layers: Int) -> Bool {
+pub spec fn are_codes(codes: [Int], layers: Int) -> Bool {
   1 <= layers <= max_layers and every code in codes { code >= 0 and code >> layers == 0 }
 }
 
