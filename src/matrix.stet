@@ -1,6 +1,6 @@
 // The layers of a plain list of codes, and why counts in one layer lead to the right place in the
 // next. This is only for proofs, and knows nothing of pages.
-import ./plain { is_appearance }
+import ./plain { is_appearance, is_one_more }
 
 pub spec fn bit_at(code: Int, shift: Int) -> Bool { shift >= 0 and (code >> shift) % 2 == 1 }
 
@@ -192,5 +192,48 @@ pub proof fn halves_interleave(codes: [Int], shift: Int) {
   prove every at in 0..codes.size { joined[at] == codes[at] } by {
     item_below(codes, shift, at)
     plain.zeros_are_the_rest(bits_at(codes, shift)[..at])
+  }
+}
+
+// The step of an edit: a code that's put in one layer's order goes where its count leads in the
+// next.
+pub proof fn insert_below(shorter: [Int], at: Int, code: Int, longer: [Int], shift: Int) {
+  require is_one_more(shorter, at, code, longer)
+
+  spec bit = bit_at(code, shift)
+  claim is_one_more(bits_at(shorter, shift), at, bit, bits_at(longer, shift))
+  claim is_one_more(
+    ones_last(shorter, shift),
+    below(bits_at(shorter, shift), bit, at),
+    code,
+    ones_last(longer, shift),
+  )
+
+  (front, back) = (having(shorter[..at], shift, bit), having(shorter[at..], shift, bit))
+  prove shorter == shorter[..at] + shorter[at..]
+  prove having(shorter, shift, bit) == front + back
+  prove having(longer, shift, bit) == front + [code] + back
+  prove having(longer, shift, not bit) == having(shorter, shift, not bit)
+  prove bits_at(shorter, shift)[..at] == bits_at(shorter[..at], shift)
+  sizes_of_halves(shorter, shift)
+  sizes_of_halves(shorter[..at], shift)
+  unfold ones_last(shorter, shift)
+  unfold ones_last(longer, shift)
+}
+
+// A layer of zeros on top of the layers of some codes gives the layers that one more bit would.
+pub proof fn zeros_on_top(codes: [Int], layers: Int, depth: Int) {
+  require 0 <= depth < layers, every code in codes { code >> layers == 0 }
+  decreases depth
+  claim every bit in layer_at(codes, layers + 1, 0) { not bit }
+  claim order_at(codes, layers + 1, depth + 1) == order_at(codes, layers, depth)
+  claim layer_at(codes, layers + 1, depth + 1) == layer_at(codes, layers, depth)
+
+  if depth > 0 {
+    zeros_on_top(codes, layers, depth - 1)
+  } else {
+    filter_all(codes, code => bit_at(code, layers) == false)
+    filter_none(codes, code => bit_at(code, layers) == true)
+    unfold ones_last(codes, layers)
   }
 }

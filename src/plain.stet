@@ -6,6 +6,17 @@ pub spec fn is_appearance<T: Exact>(items: [T], item: T, skipped: Int, at: Int) 
   0 <= at < items.size and identical(items[at], item) and items[..at].count_of(item) == skipped
 }
 
+pub spec fn with_inserted<T: Exact>(items: [T], at: Int, item: T) -> [T] {
+  require 0 <= at <= items.size
+
+  items[..at] + [item] + items[at..]
+}
+
+// Whether `longer` is `shorter` with an item put in at `at`.
+pub spec fn is_one_more<T: Exact>(shorter: [T], at: Int, item: T, longer: [T]) -> Bool {
+  0 <= at <= shorter.size and identical(longer, with_inserted(shorter, at, item))
+}
+
 pub proof fn zeros_are_the_rest(bits: [Bool]) {
   claim bits.count_of(false) == bits.size - bits.count_of(true)
 }

@@ -8,11 +8,11 @@
 part proofs/sequence
 
 import ./branch { Link, Tally }
-import ./layer { is_layer }
+import ./layer { is_layer, is_tally_of }
 import ./matrix { below, bit_at, having, layer_at, order_at, starting_with }
 import ./page { Capacity, Damage, Page, max_layers }
 import ./pager { Access, Committed, Pager, has_only_read, reads_from, usual_cache_size }
-import ./plain { is_appearance }
+import ./plain { is_appearance, is_one_more, with_inserted }
 
 pub type Code = Int where it >= 0
 
@@ -211,6 +211,8 @@ pub fn Sequence.codes(edit self, stretch: Stretch) -> List<Code> {
 pub fn Sequence.insert(edit self, at: Int, code: Code) {
   require not @is_torn, 0 <= at <= @size()
   claim @is_torn == fails
+  claim Sequence.insert_bits.calls.size <= 1 and Sequence.remove_bits never called
+  claim if succeeds { Sequence.insert_bits(position: at, code: code) returned _ }
 
   @is_torn = true
   @insert_bits(at, code)
@@ -220,6 +222,8 @@ pub fn Sequence.insert(edit self, at: Int, code: Code) {
 pub fn Sequence.delete(edit self, at: Int) {
   require not @is_torn, 0 <= at < @size()
   claim @is_torn == fails
+  claim Sequence.remove_bits.calls.size <= 1 and Sequence.insert_bits never called
+  claim if succeeds { Sequence.remove_bits(position: at) returned _ }
 
   @is_torn = true
   @remove_bits(at)
@@ -229,6 +233,9 @@ pub fn Sequence.delete(edit self, at: Int) {
 pub fn Sequence.recode(edit self, at: Int, code: Code) {
   require not @is_torn, 0 <= at < @size()
   claim @is_torn == fails
+  claim Sequence.remove_bits.calls.size <= 1 and Sequence.insert_bits.calls.size <= 1
+  claim before Sequence.insert_bits(_, _, _) { Sequence.remove_bits(position: at) returned _ }
+  claim if succeeds { Sequence.insert_bits(position: at, code: code) returned _ }
 
   @is_torn = true
   @remove_bits(at)
@@ -271,8 +278,29 @@ pub fn Sequence.divide(edit self, depth: Int, stretch: Stretch) -> (Stretch, Str
 }
 
 fn Sequence.insert_bits(edit self, position: Int, code: Code) {
+  spec layers = max((old self).layer_count(), layers_for(code))
+  claim if succeeds {
+    @layer_count() == layers and Sequence.insert_bit.calls.size == layers
+  }
+
+  // Each layer in turn gets the bit that makes it the layer of the longer list.
+  claim before Sequence.insert_bit(_, depth, at, bit) {
+    depth == Sequence.insert_bit.calls.size and every codes: List<Int> {
+      if 0 <= position <= codes.size and inserts_agree_with(codes, layers) {
+        is_one_more(
+          layer_at(codes, layers, depth),
+          at,
+          bit,
+          layer_at(with_inserted(codes, position, code), layers, depth),
+        )
+      }
+    }
+  }
+
   // A layer of zeros reorders nothing, so a longer code only needs such layers put on top.
   while @layer_count() < layers_for(code) {
+    invariant (old self).layer_count() <= @layer_count() <= layers
+
     size = @size()
     root = layer.build(edit @pager, size, _ => false)
     @pager.header.roots.insert(0, root)
@@ -280,22 +308,130 @@ fn Sequence.insert_bits(edit self, position: Int, code: Code) {
 
   var at = position
   for depth in 0..@layer_count() {
-    var root = @root(depth)
+    invariant @layer_count() == layers and Sequence.insert_bit.calls.size == depth
+    invariant every codes: List<Int> {
+      if 0 <= position <= codes.size and inserts_agree_with(codes, layers) {
+        is_edited_at(codes, with_inserted(codes, position, code), layers, depth, code, at)
+      }
+    }
+
     bit = @bit_of(code, depth)
-    before = layer.insert(edit @pager, edit root, at, bit)
-    @pager.header.roots[depth] = root
-    at = position_below(root, bit, before)
+    before = @insert_bit(depth, at, bit)
+    spec above = at
+    at = position_below(@root(depth), bit, before)
+    prove every codes: List<Int> {
+      if 0 <= position <= codes.size and inserts_agree_with(codes, layers) {
+        is_edited_at(codes, with_inserted(codes, position, code), layers, depth + 1, code, at)
+      }
+    } by {
+      edited_below(
+        codes,
+        with_inserted(codes, position, code),
+        layers,
+        depth,
+        code,
+        above,
+        @root(depth),
+        before,
+        at,
+      )
+    }
   }
 }
 
 fn Sequence.remove_bits(edit self, position: Int) {
+  spec layers = (old self).layer_count()
+  claim if succeeds {
+    @layer_count() == layers and Sequence.remove_bit.calls.size == layers
+  }
+
+  // Each layer in turn loses the bit that makes it the layer of the shorter list.
+  claim before Sequence.remove_bit(_, depth, at) {
+    depth == Sequence.remove_bit.calls.size and every codes: List<Int> {
+      if 0 <= position < codes.size and removals_agree_with(codes, layers) {
+        0 <= at < codes.size
+          and layer_at(codes, layers, depth).without(at)
+            == layer_at(codes.without(position), layers, depth)
+      }
+    }
+  }
+
   var at = position
   for depth in 0..@layer_count() {
-    var root = @root(depth)
-    (bit, before) = layer.remove(edit @pager, edit root, at)
-    @pager.header.roots[depth] = root
-    at = position_below(root, bit, before)
+    invariant @layer_count() == layers and Sequence.remove_bit.calls.size == depth
+    invariant every codes: List<Int> {
+      if 0 <= position < codes.size and removals_agree_with(codes, layers) {
+        is_edited_at(codes.without(position), codes, layers, depth, codes[position], at)
+      }
+    }
+
+    (bit, before) = @remove_bit(depth, at)
+    spec above = at
+    at = position_below(@root(depth), bit, before)
+    prove every codes: List<Int> {
+      if 0 <= position < codes.size and removals_agree_with(codes, layers) {
+        is_edited_at(codes.without(position), codes, layers, depth + 1, codes[position], at)
+      }
+    } by {
+      edited_below(
+        codes.without(position),
+        codes,
+        layers,
+        depth,
+        codes[position],
+        above,
+        @root(depth),
+        before,
+        at,
+      )
+    }
   }
+}
+
+// What the two claims above take for granted, since a layer's own edits are only tested: each one
+// so far has given the counts that the layers of these codes would.
+spec fn inserts_agree_with(codes: [Int], layers: Int) -> Bool {
+  every Sequence.insert_bit(after, depth, at, bit) returned before {
+    bits = layer_at(codes, layers, depth)
+    at < 0
+      or at > bits.size
+      or (is_tally_of(before, bits[..at]) and after.has_total(depth, with_inserted(bits, at, bit)))
+  }
+}
+
+spec fn removals_agree_with(codes: [Int], layers: Int) -> Bool {
+  every Sequence.remove_bit(after, depth, at) returned removed {
+    bits = layer_at(codes, layers, depth)
+    at < 0
+      or at >= bits.size
+      or (removed.0 == bits[at]
+        and is_tally_of(removed.1, bits[..at])
+        and after.has_total(depth, bits.without(at)))
+  }
+}
+
+spec fn Sequence.has_total(self, depth: Int, bits: [Bool]) -> Bool {
+  @pager.header.roots.get(depth) is some(root) and is_tally_of(root.tally, bits)
+}
+
+// Returns the total of the bits before the new one.
+fn Sequence.insert_bit(edit self, depth: Int, at: Int, bit: Bool) -> Tally {
+  claim @layer_count() == (old self).layer_count()
+
+  var root = @root(depth)
+  before = layer.insert(edit @pager, edit root, at, bit)
+  @pager.header.roots[depth] = root
+  before
+}
+
+// Returns the bit that was removed, and the total of those before it.
+fn Sequence.remove_bit(edit self, depth: Int, at: Int) -> (Bool, Tally) {
+  claim @layer_count() == (old self).layer_count()
+
+  var root = @root(depth)
+  removed = layer.remove(edit @pager, edit root, at)
+  @pager.header.roots[depth] = root
+  removed
 }
 
 // Returns where a code's appearances in a stretch end up, below the last layer.

@@ -14,9 +14,9 @@ spec fn leads_below(bits: [Bool], root: Link, before: Tally) -> Bool {
 
 proof fn tallies_lead_below(bits: [Bool], root: Link, before: Tally) {
   about leads_below(bits, root, before)
-  claim if layer.is_tally_of(root.tally, bits)
+  claim if is_tally_of(root.tally, bits)
       and 0 <= before.size <= bits.size
-      and layer.is_tally_of(before, bits[..before.size]) {
+      and is_tally_of(before, bits[..before.size]) {
     leads_below(bits, root, before)
   }
 
@@ -187,7 +187,7 @@ proof fn sought_above(
   spec bit = bit_at(code, layers - 1 - depth)
   spec is_step = depth >= 0
     and is_sought(codes, layers, depth + 1, code, skipped, stretch, next)
-    and layer.is_tally_of(root.tally, bits)
+    and is_tally_of(root.tally, bits)
     and is_appearance(bits, bit, next - if bit { root.tally.size - root.tally.ones } else { 0 }, at)
   claim if is_step { is_sought(codes, layers, depth, code, skipped, stretch, at) }
 
@@ -289,4 +289,80 @@ proof fn divided_codes_interleave(codes: [Int], shift: Int, bits: [Bool], low: [
   }
 
   matrix.halves_interleave(codes, shift)
+}
+
+// Whether two lists differ by just one code, which is at `at` in the order of the layer at `depth`.
+spec fn is_edited_at(
+  shorter: [Int],
+  longer: [Int],
+  layers: Int,
+  depth: Int,
+  code: Int,
+  at: Int,
+) -> Bool {
+  is_one_more(order_at(shorter, layers, depth), at, code, order_at(longer, layers, depth))
+}
+
+proof fn edited_bits(shorter: [Int], longer: [Int], layers: Int, depth: Int, code: Int, at: Int) {
+  about is_edited_at(shorter, longer, layers, depth, code, at)
+  spec (few, more) = (layer_at(shorter, layers, depth), layer_at(longer, layers, depth))
+  spec bit = bit_at(code, layers - 1 - depth)
+  claim if is_edited_at(shorter, longer, layers, depth, code, at) {
+    is_one_more(few, at, bit, more)
+      and more.without(at) == few
+      and more[..at] == few[..at]
+      and more[at] == bit
+  }
+
+  if is_edited_at(shorter, longer, layers, depth, code, at) {
+    matrix.insert_below(
+      order_at(shorter, layers, depth),
+      at,
+      code,
+      order_at(longer, layers, depth),
+      layers - 1 - depth,
+    )
+  }
+}
+
+// The root may be that of either list, since a one is only placed after the zeros, which are the
+// same.
+proof fn edited_below(
+  shorter: [Int],
+  longer: [Int],
+  layers: Int,
+  depth: Int,
+  code: Int,
+  at: Int,
+  root: Link,
+  before: Tally,
+  next: Int,
+) {
+  spec (few, more) = (layer_at(shorter, layers, depth), layer_at(longer, layers, depth))
+  spec is_step = depth >= 0
+    and is_edited_at(shorter, longer, layers, depth, code, at)
+    and is_tally_of(before, few[..at])
+    and (is_tally_of(root.tally, few) or is_tally_of(root.tally, more))
+    and next
+      == if bit_at(code, layers - 1 - depth) {
+        root.tally.size - root.tally.ones + before.ones
+      } else {
+        before.size - before.ones
+      }
+
+  claim if is_step { is_edited_at(shorter, longer, layers, depth + 1, code, next) }
+
+  if is_step {
+    matrix.insert_below(
+      order_at(shorter, layers, depth),
+      at,
+      code,
+      order_at(longer, layers, depth),
+      layers - 1 - depth,
+    )
+    prove few == few[..at] + few[at..]
+    prove more.count_of(true) == few.count_of(true) + Int(bit_at(code, layers - 1 - depth))
+    plain.zeros_are_the_rest(few)
+    plain.zeros_are_the_rest(few[..at])
+  }
 }
