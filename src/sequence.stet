@@ -74,9 +74,20 @@ pub fn Sequence.create(
   take codes: List<Code>,
   capacity: Capacity = Capacity {},
 ) -> Sequence {
+  // There are enough layers for every code, and each is built from the right bits in the right
+  // order.
+  spec layers = layers_for((old codes).max() else 0)
+  claim if succeeds { result.layer_count() == layers and are_codes(codes, layers) }
+  claim before build_layer(_, ordered, shift) {
+    matrix.bits_at(ordered, shift) == layer_at(old codes, layers, build_layer.calls.size)
+  }
+
   var pager = Pager.create(folder, capacity)
   for shift in reverse 0..layers_for(codes.max() else 0) {
-    root = layer.build(edit pager, codes.size, at => has_bit(codes[at], shift))
+    invariant build_layer.calls.size == layers - shift and pager.header.roots.size == layers - shift
+    invariant shift == 0 or codes == order_at(old codes, layers, layers - shift)
+
+    root = build_layer(edit pager, codes, shift)
     pager.header.roots.push(root)
     if shift > 0 { move_ones_last(edit codes, shift) }
   }
@@ -574,9 +585,20 @@ fn has_bit(code: Code, shift: Int) -> Bool {
   (code >> shift) & 1 == 1
 }
 
+fn build_layer(edit pager: Pager, codes: [Code], shift: Int) -> Link {
+  claim pager.header.roots == old pager.header.roots
+
+  layer.build(edit pager, codes.size, at => has_bit(codes[at], shift))
+}
+
 // Puts one layer's codes in the order of the next.
 fn move_ones_last(edit codes: List<Code>, shift: Int) {
+  proved require 0 <= shift < max_layers
+  claim codes == matrix.ones_last(old codes, shift)
+
   ones = codes.filter(code => has_bit(code, shift))
   codes.retain(code => not has_bit(code, shift))
+  prove ones == having(old codes, shift, true) by { filtered_by_bit(old codes, shift) }
+  prove codes == having(old codes, shift, false)
   codes.extend(ones)
 }

@@ -27,6 +27,11 @@ fn Sequence.expect_answers_of(edit self, plain: [Int], code: Int, from: Int, to:
   }
 }
 
+// Returns every page, by its number.
+fn Sequence.all_pages(edit self) -> List<Page> {
+  List.filled_by(@pager.header.page_count, number => copy @pager.page(number))
+}
+
 test "every query on every stretch of a short sequence" {
   plain: List<Int> = [3, 1, 4, 1, 5, 0, 2, 6, 5, 3, 5, 7, 1, 1, 0, 4, 5]
   var sequence = created(plain)
@@ -126,6 +131,10 @@ test "edits, commits and restarts agree with a plain list" (
 
   expect sequence.all_codes() == plain
   sequence.check()
+
+  // The proofs of the queries are about stores like this, and no proof shows that edits leave one.
+  pages = sequence.all_pages()
+  claim is_store(pages, sequence.pager.header.roots, plain)
 }
 
 test "an edit writes one path of pages in each layer, under one journal entry" {

@@ -366,3 +366,12 @@ proof fn edited_below(
     plain.zeros_are_the_rest(few[..at])
   }
 }
+
+proof fn filtered_by_bit(codes: [Code], shift: Int) {
+  require 0 <= shift < max_layers
+  decreases codes.size
+  claim codes.filter(code => has_bit(code, shift)) == having(codes, shift, true)
+  claim codes.filter(code => not has_bit(code, shift)) == having(codes, shift, false)
+
+  if codes.size > 0 { filtered_by_bit(codes[..codes.size - 1], shift) }
+}
