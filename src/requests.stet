@@ -1,8 +1,10 @@
 // What a user can ask of a store. Paragraphs are numbered from 1 here, and a stretch includes both
 // of its ends. Each number is checked against the store before it reaches the engine.
 import cli
+import ./layer
 import ./leaders
-import ./sequence { Code, Sequence, Stretch }
+import ./plain { is_appearance }
+import ./sequence { Code, Contents, Sequence, Stretch }
 
 pub type Ordinal = Int where it >= 1
 
@@ -53,6 +55,42 @@ pub fn Request.is_edit(self) -> Bool {
   }
 }
 
+// Whether a request names only paragraphs that a store of this size has, or may get by an insert.
+spec fn is_in_range(request: Request, size: Int) -> Bool {
+  match request {
+    :create | :load | :batch => false
+    :append(_) | :size | :check => true
+    :insert(position, _) => position <= size + 1
+    :delete(position) | :recode(position, _) | :get(position) => position <= size
+    :list(within) | :count(_, within) | :find(_, _, within) | :top(_, within) =>
+      (within.from else 0) <= size and (within.to else 0) <= size
+  }
+}
+
+spec fn Within.part_of(self, codes: [Int]) -> [Int] {
+  (from, to) = ((@from else 1) - 1, @to else codes.size)
+  if from <= to <= codes.size { codes[from..to] } else { [] }
+}
+
+// Whether this is what a plain list of the codes answers. It leaves out the text of `list` and
+// `top`.
+spec fn is_answer(answer: [u8], request: Request, codes: [Int]) -> Bool {
+  match request {
+    :size => answer == "{codes.size}\n"
+    :get(position) => position <= codes.size and answer == "{codes[position - 1]}\n"
+    :count(code, within) => answer == "{within.part_of(codes).count_of(code)}\n"
+    :find(code, nth, within) => if within.part_of(codes).count_of(code) < nth {
+      answer == "none\n"
+    } else {
+      any at in 0..codes.size {
+        answer == "{at + 1}\n"
+          and is_appearance(within.part_of(codes), code, nth - 1, at + 1 - (within.from else 1))
+      }
+    }
+    else => true
+  }
+}
+
 // A long list is read from the layers in pieces of this many codes.
 const list_piece = 65_536
 
@@ -64,6 +102,44 @@ pub fn perform(edit sequence: Sequence, request: Request) -> Text {
   // Callers only commit what `is_edit` calls an edit, so nothing else may be one.
   claim if not request.is_edit() {
     Sequence.insert never called and Sequence.delete never called and Sequence.recode never called
+  }
+
+  claim every store: Contents {
+    if succeeds and (old sequence).holds(store) { is_answer(result, request, store.codes) }
+  }
+
+  // The search is given the stretch and the limit that were asked for.
+  claim before leaders.leading(_, limit, stretch) {
+    request is :top(asked, within)
+      and limit == asked
+      and stretch.from == (within.from else 1) - 1
+      and stretch.to == (within.to else (old sequence).size())
+  }
+
+  // A request is refused just if it's out of range, and then nothing is changed.
+  claim (fails Refusal(_)) == not is_in_range(request, (old sequence).size())
+  claim if fails Refusal(_) { identical(sequence, old sequence) }
+
+  // An edit is made at the paragraph that was asked for, with the code that was asked for.
+  claim before Sequence.insert(_, at, code) {
+    (request is :insert(position, asked) and at == position - 1 and code == asked)
+      or (request is :append(last) and at == (old sequence).size() and code == last)
+  }
+
+  claim before Sequence.delete(_, at) { request is :delete(position) and at == position - 1 }
+  claim before Sequence.recode(_, at, code) {
+    request is :recode(position, asked) and at == position - 1 and code == asked
+  }
+
+  // Only the commands that print codes go through a stretch's bits, and only a check reads it all.
+  claim if request is not :list(_) | :get(_) { Sequence.codes never called }
+  claim never uses layer.bits except [Sequence.codes]
+  claim if request is not :check { layer.check never called }
+
+  // A count goes down each layer at most twice, and a find once more.
+  claim if request is :count(_, _) | :find(_, _, _) {
+    layer.tally_before.calls.size <= 2 * (old sequence).layer_count()
+      and layer.find.calls.size <= (old sequence).layer_count()
   }
 
   size = sequence.size()
