@@ -95,3 +95,13 @@ test "a check reports leaves at different depths" {
   root = add(edit pager, :branch(Branch.of([deep, shallow])))
   expect check(edit pager, root) fails Damage.in_page(_)
 }
+
+test "a check reports a page that's too full or too empty" {
+  var pager = small_pager()
+  fine = build(edit pager, 7, _ => true)
+  for size in [1, 9] {
+    odd = add(edit pager, :leaf(Leaf.of(size, _ => true)))
+    root = add(edit pager, :branch(Branch.of([fine, odd])))
+    expect check(edit pager, root) fails Damage.in_page(odd.page)
+  }
+}

@@ -283,6 +283,25 @@ test "damage anywhere in the file is reported" (place: u16, flip: u8) with scena
   })
 }
 
+test "a damaged journal or a file of the wrong size is reported, and left as it is" with scenarios {
+  with_store(() => {
+    write_file("s/codes.journal", "not an entry")
+    for command in ["s list", "s delete 1"] {
+      expect run_command(command) == failure(3, "the journal is damaged")
+    }
+
+    expect read_file_bytes("s/codes.journal") == "not an entry".bytes
+    remove_file("s/codes.journal")
+    pages = read_file_bytes("s/codes.pages") else panic("the store has no pages")
+    write_file("s/codes.pages", pages[..8192])
+    for command in ["s list", "s delete 1"] {
+      expect run_command(command) == failure(3, "the file of pages has the wrong size")
+    }
+
+    expect read_file_bytes("s/codes.pages") == pages[..8192]
+  })
+}
+
 // Runs a test's commands on a store s that's far larger than what any of them should touch. Each
 // of its 4 layers has 358 leaves below two levels of branches, so a path through them all is 12
 // pages. Topic 0 has nearly half of the paragraphs.

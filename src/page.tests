@@ -58,3 +58,29 @@ test "the images are the ones that existing stores have" {
     1522929916, 4237908409, 2043696363, 3078966642, 2175690493, 3495870699, 3210120348, 2749333888,
   ]
 }
+
+// Returns a page's image with one byte changed, and a checksum to match.
+fn forged(page: Page, at: Int, byte: u8) -> List<u8> {
+  var image = encode(1, page)
+  image[at] = byte
+  image.store_le32(0, crc.crc32c(0, image[4..]))
+  image
+}
+
+test "counts that can't be true are refused, even with a good checksum" {
+  // Its size is at 13, its word at 15, and its running count at 23.
+  three_ones: Page = :node(:leaf(Leaf.of(3, _ => true)))
+  expect decode(forged(three_ones, 15, 0b101)) is not none
+  expect decode(forged(three_ones, 15, 0b1111)) is none
+  expect decode(forged(three_ones, 23, 1)) is none
+
+  // Its number of children is at 13. The second one's running size is at 47, and its ones at 55.
+  half = Link { page: 2, tally: Tally { size: 4, ones: 2 } }
+  two_children: Page = :node(:branch(Branch.of([half, half])))
+  expect decode(forged(two_children, 55, 6)) is not none
+  for (at, byte) in [(13, 1), (47, 4), (55, 1), (55, 7)] {
+    expect decode(forged(two_children, at, u8(byte))) is none
+  }
+
+  expect decode(forged(:free(none), 12, 'X')) is none
+}

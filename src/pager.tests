@@ -143,3 +143,50 @@ test "damaged, misplaced and missing pages are reported" {
   io.save("s/codes.journal", "not an entry")
   expect stored_marks() fails Damage.in_journal
 }
+
+test "a file that was cut short or has grown is reported, with or without a journal" {
+  create_with([10, 20])
+  good = io.read("s/codes.pages")
+  for bytes in [good + [0], good + good[4096..8192], copy good[..good.size - 1], []] {
+    io.save("s/codes.pages", bytes)
+    expect Pager.open("s", :reading) fails Damage.wrong_file_size
+  }
+
+  io.save("s/codes.pages", good)
+  Disk.resize.answer_next(:failed(:full))
+  expect change_everything() is :in_journal(_)
+  io.save("s/codes.pages", good[..8192])
+  expect Pager.open("s", :editing) fails Damage.wrong_file_size
+}
+
+test "pages that an unfinished commit added to the file aren't trusted" {
+  create_with([10])
+  var pager = Pager.open("s", :editing)
+  pager.put(1, marked(11))
+  Disk.resize.answer_next(:failed(:full))
+  expect pager.commit() is :in_journal(_)
+  _ = take pager
+
+  io.open_to_write("s/codes.pages").add(page.encode(2, marked(20)))
+  pager = Pager.open("s", :reading)
+  expect pager.page(2) fails Damage.in_page(2)
+}
+
+test "a first page that isn't a header is reported" {
+  create_with([10])
+  io.open_to_write("s/codes.pages").write_at(0, page.encode(0, marked(10)))
+  expect Pager.open("s", :reading) fails Damage.in_page(0)
+}
+
+test "a damaged list of free pages is reported, and never hands out a page that's in use" {
+  create_with([10, 20])
+  var pager = Pager.open("s", :editing)
+  pager.header.first_free = 1
+  expect pager.add(marked(99)) fails Damage.in_page(1)
+  expect pager.free_pages() fails Damage.in_page(1)
+  expect pager.page(1) == marked(10)
+
+  pager.put(1, :free(2))
+  pager.put(2, :free(1))
+  expect pager.free_pages() fails Damage.in_page(_)
+}

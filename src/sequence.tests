@@ -224,3 +224,54 @@ test "a check reports a page that nothing leads to" {
   sequence.pager.free(stray)
   expect sequence.check() succeeds
 }
+
+test "a check reports a page that's in two layers" {
+  var sequence = created([0, 3])
+  sequence.pager.free(sequence.root(1).page)
+  sequence.pager.header.roots[1] = sequence.root(0)
+  expect sequence.check() fails Damage.in_page(1)
+}
+
+test "a store whose layers have different sizes isn't opened" {
+  var sequence = created([0, 3])
+  _ = sequence.insert_bit(0, 0, true)
+  _ = sequence.commit()
+  _ = take sequence
+  expect Sequence.open("s", :reading) fails Damage.in_page(0)
+}
+
+type Harm = flipped_bit | zeroed | copy_of_neighbor
+
+test "with any one page damaged, each answer is right or else the damage is reported" {
+  plain = List.filled_by(60, at => at * at % 7)
+  _ = created(plain).commit()
+  good = io.read("s/codes.pages")
+  (page_count, harm) = (good.size / 4096, each(Harm.all))
+  stretch = Stretch { from: 9, to: 50 }
+
+  for number in 1..page_count {
+    start = number * 4096
+    var image = copy good[start..start + 4096]
+    match harm {
+      :flipped_bit => image[15] ^= 1
+      :zeroed => image = List.filled(4096, u8(0))
+      :copy_of_neighbor => image = copy good[start - 4096..start]
+    }
+
+    Fs.files["s/codes.pages"] = concat([good[..start], image, good[start + 4096..]])
+    var sequence = Sequence.open("s", :reading)
+    expect sequence.check() fails Damage.in_page(number)
+    expect sequence.all_codes() fails Damage.in_page(number)
+    for code in [0, 2, 4] {
+      found = (
+        sequence.count(code, stretch),
+        sequence.find(code, 3, stretch),
+      ) catch Damage(damage) {
+        expect damage == :in_page(number)
+        continue
+      }
+
+      expect found == (model.count(plain, code, 9, 50), model.positions(plain, code, 9, 50).get(3))
+    }
+  }
+}
