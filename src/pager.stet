@@ -76,6 +76,12 @@ pub fn Pager.create(folder: Path, capacity: Capacity) -> Pager {
 
 // `cache_size` is the most unchanged pages that it keeps in memory.
 pub fn Pager.open(folder: Path, access: Access, cache_size: Int = usual_cache_size) -> Pager {
+  // Neither file is read until the folder is locked, and only readers share the lock.
+  claim before io.read(_, _) { io.lock returned _ }
+  claim before io.open(_) { io.lock returned _ }
+  claim before io.lock(_, _, is_shared) { is_shared == (access is :reading) }
+  claim if succeeds { result.access == access }
+
   lock = io.lock("{folder}/", shared: access is :reading) catch io.Error { reason: :missing, .. } {
     fail FolderError.no_store
   }
