@@ -78,15 +78,7 @@ pub fn Branch.of(links: [Link]) -> Branch {
 
   var children = List<Child>(), through = Tally {}
   for index, link in links {
-    invariant children.size == index
     invariant through == if index == 0 { Tally {} } else { children[index - 1].through }
-    invariant every done in 0..index {
-      children[done].page == links[done].page
-        and size_through(children, done)
-          == size_through(children, done - 1) + links[done].tally.size
-        and ones_through(children, done)
-          == ones_through(children, done - 1) + links[done].tally.ones
-    }
 
     through = through.plus(link.tally)
     children.push(Child { page: link.page, through })

@@ -58,7 +58,6 @@ pub fn Leaf.from_words(size: Size, take words: List<u64>) -> Leaf? {
   claim if result is some(leaf) { leaf.size == size and leaf.words == words }
 
   if words.size != word_count(size) or words[size / 64] >> (size % 64) != 0 { return none }
-  proof clear_above(words[size / 64], size % 64)
   Leaf { size, running: running_counts(words), words }
 }
 
@@ -132,16 +131,6 @@ pub fn Leaf.insert(edit self, at: Int, bit: Bool) {
 
   // Each later block gets the new bit before it, and loses the one that moves across its start.
   for block in at / block_bits + 1..@running.size {
-    invariant every each, ones in @running {
-      ones
-        == (old @running)[each]
-          + if at / block_bits < each < block {
-            Int(bit) - Int(bit_in(@words, each * block_bits - 1))
-          } else {
-            0
-          }
-    }
-
     @running[block] += Int(bit) - Int(has_bit(@words[block * block_words - 1], 63))
   }
 
@@ -151,15 +140,6 @@ pub fn Leaf.insert(edit self, at: Int, bit: Bool) {
   spec grown = @words
   prove every k in 0..grown.size * 64 { bit_in(grown, k) == bit_in(old @words, k) }
   for index in reverse first + 1..@words.size {
-    invariant every each, word in @words {
-      word
-        == if each < index or each == 0 {
-          grown[each]
-        } else {
-          carried_up(grown[each], grown[each - 1])
-        }
-    }
-
     @words[index] = (@words[index] <<% 1) | (@words[index - 1] >> 63)
   }
 
@@ -266,8 +246,6 @@ fn running_counts(words: [u64]) -> List<Int> {
 
   var running = List<Int>(), ones = 0
   for block in 0..words.size.ceil_div(block_words) {
-    invariant running.size == block
-    invariant every earlier, count in running { count == ones_below(words, earlier * block_bits) }
     invariant ones == ones_below(words, min(block * block_words, words.size) * 64)
 
     first = block * block_words

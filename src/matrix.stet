@@ -73,20 +73,10 @@ pub proof fn stretch_below(codes: [Int], shift: Int, bit: Bool, from: Int, to: I
 
   prove codes == codes[..from] + codes[from..to] + codes[to..]
   prove codes[..to] == codes[..from] + codes[from..to]
-  prove having(codes[..to], shift, bit)
-    == having(codes[..from], shift, bit) + having(codes[from..to], shift, bit)
-  prove having(codes, shift, bit)
-    == having(codes[..to], shift, bit) + having(codes[to..], shift, bit)
   prove bits[..from] == bits_at(codes[..from], shift) and bits[..to] == bits_at(codes[..to], shift)
   sizes_of_halves(codes, shift)
   sizes_of_halves(codes[..from], shift)
   sizes_of_halves(codes[..to], shift)
-  unfold ones_last(codes, shift)
-}
-
-proof fn count_in_halves(codes: [Int], shift: Int, code: Int) {
-  claim having(codes, shift, bit_at(code, shift)).count_of(code) == codes.count_of(code)
-  claim having(codes, shift, not bit_at(code, shift)).count_of(code) == 0
 }
 
 // The appearances of one code stay in their order.
@@ -101,17 +91,7 @@ pub proof fn count_below(codes: [Int], shift: Int, code: Int, at: Int) {
   start = below(bits_at(codes, shift), bit, 0)
   stretch_below(codes, shift, bit, 0, at)
   sizes_of_halves(codes, shift)
-  count_in_halves(codes, shift, code)
-  count_in_halves(codes[..at], shift, code)
-  prove ones_last(codes, shift)[..start].count_of(code) == 0 by {
-    unfold ones_last(codes, shift)
-    if bit {
-      prove ones_last(codes, shift)[..start] == having(codes, shift, false)
-    }
-  }
-
-  prove ones_last(codes, shift)[..next]
-    == ones_last(codes, shift)[..start] + having(codes[..at], shift, bit)
+  prove ones_last(codes, shift)[..start].count_of(code) == 0
 }
 
 // The step back up: an appearance of a code in the next layer comes from the bit that's found.
@@ -133,13 +113,11 @@ pub proof fn appearance_above(
 
   count_below(codes, shift, code, at)
   stretch_below(codes, shift, bit, at, at + 1)
-  prove codes[at..at + 1] == [codes[at]]
-  prove having(codes[at..at + 1], shift, bit) == [codes[at]]
 }
 
 pub proof fn one_more_bit(code: Int, shift: Int) {
   require code >= 0, 0 <= shift < 63
-  claim code >> shift == 2 * (code >> (shift + 1)) + Int(bit_at(code, shift)) by { cases shift }
+  claim code >> shift == 2 * (code >> (shift + 1)) + Int(bit_at(code, shift))
 }
 
 // Dividing a group by its next bit gives the group that has a longer prefix.
@@ -178,10 +156,7 @@ pub proof fn item_below(codes: [Int], shift: Int, at: Int) {
   claim having(codes, shift, bit).get(bits_at(codes, shift)[..at].count_of(bit)) == codes[at]
 
   prove codes == codes[..at] + [codes[at]] + codes[at + 1..]
-  prove having(codes, shift, bit)
-    == having(codes[..at], shift, bit) + [codes[at]] + having(codes[at + 1..], shift, bit)
   prove bits_at(codes, shift)[..at] == bits_at(codes[..at], shift)
-  sizes_of_halves(codes[..at], shift)
 }
 
 pub proof fn halves_interleave(codes: [Int], shift: Int) {
@@ -229,11 +204,5 @@ pub proof fn zeros_on_top(codes: [Int], layers: Int, depth: Int) {
   claim order_at(codes, layers + 1, depth + 1) == order_at(codes, layers, depth)
   claim layer_at(codes, layers + 1, depth + 1) == layer_at(codes, layers, depth)
 
-  if depth > 0 {
-    zeros_on_top(codes, layers, depth - 1)
-  } else {
-    filter_all(codes, code => bit_at(code, layers) == false)
-    filter_none(codes, code => bit_at(code, layers) == true)
-    unfold ones_last(codes, layers)
-  }
+  if depth > 0 { zeros_on_top(codes, layers, depth - 1) }
 }

@@ -218,10 +218,8 @@ fn Pager.cached_index(edit self, number: PageNumber) -> Int {
 
   claim if succeeds { has_only_read(old self, self) }
 
-  proof lru.index_of_key_is_valid(@cache, number)
   if @cache.find_index(number) is some(index) { return index }
   _ = @cache.put(number, @load(number), 1)
-  proof lru.index_of_key_is_valid(@cache, number)
   @cache.find_index(number) else panic("the cache dropped its newest page")
 }
 

@@ -37,14 +37,4 @@ pub proof fn appearance_in_stretch(
   require 0 <= from <= to <= codes.size, 0 <= skipped < codes[from..to].count_of(code)
   require is_appearance(codes, code, codes[..from].count_of(code) + skipped, at)
   claim is_appearance(codes[from..to], code, skipped, at - from)
-
-  prove codes[..to] == codes[..from] + codes[from..to]
-
-  if at < from {
-    prove codes[..from] == codes[..at] + [code] + codes[at + 1..from]
-  }
-
-  if at >= to { prove codes[..at] == codes[..to] + codes[to..at] }
-  prove from <= at < to
-  prove codes[..at] == codes[..from] + codes[from..to][..at - from]
 }

@@ -369,7 +369,7 @@ fn Sequence.remove_bits(edit self, position: Int) {
 
   var at = position
   for depth in 0..@layer_count() {
-    invariant @layer_count() == layers and Sequence.remove_bit.calls.size == depth
+    // In this layer's order, `at` is the paragraph that's being deleted.
     invariant every codes: List<Int> {
       if 0 <= position < codes.size and removals_agree_with(codes, layers) {
         is_edited_at(codes.without(position), codes, layers, depth, codes[position], at)
@@ -547,7 +547,6 @@ fn interleaved(bits: [Bool], low: [Code], high: [Code]) -> List<Code> {
   var codes = List<Code>(), highs_taken = 0
   for at, bit in bits {
     invariant highs_taken == bits[..at].count_of(true)
-    invariant codes == matrix.interleaved(bits, low, high)[..at]
 
     codes.push(if bit { high[highs_taken] } else { low[at - highs_taken] })
     highs_taken += Int(bit)
@@ -599,6 +598,5 @@ fn move_ones_last(edit codes: List<Code>, shift: Int) {
   ones = codes.filter(code => has_bit(code, shift))
   codes.retain(code => not has_bit(code, shift))
   prove ones == having(old codes, shift, true) by { filtered_by_bit(old codes, shift) }
-  prove codes == having(old codes, shift, false)
   codes.extend(ones)
 }

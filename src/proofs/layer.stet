@@ -21,8 +21,6 @@ proof fn counts_add(bits: [Bool], from: Int, end: Int, at: Int) {
   require 0 <= from <= end <= bits.size, 0 <= at <= end - from
   claim bits[..from + at].count_of(true)
     == bits[..from].count_of(true) + bits[from..end][..at].count_of(true)
-
-  prove bits[..from + at] == bits[..from] + bits[from..end][..at]
 }
 
 // Whether a leaf is the part of a layer that its link says, so that the counts up to `at` in the
@@ -51,12 +49,9 @@ proof fn end_of_path(pages: [Page], link: Link, before: Tally, bits: [Bool], lea
 
   if is_part(pages, link, before, bits) and is_leaf_at(pages, link.page, leaf) {
     end = before.size + link.tally.size
-    unfold is_tree(pages, link.page, bits[before.size..end])
     prove leaf.bits() == bits[before.size..end]
-    zeros_are_the_rest(leaf.bits())
     if 0 <= at <= leaf.size {
       counts_add(bits, before.size, end, at)
-      zeros_are_the_rest(bits[..before.size + at])
       zeros_are_the_rest(leaf.bits()[..at])
     }
   }
@@ -93,47 +88,10 @@ spec fn is_child_part(
     and is_tree(pages, branch.children[index].page, bits[from..to])
 }
 
-proof fn child_part(
-  pages: [Page],
-  link: Link,
-  before: Tally,
-  bits: [Bool],
-  branch: Branch,
-  index: Int,
-) {
-  require is_part(pages, link, before, bits),
-    is_branch_at(pages, link.page, branch),
-    0 <= index < branch.children.size
-  claim is_child_part(pages, before, bits, branch, index)
-  claim 0 <= branch.ones_before(index + 1) <= branch.size_before(index + 1)
-
-  end = before.size + link.tally.size
-  own = bits[before.size..end]
-  (from, to) = (branch.size_before(index), branch.size_before(index + 1))
-  unfold is_tree(pages, link.page, own)
-  prove 0 <= from < to <= own.size and is_tree(pages, branch.children[index].page, own[from..to])
-  prove branch.ones_before(index + 1) == own[..to].count_of(true)
-  prove branch.ones_before(index) == own[..from].count_of(true)
-  prove own[from..to] == bits[before.size + from..before.size + to]
-  counts_add(bits, before.size, end, from)
-  counts_add(own, from, to, to - from)
-}
-
 proof fn step_down(pages: [Page], link: Link, before: Tally, bits: [Bool], branch: Branch) {
   about is_step_down(pages, link, before, bits, branch)
   claim if is_part(pages, link, before, bits) and is_branch_at(pages, link.page, branch) {
     is_step_down(pages, link, before, bits, branch)
-  }
-
-  if is_part(pages, link, before, bits) and is_branch_at(pages, link.page, branch) {
-    prove every index in 0..branch.children.size {
-      is_child_part(pages, before, bits, branch, index)
-        and 0 <= branch.ones_before(index + 1) <= branch.size_before(index + 1)
-    } by {
-      child_part(pages, link, before, bits, branch, index)
-    }
-
-    unfold is_tree(pages, link.page, bits[before.size..before.size + link.tally.size])
   }
 }
 

@@ -85,26 +85,15 @@ proof fn started(codes: [Int], layers: Int, stretch: Stretch, groups: [Group]) {
     and stretch.to <= codes.size
     and groups == unless_empty(Group { depth: 0, lowest: 0, stretch })
   claim if is_start { is_under_way(codes, layers, stretch, groups, []) }
-
-  sequence.first_group(codes, layers, stretch)
 }
 
 proof fn halves_of_range(lowest: Int, shift: Int) {
   require lowest >= 0, 0 <= shift < 63, is_lowest(lowest, shift + 1)
 
   spec middle = lowest + (1 << shift)
-  claim is_lowest(lowest, shift) and lowest >> shift == 2 * (lowest >> (shift + 1)) by {
-    cases shift
-  }
+  claim is_lowest(lowest, shift) and lowest >> shift == 2 * (lowest >> (shift + 1))
 
-  claim is_lowest(middle, shift) and middle >> shift == 2 * (lowest >> (shift + 1)) + 1 by {
-    cases shift
-  }
-}
-
-proof fn lowest_is_lowest(lowest: Int, shift: Int, code: Int) {
-  require 0 <= shift <= 63, is_lowest(lowest, shift), code >> shift == lowest >> shift
-  claim lowest <= code by { cases shift }
+  claim is_lowest(middle, shift) and middle >> shift == 2 * (lowest >> (shift + 1)) + 1
 }
 
 // A group has at least the paragraphs of each topic that it covers.
@@ -114,9 +103,6 @@ proof fn topic_in_group(codes: [Int], layers: Int, stretch: Stretch, group: Grou
   spec count = codes[stretch.from..stretch.to].count_of(code)
   claim group.lowest <= code and count <= population(group)
   claim if group.depth == layers { count == population(group) }
-
-  lowest_is_lowest(group.lowest, layers - group.depth, code)
-  matrix.size_of_group(codes[stretch.from..stretch.to], code, layers - group.depth)
 }
 
 spec fn are_halves(codes: [Int], layers: Int, group: Group, low: Group, high: Group) -> Bool {
@@ -182,9 +168,6 @@ proof fn halves_cover(
   halves_are_placed(codes, layers, stretch, group, low, high)
   halves_of_range(group.lowest, layers - low.depth)
   matrix.one_more_bit(code, layers - low.depth)
-  count_of_positive(codes[stretch.from..stretch.to], code)
-  if covers(low, layers, code) { topic_in_group(codes, layers, stretch, low, code) }
-  if covers(high, layers, code) { topic_in_group(codes, layers, stretch, high, code) }
 }
 
 proof fn divided(
@@ -227,8 +210,6 @@ proof fn taken_out(
 ) {
   require is_permutation(rest + [group], had), group.depth >= layers
   claim is_opened(codes, layers, stretch, had, group, rest)
-
-  prove had.has(group)
 }
 
 proof fn went_on(

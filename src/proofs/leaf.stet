@@ -38,11 +38,6 @@ proof fn bit_added(word: u64, at: Int, bit: Bool) {
   }
 }
 
-proof fn clear_above(word: u64, at: Int) {
-  require 0 <= at < 64, word >> at == 0
-  claim every k in 0..64 { k < at or not is_set(word, k) }
-}
-
 proof fn one_more_bit(word: u64, at: Int) {
   require 0 <= at < 64
   claim lowest(word, at + 1).count_ones()
@@ -65,9 +60,7 @@ proof fn ones_of_part(words: [u64], index: Int, count: Int) {
 
 proof fn zeros_of_part(word: u64, count: Int) {
   require 0 <= count <= 64
-  claim lowest(~word, count).count_ones() == count - lowest(word, count).count_ones() by {
-    cases count
-  }
+  claim lowest(~word, count).count_ones() == count - lowest(word, count).count_ones()
 
   claim count == 64 or is_set(~word, count) != is_set(word, count)
 }

@@ -21,16 +21,11 @@ proof fn tallies_lead_below(bits: [Bool], root: Link, before: Tally) {
   }
 
   plain.zeros_are_the_rest(bits)
-  if 0 <= before.size <= bits.size { plain.zeros_are_the_rest(bits[..before.size]) }
 }
 
 pub proof fn first_group(codes: [Int], layers: Int, stretch: Stretch) {
   claim if are_codes(codes, layers) and stretch.to <= codes.size {
     is_group(codes, layers, stretch, 0, 0, stretch)
-  }
-
-  if are_codes(codes, layers) and stretch.to <= codes.size {
-    filter_all(codes[stretch.from..stretch.to], code => code >> layers == 0)
   }
 }
 
@@ -84,8 +79,6 @@ proof fn narrowed_at_top(codes: [Int], layers: Int, code: Int, stretch: Stretch)
   claim if are_codes(codes, layers) and code >> layers == 0 and stretch.to <= codes.size {
     is_narrowed(codes, layers, 0, code, stretch, stretch)
   }
-
-  first_group(codes, layers, stretch)
 }
 
 proof fn narrowed_further(
@@ -122,10 +115,6 @@ proof fn narrowed_size(
   claim if is_narrowed(codes, layers, depth, code, stretch, rest)
       and (depth == layers or rest.from == rest.to) {
     rest.to - rest.from == codes[stretch.from..stretch.to].count_of(code)
-  }
-
-  if is_narrowed(codes, layers, depth, code, stretch, rest) {
-    matrix.size_of_group(codes[stretch.from..stretch.to], code, layers - depth)
   }
 }
 
@@ -165,10 +154,7 @@ proof fn sought_at_bottom(
   if is_found {
     order = order_at(codes, layers, layers)
     run = order[rest.from..rest.to]
-    prove every each in run { each == code }
-    prove run[skipped] == code
     plain.count_of_run(run[..skipped], code)
-    prove order[..rest.from + skipped] == order[..rest.from] + run[..skipped]
   }
 }
 
@@ -313,16 +299,6 @@ proof fn edited_bits(shorter: [Int], longer: [Int], layers: Int, depth: Int, cod
       and more[..at] == few[..at]
       and more[at] == bit
   }
-
-  if is_edited_at(shorter, longer, layers, depth, code, at) {
-    matrix.insert_below(
-      order_at(shorter, layers, depth),
-      at,
-      code,
-      order_at(longer, layers, depth),
-      layers - 1 - depth,
-    )
-  }
 }
 
 // The root may be that of either list, since a one is only placed after the zeros, which are the
@@ -360,8 +336,6 @@ proof fn edited_below(
       order_at(longer, layers, depth),
       layers - 1 - depth,
     )
-    prove few == few[..at] + few[at..]
-    prove more.count_of(true) == few.count_of(true) + Int(bit_at(code, layers - 1 - depth))
     plain.zeros_are_the_rest(few)
     plain.zeros_are_the_rest(few[..at])
   }
