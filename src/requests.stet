@@ -120,7 +120,11 @@ pub fn perform(edit sequence: Sequence, request: Request) -> Text {
   claim (fails Refusal(_)) == not is_in_range(request, (old sequence).size())
   claim if fails Refusal(_) { identical(sequence, old sequence) }
 
-  // An edit is made at the paragraph that was asked for, with the code that was asked for.
+  // An edit is made once, at the paragraph that was asked for, with the code that was asked for.
+  claim if succeeds and request.is_edit() {
+    Sequence.insert.calls.size + Sequence.delete.calls.size + Sequence.recode.calls.size == 1
+  }
+
   claim before Sequence.insert(_, at, code) {
     (request is :insert(position, asked) and at == position - 1 and code == asked)
       or (request is :append(last) and at == (old sequence).size() and code == last)
