@@ -5,6 +5,9 @@
   topics are left to the analysts' codebook.
 - **How are ties among leading topics ranked?** Here the lower code comes first.
 - **Does a stretch include its last paragraph?** Here it does, and paragraphs are numbered from 1.
+- **Must rule 6 cover a disk that silently puts back an older version of a page?** Today that isn't
+  noticed if the old page has as many bits and ones as the new one, and answers can then be wrong.
+  Noticing it would need each child's checksum in its parent, which changes the format of the pages.
 
 ## Rules that must always hold
 1. Every count and position equals the answer from a plain list of the codes.

@@ -38,8 +38,9 @@ A code is a whole number from 0 to 2^63 - 1. Paragraphs are numbered from 1.
 stretch. Without them, they cover the whole store.
 
 It exits with 1 if it refuses a request, 2 for a wrong command line, 3 if the store is damaged or a
-read or a save fails, and 4 if the work was done but its output was lost. If a save fails, the
-store has all of the change or none, so look before you repeat it.
+read or a save fails, and 4 if the work was done but its output was lost, or 141 if that's because
+its reader went away. If a save fails, the store has all of the change or none, so look before you
+repeat it.
 
 ## How it works
 - There's a layer for each bit of the codes, which divides the topics in half (src/sequence.stet).
@@ -55,25 +56,67 @@ memory, and took 155 MB on disk. A single count, find, top ten or edit then took
 batch ran some 35,000 counts or inserts a second.
 
 ## What's proved, and what's tested
-**Proved**
-- The search's queue always gives out the most populous group that it holds, the one with lower
-  codes in a tie, and loses none. That the search fills it with the right groups is only tested.
+The proofs of answers are about calls that finish, so they don't rule out a panic. To read a module
+without its proofs, run `stet doc src/sequence.stet --code`.
+
+**Proved, of the answers**
+
+These suppose that the store is sound: its pages, as they're read, hold the layers of some list of
+codes (`is_store` in src/sequence.stet). That loads, edits and saves leave it so is only tested.
+- `size`, `get`, `count` and `find` answer as that plain list would, down to the text of the answer.
+  The proof runs through the layers, their trees, the page cache and the bits in each word.
+- `top` finds that list's leading topics with their counts, the lower code first in a tie. The codes
+  that the engine gives for a stretch are that list's. Turning those two into text, and reading a
+  long `list` in pieces, are only tested.
+
+**Proved, of the search**
+- It only opens the group that its queue has just given out, and that's the most populous one there.
+  No group is opened after a smaller one.
+- In a sound store, opening a group loses no topic from the queue, and puts none in two groups.
+
+**Proved, of the edits**
+- Building, editing, splitting or joining a leaf or a branch gives the bits or the children that a
+  plain list would have, with running counts to match.
+- An accepted edit is made once, with the position and the code that were asked for.
+- An insert or a delete goes through each layer once, and asks for just the change that makes it
+  the layer of the edited list, provided that the layers above returned the right counts. A recoding
+  is a delete and then an insert. A load takes each layer's bits from the codes in the right order.
+- These proofs stop at a layer's tree. Building it, carrying an edit up its pages, rebalancing it,
+  reusing freed pages and adding layers for a longer code are only tested.
+
+**Proved, of the work that's done**
+- A count or a find goes down each layer at most three times. Only `list` and `get` go through the
+  bits of a stretch. How many pages that takes is only tested.
+
+**Proved, of the files and the exit codes**
 - Apart from making the folder and locking it, only a commit changes anything on disk.
+- A store is locked before it's read, and only readers share the lock. `create` and `load` only go
+  on if they find neither a file of pages nor a journal, while they have the lock to themselves.
 - A commit saves at most one journal entry, and doesn't touch the file of pages until that's
   durable. It removes the entry only after that file is synced, with no write having failed. What
   the entry holds, and reading it after a crash, are only tested.
 - An edit that failed partway through the layers is never committed.
 - An edit or a batch of edits succeeds only if it was committed, and it's committed at most once.
   A batch isn't committed if one of its commands failed.
+- An open store refuses an edit or a query just if a position is out of range, and then it's
+  unchanged.
+- After an exit with 1 or 2, no commit was even begun. If the work was done but its output couldn't
+  be written, the code is 4 or 141.
 
 **Only tested**
-- Counts, positions and rankings equal those from a plain list: on generated edits with tiny pages,
-  and on four million paragraphs with full-sized ones.
+- Loads, edits, commits and restarts leave a sound store with the right codes: on generated edits
+  with tiny pages and tiny caches. Answers are compared with a plain list's there, on four million
+  paragraphs with full-sized pages, and on a store that's larger than the 64 MiB cache.
 - A kill, a power cut or a disk fault leaves an edit in every layer or in none, and loses none that
   was reported as done. Those are simulated at each file operation, and real kills are tried too.
-- A count or a find reads only a few pages of each layer, and an insert writes only a few.
+- Each query and edit, alone or in a batch, reads and writes only a few paths of pages. `top` is
+  measured where one topic is well ahead, since it has to open more groups in a close race.
+- A page that's garbled, zeroed or in the wrong place is reported, and so is a damaged journal or a
+  file of the wrong size.
 - Commands that run at the same time act as if one ran after the other.
+- Reading the command line, a batch's lines and the codes for `load`.
 
 **Checked as it runs**
-- Each page's checksum and number when it's read, and its counts against its parent's.
+- Each page's checksum and number when it's read, and its counts against its parent's. Those miss
+  an older version of the same page, if it has the same number of bits and of ones.
 - Indexes and arithmetic that the compiler couldn't prove safe.
