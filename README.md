@@ -85,8 +85,8 @@ codes (`is_store` in src/sequence.stet). That loads, edits and saves leave it so
   reusing freed pages and adding layers for a longer code are only tested.
 
 **Proved, of the work that's done**
-- A count or a find goes down each layer at most three times. Only `list` and `get` go through the
-  bits of a stretch. How many pages that takes is only tested.
+- A count or a find goes from a root to a leaf at most three times as often as there are layers.
+  Only `list` and `get` go through the bits of a stretch. How many pages that takes is only tested.
 
 **Proved, of the files and the exit codes**
 - Apart from making the folder and locking it, only a commit changes anything on disk.
