@@ -87,6 +87,24 @@ test "a store is neither made twice nor made by opening it" {
   expect Pager.create("s", Capacity {}) fails FolderError.has_store
 }
 
+test "a commit goes to the store that was opened, even if another has taken its name" {
+  create_with([70, 80, 90])
+  io.rename("s", "other")
+  create_with([10, 20])
+  var pager = Pager.open("s", :editing)
+  pager.put(1, marked(11))
+
+  io.rename("s", "moved")
+  io.rename("other", "s")
+  expect pager.commit() is :in_place
+  _ = take pager
+  expect stored_marks() == [70, 80, 90]
+
+  io.remove_tree("s")
+  io.rename("moved", "s")
+  expect stored_marks() == [11, 20]
+}
+
 test "a store whose first commit only reached the journal isn't made again" {
   var pager = Pager.create("s", Capacity {})
   _ = pager.add(marked(10))
