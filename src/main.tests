@@ -4,6 +4,7 @@ import server/scenarios {
   CommandResult, check_all_or_nothing, check_concurrent, main_host, power_loss, read_file_bytes,
   remove_file, run_command, set_disk_fault, start_command, write_file,
 }
+import sim
 import ./model
 import ./page { Capacity }
 
@@ -266,6 +267,54 @@ test "two commands at once act as if one ran after the other" with scenarios {
 test "of two loads at once, just one makes the store" with scenarios {
   with_store(() => {
     check_concurrent("t load", "t load", reads: ["t list"], first_input: "1 2", second_input: "9")
+  })
+}
+
+// Gives the stores s and t each other's names, in one step.
+fn swap_stores() {
+  expect main_host().run_function(() => io.Folder.open_to_edit(".").swap("s", "t"))
+}
+
+// Returns what the stores list after `swap_stores`, starting with the one that was s.
+fn swapped_lists() -> (Text, Text) {
+  for store in ["t", "s"] { expect_answer("{store} check", "ok\n") }
+  (run_command("t list").stdout, run_command("s list").stdout)
+}
+
+test "whenever another store takes its name, an edit is made in one of the two" with scenarios {
+  operation = each(1..=45)
+  with_store(() => {
+    expect run_command("t load", input: "70 80 90") == CommandResult {}
+    (result, swapped) = sim.pause_at_file_operation(
+      operation,
+      1m,
+      () => run_command("s delete 1"),
+      _ => swap_stores(),
+    )
+    if operation == 45 { expect swapped is none }  // So no operation was left out.
+    if swapped is none { return }
+
+    expect result == CommandResult {}
+    rest = "1\n4\n1\n5\n9\n2\n6\n5\n3\n"
+    lists = swapped_lists()
+    expect lists == (rest, "70\n80\n90\n") or lists == ("3\n{rest}", "80\n90\n")
+  })
+}
+
+test "an edit that has waited for its turn goes to the store that has the name by then"
+    with scenarios {
+  with_store(() => {
+    expect run_command("t load", input: "70 80 90") == CommandResult {}
+    editor = main_host().run_function(() => {
+      _lock = io.lock("s/")
+      waiting = start_command("s delete 1")
+      expect waiting.wait_for_exit(1s) is none
+      swap_stores()
+      waiting
+    })
+
+    expect editor.wait_for_exit(1m) == 0
+    expect swapped_lists() == ("3\n1\n4\n1\n5\n9\n2\n6\n5\n3\n", "80\n90\n")
   })
 }
 
