@@ -30,6 +30,9 @@
 - Layers are never removed and the file never shrinks, though freed pages are used again. To make a
   compact copy, pipe `list` into another store's `load`.
 - Queries share a store. An edit waits until it has the store to itself, with no time limit.
+- Once a command has its turn, it stays with that store even if the folder is renamed. One that's
+  still waiting goes to whichever store has the name by then.
+- A store's folder may be a symbolic link, but its two files may not.
 - A command reads all its input before it takes the store, and prints only after it has let go. So
   its input, its answers and its changed pages have to fit in memory.
 - A batch skips blank lines and anything after a `#`. If a line is refused, it prints no answers.

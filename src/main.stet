@@ -9,10 +9,8 @@ import ./pager { FolderError }
 import ./requests { Refusal, Request }
 import ./sequence { Code, Sequence }
 
-// Apart from making a store's folder and locking it, only a commit changes anything on disk.
-claim never uses files except [files.read, io.make_folders, io.lock, pager.Pager.commit]
-
-// A path may come to lead to another store, so files are only reached through an open folder.
+// Apart from making a store's folder and locking it, only a commit changes anything on disk. And
+// since a path may come to lead to another store, files are only reached through the open folder.
 claim never uses files except [
   io.make_folders,
   io.stat,
@@ -23,14 +21,9 @@ claim never uses files except [
   io.Folder.exists,
   io.Folder.read,
   io.Folder.open,
-  io.Folder.save,
-  io.Folder.open_to_write,
-  io.Folder.remove,
   io.File.size,
   io.File.read_exact,
-  io.File.resize,
-  io.File.write_at,
-  io.File.sync,
+  pager.Pager.commit,
 ]
 
 // Keeps a sequence of topic codes in a folder, and counts, locates and ranks topics in any stretch.

@@ -10,8 +10,8 @@ import ./branch { PageNumber }
 import ./journal { Entry }
 import ./page { Capacity, Damage, Header, Page, page_bytes }
 
-fn pages_path(folder: Path) -> Path { "{folder}/codes.pages" }
-fn journal_path(folder: Path) -> Path { "{folder}/codes.journal" }
+const pages_name = "codes.pages"
+const journal_name = "codes.journal"
 
 // This is 64 MiB. It doesn't limit the size of a store.
 pub const usual_cache_size = 16_384
@@ -26,7 +26,7 @@ pub table FolderError | message: LogLine {
 // It holds the folder's lock until it's dropped. Readers share the lock, and an editor is alone.
 pub type Pager {
   pub header: Header,
-  folder: Path,
+  folder: io.Folder,
   access: Access,
   lock: io.Lock,
   file: io.File?,  // none if the file has no pages that count yet
@@ -60,29 +60,29 @@ pub spec fn has_only_read(start: Pager, now: Pager) -> Bool {
 }
 
 // Begins a store, which exists from its first commit.
-pub fn Pager.create(folder: Path, capacity: Capacity) -> Pager {
+pub fn Pager.create(path: Path, capacity: Capacity) -> Pager {
   // Either file is a store. The looks come after the lock, so no other run can make one meanwhile.
-  claim if succeeds { io.exists(pages_path(folder)) returned false }
-  claim if succeeds { io.exists(journal_path(folder)) returned false }
-  claim before io.exists(_) { io.lock(shared: false) returned _ }
+  claim if succeeds { io.Folder.exists(_, pages_name) returned false }
+  claim if succeeds { io.Folder.exists(_, journal_name) returned false }
+  claim before io.Folder.exists(_, _) { io.Folder.lock(shared: false) returned _ }
 
-  io.make_folders(folder)
-  lock = io.lock("{folder}/")
-  if io.exists(pages_path(folder)) or io.exists(journal_path(folder)) { fail FolderError.has_store }
+  io.make_folders(path)
+  (folder, lock) = locked_folder(path, :editing)
+  if folder.exists(pages_name) or folder.exists(journal_name) { fail FolderError.has_store }
 
   changed = Entry { kept_pages: 0, pages: Map() }
   Pager { header: Header { capacity }, folder, access: :editing, lock, file: none, changed }
 }
 
 // `cache_size` is the most unchanged pages that it keeps in memory.
-pub fn Pager.open(folder: Path, access: Access, cache_size: Int = usual_cache_size) -> Pager {
+pub fn Pager.open(path: Path, access: Access, cache_size: Int = usual_cache_size) -> Pager {
   // Neither file is read until the folder is locked, and only readers share the lock.
-  claim before io.read(_, _) { io.lock returned _ }
-  claim before io.open(_) { io.lock returned _ }
-  claim before io.lock(_, _, is_shared) { is_shared == (access is :reading) }
+  claim before io.Folder.read(_, _, _) { io.Folder.lock returned _ }
+  claim before io.Folder.open(_, _) { io.Folder.lock returned _ }
+  claim before io.Folder.lock(_, _, is_shared) { is_shared == (access is :reading) }
   claim if succeeds { result.access == access }
 
-  lock = io.lock("{folder}/", shared: access is :reading) catch io.Error { reason: :missing, .. } {
+  (folder, lock) = locked_folder(path, access) catch io.Error { reason: :missing, .. } {
     fail FolderError.no_store
   }
 
@@ -162,29 +162,32 @@ pub fn Pager.commit(edit self) -> Committed {
   require @access is :editing
 
   // Changes are saved as one entry, and the file of pages isn't touched until that's durable.
-  claim io.save.calls.size <= 1
-  claim if succeeds and not (old @changed.pages).is_empty() { io.save returned _ }
-  claim before io.open_to_write(_, _, _) { io.save returned _ }
-  claim before io.File.resize(_, _) { io.save returned _ }
-  claim before io.File.write_at(_, _, _) { io.save returned _ }
+  claim io.Folder.save.calls.size <= 1
+  claim if succeeds and not (old @changed.pages).is_empty() { io.Folder.save returned _ }
+  claim before io.Folder.open_to_write(_, _, _, _, _) { io.Folder.save returned _ }
+  claim before io.File.resize(_, _) { io.Folder.save returned _ }
+  claim before io.File.write_at(_, _, _) { io.Folder.save returned _ }
 
   // The entry stays until the pages have been written without a failure, and then synced.
-  claim before io.remove(_, _) { io.File.sync returned _ and io.File.write_at never failed }
+  claim before io.Folder.remove(_, _, _) {
+    io.File.sync returned _ and io.File.write_at never failed
+  }
+
   claim before io.File.write_at(_, _, _) { io.File.sync never called }
 
   claim never uses files except [
-    io.save,
-    io.open_to_write,
+    io.Folder.save,
+    io.Folder.open_to_write,
     io.File.resize,
     io.File.write_at,
     io.File.sync,
-    io.remove,
+    io.Folder.remove,
   ]
 
   if @changed.pages.is_empty() { return :in_place }
   @put(0, :header(@header))
   entry = @changed.encode()
-  io.save(journal_path(@folder), entry)
+  @folder.save(journal_name, entry)
 
   // The change is made now. A caller who was told of a failure would make it a second time.
   @write_in_place(entry) catch why { return :in_journal(why) }
@@ -192,7 +195,7 @@ pub fn Pager.commit(edit self) -> Committed {
 }
 
 fn Pager.write_in_place(edit self, entry: [u8]) {
-  file = io.open_to_write(pages_path(@folder), create: @changed.kept_pages == 0)
+  file = @folder.open_to_write(pages_name, create: @changed.kept_pages == 0)
 
   // Blocks that an earlier attempt added and failed to sync can't be trusted until they're cut off.
   file.resize(@changed.kept_pages * page_bytes)
@@ -205,7 +208,7 @@ fn Pager.write_in_place(edit self, entry: [u8]) {
   @changed = Entry { kept_pages: @header.page_count, pages: Map() }
 
   // If a power cut brings the entry back, it only repeats what the file has.
-  io.remove(journal_path(@folder), durable: false)
+  @folder.remove(journal_name, durable: false)
 }
 
 // Returns where the cache has an unchanged page, which is read first if it isn't there.
@@ -238,21 +241,38 @@ fn read_page(file: read io.File?, number: PageNumber) -> Page {
   found
 }
 
-fn read_journal(folder: Path) -> Entry? {
-  bytes = io.read(journal_path(folder)) catch io.Error { reason: :missing, .. } { return none }
+// Opens a store's folder, and waits for its lock.
+fn locked_folder(path: Path, access: Access) -> (io.Folder, io.Lock) {
+  loop {
+    folder = match access {
+      :reading => io.Folder.open_to_read(path)
+      :editing => io.Folder.open_to_edit(path)
+    }
+
+    lock = folder.lock(shared: access is :reading)
+
+    // Another store may have been moved into this one's place during the wait.
+    if io.stat(path) is some(named) and folder.stat() is some(held) and named.is_same_file(held) {
+      return (folder, lock)
+    }
+  }
+}
+
+fn read_journal(folder: io.Folder) -> Entry? {
+  bytes = folder.read(journal_name) catch io.Error { reason: :missing, .. } { return none }
   entry = journal.decode(bytes) else fail Damage.in_journal
   entry
 }
 
-fn open_with_journal(folder: Path, take entry: Entry) -> (Entry, io.File?) {
+fn open_with_journal(folder: io.Folder, take entry: Entry) -> (Entry, io.File?) {
   if entry.kept_pages == 0 { return (entry, none) }
-  file = io.open(pages_path(folder))
+  file = folder.open(pages_name)
   if file.size() < entry.kept_pages * page_bytes { fail Damage.wrong_file_size }
   (entry, file)
 }
 
-fn open_without_journal(folder: Path) -> (Entry, io.File?) {
-  file = io.open(pages_path(folder)) catch io.Error { reason: :missing, .. } {
+fn open_without_journal(folder: io.Folder) -> (Entry, io.File?) {
+  file = folder.open(pages_name) catch io.Error { reason: :missing, .. } {
     fail FolderError.no_store
   }
 

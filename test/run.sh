@@ -15,6 +15,7 @@ expect_answer 3 survey count 5
 expect_answer 6 survey find 5 2
 expect_answer "5 3" survey top 1
 expect_answer ok survey check
+for spelling in survey/ survey/. ./survey "$PWD/survey"; do expect_answer 11 "$spelling" size; done
 "$PROGRAM" --help | grep -q usage
 
 # A pipeline may read and edit the same store.
