@@ -141,6 +141,18 @@ test "a save that fails ends the tool with 3, and doesn't count as a refusal" wi
   })
 }
 
+test "an edit that a query has shown after a failed save outlasts a power cut" with scenarios {
+  with_store(() => {
+    // The entry is synced and renamed, but its folder isn't synced.
+    set_disk_fault(:error_after(1))
+    expect run_command("s delete 1").exit_code == 3
+    set_disk_fault(:ok)
+    expect_codes("1 4 1 5 9 2 6 5 3")
+    power_loss()
+    expect_codes("1 4 1 5 9 2 6 5 3")
+  })
+}
+
 test "an edit that only reached the journal is done, with a warning" with scenarios {
   with_store(() => {
     set_disk_fault(:error_after(2))  // Saving the entry syncs it and its folder.
