@@ -263,6 +263,38 @@ test "whatever fails, a store is loaded whole or not at all" with scenarios {
   with_store(() => check_all_or_nothing("t load", input: "5 0 2", reads: ["t list", "t check"]))
 }
 
+// A change to a store, and a command that then tells whether it was made.
+table Look        | change: Str  | look: Str {
+  edit_and_list   | "s delete 1" | "s list"
+  edit_and_batch  | "s delete 1" | "s batch"
+  load_and_list   | "t load"     | "t list"
+  load_and_create | "t load"     | "t create"
+}
+
+test "wherever a change was killed, a power cut takes back nothing that has been seen since"
+    with scenarios {
+  (chosen, operation) = (each(Look.all), each(1..=50))
+  with_store(() => {
+    (_, killed) = sim.pause_at_file_operation(
+      operation,
+      1m,
+      () => run_command(chosen.change, input: "5 0 2"),
+      caller => sim.kill(caller),
+    )
+
+    if operation == 50 { expect killed is none }  // So no operation was left out.
+
+    // The batch is refused if the edit was made, and the create if the load was.
+    seen = run_command(chosen.look, input: "recode 10 3")
+    power_loss()
+    if chosen is :load_and_create {
+      expect run_command("t size").stdout == if seen.exit_code == 0 { "0\n" } else { "3\n" }
+    } else {
+      expect run_command(chosen.look, input: "recode 10 3") == seen
+    }
+  })
+}
+
 table Concurrent | arguments: Str {
   insert         | "s insert 1 40"
   delete         | "s delete 1"
