@@ -14,7 +14,8 @@
 2. The search for leading topics always opens the most populous remaining group first.
 3. A kill never leaves one layer holding an edit that another lacks. Nor does a power cut or a
    failing disk.
-4. An edit that was reported as done is never lost, and one that was refused changes nothing.
+4. An edit that was reported as done, or that a later command has seen, is never lost. One that was
+   refused changes nothing.
 5. A query never scans its stretch, and an edit touches only a few pages in each layer.
 6. A damaged page is reported, and is never turned into a wrong answer.
 7. Commands that run at the same time act as if one ran after the other.
@@ -38,3 +39,5 @@
 - A batch skips blank lines and anything after a `#`. If a line is refused, it prints no answers.
 - An edit that reached the journal is done, even if the file of pages can't be written. It exits
   with 0 and a warning, and the next edit finishes the writing.
+- While there's a journal, every command syncs the folder first. If that fails, even a query exits
+  with 3, though a copy of the folder on a working disk can be read.

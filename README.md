@@ -89,7 +89,7 @@ codes (`is_store` in src/sequence.stet). That loads, edits and saves leave it so
   Only `list` and `get` go through the bits of a stretch. How many pages that takes is only tested.
 
 **Proved, of the files and the exit codes**
-- Apart from making the folder and locking it, only a commit changes anything on disk.
+- Apart from making, locking and syncing the folder, only a commit changes anything on disk.
 - A store is locked before it's read, and only readers share the lock. `create` and `load` only go
   on if they find neither a file of pages nor a journal, while they have the lock to themselves.
 - A commit saves at most one journal entry, and doesn't touch the file of pages until that's

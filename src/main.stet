@@ -9,8 +9,8 @@ import ./pager { FolderError }
 import ./requests { Refusal, Request }
 import ./sequence { Code, Sequence }
 
-// Apart from making a store's folder and locking it, only a commit changes anything on disk. And
-// since a path may come to lead to another store, files are only reached through the open folder.
+// Apart from making, locking and syncing a store's folder, only a commit changes anything on disk.
+// And since a path may come to lead to another store, files are only reached through that folder.
 claim never uses files except [
   io.make_folders,
   io.stat,
@@ -18,6 +18,7 @@ claim never uses files except [
   io.Folder.open_to_edit,
   io.Folder.stat,
   io.Folder.lock,
+  io.Folder.sync,
   io.Folder.exists,
   io.Folder.read,
   io.Folder.open,

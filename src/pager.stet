@@ -253,6 +253,8 @@ fn locked_folder(path: Path, access: Access) -> (io.Folder, io.Lock) {
 
     // Another store may have been moved into this one's place during the wait.
     if io.stat(path) is some(named) and folder.stat() is some(held) and named.is_same_file(held) {
+      // Whoever saved an entry may not have synced its name, and what this run sees has to last.
+      if folder.exists(journal_name) { folder.sync() }
       return (folder, lock)
     }
   }
