@@ -163,17 +163,19 @@ pub fn Pager.commit(edit self) -> Committed {
 
   // Changes are saved as one entry, and the file of pages isn't touched until that's durable.
   claim io.Folder.save.calls.size <= 1
+  claim before io.Folder.save(_, name, _, _, is_durable) { name == journal_name and is_durable }
   claim if succeeds and not (old @changed.pages).is_empty() { io.Folder.save returned _ }
-  claim before io.Folder.open_to_write(_, _, _, _, _) { io.Folder.save returned _ }
-  claim before io.File.resize(_, _) { io.Folder.save returned _ }
-  claim before io.File.write_at(_, _, _) { io.Folder.save returned _ }
-
-  // The entry stays until the pages have been written without a failure, and then synced.
-  claim before io.Folder.remove(_, _, _) {
-    io.File.sync returned _ and io.File.write_at never failed
+  claim before io.Folder.open_to_write(_, name, _, _, is_durable) {
+    io.Folder.save returned _ and name == pages_name and is_durable
   }
 
-  claim before io.File.write_at(_, _, _) { io.File.sync never called }
+  claim before io.File.resize(_, _) { io.Folder.save returned _ and io.File.sync never called }
+  claim before io.File.write_at(_, _, _) { io.Folder.save returned _ and io.File.sync never called }
+
+  // Only the entry is removed, once the pages have been written without a failure, and then synced.
+  claim before io.Folder.remove(_, name, _) {
+    name == journal_name and io.File.sync returned _ and io.File.write_at never failed
+  }
 
   claim never uses files except [
     io.Folder.save,
