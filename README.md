@@ -66,8 +66,8 @@ codes (`is_store` in src/sequence.stet). That loads, edits and saves leave it so
 - `size`, `get`, `count` and `find` answer as that plain list would, down to the text of the answer.
   The proof runs through the layers, their trees, the page cache and the bits in each word.
 - `top` finds that list's leading topics with their counts, the lower code first in a tie. The codes
-  that the engine gives for a stretch are that list's. Turning those two into text, and reading a
-  long `list` in pieces, are only tested.
+  that the engine gives for a stretch are that list's. Turning those two into text, reading a
+  long `list` in pieces and putting a batch's answers on their lines are only tested.
 
 **Proved, of the search**
 - It only opens the group that its queue has just given out, and that's the most populous one there.
@@ -96,8 +96,11 @@ codes (`is_store` in src/sequence.stet). That loads, edits and saves leave it so
   durable. It removes the entry only after that file is synced, with no write having failed. What
   the entry holds, and reading it after a crash, are only tested.
 - An edit that failed partway through the layers is never committed.
-- An edit or a batch of edits succeeds only if it was committed, and it's committed at most once.
-  A batch isn't committed if one of its commands failed.
+- A `create`, a `load`, an edit or a batch of edits succeeds only if it was committed. An edit or a
+  batch is committed at most once, and a batch only after each of its commands has succeeded, once
+  and in its turn.
+- The request that's run is the one on the command line, and a load is given the codes that were
+  read. After an exit with 0, just that request's answer was printed.
 - An open store refuses an edit or a query just if a position is out of range, and then it's
   unchanged.
 - After an exit with 1 or 2, no commit was even begun. If the work was done but its output couldn't

@@ -81,6 +81,9 @@ fn save(edit sequence: Sequence) {
 }
 
 fn create(folder: Path, take codes: List<Code>) {
+  claim before Sequence.create(_, given, _) { given == codes }
+  claim if succeeds { Sequence.commit returned _ }
+
   var sequence = Sequence.create(folder, codes)
   save(edit sequence)
 }
@@ -89,6 +92,10 @@ fn run_one(folder: Path, request: Request) -> Text {
   claim Sequence.commit.calls.size <= 1
   claim if succeeds and request.is_edit() { Sequence.commit returned _ }
   claim before Sequence.commit(_) { request.is_edit() and requests.perform returned _ }
+  claim before requests.perform(_, asked) { asked == request and requests.perform never called }
+  claim if succeeds {
+    any requests.perform(_, _) returned answer { answer == result }
+  }
 
   var sequence = Sequence.open(folder, if request.is_edit() { :editing } else { :reading })
   answer = requests.perform(edit sequence, request)
@@ -107,6 +114,11 @@ fn run_batch(folder: Path, batch: [(Int, Request)]) -> Text {
     requests.perform.calls.size == batch.size and requests.perform never failed
   }
 
+  // Each line is carried out once, in its turn.
+  claim before requests.perform(_, asked) {
+    batch.get(requests.perform.calls.size) is some((_, next)) and asked == next
+  }
+
   has_edits = batch.any(((_, request)) => request.is_edit())
   var sequence = Sequence.open(folder, if has_edits { :editing } else { :reading }), answers = ""
   for (number, request) in batch {
@@ -123,6 +135,26 @@ fn run_batch(folder: Path, batch: [(Int, Request)]) -> Text {
 
 // Returns what to print.
 fn run(folder: Path, request: Request) -> Text {
+  // Each command is handed just what was asked for or read.
+  claim before create(_, codes) {
+    (request is :create and codes.is_empty())
+      or (request is :load and any read_codes returned given { given == codes })
+  }
+
+  claim before run_batch(_, batch) {
+    any read_batch returned given { given == batch }
+  }
+
+  claim before run_one(_, asked) { asked == request }
+  claim create.calls.size + run_batch.calls.size + run_one.calls.size <= 1
+  claim if succeeds {
+    match request {
+      :create | :load => create returned _
+      :batch => any run_batch(_, _) returned answers { answers == result }
+      else => any run_one(_, _) returned answer { answer == result }
+    }
+  }
+
   match request {
     :create => create(folder, [])
     :load => create(folder, read_codes())
@@ -140,6 +172,14 @@ fn main() -> u8 {
   claim if run failed _ { result == 1 or result == 3 }
   claim if run returned _ and io.write_stdout never failed { result == 0 }
   claim if io.write_stdout failed _ { result == 4 or result == 141 }
+
+  // It runs the command line's request once, and prints just its answer.
+  claim before run(_, request) {
+    run never called
+      and any cli.read<Options>(_, _, _, _, _) returned options { request == options.request }
+  }
+
+  claim every run(_, _) returned answer { result != 0 or io.printed() == answer.bytes }
 
   options = cli.read<Options>("codes") catch e { return cli.report(e) }
   answer = run(options.store.path(), options.request) catch e {
