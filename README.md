@@ -79,10 +79,11 @@ codes (`is_store` in src/sequence.stet). That loads, edits and saves leave it so
   plain list would have, with running counts to match.
 - An accepted edit is made once, with the position and the code that were asked for.
 - An insert or a delete goes through each layer once, and asks for just the change that makes it
-  the layer of the edited list, provided that the layers above returned the right counts. A recoding
-  is a delete and then an insert. A load takes each layer's bits from the codes in the right order.
-- These proofs stop at a layer's tree. Building it, carrying an edit up its pages, rebalancing it,
-  reusing freed pages and adding layers for a longer code are only tested.
+  the layer of the edited list, provided that the layers above returned the right counts. It keeps
+  each layer's new root. A recoding is a delete and then an insert.
+- A load has the codes in the right order for each layer that it builds.
+- These proofs stop at a layer's tree. Building it from the codes, carrying an edit up its pages,
+  rebalancing it, reusing freed pages and adding layers for a longer code are only tested.
 
 **Proved, of the work that's done**
 - A count or a find goes from a root to a leaf at most three times as often as there are layers.

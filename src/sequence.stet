@@ -425,9 +425,25 @@ spec fn Sequence.has_total(self, depth: Int, bits: [Bool]) -> Bool {
   @pager.header.roots.get(depth) is some(root) and is_tally_of(root.tally, bits)
 }
 
+spec fn is_replaced(roots: [Link], depth: Int, root: Link, later: [Link]) -> Bool {
+  0 <= depth < roots.size and later == roots.with_item_at(depth, root)
+}
+
 // Returns the total of the bits before the new one.
 fn Sequence.insert_bit(edit self, depth: Int, at: Int, bit: Bool) -> Tally {
   claim @layer_count() == (old self).layer_count()
+
+  // Just that layer is asked for just that change, and its new root and its counts are kept.
+  spec roots = old @pager.header.roots
+  claim before layer.insert(_, root, asked_at, asked_bit) {
+    layer.insert never called and roots.get(depth) == root and asked_at == at and asked_bit == bit
+  }
+
+  claim if succeeds {
+    any layer.insert(_, root, _, _) returned before {
+      before == result and is_replaced(roots, depth, root, @pager.header.roots)
+    }
+  }
 
   var root = @root(depth)
   before = layer.insert(edit @pager, edit root, at, bit)
@@ -438,6 +454,17 @@ fn Sequence.insert_bit(edit self, depth: Int, at: Int, bit: Bool) -> Tally {
 // Returns the bit that was removed, and the total of those before it.
 fn Sequence.remove_bit(edit self, depth: Int, at: Int) -> (Bool, Tally) {
   claim @layer_count() == (old self).layer_count()
+
+  spec roots = old @pager.header.roots
+  claim before layer.remove(_, root, asked_at) {
+    layer.remove never called and roots.get(depth) == root and asked_at == at
+  }
+
+  claim if succeeds {
+    any layer.remove(_, root, _) returned removed {
+      removed == result and is_replaced(roots, depth, root, @pager.header.roots)
+    }
+  }
 
   var root = @root(depth)
   removed = layer.remove(edit @pager, edit root, at)
