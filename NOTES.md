@@ -5,9 +5,19 @@
   topics are left to the analysts' codebook.
 - **How are ties among leading topics ranked?** Here the lower code comes first.
 - **Does a stretch include its last paragraph?** Here it does, and paragraphs are numbered from 1.
-- **Must rule 6 cover a disk that silently puts back an older version of a page?** Today that isn't
-  noticed if the old page has as many bits and ones as the new one, and answers can then be wrong.
-  Noticing it would need each child's checksum in its parent, which changes the format of the pages.
+- **Must rule 6 cover pages from different versions of a store?** They get mixed if a disk loses a
+  write, if a backup is copied over a folder that has a journal, or if a folder is copied during an
+  edit. Today that's only noticed where their numbers of bits or of ones differ. Otherwise answers
+  can be wrong while `check` says `ok`. Noticing it would need each child's checksum in its parent,
+  which changes the format of the pages.
+- **Should a waiting edit hold back new queries?** Today it doesn't, so long queries that keep
+  overlapping keep an edit waiting until they stop. If it did, a quick query could have to wait for
+  a long one and then the edit, and the store would need a second lock.
+- **Should a store have a highest code?** Today one mistyped code can add layers for good. With
+  1,000 topics, a code of 19 digits makes the file six times as large, even once it's deleted. The
+  alternative is a limit that's given to `create` or `load`.
+- **Should `load` refuse an empty input?** Today it makes an empty store, which is also what it does
+  when the command that feeds it fails. If it refused, only `create` would make one.
 
 ## Rules that must always hold
 1. Every count and position equals the answer from a plain list of the codes.
@@ -29,7 +39,9 @@
 - A code with more bits than any before it adds layers, which takes time and space in proportion to
   the store's size. So small codes are cheaper than large ones.
 - Layers are never removed and the file never shrinks, though freed pages are used again. To make a
-  compact copy, pipe `list` into another store's `load`.
+  compact copy, save `list` to a file, see that it exited with 0, and `load` that as another store.
+- `top` opens every group that's more populous than its last answer. So where thousands of topics
+  are nearly tied, its time grows with their number, whatever the limit.
 - Queries share a store. An edit waits until it has the store to itself, with no time limit.
 - Once a command has its turn, it stays with that store even if the folder is renamed. One that's
   still waiting goes to whichever store has the name by then.

@@ -42,13 +42,17 @@ read or a save fails, and 4 if the work was done but its output was lost, or 141
 its reader went away. If a save fails, the store has all of the change or none, so look before you
 repeat it.
 
+To back up a store, copy its whole folder while nothing is editing it. To restore one, put the copy
+in the folder's place. Never copy its files into the old folder, where a journal would be taken for
+theirs, and could give wrong answers that `check` doesn't notice.
+
 ## How it works
 - There's a layer for each bit of the codes, which divides the topics in half (src/sequence.stet).
 - A layer is a balanced tree of 4 KiB pages. Each has a checksum, and running counts of its bits
   (src/layer.stet, src/branch.stet, src/leaf.stet, src/page.stet).
 - An edit changes a path of pages in every layer. They're saved as one entry in `codes.journal`,
   and only then written into `codes.pages` (src/pager.stet). After a crash the journal is part of
-  the store, so never delete it, and copy the folder as a whole.
+  the store, so never delete it.
 - `top` keeps opening the most populous remaining group of topics (src/leaders.stet).
 
 On a small virtual machine, 100 million paragraphs with 1,000 topics loaded in 10 s, with 1.2 GB of
@@ -56,8 +60,8 @@ memory, and took 155 MB on disk. A single count, find, top ten or edit then took
 batch ran some 35,000 counts or inserts a second.
 
 ## What's proved, and what's tested
-The proofs of answers are about calls that finish, so they don't rule out a panic. To read a module
-without its proofs, run `stet doc src/sequence.stet --code`.
+The proofs of answers are about calls that succeed, so they don't rule out a panic or a false report
+of damage. To read a module without its proofs, run `stet doc src/sequence.stet --code`.
 
 **Proved, of the answers**
 
@@ -86,13 +90,16 @@ codes (`is_store` in src/sequence.stet). That loads, edits and saves leave it so
   rebalancing it, reusing freed pages and adding layers for a longer code are only tested.
 
 **Proved, of the work that's done**
-- A count or a find goes from a root to a leaf at most three times as often as there are layers.
-  Only `list` and `get` go through the bits of a stretch. How many pages that takes is only tested.
+- A count or a find asks the layers at most three times as many questions as there are layers. Only
+  `list` and `get` ask for the bits of a stretch. That a question takes one path from a root to a
+  leaf is only tested.
 
 **Proved, of the files and the exit codes**
 - Apart from making, locking and syncing the folder, only a commit changes anything on disk.
 - A store is locked before it's read, and only readers share the lock. `create` and `load` only go
-  on if they find neither a file of pages nor a journal, while they have the lock to themselves.
+  on if they find neither a file of pages nor a journal, once they have the lock to themselves.
+  Files are only reached through an open folder, and never by a path. That it's the folder that was
+  locked, and that the lock is kept to the end, are only tested.
 - A commit saves at most one journal entry, and doesn't touch the file of pages until that's
   durable. It removes the entry only after that file is synced, with no write having failed. What
   the entry holds, and reading it after a crash, are only tested.
@@ -113,6 +120,8 @@ codes (`is_store` in src/sequence.stet). That loads, edits and saves leave it so
   paragraphs with full-sized pages, and on a store that's larger than the 64 MiB cache.
 - A kill, a power cut or a disk fault leaves an edit in every layer or in none, and loses none that
   was reported as done. Those are simulated at each file operation, and real kills are tried too.
+- A change that a command has seen after a kill or a failed save outlasts a power cut.
+- If another store takes the folder's name during an edit, just one of the two is edited.
 - Each query and edit, alone or in a batch, reads and writes only a few paths of pages. `top` is
   measured where one topic is well ahead, since it has to open more groups in a close race.
 - A page that's garbled, zeroed or in the wrong place is reported, and so is a damaged journal or a
