@@ -395,6 +395,50 @@ test "a damaged journal or a file of the wrong size is reported, and left as it 
   })
 }
 
+fn file_of(name: Str) -> List<u8> { read_file_bytes("s/{name}") else panic("{name} is missing") }
+
+fn expect_damage(command: Str) {
+  result = run_command(command)
+  expect result.exit_code == 3 and result.stdout == ""
+  expect result.stderr.contains("damaged")
+}
+
+test "a page whose write the disk lost is reported" with scenarios {
+  scenarios.run(main, autostart: false, () => {
+    expect run_command("s load", input: "0 1 2 3") == CommandResult {}
+    earlier = file_of("codes.pages")
+    expect run_command("s batch", input: "recode 1 3\nrecode 4 0\n") == CommandResult {}
+    later = file_of("codes.pages")
+    mixed = concat([later[..4096], earlier[4096..8192], later[8192..]])
+    write_file("s/codes.pages", mixed)
+    for command in ["s list", "s check", "s delete 1"] { expect_damage(command) }
+    expect file_of("codes.pages") == mixed
+
+    // A whole older copy is a good store.
+    write_file("s/codes.pages", earlier)
+    expect_answer("s check", "ok\n")
+    expect_codes("0 1 2 3")
+  })
+}
+
+test "a backup's pages under a later journal are reported" with scenarios {
+  scenarios.run(main, autostart: false, () => {
+    expect run_command("s load", input: "0 1 ".repeat(50_000)) == CommandResult {}
+    backup = file_of("codes.pages")
+    expect run_command("s batch", input: "recode 1 1\nrecode 2 0\n") == CommandResult {}
+
+    // This leaves the journal, as a kill would.
+    set_disk_fault(:error_after(2))
+    expect run_command("s append 1").exit_code == 0
+    set_disk_fault(:ok)
+    journal = file_of("codes.journal")
+
+    write_file("s/codes.pages", backup)
+    for command in ["s get 1", "s check", "s delete 1"] { expect_damage(command) }
+    expect file_of("codes.pages") == backup and file_of("codes.journal") == journal
+  })
+}
+
 // Runs a test's commands on a store s that's far larger than what any of them should touch. Each
 // of its 4 layers has 358 leaves below two levels of branches, so a path through them all is 12
 // pages. Topic 0 has nearly half of the paragraphs.
