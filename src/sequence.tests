@@ -275,3 +275,153 @@ test "with any one page damaged, each answer is right or else the damage is repo
     }
   }
 }
+
+// A store's files at some time, and the codes that it held then.
+data Version { codes: List<Int>, pages: List<u8>, journal: List<u8>? }
+
+fn current_version(codes: [Int]) -> Version {
+  Version { codes, pages: io.read("s/codes.pages"), journal: Fs.files.get("s/codes.journal") }
+}
+
+fn restore(pages: [u8], journal: List<u8>?) {
+  io.save("s/codes.pages", pages)
+  if journal is some(entry) {
+    io.save("s/codes.journal", entry)
+  } else {
+    io.remove("s/codes.journal")
+  }
+}
+
+// Most of these edits leave the pages' counts as they were. The runs free pages and use them again.
+fn Sequence.make_drawn_edit(edit self, edit plain: List<Int>, edit rng: random.Rng) {
+  at = rng.below(plain.size - 1)
+  match rng.below(4) {
+    0 => for _ in 0..8 {
+      plain.insert(at, rng.below(4))
+      @insert(at, plain[at])
+    }
+    1 => for _ in 0..min(8, plain.size - at - 2) {
+      _ = plain.remove(at)
+      @delete(at)
+    }
+    else => {
+      plain.swap(at, at + 1)
+      for changed in [at, at + 1] { @recode(changed, plain[changed]) }
+    }
+  }
+}
+
+// Some of the commits only reach the journal. The history may also fork, as it does when a backup
+// is restored and then edited.
+fn drawn_history(edit rng: random.Rng) -> List<Version> {
+  first = List.filled_by(2 + rng.below(40), _ => rng.below(4))
+  _ = created(first).commit()
+  var history: List<Version> = [current_version(first)]
+  for _ in 0..5 {
+    start = history[if rng.below(3) == 0 { rng.below(history.size) } else { history.size - 1 }]
+    restore(start.pages, start.journal)
+    var plain = copy start.codes, sequence = Sequence.open("s", :editing)
+    for _ in 0..=rng.below(3) { sequence.make_drawn_edit(edit plain, edit rng) }
+    if rng.below(3) == 0 { Disk.resize.answer_next(:failed(:full)) }
+    _ = sequence.commit()
+    history.push(current_version(plain))
+  }
+
+  history
+}
+
+// Returns a file with each 4 KiB block, at the given odds, from one of the others that has it.
+fn mixed(take file: List<u8>, others: [List<u8>], one_in: Int, edit rng: random.Rng) -> List<u8> {
+  var blocks = List<List<u8>>()
+  for at in 0..file.size by 4096 {
+    end = min(at + 4096, file.size)
+    other = others[rng.below(others.size)]
+    blocks.push(
+      copy if rng.below(one_in) == 0 and end <= other.size { other[at..end] } else { file[at..end] }
+    )
+  }
+
+  blocks.join([])
+}
+
+// Asks the store all that it will answer, and returns those of the lists that give every answer.
+fn Sequence.lists_that_fit(edit self, lists: [List<Int>]) -> List<List<Int>> {
+  size = @size()
+  var fitting = lists.filter(plain => plain.size == size)
+  for at in 0..size {
+    codes = @codes(Stretch { from: at, to: at + 1 }) catch Damage(_) { continue }
+    fitting.retain(plain => plain[at] == codes[0])
+  }
+
+  for to in 1..=size {
+    (code, stretch) = (to % 4, Stretch { from: to / 3, to })
+    (count, first) = (@count(code, stretch), @find(code, 0, stretch)) catch Damage(_) { continue }
+    fitting.retain(plain => {
+      positions = model.positions(plain, code, stretch.from, to)
+      positions.size == count and positions.first() == first
+    })
+  }
+
+  // After a check has passed, nothing may turn out to be damaged.
+  @check() catch Damage(_) { return fitting }
+  all = @all_codes()
+  fitting.filter(plain => plain == all)
+}
+
+fn expect_one_version_or_damage(history: [Version], edit rng: random.Rng) {
+  var sequence = Sequence.open("s", :editing) catch Damage(_) { return }
+  fitting = sequence.lists_that_fit(history.map(version => version.codes))
+  expect not fitting.is_empty()
+
+  // An edit that goes through is made to that same version. This one splits some pages.
+  at = rng.below(sequence.size() + 1)
+  for _ in 0..8 {
+    sequence.insert(at, 1) catch Damage(_) { return }
+  }
+
+  _ = sequence.commit()
+  _ = take sequence
+  edited = fitting.map(plain => plain[..at] + List.filled(8, 1) + plain[at..])
+  expect not Sequence.open("s", :reading).lists_that_fit(edited).is_empty()
+}
+
+test "with any one write lost, a store acts on one of its versions, or reports damage" (seed: u64) {
+  var rng = random.new(seed)
+  history = drawn_history(edit rng)
+  for index in 1..history.size {
+    (earlier, later) = (history[index - 1].pages, history[index].pages)
+    for at in 0..min(earlier.size, later.size) by 4096 {
+      stale = earlier[at..at + 4096]
+      if stale == later[at..at + 4096] { continue }
+      restore(concat([later[..at], stale, later[at + 4096..]]), history[index].journal)
+      expect_one_version_or_damage(history, edit rng)
+    }
+  }
+}
+
+test "however versions are mixed, a store acts on one of them, or reports damage" (seed: u64) {
+  var rng = random.new(seed)
+  history = drawn_history(edit rng)
+  files = history.map(version => version.pages)
+  journals = history.filter_map(version => version.journal)
+  for version in history {
+    // Unmixed, it's a good store.
+    restore(version.pages, version.journal)
+    var sequence = Sequence.open("s", :reading)
+    sequence.check()
+    expect sequence.all_codes() == version.codes
+    _ = take sequence
+
+    for journal in journals {
+      restore(version.pages, journal)
+      expect_one_version_or_damage(history, edit rng)
+    }
+
+    one_in = 1 << rng.below(4)
+    restore(
+      mixed(version.pages, files, one_in, edit rng),
+      version.journal.map(entry => mixed(entry, journals, 2 * one_in, edit rng)),
+    )
+    expect_one_version_or_damage(history, edit rng)
+  }
+}
