@@ -5,11 +5,6 @@
   topics are left to the analysts' codebook.
 - **How are ties among leading topics ranked?** Here the lower code comes first.
 - **Does a stretch include its last paragraph?** Here it does, and paragraphs are numbered from 1.
-- **Must rule 6 cover pages from different versions of a store?** They get mixed if a disk loses a
-  write, if a backup is copied over a folder that has a journal, or if a folder is copied during an
-  edit. Today that's only noticed where their numbers of bits or of ones differ. Otherwise answers
-  can be wrong while `check` says `ok`. Noticing it would need each child's checksum in its parent,
-  which changes the format of the pages.
 - **Should a waiting edit hold back new queries?** Today it doesn't, so long queries that keep
   overlapping keep an edit waiting until they stop. If it did, a quick query could have to wait for
   a long one and then the edit, and the store would need a second lock.
@@ -27,8 +22,11 @@
 4. An edit that was reported as done, or that a later command has seen, is never lost. One that was
    refused changes nothing.
 5. A query never scans its stretch, and an edit touches only a few pages in each layer.
-6. A damaged page is reported, and is never turned into a wrong answer.
+6. A damaged page is reported, and is never turned into a wrong answer. Whatever mix of versions a
+   store's files hold, a command either reports damage and changes nothing, or acts on one version
+   that the store really held. `check` prints `ok` only if every layer is wholly of that version.
 7. Commands that run at the same time act as if one ran after the other.
+8. A store that has only met kills, power cuts and failed saves is never reported as damaged.
 
 ## Other rules that a user would notice
 - A position, `--from` or `--to` that names no paragraph is refused, and isn't cut down to fit. An
@@ -42,6 +40,8 @@
   compact copy, save `list` to a file, see that it exited with 0, and `load` that as another store.
 - `top` opens every group that's more populous than its last answer. So where thousands of topics
   are nearly tied, its time grows with their number, whatever the limit.
+- Where versions are mixed, a command acts on the journal's, or with no journal on the first page's,
+  even if that's the older one. It only notices the damage if it reads a page of another version.
 - Queries share a store. An edit waits until it has the store to itself, with no time limit.
 - Once a command has its turn, it stays with that store even if the folder is renamed. One that's
   still waiting goes to whichever store has the name by then.

@@ -44,12 +44,14 @@ repeat it.
 
 To back up a store, copy its whole folder while nothing is editing it. To restore one, put the copy
 in the folder's place. Never copy its files into the old folder, where a journal would be taken for
-theirs, and could give wrong answers that `check` doesn't notice.
+theirs. Pages from different versions of a store are reported as damage.
 
 ## How it works
 - There's a layer for each bit of the codes, which divides the topics in half (src/sequence.stet).
 - A layer is a balanced tree of 4 KiB pages. Each has a checksum, and running counts of its bits
   (src/layer.stet, src/branch.stet, src/leaf.stet, src/page.stet).
+- Whatever points to a page holds a 64-bit digest of it. So the header, on the first page, fixes the
+  version of every other one, and a page from another version is noticed as soon as it's read.
 - An edit changes a path of pages in every layer. They're saved as one entry in `codes.journal`,
   and only then written into `codes.pages` (src/pager.stet). After a crash the journal is part of
   the store, so never delete it.
@@ -126,10 +128,11 @@ codes (`is_store` in src/sequence.stet). That loads, edits and saves leave it so
   measured where one topic is well ahead, since it has to open more groups in a close race.
 - A page that's garbled, zeroed or in the wrong place is reported, and so is a damaged journal or a
   file of the wrong size.
+- However pages and journals from different versions are mixed, all the answers are those of one
+  version, or else damage is reported. That's tried on generated histories, which may fork.
 - Commands that run at the same time act as if one ran after the other.
 - Reading the command line, a batch's lines and the codes for `load`.
 
 **Checked as it runs**
-- Each page's checksum and number when it's read, and its counts against its parent's. Those miss
-  an older version of the same page, if it has the same number of bits and of ones.
+- Each page's checksum and number when it's read, and its digest and counts against its parent's.
 - Indexes and arithmetic that the compiler couldn't prove safe.

@@ -3,6 +3,11 @@
 // The limit keeps a page's offset in its file within an Int.
 pub type PageNumber = Int where 0 <= it <= 1 << 48
 
+// Names one version of a page, by the digest of its image. That image has the pointers to the pages
+// below it, so a pointer fixes the version of all those too. While a page has changes that aren't
+// committed, the digest means nothing. The commit fills it in.
+pub data Pointer { number: PageNumber, digest: u64 = 0 }
+
 // How many bits something holds, and how many of them are ones.
 pub data Tally { size: Int = 0, ones: Int = 0 }
 
@@ -19,16 +24,16 @@ pub fn Tally.minus(self, other: Tally) -> Tally {
 }
 
 // A page, and all that's stored in or below it.
-pub data Link { page: PageNumber, tally: Tally }
+pub data Link { page: Pointer, tally: Tally }
 
 // `through` covers this child and all those before it.
-pub data Child { page: PageNumber, through: Tally }
+pub data Child { page: Pointer, through: Tally }
 
 pub type Branch { pub readonly children: List<Child> }
 
 // A child with its own counts, and not running ones. The claims below say that a branch behaves as
 // a plain list of these.
-pub spec data Share { page: Int, size: Int, ones: Int }
+pub spec data Share { page: Pointer, size: Int, ones: Int }
 
 pub spec fn Link.share(self) -> Share {
   Share { page: @page, size: @tally.size, ones: @tally.ones }

@@ -1,5 +1,5 @@
-fn link(page: PageNumber, size: Int, ones: Int) -> Link {
-  Link { page, tally: Tally { size, ones } }
+fn link(number: PageNumber, size: Int, ones: Int) -> Link {
+  Link { page: Pointer { number, digest: u64(number) * 11 }, tally: Tally { size, ones } }
 }
 
 fn sample() -> Branch { Branch.of([link(7, 4, 0), link(3, 2, 2), link(9, 3, 1)]) }

@@ -1,6 +1,6 @@
 // A journal entry: the new image of every page that a change touches, under one checksum.
 import crc
-import ./branch { PageNumber }
+import ./branch { Branch, PageNumber, Pointer }
 import ./page { Page, page_bytes }
 
 // The store's state is the first `kept_pages` pages of its file, with `pages` laid over them.
@@ -8,6 +8,22 @@ pub data Entry { kept_pages: PageNumber, pages: Map<PageNumber, Page> }
 
 const head_bytes = 8
 const checksum_bytes = 4
+
+// Brings the digests up to date in this page and below it, and returns the pointer with its own.
+// An edit changes every page above those that it changes, so the others needn't be read.
+pub fn Entry.seal(edit self, pointer: Pointer) -> Pointer {
+  number = pointer.number
+  var contents = @pages.swap_remove(number) else return pointer
+  if contents is :node(:branch(branch)) {
+    var links = branch.links()
+    for edit link in links { link.page = @seal(link.page) }
+    contents = :node(:branch(Branch.of(links)))
+  }
+
+  sealed = page.pointer_to(number, contents)
+  @pages[number] = contents
+  sealed
+}
 
 // Returns `kept_pages`, then the images in the order of their numbers, and then a CRC-32C.
 pub fn Entry.encode(self) -> List<u8> {

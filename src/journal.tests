@@ -1,6 +1,6 @@
 fn sample() -> Entry {
   var pages = Map<PageNumber, Page>()
-  pages[9] = :free(4)
+  pages[9] = :free(Pointer { number: 4, digest: 44 })
   pages[4] = :free(none)
   Entry { kept_pages: 7, pages }
 }

@@ -3,7 +3,7 @@
 part proofs/layer
 
 import io
-import ./branch { Branch, Link, PageNumber, Tally }
+import ./branch { Branch, Link, PageNumber, Pointer, Tally }
 import ./leaf { Leaf }
 import ./page { Capacity, Damage, Node, Page }
 import ./pager { Pager, has_only_read, reads_from }
@@ -11,7 +11,7 @@ import ./plain { is_appearance, zeros_are_the_rest }
 
 // Whether these pages hold a layer that has this root and these bits.
 pub spec fn is_layer(pages: [Page], root: Link, bits: [Bool]) -> Bool {
-  is_tally_of(root.tally, bits) and is_tree(pages, root.page, bits)
+  is_tally_of(root.tally, bits) and is_tree(pages, root.page.number, bits)
 }
 
 pub spec fn is_tally_of(tally: Tally, bits: [Bool]) -> Bool {
@@ -36,7 +36,7 @@ spec fn is_tree(pages: [Page], number: Int, bits: [Bool]) -> Bool {
         0 <= from < to <= bits.size
           and to - from < bits.size
           and child.through.ones == bits[..to].count_of(true)
-          and is_tree(pages, child.page, bits[from..to])
+          and is_tree(pages, child.page.number, bits[from..to])
       }
   }
 }
@@ -197,10 +197,10 @@ pub fn check(edit pager: Pager, root: Link) -> List<PageNumber> {
       }
 
       if not is_filled_right or (node is :leaf(_)) != is_last_level {
-        fail Damage.in_page(link.page)
+        fail Damage.in_page(link.page.number)
       }
 
-      pages.push(link.page)
+      pages.push(link.page.number)
       if node is :branch(branch) { below.append(branch.links()) }
     }
 
@@ -243,7 +243,7 @@ fn change_leaf<T: Owned>(
 ) -> T {
   require 0 <= at <= root.tally.size
 
-  var path = List<(PageNumber, Int)>(), link = root, before = Tally {}
+  var path = List<(Pointer, Int)>(), link = root, before = Tally {}
   while follow(edit pager, link) is :branch(branch) {
     index = branch.child_at(at - before.size)
     path.push((link.page, index))
@@ -277,19 +277,19 @@ fn fill_of(node: Node, capacity: Capacity) -> Fill {
   if held > most { :overfull } else if held < max(most / 4, 2) { :sparse } else { :fine }
 }
 
-fn measure(edit pager: Pager, number: PageNumber) -> (Tally, Fill) {
+fn measure(edit pager: Pager, pointer: Pointer) -> (Tally, Fill) {
   capacity = pager.header.capacity
-  :node(node) = pager.page(number) else panic("a page on the path isn't a node")
+  :node(node) = pager.page(pointer) else panic("a page on the path isn't a node")
   (node.tally(), fill_of(node, capacity))
 }
 
 // Splits a child that's overfull, or joins a sparse one to a neighbor.
-fn rebalance(edit pager: Pager, parent: PageNumber, index: Int, fill: Fill) {
+fn rebalance(edit pager: Pager, parent: Pointer, index: Int, fill: Fill) {
   links = branch_to_change(edit pager, parent).links()
   from = if fill is :sparse { min(index, links.size - 2) } else { index }
   var node = take_out(edit pager, links[from]), to = from + 1
   if fill is :sparse {
-    node = node.joined(take_out(edit pager, links[to])) else fail Damage.in_page(parent)
+    node = node.joined(take_out(edit pager, links[to])) else fail Damage.in_page(parent.number)
     to += 1
   }
 
@@ -307,7 +307,7 @@ fn rebalanced_root(edit pager: Pager, root: Link, fill: Fill) -> Link {
 
   if follow(edit pager, root) is :branch(branch) and branch.children.size == 1 {
     child = branch.link(0)
-    pager.free(root.page)
+    pager.free(root.page.number)
     return child
   }
 
@@ -323,24 +323,24 @@ fn add_in_pieces(edit pager: Pager, take node: Node) -> List<Link> {
 
 fn take_out(edit pager: Pager, link: Link) -> Node {
   node = copy follow(edit pager, link)
-  pager.free(link.page)
+  pager.free(link.page.number)
   node
 }
 
-fn leaf_to_change(edit pager: Pager, number: PageNumber) -> edit Leaf fails Damage | io.Error {
-  if edit pager.change(number) is :node(:leaf(leaf)) { return leaf }
+fn leaf_to_change(edit pager: Pager, pointer: Pointer) -> edit Leaf fails Damage | io.Error {
+  if edit pager.change(pointer) is :node(:leaf(leaf)) { return leaf }
   panic("the page at the end of the path isn't a leaf")
 }
 
-fn branch_to_change(edit pager: Pager, number: PageNumber) -> edit Branch fails Damage | io.Error {
-  if edit pager.change(number) is :node(:branch(branch)) { return branch }
+fn branch_to_change(edit pager: Pager, pointer: Pointer) -> edit Branch fails Damage | io.Error {
+  if edit pager.change(pointer) is :node(:branch(branch)) { return branch }
   panic("a page on the path isn't a branch")
 }
 
 // Returns a page for reading. One that disagrees with its link is damaged, whatever its checksum.
 fn follow(edit pager: Pager, link: Link) -> edit Node fails Damage | io.Error {
   if edit pager.page(link.page) is :node(node) and node.tally() == link.tally { return node }
-  fail Damage.in_page(link.page)
+  fail Damage.in_page(link.page.number)
 }
 
 fn add(edit pager: Pager, take node: Node) -> Link {

@@ -102,6 +102,6 @@ test "a check reports a page that's too full or too empty" {
   for size in [1, 9] {
     odd = add(edit pager, :leaf(Leaf.of(size, _ => true)))
     root = add(edit pager, :branch(Branch.of([fine, odd])))
-    expect check(edit pager, root) fails Damage.in_page(odd.page)
+    expect check(edit pager, root) fails Damage.in_page(odd.page.number)
   }
 }

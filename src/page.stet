@@ -5,13 +5,14 @@
 // place.
 import crc
 import cursor { Cursor }
-import ./branch { Branch, Link, PageNumber, Tally }
+import xxh
+import ./branch { Branch, Link, PageNumber, Pointer, Tally }
 import ./leaf { Leaf }
 
 pub const page_bytes = 4096
-const magic = "wavelet1"
+const magic = "wavelet2"
 const max_leaf_bits = 30_720
-const max_children = 170
+const max_children = 127
 
 // A code is an Int that isn't negative, so it has this many bits.
 pub const max_layers = 63
@@ -24,11 +25,11 @@ pub data Capacity { leaf_bits: Int = max_leaf_bits, children: Int = max_children
 pub data Header {
   capacity: Capacity,
   page_count: PageNumber = 1,
-  first_free: PageNumber? = none,
+  first_free: Pointer? = none,
   roots: List<Link> = [],  // one for each layer, starting with that of the codes' highest bit
 }
 
-pub type Page = header(Header) | node(Node) | free(next: PageNumber?)
+pub type Page = header(Header) | node(Node) | free(next: Pointer?)
 
 // A page that's part of a layer.
 pub type Node = branch(Branch) | leaf(Leaf)
@@ -77,12 +78,13 @@ pub fn Node.halves(self) -> (Node, Node) {
   }
 }
 
-pub type Damage = in_page(Int) | in_journal | wrong_file_size
+pub type Damage = in_page(Int) | mixed_versions(page: Int) | in_journal | wrong_file_size
 
 pub Damage is Shown {
   fn text(self) -> LogLine {
     match self {
       :in_page(number) => "page {number} is damaged"
+      :mixed_versions(number) => "the store is damaged: page {number} is from another version of it"
       :in_journal => "the journal is damaged"
       :wrong_file_size => "the file of pages has the wrong size"
     }
@@ -99,7 +101,7 @@ pub fn encode(number: PageNumber, page: Page) -> List<u8> {
     :node(:leaf(leaf)) => put_leaf(edit image, leaf)
     :free(next) => {
       image.push('F')
-      image.put_le64(u64(next else 0))
+      put_pointer(edit image, next else no_page)
     }
   }
 
@@ -115,6 +117,14 @@ pub fn decode(image: [u8]) -> (PageNumber, Page)? {
   read_page(edit fields) catch cursor.Error(_) { none }
 }
 
+// What a pointer holds of its page's image. The image's own CRC wouldn't do: CRCs are linear, so
+// equal changes to two leaves could cancel out in a page above them.
+pub fn digest_of(image: [u8]) -> u64 { xxh.xxh64(image) }
+
+pub fn pointer_to(number: PageNumber, page: Page) -> Pointer {
+  Pointer { number, digest: digest_of(encode(number, page)) }
+}
+
 // Returns the number of the page that `encode` made this image for.
 pub fn number_of(image: [u8]) -> PageNumber { PageNumber(image.load_le64(4)) }
 
@@ -124,7 +134,7 @@ fn put_header(edit image: List<u8>, header: Header) {
   image.put_le16(u16(header.capacity.leaf_bits))
   image.put_le16(u16(header.capacity.children))
   image.put_le64(u64(header.page_count))
-  image.put_le64(u64(header.first_free else 0))
+  put_pointer(edit image, header.first_free else no_page)
   image.put_le16(u16(header.roots.size))
   for root in header.roots { put_counts(edit image, root.page, root.tally) }
 }
@@ -142,8 +152,14 @@ fn put_leaf(edit image: List<u8>, leaf: Leaf) {
   for ones in leaf.running { image.put_le16(u16(ones)) }
 }
 
-fn put_counts(edit image: List<u8>, page: PageNumber, tally: Tally) {
-  for number in [page, tally.size, tally.ones] { image.put_le64(u64(number)) }
+fn put_counts(edit image: List<u8>, page: Pointer, tally: Tally) {
+  put_pointer(edit image, page)
+  for number in [tally.size, tally.ones] { image.put_le64(u64(number)) }
+}
+
+fn put_pointer(edit image: List<u8>, pointer: Pointer) {
+  image.put_le64(u64(pointer.number))
+  image.put_le64(pointer.digest)
 }
 
 fn read_page(edit fields: Cursor) -> (PageNumber, Page)? {
@@ -152,7 +168,7 @@ fn read_page(edit fields: Cursor) -> (PageNumber, Page)? {
     'H' => :header(try read_header(edit fields))
     'B' => :node(:branch(try read_branch(edit fields)))
     'L' => :node(:leaf(try read_leaf(edit fields)))
-    'F' => :free(unless_zero(try PageNumber.of(fields.le64())))
+    'F' => :free(unless_zero(try read_pointer(edit fields)))
     else => return none
   }
 
@@ -165,7 +181,7 @@ fn read_header(edit fields: Cursor) -> Header? {
   children = Int(fields.le16())
   if not (8 <= leaf_bits <= max_leaf_bits and 4 <= children <= max_children) { return none }
   page_count = try PageNumber.of(fields.le64())
-  first_free = unless_zero(try PageNumber.of(fields.le64()))
+  first_free = unless_zero(try read_pointer(edit fields))
 
   var roots = List<Link>()
   for _ in 0..Int(fields.le16()) {
@@ -204,15 +220,22 @@ fn read_leaf(edit fields: Cursor) -> Leaf? {
   found
 }
 
-fn read_counts(edit fields: Cursor) -> (PageNumber, Tally)? {
-  page = try PageNumber.of(fields.le64())
+fn read_counts(edit fields: Cursor) -> (Pointer, Tally)? {
+  page = try read_pointer(edit fields)
   size = try Size.of(fields.le64())
   ones = try Size.of(fields.le64())
   if ones > size { return none }
   (page, Tally { size, ones })
 }
 
+fn read_pointer(edit fields: Cursor) -> Pointer? {
+  number = try PageNumber.of(fields.le64())
+  Pointer { number, digest: fields.le64() }
+}
+
 // Page 0 is never free, so 0 stands for none.
-fn unless_zero(number: PageNumber) -> PageNumber? {
-  if number == 0 { none } else { number }
+const no_page = Pointer { number: 0 }
+
+fn unless_zero(pointer: Pointer) -> Pointer? {
+  if pointer.number == 0 { none } else { pointer }
 }

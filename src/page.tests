@@ -1,6 +1,8 @@
+fn pointer(number: PageNumber) -> Pointer { Pointer { number, digest: ~u64(number) } }
+
 fn links(count: Size) -> List<Link> {
   List.filled_by(count, index => Link {
-    page: index + 1,
+    page: pointer(index + 1),
     tally: Tally { size: 1 << 40, ones: index },
   })
 }
@@ -11,7 +13,7 @@ fn samples() -> List<Page> {
     :header(Header {
       capacity: Capacity {},
       page_count: 99,
-      first_free: 5,
+      first_free: pointer(5),
       roots: links(max_layers),
     }),
     :header(Header { capacity: Capacity { leaf_bits: 8, children: 4 } }),
@@ -19,7 +21,7 @@ fn samples() -> List<Page> {
     :node(:branch(Branch.of(links(2)))),
     :node(:leaf(Leaf.of(max_leaf_bits, at => at % 3 != 0))),
     :node(:leaf(Leaf.of(0, _ => true))),
-    :free(12),
+    :free(pointer(12)),
     :free(none),
   ]
 }
@@ -44,7 +46,7 @@ test "a changed bit is noticed wherever it is" {
 test "nonsense with a good checksum doesn't panic" (at: u8, byte: u8) {
   for page in samples() {
     var image = encode(1, page)
-    image[4 + Int(at) % 80] = byte
+    image[4 + Int(at) % 112] = byte
     image.store_le32(0, crc.crc32c(0, image[4..]))
     if decode(image) is some((number, found)) {
       expect decode(encode(number, found)) == (number, found)
@@ -55,8 +57,9 @@ test "nonsense with a good checksum doesn't panic" (at: u8, byte: u8) {
 // If this fails, the format has changed, and stores that already exist may no longer be readable.
 test "the images are the ones that existing stores have" {
   expect samples().map(page => encode(1, page).load_le32(0)) == [
-    1522929916, 4237908409, 2043696363, 3078966642, 2175690493, 3495870699, 3210120348, 2749333888,
+    1579904539, 1958936431, 3541551324, 1806499728, 2175690493, 3495870699, 1873020943, 2749333888,
   ]
+  expect pointer_to(1, :free(none)).digest == 12613901730231457304
 }
 
 // Returns a page's image with one byte changed, and a checksum to match.
@@ -74,11 +77,11 @@ test "counts that can't be true are refused, even with a good checksum" {
   expect decode(forged(three_ones, 15, 0b1111)) is none
   expect decode(forged(three_ones, 23, 1)) is none
 
-  // Its number of children is at 13. The second one's running size is at 47, and its ones at 55.
-  half = Link { page: 2, tally: Tally { size: 4, ones: 2 } }
+  // Its number of children is at 13. The second one's running size is at 63, and its ones at 71.
+  half = Link { page: pointer(2), tally: Tally { size: 4, ones: 2 } }
   two_children: Page = :node(:branch(Branch.of([half, half])))
-  expect decode(forged(two_children, 55, 6)) is not none
-  for (at, byte) in [(13, 1), (47, 4), (55, 1), (55, 7)] {
+  expect decode(forged(two_children, 71, 6)) is not none
+  for (at, byte) in [(13, 1), (63, 4), (71, 1), (71, 7)] {
     expect decode(forged(two_children, at, u8(byte))) is none
   }
 

@@ -4,9 +4,12 @@
 // appears whole or not at all, and only then writes them in place and removes the entry. There's no
 // separate recovery: the pages of an entry that a crash left behind are simply still changed, so
 // readers see them, and the next commit's entry includes them.
+//
+// The header says which version of the store this is. Every other page is reached from it by
+// pointers, and is only read if it has its pointer's digest, so none can be from another version.
 import io
 import lru { Lru }
-import ./branch { PageNumber }
+import ./branch { PageNumber, Pointer }
 import ./journal { Entry }
 import ./page { Capacity, Damage, Header, Page, page_bytes }
 
@@ -47,8 +50,8 @@ pub spec fn Pager.agrees_with(self, pages: [Page]) -> Bool {
 
 pub spec fn reads_from(start: Pager, pages: [Page]) -> Bool {
   start.agrees_with(pages)
-    and every Pager.load(_, number) returned found {
-      number < pages.size and pages[number] == found
+    and every Pager.load(_, pointer) returned found {
+      pointer.number < pages.size and pages[pointer.number] == found
     }
 }
 
@@ -93,7 +96,7 @@ pub fn Pager.open(path: Path, access: Access, cache_size: Int = usual_cache_size
 
   first = match changed.pages.get(0) {
     some(found) => copy found
-    none => read_page(file, 0)
+    none => page_in(read_image(file, 0), 0)
   }
 
   :header(header) = first else fail Damage.in_page(0)
@@ -105,15 +108,16 @@ pub fn Pager.open(path: Path, access: Access, cache_size: Int = usual_cache_size
 }
 
 // Returns the page for reading only. An edit has to go through `change`, or it won't be saved.
-pub fn Pager.page(edit self, number: PageNumber) -> edit Page fails Damage | io.Error {
-  if edit @changed.pages.get(number) is some(found) { return found }
-  index = @cached_index(number)
+pub fn Pager.page(edit self, pointer: Pointer) -> edit Page fails Damage | io.Error {
+  if edit @changed.pages.get(pointer.number) is some(found) { return found }
+  index = @cached_index(pointer)
   @cache.value(index)
 }
 
 // Returns the page for editing, and makes it part of the next commit.
-pub fn Pager.change(edit self, number: PageNumber) -> edit Page fails Damage | io.Error {
-  if not @changed.pages.has(number) { @put(number, copy @page(number)) }
+pub fn Pager.change(edit self, pointer: Pointer) -> edit Page fails Damage | io.Error {
+  number = pointer.number
+  if not @changed.pages.has(number) { @put(number, copy @page(pointer)) }
   @changed.pages.get(number) else panic("a changed page is missing")
 }
 
@@ -123,30 +127,34 @@ pub fn Pager.put(edit self, number: PageNumber, take contents: Page) {
 }
 
 // Stores a new page, in the place of a freed one if there is any.
-pub fn Pager.add(edit self, take contents: Page) -> PageNumber {
-  number = @header.first_free else @header.page_count
-  if @header.first_free is none {
-    @header.page_count += 1
-  } else {
-    :free(next) = @page(number) else fail Damage.in_page(number)
+pub fn Pager.add(edit self, take contents: Page) -> Pointer {
+  number = @header.first_free?.number else @header.page_count
+  if @header.first_free is some(freed) {
+    :free(next) = @page(freed) else fail Damage.in_page(number)
     @header.first_free = next
+  } else {
+    @header.page_count += 1
   }
 
   @put(number, contents)
-  number
+  Pointer { number }
 }
 
+// A free page doesn't change until it's used again, so it needn't wait for a commit for its digest.
 pub fn Pager.free(edit self, number: PageNumber) {
-  @put(number, :free(@header.first_free))
-  @header.first_free = number
+  contents: Page = :free(@header.first_free)
+  @header.first_free = page.pointer_to(number, contents)
+  @put(number, contents)
 }
 
 pub fn Pager.free_pages(edit self) -> List<PageNumber> {
   var pages = List<PageNumber>(), next = @header.first_free
-  while next is some(number) {
+  while next is some(pointer) {
+    number = pointer.number
+
     // A list that's longer than the file goes in a circle.
     if pages.size >= @header.page_count { fail Damage.in_page(number) }
-    :free(after) = @page(number) else fail Damage.in_page(number)
+    :free(after) = @page(pointer) else fail Damage.in_page(number)
     pages.push(number)
     next = after
   }
@@ -187,6 +195,7 @@ pub fn Pager.commit(edit self) -> Committed {
   ]
 
   if @changed.pages.is_empty() { return :in_place }
+  for edit root in @header.roots { root.page = @changed.seal(root.page) }
   @put(0, :header(@header))
   entry = @changed.encode()
   @folder.save(journal_name, entry)
@@ -214,30 +223,37 @@ fn Pager.write_in_place(edit self, entry: [u8]) {
 }
 
 // Returns where the cache has an unchanged page, which is read first if it isn't there.
-fn Pager.cached_index(edit self, number: PageNumber) -> Int {
-  proved require not @changed.pages.has(number)
+fn Pager.cached_index(edit self, pointer: Pointer) -> Int {
+  proved require not @changed.pages.has(pointer.number)
   claim identical(@changed, old @changed) and @header == old @header
   claim if succeeds {
-    0 <= result < @cache.entries.size and @cache.entries[result].key == number
+    0 <= result < @cache.entries.size and @cache.entries[result].key == pointer.number
   }
 
   claim if succeeds { has_only_read(old self, self) }
 
-  if @cache.find_index(number) is some(index) { return index }
-  _ = @cache.put(number, @load(number), 1)
-  @cache.find_index(number) else panic("the cache dropped its newest page")
+  if @cache.find_index(pointer.number) is some(index) { return index }
+  _ = @cache.put(pointer.number, @load(pointer), 1)
+  @cache.find_index(pointer.number) else panic("the cache dropped its newest page")
 }
 
-fn Pager.load(self, number: PageNumber) -> Page {
+fn Pager.load(self, pointer: Pointer) -> Page {
+  number = pointer.number
   if number >= @changed.kept_pages { fail Damage.in_page(number) }
-  read_page(@file, number)
+  image = read_image(@file, number)
+  found = page_in(image, number)
+  if page.digest_of(image) != pointer.digest { fail Damage.mixed_versions(number) }
+  found
 }
 
 fn cache_of(size: Int) -> Lru<PageNumber, Page> { Lru.new(size, size) }
 
-fn read_page(file: read io.File?, number: PageNumber) -> Page {
+fn read_image(file: read io.File?, number: PageNumber) -> List<u8> {
   opened = file else fail Damage.in_page(number)
-  image = opened.read_exact(number * page_bytes, page_bytes) else fail Damage.wrong_file_size
+  opened.read_exact(number * page_bytes, page_bytes) else fail Damage.wrong_file_size
+}
+
+fn page_in(image: [u8], number: PageNumber) -> Page {
   (stated_number, found) = page.decode(image) else fail Damage.in_page(number)
   if stated_number != number { fail Damage.in_page(number) }
   found

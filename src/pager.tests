@@ -1,4 +1,5 @@
 import system { FakeDisk }
+import ./branch { Link, Tally }
 import ./leaf { Leaf }
 
 with Fs, Disk, FileInfo, FileControl = FakeDisk.new()
@@ -6,16 +7,24 @@ with Fs, Disk, FileInfo, FileControl = FakeDisk.new()
 // A page that can be told from others by its size.
 fn marked(mark: Size) -> Page { :node(:leaf(Leaf.of(mark, _ => true))) }
 
+// Every page here is a root, so that the header has its pointer.
+fn Pager.add_root(edit self, mark: Size) {
+  root = Link { page: @add(marked(mark)), tally: Tally {} }
+  @header.roots.push(root)
+}
+
+fn Pager.pointer(self, number: Int) -> Pointer { @header.roots[number - 1].page }
+
 fn create_with(marks: [Size]) {
   var pager = Pager.create("s", Capacity {})
-  for mark in marks { _ = pager.add(marked(mark)) }
+  for mark in marks { pager.add_root(mark) }
   expect pager.commit() is :in_place
 }
 
 fn stored_marks() -> List<Int> {
   var pager = Pager.open("s", :reading), marks = List<Int>()
   for number in 1..pager.header.page_count {
-    if pager.page(number) is :node(:leaf(leaf)) { marks.push(leaf.size) }
+    if pager.page(pager.pointer(number)) is :node(:leaf(leaf)) { marks.push(leaf.size) }
   }
 
   marks
@@ -25,8 +34,8 @@ fn stored_marks() -> List<Int> {
 fn change_everything() -> Committed {
   var pager = Pager.open("s", :editing)
   pager.put(1, marked(11))
-  if edit pager.change(2) is :node(:leaf(leaf)) { leaf.insert(0, true) }
-  _ = pager.add(marked(31))
+  if edit pager.change(pager.pointer(2)) is :node(:leaf(leaf)) { leaf.insert(0, true) }
+  pager.add_root(31)
   pager.commit()
 }
 
@@ -47,7 +56,7 @@ test "a page that was dropped from the cache is read again, and no other is" {
   var pager = Pager.open("s", :reading, cache_size: 2)
   for (number, reads) in [(1, 1), (2, 1), (1, 0), (3, 1), (1, 0), (2, 1), (3, 1), (1, 1)] {
     earlier = Disk.read_at.calls.size
-    expect pager.page(number) == marked(number * 10)
+    expect pager.page(pager.pointer(number)) == marked(number * 10)
     expect Disk.read_at.calls.size - earlier == reads
   }
 }
@@ -56,20 +65,26 @@ test "a changed page outlasts the cache, and its old contents never come back" {
   create_with([10, 20, 30])
   var pager = Pager.open("s", :editing, cache_size: each(1, 2, 9))
   for mark in [11, 12] {
-    if edit pager.change(1) is :node(:leaf(leaf)) { leaf.insert(0, true) }
-    for number in [2, 3, 2] { expect pager.page(number) == marked(number * 10) }
-    expect pager.page(1) == marked(mark)
+    if edit pager.change(pager.pointer(1)) is :node(:leaf(leaf)) { leaf.insert(0, true) }
+    for number in [2, 3, 2] {
+      expect pager.page(pager.pointer(number)) == marked(number * 10)
+    }
+
+    expect pager.page(pager.pointer(1)) == marked(mark)
     expect pager.commit() is :in_place
-    expect pager.page(1) == marked(mark)
+    expect pager.page(pager.pointer(1)) == marked(mark)
   }
 }
 
 test "a page that's damaged after it left the cache is reported when it's read again" {
   create_with([10, 20])
   var pager = Pager.open("s", :reading, cache_size: 1)
-  for number in [1, 2] { expect pager.page(number) == marked(number * 10) }
+  for number in [1, 2] {
+    expect pager.page(pager.pointer(number)) == marked(number * 10)
+  }
+
   io.open_to_write("s/codes.pages").write_at(4096 + 20, "x")
-  expect pager.page(1) fails Damage.in_page(1)
+  expect pager.page(pager.pointer(1)) fails Damage.in_page(1)
 }
 
 test "freed pages are used again before the file grows" {
@@ -78,7 +93,7 @@ test "freed pages are used again before the file grows" {
   pager.free(1)
   pager.free(3)
   _ = pager.commit()
-  expect [pager.add(marked(1)), pager.add(marked(2)), pager.add(marked(3))] == [3, 1, 4]
+  expect [1, 2, 3].map(mark => pager.add(marked(mark)).number) == [3, 1, 4]
 }
 
 test "a store is neither made twice nor made by opening it" {
@@ -107,7 +122,7 @@ test "a commit goes to the store that was opened, even if another has taken its 
 
 test "a store whose first commit only reached the journal isn't made again" {
   var pager = Pager.create("s", Capacity {})
-  _ = pager.add(marked(10))
+  pager.add_root(10)
   Disk.resize.answer_next(:failed(:full))
   expect pager.commit() is :in_journal(_)
   _ = take pager
@@ -187,7 +202,7 @@ test "pages that an unfinished commit added to the file aren't trusted" {
 
   io.open_to_write("s/codes.pages").add(page.encode(2, marked(20)))
   pager = Pager.open("s", :reading)
-  expect pager.page(2) fails Damage.in_page(2)
+  expect pager.page(page.pointer_to(2, marked(20))) fails Damage.in_page(2)
 }
 
 test "a first page that isn't a header is reported" {
@@ -199,12 +214,27 @@ test "a first page that isn't a header is reported" {
 test "a damaged list of free pages is reported, and never hands out a page that's in use" {
   create_with([10, 20])
   var pager = Pager.open("s", :editing)
-  pager.header.first_free = 1
+  pager.header.first_free = pager.pointer(1)
   expect pager.add(marked(99)) fails Damage.in_page(1)
   expect pager.free_pages() fails Damage.in_page(1)
-  expect pager.page(1) == marked(10)
+  expect pager.page(pager.pointer(1)) == marked(10)
 
-  pager.put(1, :free(2))
-  pager.put(2, :free(1))
+  pager.put(1, :free(pager.pointer(2)))
+  pager.put(2, :free(pager.pointer(1)))
   expect pager.free_pages() fails Damage.in_page(_)
+}
+
+test "a free page from another version is reported, and isn't followed to a page that's in use" {
+  create_with([10, 20])
+  var pager = Pager.open("s", :editing)
+  for number in [1, 2] { pager.free(number) }
+  _ = pager.commit()
+  earlier = io.read("s/codes.pages")
+
+  for mark in [21, 11] { _ = pager.add(marked(mark)) }
+  pager.free(2)
+  _ = pager.commit()
+  io.open_to_write("s/codes.pages").write_at(8192, earlier[8192..])
+  expect pager.add(marked(99)) fails Damage.mixed_versions(2)
+  expect pager.free_pages() fails Damage.mixed_versions(2)
 }

@@ -27,9 +27,17 @@ fn Sequence.expect_answers_of(edit self, plain: [Int], code: Int, from: Int, to:
   }
 }
 
-// Returns every page, by its number.
+// Returns the layers' pages by their numbers, with free ones in the other places.
 fn Sequence.all_pages(edit self) -> List<Page> {
-  List.filled_by(@pager.header.page_count, number => copy @pager.page(number))
+  var pages = List.filled(@pager.header.page_count, Page.free(none))
+  var links = copy @pager.header.roots
+  while links.pop() is some(link) {
+    found = copy @pager.page(link.page)
+    if found is :node(:branch(branch)) { links.append(branch.links()) }
+    pages[link.page.number] = found
+  }
+
+  pages
 }
 
 test "every query on every stretch of a short sequence" {
@@ -221,13 +229,13 @@ test "a check reports a page that nothing leads to" {
   var sequence = created([0, 1])
   stray = sequence.pager.add(:free(none))
   expect sequence.check() fails Damage.in_page(2)
-  sequence.pager.free(stray)
+  sequence.pager.free(stray.number)
   expect sequence.check() succeeds
 }
 
 test "a check reports a page that's in two layers" {
   var sequence = created([0, 3])
-  sequence.pager.free(sequence.root(1).page)
+  sequence.pager.free(sequence.root(1).page.number)
   sequence.pager.header.roots[1] = sequence.root(0)
   expect sequence.check() fails Damage.in_page(1)
 }

@@ -1,9 +1,10 @@
 #!/usr/bin/env python3
-# Compares the built program with a plain list, on four million paragraphs. The edits are enough
-# to split and join full-sized pages, and to make the layers' trees taller.
+# Compares the built program with a plain list, on three and four million paragraphs. The edits are
+# enough to split and join full-sized pages, and to make the smaller store's trees taller.
 import collections
 import os
 import random
+import shutil
 import subprocess
 
 rng = random.Random(1)
@@ -42,20 +43,22 @@ def compare(plain):
     assert run("batch", queries) == expected
 
 
-plain = draw(4_000_000)
-run("load", plain)
-compare(plain)
+for size in (3_000_000, 4_000_000):
+    plain = draw(size)
+    run("load", plain)
+    compare(plain)
 
-added = draw(400_000)
-edits = [f"insert {1_000_001 + offset} {code}" for offset, code in enumerate(added)]
-plain[1_000_000:1_000_000] = added
-for _ in range(2000):
-    at, code = rng.randrange(len(plain)), rng.randrange(40)
-    edits.append(f"recode {at + 1} {code}")
-    plain[at] = code
-run("batch", edits)
-compare(plain)
+    added = draw(400_000)
+    edits = [f"insert {1_000_001 + offset} {code}" for offset, code in enumerate(added)]
+    plain[1_000_000:1_000_000] = added
+    for _ in range(2000):
+        at, code = rng.randrange(len(plain)), rng.randrange(40)
+        edits.append(f"recode {at + 1} {code}")
+        plain[at] = code
+    run("batch", edits)
+    compare(plain)
 
-run("batch", ["delete 2000001"] * 300_000)
-del plain[2_000_000:2_300_000]
-compare(plain)
+    run("batch", ["delete 2000001"] * 300_000)
+    del plain[2_000_000:2_300_000]
+    compare(plain)
+    shutil.rmtree("store")

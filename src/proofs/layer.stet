@@ -43,11 +43,11 @@ spec fn are_counts_added(before: Tally, whole: [Bool], rest: [Bool]) -> Bool {
 
 proof fn end_of_path(pages: [Page], link: Link, before: Tally, bits: [Bool], leaf: Leaf, at: Int) {
   about is_part(pages, link, before, bits), is_leaf_part(link, before, bits, leaf, at)
-  claim if is_part(pages, link, before, bits) and is_leaf_at(pages, link.page, leaf) {
+  claim if is_part(pages, link, before, bits) and is_leaf_at(pages, link.page.number, leaf) {
     is_leaf_part(link, before, bits, leaf, at)
   }
 
-  if is_part(pages, link, before, bits) and is_leaf_at(pages, link.page, leaf) {
+  if is_part(pages, link, before, bits) and is_leaf_at(pages, link.page.number, leaf) {
     end = before.size + link.tally.size
     prove leaf.bits() == bits[before.size..end]
     if 0 <= at <= leaf.size {
@@ -85,12 +85,12 @@ spec fn is_child_part(
   0 <= from <= to <= bits.size
     and bits[..from].count_of(true) == before.ones + branch.ones_before(index)
     and bits[from..to].count_of(true) == branch.ones_before(index + 1) - branch.ones_before(index)
-    and is_tree(pages, branch.children[index].page, bits[from..to])
+    and is_tree(pages, branch.children[index].page.number, bits[from..to])
 }
 
 proof fn step_down(pages: [Page], link: Link, before: Tally, bits: [Bool], branch: Branch) {
   about is_step_down(pages, link, before, bits, branch)
-  claim if is_part(pages, link, before, bits) and is_branch_at(pages, link.page, branch) {
+  claim if is_part(pages, link, before, bits) and is_branch_at(pages, link.page.number, branch) {
     is_step_down(pages, link, before, bits, branch)
   }
 }
@@ -118,7 +118,7 @@ spec fn has_reached_leaf(
     every bits: List<Bool> {
       if reads_from(start, pages) and is_layer(pages, root, bits) {
         is_part(pages, link, before, bits)
-          and is_leaf_at(pages, link.page, leaf)
+          and is_leaf_at(pages, link.page.number, leaf)
           and is_leaf_part(link, before, bits, leaf, at)
       }
     }
@@ -135,7 +135,8 @@ spec fn has_reached_branch(
   every pages: List<Page> {
     every bits: List<Bool> {
       if reads_from(start, pages) and is_layer(pages, root, bits) {
-        is_branch_at(pages, link.page, branch) and is_step_down(pages, link, before, bits, branch)
+        is_branch_at(pages, link.page.number, branch)
+          and is_step_down(pages, link, before, bits, branch)
       }
     }
   }
