@@ -33,7 +33,8 @@
   insert may also go just after the last paragraph.
 - `find` counts appearances from the start of the stretch, and prints a position in the whole store.
 - A code that was never used isn't an error: its count is 0.
-- Only `create` and `load` make a store, and they never replace one.
+- Only `create` and `load` make a store, and they never replace one. They refuse a folder that has
+  one with exit 1, even if it's damaged or in the older format.
 - A code with more bits than any before it adds layers, which takes time and space in proportion to
   the store's size. So small codes are cheaper than large ones.
 - Layers are never removed and the file never shrinks, though freed pages are used again. To make a

@@ -37,14 +37,23 @@ A code is a whole number from 0 to 2^63 - 1. Paragraphs are numbered from 1.
 `count`, `find`, `top` and `list` take `--from` and `--to`, the first and last paragraphs of a
 stretch. Without them, they cover the whole store.
 
-It exits with 1 if it refuses a request, 2 for a wrong command line, 3 if the store is damaged or a
-read or a save fails, and 4 if the work was done but its output was lost, or 141 if that's because
-its reader went away. If a save fails, the store has all of the change or none, so look before you
-repeat it.
+It exits with 1 if it refuses a request, 2 for a wrong command line, 3 if the store is damaged or in
+the older format or if a read or a save fails, and 4 if the work was done but its output was lost,
+or 141 if that's because its reader went away. If a save fails, the store has all of the change or
+none, so look before you repeat it.
 
 To back up a store, copy its whole folder while nothing is editing it. To restore one, put the copy
 in the folder's place. Never copy its files into the old folder, where a journal would be taken for
 theirs. Pages from different versions of a store are reported as damage.
+
+### Stores in the older format
+A store that was made before pages had digests is refused, and left untouched. To carry its codes
+over, list them with the program that made it, here `old-codes`, and load them as a new store. If
+you no longer have that program, build it from commit e325dea. Leave any journal where it is.
+
+    $ old-codes survey list > survey.txt && codes new-survey load < survey.txt
+
+If the old store is empty, use `create` in place of `load`.
 
 ## How it works
 - There's a layer for each bit of the codes, which divides the topics in half (src/sequence.stet).
@@ -130,6 +139,7 @@ codes (`is_store` in src/sequence.stet). That loads, edits and saves leave it so
   file of the wrong size.
 - However pages and journals from different versions are mixed, all the answers are those of one
   version, or else damage is reported. That's tried on generated histories, which may fork.
+- A store in the older format is refused as older and left as it is, with or without a journal.
 - Commands that run at the same time act as if one ran after the other.
 - Reading the command line, a batch's lines and the codes for `load`.
 

@@ -52,5 +52,8 @@ pub fn decode(bytes: [u8]) -> Entry? {
   entry
 }
 
+// Returns what would be the header's image in these bytes, which needn't be a good entry.
+pub fn first_image(bytes: [u8]) -> [u8]? { bytes.slice(head_bytes, head_bytes + page_bytes) }
+
 // Returns the part of an encoded entry that has its pages' images, one after another.
 pub fn images(bytes: [u8]) -> [u8] { bytes[head_bytes..bytes.size - checksum_bytes] }

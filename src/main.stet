@@ -5,7 +5,7 @@
 import cli
 import io
 import ./page { Damage }
-import ./pager { FolderError }
+import ./pager { FolderError, OlderFormat }
 import ./requests { Refusal, Request }
 import ./sequence { Code, Sequence }
 
@@ -188,6 +188,10 @@ fn main() -> u8 {
       Refusal(refusal) => io.report(refused, "codes: {refusal}")
       FolderError(error) => io.report(refused, "codes: {error.message}")
       Damage(damage) => io.report(store_failed, "codes: {damage}")
+      OlderFormat(_) => io.report(
+        store_failed,
+        "codes: this store's format is older. README.md says how to carry its codes over",
+      )
       io.Error(error) => io.report(store_failed, "codes: {error}")
       SaveFailed(failed) =>
         io.report(store_failed, "codes: the change may not have been saved: {failed.cause}")

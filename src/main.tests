@@ -1,4 +1,5 @@
 // These tests run the real main on a simulated machine.
+import codec
 import crc
 import server/scenarios {
   CommandResult, check_all_or_nothing, check_concurrent, main_host, power_loss, read_file_bytes,
@@ -24,6 +25,14 @@ fn expect_codes(codes: Str) { expect_answer("s list", "{codes.replace(" ", "\n")
 
 fn failure(exit_code: Int, message: Str) -> CommandResult {
   CommandResult { exit_code, stderr: "codes: {message}\n" }
+}
+
+fn file_of(name: Str) -> List<u8> { read_file_bytes("s/{name}") else panic("{name} is missing") }
+
+fn entry_of(kept_pages: u64, images: [u8]) -> List<u8> {
+  var entry = concat([kept_pages.le_bytes(), images])
+  entry.put_le32(crc.crc32c(0, entry))
+  entry
 }
 
 test "queries number paragraphs from 1, and include both ends of a stretch" with scenarios {
@@ -94,10 +103,7 @@ test "a refused command says why, and changes nothing" with scenarios {
 test "neither create nor load replaces a store that's only in its journal" with scenarios {
   with_store(() => {
     // This is what a kill leaves just after a load has saved its entry.
-    pages = read_file_bytes("s/codes.pages") else panic("the store has no pages")
-    var entry = concat([List.filled(8, u8(0)), pages])
-    entry.put_le32(crc.crc32c(0, entry))
-    write_file("s/codes.journal", entry)
+    write_file("s/codes.journal", entry_of(0, file_of("codes.pages")))
     remove_file("s/codes.pages")
 
     for command in ["s create", "s load"] {
@@ -395,8 +401,6 @@ test "a damaged journal or a file of the wrong size is reported, and left as it 
   })
 }
 
-fn file_of(name: Str) -> List<u8> { read_file_bytes("s/{name}") else panic("{name} is missing") }
-
 fn expect_damage(command: Str) {
   result = run_command(command)
   expect result.exit_code == 3 and result.stdout == ""
@@ -436,6 +440,56 @@ test "a backup's pages under a later journal are reported" with scenarios {
     write_file("s/codes.pages", backup)
     for command in ["s get 1", "s check", "s delete 1"] { expect_damage(command) }
     expect file_of("codes.pages") == backup and file_of("codes.journal") == journal
+  })
+}
+
+// What `load` made of "0 1" in the older format. Each page ends in zeros.
+fn older_pages() -> List<u8> {
+  var pages = List<u8>()
+  for hex in [
+    "47e1170a000000000000000048776176656c6574310078aa000200000000000000000000000000000001000100"
+      + "000000000000020000000000000001",
+    "a33173d201000000000000004c020002",
+  ] {
+    start = codec.from_hex(hex) else panic("that isn't hex")
+    pages.extend(start)
+    pages.grow_by(4096 - start.size, 0)
+  }
+
+  pages
+}
+
+type OlderStore = pages | pages_and_journal | journal | torn_pages_and_journal | under_new_journal
+
+test "a store in the older format is refused as older, and left as it is" with scenarios {
+  chosen = each(OlderStore.all)
+  with_store(() => {
+    older = older_pages()
+    (pages, journal): (List<u8>?, List<u8>?) = match chosen {
+      :pages => (older, none)
+      :pages_and_journal => (older, entry_of(2, older))
+      :journal => (none, entry_of(0, older))
+      :torn_pages_and_journal => (List.filled(8192, u8(0)), entry_of(2, older))
+      :under_new_journal => (older, entry_of(2, file_of("codes.pages")))
+    }
+
+    if pages is some(bytes) { write_file("old/codes.pages", bytes) }
+    if journal is some(bytes) { write_file("old/codes.journal", bytes) }
+    for command in ["size", "list", "check", "append 1", "batch"] {
+      expect run_command("old {command}", input: "delete 1")
+        == failure(3, "this store's format is older. README.md says how to carry its codes over")
+    }
+
+    expect run_command("old create") == failure(1, "there's already a store in this folder")
+    expect read_file_bytes("old/codes.pages") == pages
+    expect read_file_bytes("old/codes.journal") == journal
+  })
+}
+
+test "a header that's garbled into the older format's name is damaged" with scenarios {
+  with_store(() => {
+    write_file("s/codes.pages", file_of("codes.pages").replace("wavelet2", "wavelet1"))
+    expect run_command("s size") == failure(3, "page 0 is damaged")
   })
 }
 

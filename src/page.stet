@@ -11,6 +11,7 @@ import ./leaf { Leaf }
 
 pub const page_bytes = 4096
 const magic = "wavelet2"
+const older_magic = "wavelet1"
 const max_leaf_bits = 30_720
 const max_children = 127
 
@@ -112,9 +113,14 @@ pub fn encode(number: PageNumber, page: Page) -> List<u8> {
 
 // Returns the page and its number, or none if the image is damaged.
 pub fn decode(image: [u8]) -> (PageNumber, Page)? {
-  if image.size != page_bytes or image.load_le32(0) != crc.crc32c(0, image[4..]) { return none }
+  if not is_intact(image) { return none }
   var fields = cursor.new(image[4..])
   read_page(edit fields) catch cursor.Error(_) { none }
+}
+
+// Whether this is a header in the format whose pointers had no digests.
+pub fn is_older_header(image: [u8]) -> Bool {
+  is_intact(image) and image[12..].starts_with("H{older_magic}")
 }
 
 // What a pointer holds of its page's image. The image's own CRC wouldn't do: CRCs are linear, so
@@ -127,6 +133,10 @@ pub fn pointer_to(number: PageNumber, page: Page) -> Pointer {
 
 // Returns the number of the page that `encode` made this image for.
 pub fn number_of(image: [u8]) -> PageNumber { PageNumber(image.load_le64(4)) }
+
+fn is_intact(image: [u8]) -> Bool {
+  image.size == page_bytes and image.load_le32(0) == crc.crc32c(0, image[4..])
+}
 
 fn put_header(edit image: List<u8>, header: Header) {
   image.push('H')

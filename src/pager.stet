@@ -26,6 +26,8 @@ pub table FolderError | message: LogLine {
   has_store           | "there's already a store in this folder"
 }
 
+pub type OlderFormat {}
+
 // It holds the folder's lock until it's dropped. Readers share the lock, and an editor is alone.
 pub type Pager {
   pub header: Header,
@@ -96,7 +98,11 @@ pub fn Pager.open(path: Path, access: Access, cache_size: Int = usual_cache_size
 
   first = match changed.pages.get(0) {
     some(found) => copy found
-    none => page_in(read_image(file, 0), 0)
+    none => {
+      image = read_image(file, 0)
+      refuse_older_format(image)
+      page_in(image, 0)
+    }
   }
 
   :header(header) = first else fail Damage.in_page(0)
@@ -278,8 +284,13 @@ fn locked_folder(path: Path, access: Access) -> (io.Folder, io.Lock) {
   }
 }
 
+fn refuse_older_format(first_image: [u8]?) {
+  if first_image is some(image) and page.is_older_header(image) { fail OlderFormat {} }
+}
+
 fn read_journal(folder: io.Folder) -> Entry? {
   bytes = folder.read(journal_name) catch io.Error { reason: :missing, .. } { return none }
+  refuse_older_format(journal.first_image(bytes))
   entry = journal.decode(bytes) else fail Damage.in_journal
   entry
 }
@@ -287,6 +298,7 @@ fn read_journal(folder: io.Folder) -> Entry? {
 fn open_with_journal(folder: io.Folder, take entry: Entry) -> (Entry, io.File?) {
   if entry.kept_pages == 0 { return (entry, none) }
   file = folder.open(pages_name)
+  refuse_older_format(file.read_exact(0, page_bytes))
   if file.size() < entry.kept_pages * page_bytes { fail Damage.wrong_file_size }
   (entry, file)
 }
