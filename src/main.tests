@@ -320,6 +320,36 @@ test "of two loads at once, just one makes the store" with scenarios {
   })
 }
 
+test "a waiting edit isn't overtaken by a later query" with scenarios {
+  with_store(() => {
+    (editor, later) = main_host().run_function(() => {
+      _running = Sequence.open("s", :reading)
+      editor = start_command("s append 5")
+      expect editor.wait_for_exit(1s) is none
+      later = start_command("s size")
+      expect later.wait_for_exit(1s) is none
+      (editor, later)
+    })
+
+    expect editor.wait_for_exit(1s) == 0 and later.wait_for_exit(1s) == 0
+    expect later.stdout() == "11\n"
+  })
+}
+
+test "an edit that waits for a minute says nothing about it" with scenarios {
+  with_store(() => {
+    editor = main_host().run_function(() => {
+      _running = Sequence.open("s", :reading)
+      editor = start_command("s append 5")
+      expect editor.wait_for_exit(1m) is none
+      editor
+    })
+
+    expect editor.wait_for_exit(1s) == 0
+    expect editor.stderr() == ""
+  })
+}
+
 // Gives the stores s and t each other's names, in one step.
 fn swap_stores() {
   expect main_host().run_function(() => io.Folder.open_to_edit(".").swap("s", "t"))
