@@ -111,6 +111,8 @@ codes (`is_store` in src/sequence.stet). That loads, edits and saves leave it so
   on if they find neither a file of pages nor a journal, once they have the lock to themselves.
   Files are only reached through an open folder, and never by a path. That it's the folder that was
   locked, and that the lock is kept to the end, are only tested.
+- A page that's read from the file through a pointer is only accepted if it has that pointer's
+  digest. That a commit leaves the right digests, and that they keep versions apart, are only tested.
 - A commit saves at most one journal entry, and doesn't touch the file of pages until that's
   durable. It removes the entry only after that file is synced, with no write having failed. What
   the entry holds, and reading it after a crash, are only tested.

@@ -12,6 +12,9 @@ const checksum_bytes = 4
 // Brings the digests up to date in this page and below it, and returns the pointer with its own.
 // An edit changes every page above those that it changes, so the others needn't be read.
 pub fn Entry.seal(edit self, pointer: Pointer) -> Pointer {
+  claim @kept_pages == old @kept_pages and result.number == pointer.number
+  claim every number: PageNumber { @pages.has(number) == (old @pages).has(number) }
+
   number = pointer.number
   var contents = @pages.swap_remove(number) else return pointer
   if contents is :node(:branch(branch)) {

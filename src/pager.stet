@@ -231,6 +231,7 @@ fn Pager.write_in_place(edit self, entry: [u8]) {
 // Returns where the cache has an unchanged page, which is read first if it isn't there.
 fn Pager.cached_index(edit self, pointer: Pointer) -> Int {
   proved require not @changed.pages.has(pointer.number)
+  claim before Pager.load(_, asked) { asked == pointer }
   claim identical(@changed, old @changed) and @header == old @header
   claim if succeeds {
     0 <= result < @cache.entries.size and @cache.entries[result].key == pointer.number
@@ -244,6 +245,13 @@ fn Pager.cached_index(edit self, pointer: Pointer) -> Int {
 }
 
 fn Pager.load(self, pointer: Pointer) -> Page {
+  // The page comes from an image that has the pointer's digest.
+  claim if succeeds {
+    any page.decode(image) returned some((_, decoded)) {
+      decoded == result and page.digest_of(image) == pointer.digest
+    }
+  }
+
   number = pointer.number
   if number >= @changed.kept_pages { fail Damage.in_page(number) }
   image = read_image(@file, number)
