@@ -27,6 +27,9 @@ claim never uses files except [
   pager.Pager.commit,
 ]
 
+// A wait for a lock that has no end would, after a while, tell the user to end the run that has it.
+claim before io.Folder.lock(_, wait, _) { wait != forever }
+
 // Keeps a sequence of topic codes in a folder, and counts, locates and ranks topics in any stretch.
 data Options { store: cli.File, request: Request }
 

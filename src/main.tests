@@ -1,9 +1,10 @@
 // These tests run the real main on a simulated machine.
 import codec
 import crc
+import file_details
 import server/scenarios {
-  CommandResult, check_all_or_nothing, check_concurrent, main_host, power_loss, read_file_bytes,
-  remove_file, run_command, set_disk_fault, start_command, write_file,
+  CommandResult, HostProcess, check_all_or_nothing, check_concurrent, main_host, power_loss,
+  read_file_bytes, remove_file, run_command, set_disk_fault, start_command, write_file,
 }
 import sim
 import ./model
@@ -347,6 +348,123 @@ test "an edit that waits for a minute says nothing about it" with scenarios {
 
     expect editor.wait_for_exit(1s) == 0
     expect editor.stderr() == ""
+  })
+}
+
+// The states that the files of the store s can be in.
+type Files = pages | read_only_pages | pages_and_journal | journal
+
+fn Files.arrange(self) {
+  pages = file_of("codes.pages")
+  match self {
+    :pages => {}
+    :read_only_pages => main_host().run_function(() => file_details.chmod("s/codes.pages", 0o444))
+    :pages_and_journal => write_file("s/codes.journal", entry_of(u64(pages.size / 4096), pages))
+    :journal => {
+      write_file("s/codes.journal", entry_of(0, pages))
+      remove_file("s/codes.pages")
+    }
+  }
+}
+
+// Starts a command, and sees that it's still waiting some time later.
+fn start_waiting(command: Str, input: Str = "") -> HostProcess {
+  process = start_command(command, piped_input: input.bytes)
+  expect process.wait_for_exit(300ms) is none
+  process
+}
+
+test "whatever the files, every edit waits only for the queries that were running" with scenarios {
+  (files, chosen) = (each(Files.all), each(Edit.all))
+  with_store(() => {
+    files.arrange()
+    (editor, later) = main_host().run_function(() => {
+      _running = Sequence.open("s", :reading)
+      expect_answer("s size", "10\n")  // Queries run side by side.
+      editor = start_waiting(chosen.arguments, chosen.input)
+      (editor, [start_waiting("s list"), start_waiting("s batch", "list")])
+    })
+
+    expect editor.wait_for_exit(1s) == 0
+    edited = run_command("s list").stdout.words().list()
+    expect edited.join(" ") != "3 1 4 1 5 9 2 6 5 3"
+    for query in later {
+      expect query.wait_for_exit(1s) == 0
+      expect query.stdout().replace(",", "").words().list() == edited
+    }
+  })
+}
+
+test "an edit keeps its turn if the store's files changed while it waited" with scenarios {
+  is_new = each(false, true)
+  with_store(() => {
+    Files.journal.arrange()
+    store: Path = if is_new { "t" } else { "s" }
+    name = if is_new { "t" } else { "s" }
+    later = main_host().run_function(() => {
+      var first = if is_new {
+        Sequence.create(store, List.filled(10, Code(1)))
+      } else {
+        Sequence.open(store, :editing)
+      }
+
+      // The edit is stopped so that a query gets in ahead of it, as one may by chance.
+      editor = start_waiting("{name} append 5")
+      editor.signal(:stop)
+      _ = first.commit()
+      _ = take first
+      _running = Sequence.open(store, :reading)
+      editor.signal(:cont)
+      expect editor.wait_for_exit(1s) is none
+      start_waiting("{name} size")
+    })
+
+    expect later.wait_for_exit(1s) == 0 and later.stdout() == "11\n"
+  })
+}
+
+test "an edit that's killed while it waits holds nobody back" with scenarios {
+  files = each(Files.all)
+  with_store(() => {
+    files.arrange()
+    main_host().run_function(() => {
+      _running = Sequence.open("s", :reading)
+      editor = start_waiting("s append 5")
+      held_back = start_waiting("s size")
+      editor.signal(:kill)
+      expect held_back.wait_for_exit(1s) == 0 and held_back.stdout() == "10\n"
+      expect_answer("s size", "10\n")
+    })
+  })
+}
+
+test "a query works in a folder that it can't write" with scenarios {
+  files = each(Files.all)
+  with_store(() => {
+    files.arrange()
+    main_host().run_function(() => {
+      for name in io.list_names("s") { file_details.chmod("s/{name}", 0o444) }
+      file_details.chmod("s", 0o555)
+    })
+
+    expect_codes("3 1 4 1 5 9 2 6 5 3")
+    expect run_command("s delete 1").exit_code == 3
+  })
+}
+
+test "no command says anything about waiting, whatever it waits for" with scenarios {
+  access = each(pager.Access.all)
+  with_store(() => {
+    waiting = main_host().run_function(() => {
+      _running = Sequence.open("s", access)
+      waiting = ["s append 5", "s delete 1", "s get 1", "s create"].map(line => start_waiting(line))
+      expect waiting[0].wait_for_exit(15s) is none
+      waiting
+    })
+
+    expect waiting.map(process => process.wait_for_exit(1s)) == [0, 0, 0, 1]
+    expect waiting.map(process => process.stderr())
+      == ["", "", "", "codes: there's already a store in this folder\n"]
   })
 }
 
