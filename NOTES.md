@@ -5,9 +5,6 @@
   topics are left to the analysts' codebook.
 - **How are ties among leading topics ranked?** Here the lower code comes first.
 - **Does a stretch include its last paragraph?** Here it does, and paragraphs are numbered from 1.
-- **Should a waiting edit hold back new queries?** Today it doesn't, so long queries that keep
-  overlapping keep an edit waiting until they stop. If it did, a quick query could have to wait for
-  a long one and then the edit, and the store would need a second lock.
 - **Should a store have a highest code?** Today one mistyped code can add layers for good. With
   1,000 topics, a code of 19 digits makes the file six times as large, even once it's deleted. The
   alternative is a limit that's given to `create` or `load`.
@@ -27,6 +24,8 @@
    that the store really held. `check` prints `ok` only if every layer is wholly of that version.
 7. Commands that run at the same time act as if one ran after the other.
 8. A store that has only met kills, power cuts and failed saves is never reported as damaged.
+9. An edit that's waiting for queries holds back those that start later, unless it's killed. Queries
+   run side by side, and write nothing.
 
 ## Other rules that a user would notice
 - A position, `--from` or `--to` that names no paragraph is refused, and isn't cut down to fit. An
@@ -43,7 +42,9 @@
   are nearly tied, its time grows with their number, whatever the limit.
 - Where versions are mixed, a command acts on the journal's, or with no journal on the first page's,
   even if that's the older one. It only notices the damage if it reads a page of another version.
-- Queries share a store. An edit waits until it has the store to itself, with no time limit.
+- A wait has no time limit. A quick query may have to wait for a long one, and then for an edit.
+- An edit that's suspended while it waits, as by Ctrl-Z, still holds back later commands. So does a
+  `create` or a `load` that's waiting only to find that there's a store.
 - Once a command has its turn, it stays with that store even if the folder is renamed. One that's
   still waiting goes to whichever store has the name by then.
 - A store's folder may be a symbolic link, but its two files may not.

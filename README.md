@@ -42,6 +42,10 @@ the older format or if a read or a save fails, and 4 if the work was done but it
 or 141 if that's because its reader went away. If a save fails, the store has all of the change or
 none, so look before you repeat it.
 
+Queries run side by side, even in a folder that they can't write. An edit, or a batch with one, waits
+for the queries that are already running, and holds back those that start later. No order is promised
+among several waiting commands, and they print nothing about it.
+
 To back up a store, copy its whole folder while nothing is editing it. To restore one, put the copy
 in the folder's place. Never copy its files into the old folder, where a journal would be taken for
 theirs. Pages from different versions of a store are reported as damage.
@@ -64,6 +68,8 @@ If the old store is empty, use `create` in place of `load`.
 - An edit changes a path of pages in every layer. They're saved as one entry in `codes.journal`,
   and only then written into `codes.pages` (src/pager.stet). After a crash the journal is part of
   the store, so never delete it.
+- Queries share a lock on the folder, which an edit has to itself. Each command first passes a second
+  lock, on one of the store's files, and an edit keeps that one for as long as it waits.
 - `top` keeps opening the most populous remaining group of topics (src/leaders.stet).
 
 On a small virtual machine, 100 million paragraphs with 1,000 topics loaded in 10 s, with 1.2 GB of
@@ -106,7 +112,7 @@ codes (`is_store` in src/sequence.stet). That loads, edits and saves leave it so
   leaf is only tested.
 
 **Proved, of the files and the exit codes**
-- Apart from making, locking and syncing the folder, only a commit changes anything on disk.
+- Apart from locks, and making and syncing the folder, only a commit changes anything on disk.
 - A store is locked before it's read, and only readers share the lock. `create` and `load` only go
   on if they find neither a file of pages nor a journal, once they have the lock to themselves.
   Files are only reached through an open folder, and never by a path. That it's the folder that was
@@ -143,6 +149,7 @@ codes (`is_store` in src/sequence.stet). That loads, edits and saves leave it so
   version, or else damage is reported. That's tried on generated histories, which may fork.
 - A store in the older format is refused as older and left as it is, with or without a journal.
 - Commands that run at the same time act as if one ran after the other.
+- A waiting edit holds back later queries until it's done or killed, and no wait prints anything.
 - Reading the command line, a batch's lines and the codes for `load`.
 
 **Checked as it runs**

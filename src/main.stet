@@ -9,8 +9,9 @@ import ./pager { FolderError, OlderFormat }
 import ./requests { Refusal, Request }
 import ./sequence { Code, Sequence }
 
-// Apart from making, locking and syncing a store's folder, only a commit changes anything on disk.
-// And since a path may come to lead to another store, files are only reached through that folder.
+// Apart from locks, and making and syncing a store's folder, only a commit changes anything on
+// disk. And since a path may come to lead to another store, files are only reached through that
+// folder.
 claim never uses files except [
   io.make_folders,
   io.stat,
@@ -22,6 +23,8 @@ claim never uses files except [
   io.Folder.exists,
   io.Folder.read,
   io.Folder.open,
+  io.File.lock,
+  io.File.stat,
   io.File.size,
   io.File.read_exact,
   pager.Pager.commit,
@@ -29,6 +32,7 @@ claim never uses files except [
 
 // A wait for a lock that has no end would, after a while, tell the user to end the run that has it.
 claim before io.Folder.lock(_, wait, _) { wait != forever }
+claim before io.File.lock(_, wait, _) { wait != forever }
 
 // Keeps a sequence of topic codes in a folder, and counts, locates and ranks topics in any stretch.
 data Options { store: cli.File, request: Request }

@@ -309,6 +309,7 @@ table Concurrent | arguments: Str {
 }
 
 test "two commands at once act as if one ran after the other" with scenarios {
+  set_time_limit(120s)  // While one is paused, the other tries for the lock every millisecond.
   (first, second) = (each(Concurrent.all), each(Concurrent.all))
   with_store(() => check_concurrent(first.arguments, second.arguments, reads: [
     "s list", "s check",

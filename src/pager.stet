@@ -19,6 +19,10 @@ const journal_name = "codes.journal"
 // This is 64 MiB. It doesn't limit the size of a store.
 pub const usual_cache_size = 16_384
 
+// A wait for a lock is made of any number of waits this long. One with no end would write to the
+// log.
+const lock_wait = 100ms
+
 pub type Access = reading | editing
 
 pub table FolderError | message: LogLine {
@@ -81,9 +85,14 @@ pub fn Pager.create(path: Path, capacity: Capacity) -> Pager {
 
 // `cache_size` is the most unchanged pages that it keeps in memory.
 pub fn Pager.open(path: Path, access: Access, cache_size: Int = usual_cache_size) -> Pager {
-  // Neither file is read until the folder is locked, and only readers share the lock.
+  // Until the folder is locked, a file is only opened as the gate, and nothing is read from it.
+  // Only readers share the lock.
   claim before io.Folder.read(_, _, _) { io.Folder.lock returned _ }
-  claim before io.Folder.open(_, _) { io.Folder.lock returned _ }
+  claim before io.File.read_exact(_, _, _) { io.Folder.lock returned _ }
+  claim before io.File.size(_) { io.Folder.lock returned _ }
+  claim before open_with_journal(_, _) { io.Folder.lock returned _ }
+  claim before open_without_journal(_) { io.Folder.lock returned _ }
+  claim never uses io.Folder.open except [open_gate, open_with_journal, open_without_journal]
   claim before io.Folder.lock(_, _, is_shared) { is_shared == (access is :reading) }
   claim if succeeds { result.access == access }
 
@@ -281,7 +290,7 @@ fn locked_folder(path: Path, access: Access) -> (io.Folder, io.Lock) {
       :editing => io.Folder.open_to_edit(path)
     }
 
-    lock = folder.lock(shared: access is :reading)
+    lock = wait_for_turn(folder, access)
 
     // Another store may have been moved into this one's place during the wait.
     if io.stat(path) is some(named) and folder.stat() is some(held) and named.is_same_file(held) {
@@ -290,6 +299,53 @@ fn locked_folder(path: Path, access: Access) -> (io.Folder, io.Lock) {
       return (folder, lock)
     }
   }
+}
+
+// The folder's lock alone would let overlapping readers keep an editor out for good. So everyone
+// first goes through a gate, which is a second lock. A reader lets go of it at once, and an editor
+// keeps it until it has the folder.
+fn wait_for_turn(folder: io.Folder, access: Access) -> io.Lock {
+  var gate: io.File? = none
+  if access is :reading { _ = locked_gate(folder, access) }
+  loop {
+    // The editor that's ahead of this one may make or replace the file that's the gate.
+    if access is :editing and not is_gate(folder, gate) {
+      gate = none
+      gate = locked_gate(folder, access)
+    }
+
+    return folder.lock(lock_wait, shared: access is :reading) catch io.Error { reason: :busy, .. } {
+      continue
+    }
+  }
+}
+
+// The gate only orders the commands, and it's the folder's lock that keeps them apart. So one that
+// can't open or lock it goes on without, and reports any fault in the file when it comes to read
+// it.
+fn locked_gate(folder: io.Folder, access: Access) -> io.File? {
+  loop {
+    gate = try open_gate(folder)
+    gate.lock(lock_wait, shared: access is :reading) catch error {
+      if error.reason is :busy { continue }
+      return none
+    }
+
+    return gate
+  }
+}
+
+// The gate is one of the store's own files, so that nobody has to write anything to use it.
+fn open_gate(folder: io.Folder) -> io.File? {
+  for name in [pages_name, journal_name] {
+    return folder.open(name) catch _ { continue }
+  }
+
+  none
+}
+
+fn is_gate(folder: io.Folder, file: read io.File?) -> Bool {
+  file is some(held) and open_gate(folder) is some(gate) and held.stat().is_same_file(gate.stat())
 }
 
 fn refuse_older_format(first_image: [u8]?) {

@@ -120,6 +120,13 @@ test "a commit goes to the store that was opened, even if another has taken its 
   expect stored_marks() == [11, 20]
 }
 
+test "an editor that can't lock the gate still has the store to itself" {
+  create_with([10])
+  FileControl.flock.answer_next(:failed(:unsupported))
+  _editor = Pager.open("s", :editing)
+  expect io.lock("s/", 0s, shared: true) fails io.Error { reason: :busy, .. }
+}
+
 test "a store whose first commit only reached the journal isn't made again" {
   var pager = Pager.create("s", Capacity {})
   pager.add_root(10)
