@@ -101,6 +101,20 @@ test "a refused command says why, and changes nothing" with scenarios {
   })
 }
 
+test "a load with no codes is refused, and makes nothing" with scenarios {
+  input = each("", " \n\n\t\r\n")
+  with_store(() => {
+    expect run_command("copy load", input: input)
+      == failure(1, "there are no codes to load. `create` makes an empty store")
+    expect main_host().run_function(() => io.list_names(".")) == ["s"]
+    expect run_command("copy size") == failure(1, "there's no store in this folder")
+
+    // So a second try isn't in its way.
+    expect run_command("copy load", input: "0 1 2 3\n") == CommandResult {}
+    expect_answer("copy size", "4\n")
+  })
+}
+
 test "neither create nor load replaces a store that's only in its journal" with scenarios {
   with_store(() => {
     // This is what a kill leaves just after a load has saved its entry.
