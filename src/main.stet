@@ -148,6 +148,9 @@ fn run(folder: Path, request: Request) -> Text {
       or (request is :load and any read_codes returned given { given == codes })
   }
 
+  // Only `create` makes an empty store.
+  claim before Sequence.create(_, codes, _) { codes.is_empty() == (request is :create) }
+
   claim before run_batch(_, batch) {
     any read_batch returned given { given == batch }
   }
