@@ -8,8 +8,6 @@
 - **Should a store have a highest code?** Today one mistyped code can add layers for good. With
   1,000 topics, a code of 19 digits makes the file six times as large, even once it's deleted. The
   alternative is a limit that's given to `create` or `load`.
-- **Should `load` refuse an empty input?** Today it makes an empty store, which is also what it does
-  when the command that feeds it fails. If it refused, only `create` would make one.
 
 ## Rules that must always hold
 1. Every count and position equals the answer from a plain list of the codes.
@@ -34,6 +32,7 @@
 - A code that was never used isn't an error: its count is 0.
 - Only `create` and `load` make a store, and they never replace one. They refuse a folder that has
   one with exit 1, even if it's damaged or in the older format.
+- `load` can't tell an input that was cut short from a whole one, unless it has no codes at all.
 - A code with more bits than any before it adds layers, which takes time and space in proportion to
   the store's size. So small codes are cheaper than large ones.
 - Layers are never removed and the file never shrinks, though freed pages are used again. To make a

@@ -23,7 +23,7 @@ A code is a whole number from 0 to 2^63 - 1. Paragraphs are numbered from 1.
 
 | `codes STORE …` | What it does |
 |-|-|
-| `create`, `load` | Makes a store: an empty one, or one with the codes on standard input |
+| `create`, `load` | Makes a store: an empty one, or one with the codes on standard input. `load` refuses an input that has none |
 | `insert POSITION CODE`, `append CODE` | Adds a paragraph |
 | `delete POSITION`, `recode POSITION CODE` | Removes a paragraph, or changes its topic |
 | `size`, `get POSITION` | Prints the number of paragraphs, or the code of one |
@@ -128,6 +128,7 @@ codes (`is_store` in src/sequence.stet). That loads, edits and saves leave it so
   and in its turn.
 - The request that's run is the one on the command line, and a load is given the codes that were
   read. After an exit with 0, just that request's answer was printed.
+- A load only begins a store if it has read some codes.
 - An open store refuses an edit or a query just if a position is out of range, and then it's
   unchanged.
 - After an exit with 1 or 2, no commit was even begun. If the work was done but its output couldn't

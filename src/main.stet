@@ -45,8 +45,10 @@ const output_lost: u8 = 4
 const pipe_closed: u8 = 141
 
 type BadLine { number: Int, problem: LogLine }
+type NoCodes {}
 type SaveFailed { cause: io.Error }
 
+// An input with no codes is most likely from a command that failed.
 fn read_codes() -> List<Code> {
   var codes = List<Code>(), number = 0
   io.each_stdin_line(line => {
@@ -58,6 +60,7 @@ fn read_codes() -> List<Code> {
     }
   })
 
+  if codes.is_empty() { fail NoCodes {} }
   codes
 }
 
@@ -195,6 +198,8 @@ fn main() -> u8 {
   answer = run(options.store.path(), options.request) catch e {
     return match e {
       BadLine(line) => io.report(refused, "codes: line {line.number}: {line.problem}")
+      NoCodes(_) =>
+        io.report(refused, "codes: there are no codes to load. `create` makes an empty store")
       Refusal(refusal) => io.report(refused, "codes: {refusal}")
       FolderError(error) => io.report(refused, "codes: {error.message}")
       Damage(damage) => io.report(store_failed, "codes: {damage}")

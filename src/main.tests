@@ -104,14 +104,24 @@ test "a refused command says why, and changes nothing" with scenarios {
 test "a load with no codes is refused, and makes nothing" with scenarios {
   input = each("", " \n\n\t\r\n")
   with_store(() => {
+    names = main_host().run_function(() => io.list_names("."))
     expect run_command("copy load", input: input)
       == failure(1, "there are no codes to load. `create` makes an empty store")
-    expect main_host().run_function(() => io.list_names(".")) == ["s"]
+    expect main_host().run_function(() => io.list_names(".")) == names
     expect run_command("copy size") == failure(1, "there's no store in this folder")
 
     // So a second try isn't in its way.
     expect run_command("copy load", input: "0 1 2 3\n") == CommandResult {}
-    expect_answer("copy size", "4\n")
+    edits = "recode 1 3\nrecode 4 0\ncheck\nlist\ninsert 2 9223372036854775807\ncheck\n"
+      + "append 1\ndelete 1\ntop 3\ncheck\n"
+    expect run_command("copy batch", input: edits)
+      == CommandResult { stdout: "ok\n3, 1, 2, 0\nok\n1 2, 0 1, 2 1\nok\n" }
+    expect run_command("copy batch", input: "check\nlist\n")
+      == CommandResult { stdout: "ok\n9223372036854775807, 1, 2, 0, 1\n" }
+
+    expect_answer("fresh create", "")
+    expect run_command("fresh batch", input: "size\ncheck\nappend 0\nsize\n")
+      == CommandResult { stdout: "0\nok\n1\n" }
   })
 }
 
