@@ -1,13 +1,7 @@
 # Notes
 
 ## Open questions about the spec
-- **What is a topic code?** The spec doesn't say. Here it's a whole number from 0 up, and names for
-  topics are left to the analysts' codebook.
-- **How are ties among leading topics ranked?** Here the lower code comes first.
-- **Does a stretch include its last paragraph?** Here it does, and paragraphs are numbered from 1.
-- **Should a store have a highest code?** Today one mistyped code can add layers for good. With
-  1,000 topics, a code of 19 digits makes the file six times as large, even once it's deleted. The
-  alternative is a limit that's given to `create` or `load`.
+None.
 
 ## Rules that must always hold
 1. Every count and position equals the answer from a plain list of the codes.
@@ -29,6 +23,7 @@
 - A position, `--from` or `--to` that names no paragraph is refused, and isn't cut down to fit. An
   insert may also go just after the last paragraph.
 - `find` counts appearances from the start of the stretch, and prints a position in the whole store.
+- A store has no highest code of its own.
 - A code that was never used isn't an error: its count is 0.
 - Only `create` and `load` make a store, and they never replace one. They refuse a folder that has
   one with exit 1, even if it's damaged or in the older format.

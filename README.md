@@ -42,13 +42,13 @@ the older format or if a read or a save fails, and 4 if the work was done but it
 or 141 if that's because its reader went away. If a save fails, the store has all of the change or
 none, so look before you repeat it.
 
-Queries run side by side, even in a folder that they can't write. An edit, or a batch with one, waits
-for the queries that are already running, and holds back those that start later. No order is promised
-among several waiting commands, and they print nothing about it.
+Queries run side by side, even in a folder that they can't write. An edit, or a batch with one,
+waits for the queries that are already running, and holds back those that start later. No order is
+promised among several waiting commands, and they print nothing about it.
 
 To back up a store, copy its whole folder while nothing is editing it. To restore one, put the copy
 in the folder's place. Never copy its files into the old folder, where a journal would be taken for
-theirs. Pages from different versions of a store are reported as damage.
+theirs, and the store would be reported as damaged or would act as the journal's version.
 
 ### Stores in the older format
 A store that was made before pages had digests is refused, and left untouched. To carry its codes
@@ -68,8 +68,8 @@ If the old store is empty, use `create` in place of `load`.
 - An edit changes a path of pages in every layer. They're saved as one entry in `codes.journal`,
   and only then written into `codes.pages` (src/pager.stet). After a crash the journal is part of
   the store, so never delete it.
-- Queries share a lock on the folder, which an edit has to itself. Each command first passes a second
-  lock, on one of the store's files, and an edit keeps that one for as long as it waits.
+- Queries share a lock on the folder, which an edit has to itself. Each command first passes a
+  second lock, on one of the store's files, and an edit keeps that one for as long as it waits.
 - `top` keeps opening the most populous remaining group of topics (src/leaders.stet).
 
 On a small virtual machine, 100 million paragraphs with 1,000 topics loaded in 10 s, with 1.2 GB of
@@ -118,7 +118,8 @@ codes (`is_store` in src/sequence.stet). That loads, edits and saves leave it so
   Files are only reached through an open folder, and never by a path. That it's the folder that was
   locked, and that the lock is kept to the end, are only tested.
 - A page that's read from the file through a pointer is only accepted if it has that pointer's
-  digest. That a commit leaves the right digests, and that they keep versions apart, are only tested.
+  digest. That a commit leaves the right digests, and that they keep versions apart, are only
+  tested.
 - A commit saves at most one journal entry, and doesn't touch the file of pages until that's
   durable. It removes the entry only after that file is synced, with no write having failed. What
   the entry holds, and reading it after a crash, are only tested.
