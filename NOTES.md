@@ -4,13 +4,17 @@
 None.
 
 ## Rules that must always hold
-1. Every count and position equals the answer from a plain list of the codes.
-2. The search for leading topics always opens the most populous remaining group first.
+1. Every count and position, of a topic or of a family, equals the answer from a plain list of the
+   codes.
+2. The search for leading topics always opens the most populous remaining group first. Among a
+   family, only that family's paragraphs count toward a group's population.
 3. A kill never leaves one layer holding an edit that another lacks. Nor does a power cut or a
    failing disk.
 4. An edit that was reported as done, or that a later command has seen, is never lost. One that was
    refused changes nothing.
-5. A query never scans its stretch, and an edit touches only a few pages in each layer.
+5. A query never scans its stretch, and nothing goes through a range code by code. `where` works in
+   proportion to what it prints. Apart from adding layers, an edit touches only a few pages in each
+   layer for each paragraph that it changes.
 6. A damaged page is reported, and is never turned into a wrong answer. Whatever mix of versions a
    store's files hold, a command either reports damage and changes nothing, or acts on one version
    that the store really held. `check` prints `ok` only if every layer is wholly of that version.
@@ -18,6 +22,8 @@ None.
 8. A store that has only met kills, power cuts and failed saves is never reported as damaged.
 9. An edit that's waiting for queries holds back those that start later, unless it's killed. Queries
    run side by side, and write nothing.
+10. A merge recodes just the family's paragraphs in the stretch, and moves none. It's one edit, so a
+    store has all of it or none, and its number is only printed once it's saved.
 
 ## Other rules that a user would notice
 - A position, `--from` or `--to` that names no paragraph is refused, and isn't cut down to fit. An
@@ -25,6 +31,13 @@ None.
 - `find` counts appearances from the start of the stretch, and prints a position in the whole store.
 - A store has no highest code of its own.
 - A code that was never used isn't an error: its count is 0.
+- Each number in a family is read as a lone code is, so `+5` and `05` are 5. A range may have one
+  code, as `5-5` does. `-5` is refused as a number that isn't a code.
+- A family that's written wrongly is refused before the store is opened, and only its first fault is
+  reported.
+- A family's cost grows with the number of its separate ranges, and not with their width. So even a
+  `where` that prints nothing, or a merge that changes nothing, looks up the ends of each range.
+- A merge that changes nothing writes nothing of its own, but it still waits for its turn as an edit.
 - Only `create` and `load` make a store, and they never replace one. They refuse a folder that has
   one with exit 1, even if it's damaged or in the older format.
 - `load` can't tell an input that was cut short from a whole one, unless it has no codes at all.
