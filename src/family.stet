@@ -1,0 +1,77 @@
+// A family of topics, which a user writes as codes and ranges joined by commas: `100-199,305`.
+import ./sequence { Code }
+
+// The codes from `first` to `last`, including both.
+pub data Range { first: Code, last: Code } where first <= last
+
+// The ranges are in order, with a gap between any two.
+pub type Family { ranges: List<Range> }
+
+// The parts may come in any order, and may overlap.
+pub fn Family.of(parts: [Range]) -> Family {
+  var ranges = List<Range>()
+  for part in parts.sorted_by(part => part.first) {
+    if ranges.last() is some(previous) and part.first - 1 <= previous.last {
+      ranges[ranges.size - 1] = Range { first: previous.first, last: max(previous.last, part.last) }
+    } else {
+      ranges.push(part)
+    }
+  }
+
+  Family { ranges }
+}
+
+// How many of a range's codes a family has.
+pub type Overlap = nothing | partial | whole
+
+pub fn Family.overlap(self, range: Range) -> Overlap {
+  next = @ranges.get(@ranges.partition_point(each => each.last < range.first)) else return :nothing
+  if next.first > range.last { return :nothing }
+  if next.first <= range.first and range.last <= next.last { :whole } else { :partial }
+}
+
+type Flaw = empty_part | missing_end | not_a_code | backward
+
+// Each flaw has its own clause, since that's what gives it its own message on a command line.
+type Written = Text
+  where flaw_in(it) != :empty_part, "a part is empty. Join codes and ranges as in 100-199,305",
+    flaw_in(it) != :missing_end, "a range is missing an end. Give both, as in 100-199",
+    flaw_in(it) != :not_a_code, "a code is a whole number from 0 to 2^63 - 1",
+    flaw_in(it) != :backward, "a range is backward. Put its lower end first, as in 100-199"
+
+pub Family is StandIn {
+  fn stand_in(self) -> Written { @ranges.map(range => "{range.first}-{range.last}").join(",") }
+
+  fn from_stand_in(take word: Written) -> Family? {
+    parts = read_parts(word) catch _ { return none }
+    Family.of(parts)
+  }
+}
+
+fn flaw_in(word: Str) -> Flaw? {
+  _ = read_parts(word) catch flaw { return flaw }
+  none
+}
+
+fn read_parts(word: Str) -> List<Range> { word.split(',').map(part => read_part(part)) }
+
+fn read_part(part: Str) -> Range {
+  if part.is_empty() { fail Flaw.empty_part }
+
+  // A lone number may start with a minus sign.
+  (low, high) = if part.to_int() is none and part.cut('-') is (before, some(after)) {
+    (before, after)
+  } else {
+    (part, part)
+  }
+
+  if low.is_empty() or high.is_empty() { fail Flaw.missing_end }
+  (first, last) = (read_code(low), read_code(high))
+  if first > last { fail Flaw.backward }
+  Range { first, last }
+}
+
+fn read_code(text: Str) -> Code {
+  number = text.to_int() else fail Flaw.not_a_code
+  Code.of(number) else fail Flaw.not_a_code
+}
