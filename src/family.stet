@@ -7,6 +7,12 @@ pub data Range { first: Code, last: Code } where first <= last
 // The ranges are in order, with a gap between any two.
 pub type Family { ranges: List<Range> }
 
+pub spec fn Family.has(self, code: Int) -> Bool { is_in_any(@ranges, code) }
+
+pub spec fn is_in_any(ranges: [Range], code: Int) -> Bool {
+  any range in ranges { range.first <= code <= range.last }
+}
+
 // The parts may come in any order, and may overlap.
 pub fn Family.of(parts: [Range]) -> Family {
   var ranges = List<Range>()
@@ -19,6 +25,11 @@ pub fn Family.of(parts: [Range]) -> Family {
   }
 
   Family { ranges }
+}
+
+// Returns the family's code, if it has just one.
+pub fn Family.lone_code(self) -> Code? {
+  if @ranges is [only] and only.first == only.last { only.first } else { none }
 }
 
 // How many of a range's codes a family has.

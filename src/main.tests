@@ -54,6 +54,48 @@ test "queries number paragraphs from 1, and include both ends of a stretch" with
   })
 }
 
+// Runs a test's commands on a store s whose codebook has themes.
+fn with_themes(scene: fn()) {
+  scenarios.run(main, autostart: false, () => {
+    codes = "205 110 101 300 110 199 200 99 101 305 100 300 300 110\n"
+    expect run_command("s load", input: codes) == CommandResult {}
+    scene()
+  })
+}
+
+test "a family's paragraphs count once, however its parts overlap" with scenarios {
+  with_themes(() => {
+    expect_answer("s count 100-199", "7\n")
+    expect_answer("s count 305,150-199,100-160,110", "8\n")
+    expect_answer("s count 0-9223372036854775807 --from 2", "13\n")
+    expect_answer("s count 512-9223372036854775807", "0\n")
+    expect_answer("s count +110", "3\n")
+  })
+}
+
+table Miswritten | word: Str               | problem: Str {
+  backward       | "199-100"               | "a range is backward. Put its lower end first, as in 100-199"
+  missing_end    | "100-"                  | "a range is missing an end. Give both, as in 100-199"
+  empty_part     | "1,,2"                  | "a part is empty. Join codes and ranges as in 100-199,305"
+  negative       | "-5"                    | "a code is a whole number from 0 to 2^63 - 1"
+  too_long       | "1-9223372036854775808" | "a code is a whole number from 0 to 2^63 - 1"
+}
+
+test "a miswritten family is refused with its fault, before the store is opened" with scenarios {
+  chosen = each(Miswritten.all)
+  with_themes(() => {
+    for command in ["count {chosen.word}"] {
+      alone = run_command("missing {command}")
+      expect alone.exit_code == 2 and alone.stdout == "" and alone.stderr.contains(chosen.problem)
+      batch = run_command("s batch", input: "delete 1\n{command}\n")
+      expect batch.exit_code == 1 and batch.stdout == "" and batch.stderr.contains(chosen.problem)
+      expect batch.stderr.starts_with("codes: line 2: ")
+    }
+
+    expect_answer("s size", "14\n")
+  })
+}
+
 test "edits last from one run to the next" with scenarios {
   with_store(() => {
     for edit_command in ["insert 1 7", "insert 12 8", "delete 3", "recode 2 1000", "append 0"] {
@@ -701,6 +743,8 @@ test "a query reads a few paths of pages, however long its stretch" with scenari
       ("list --from 9000 --to 9003", 2),
       ("count 5", 2),
       ("count 5 --from 100 --to 19900", 2),
+      ("count 0-9223372036854775807 --from 100 --to 19900", 0),
+      ("count 3-12 --from 100 --to 19900", 4),  // A range has two ends as well.
       ("find 5 300", 3),
       ("find 5 300 --from 100 --to 19900", 3),
       ("find 5 20000", 2),

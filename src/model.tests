@@ -24,6 +24,25 @@ pub fn ranking(codes: [Int], from: Int, to: Int) -> List<(Int, Int)> {
     .sorted_by(((code, times)) => (-times, code))
 }
 
+// A family, as the user wrote it: the two ends of each of its parts.
+pub data Theme { parts: List<(Int, Int)> }
+
+pub fn Theme.has(self, code: Int) -> Bool { @parts.any(((first, last)) => first <= code <= last) }
+
+pub fn Theme.word(self) -> Text {
+  @parts.map(((first, last)) => if first == last { "{first}" } else { "{first}-{last}" }).join(",")
+}
+
+// Returns the position and the code of each of the family's paragraphs in the stretch.
+pub fn Theme.members(self, codes: [Int], from: Int, to: Int) -> List<(Int, Int)> {
+  var found = List<(Int, Int)>()
+  for at in from..to {
+    if @has(codes[at]) { found.push((at, codes[at])) }
+  }
+
+  found
+}
+
 // The codes that a test draws from.
 pub type Codebook = one_topic | few | dozens | far_apart
 
@@ -38,6 +57,27 @@ pub fn Codebook.draw(self, edit rng: random.Rng) -> Int {
 
 pub fn Codebook.draw_list(self, size: Size, edit rng: random.Rng) -> List<Int> {
   List.filled_by(size, _ => @draw(edit rng))
+}
+
+// Its parts end at the book's codes or just beside them, and may overlap.
+pub fn Codebook.draw_theme(self, edit rng: random.Rng) -> Theme {
+  var parts = List<(Int, Int)>()
+  for _ in 0..=rng.below(4) {
+    one = @draw_near(edit rng)
+    other = if rng.below(2) == 0 { one } else { @draw_near(edit rng) }
+    parts.push((min(one, other), max(one, other)))
+  }
+
+  Theme { parts }
+}
+
+fn Codebook.draw_near(self, edit rng: random.Rng) -> Int {
+  code = @draw(edit rng)
+  match rng.below(4) {
+    0 if code > 0 => code - 1
+    1 if code < Int.max_value() => code + 1
+    else => code
+  }
 }
 
 pub fn draw_stretch(size: Size, edit rng: random.Rng) -> (Int, Int) {

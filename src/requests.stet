@@ -1,24 +1,27 @@
 // What a user can ask of a store. Paragraphs are numbered from 1 here, and a stretch includes both
 // of its ends. Each number is checked against the store before it reaches the engine.
 import cli
+import ./family { Family }
 import ./layer
 import ./leaders
+import ./members
 import ./plain { is_appearance }
 import ./sequence { Code, Contents, Sequence, Stretch }
 
 pub type Ordinal = Int where it >= 1
 
 pub type Request =
-  | create  // make an empty store
-  | load  // make a store from the codes on standard input
+  | create                                 // make an empty store
+  | load                                   // make a store from the codes on standard input
   | insert(position: Ordinal, code: Code)  // add a paragraph, which gets this position
-  | append(code: Code)  // add a paragraph at the end
-  | delete(position: Ordinal)  // remove a paragraph
+  | append(code: Code)                     // add a paragraph at the end
+  | delete(position: Ordinal)              // remove a paragraph
   | recode(position: Ordinal, code: Code)  // change a paragraph's topic
-  | size  // print the number of paragraphs
-  | get(position: Ordinal)  // print a paragraph's code
-  | list(Within)  // print the codes in a stretch
-  | count(code: Code, Within)  // count a topic in a stretch
+  | size                                   // print the number of paragraphs
+  | get(position: Ordinal)                 // print a paragraph's code
+  | list(Within)                           // print the codes in a stretch
+  // count the paragraphs of a family of topics, such as 100-199,305
+  | count(family: Family, Within)
   | find(code: Code, nth: Ordinal, Within)  // print where a topic appears for the nth time
   | top(limit: Ordinal, Within)  // print the leading topics in a stretch, with their counts
   | batch  // run the commands on standard input, one on each line, and save all their edits or none
@@ -78,7 +81,7 @@ spec fn is_answer(answer: [u8], request: Request, codes: [Int]) -> Bool {
   match request {
     :size => answer == "{codes.size}\n"
     :get(position) => position <= codes.size and answer == "{codes[position - 1]}\n"
-    :count(code, within) => answer == "{within.part_of(codes).count_of(code)}\n"
+    :count(family, within) => answer == "{within.part_of(codes).count(code => family.has(code))}\n"
     :find(code, nth, within) => if within.part_of(codes).count_of(code) < nth {
       answer == "none\n"
     } else {
@@ -140,8 +143,9 @@ pub fn perform(edit sequence: Sequence, request: Request) -> Text {
   claim never uses layer.bits except [Sequence.codes]
   claim if request is not :check { layer.check never called }
 
-  // A count goes down each layer at most twice, and a find once more.
-  claim if request is :count(_, _) | :find(_, _, _) {
+  // For a lone code, a count goes down each layer at most twice, and a find once more.
+  claim if request is :find(_, _, _)
+      or (request is :count(family, _) and family.lone_code() is not none) {
     layer.tally_before.calls.size <= 2 * (old sequence).layer_count()
       and layer.find.calls.size <= (old sequence).layer_count()
   }
@@ -169,7 +173,8 @@ pub fn perform(edit sequence: Sequence, request: Request) -> Text {
         for code in sequence.codes(piece) { answer.add("{code}\n") }
       }
     }
-    :count(code, within) => answer.add("{sequence.count(code, stretch_of(within, size))}\n")
+    :count(family, within) =>
+      answer.add("{members.count(edit sequence, family, stretch_of(within, size))}\n")
     :find(code, nth, within) => match sequence.find(code, nth - 1, stretch_of(within, size)) {
       some(at) => answer.add("{at + 1}\n")
       none => answer.add("none\n")

@@ -1,0 +1,44 @@
+import random
+import system { FakeDisk }
+import ./model { Codebook, Theme }
+import ./page { Capacity }
+
+with Fs, Disk, FileInfo, FileControl = FakeDisk.new()
+
+fn created(codes: [Int]) -> Sequence {
+  Sequence.create("s", codes.map(code => Code(code)), Capacity { leaf_bits: 8, children: 4 })
+}
+
+fn family_of(theme: Theme) -> Family {
+  Family.of(theme.parts.map(((first, last)) => Range { first, last }))
+}
+
+fn expect_answers_of(edit sequence: Sequence, plain: [Int], theme: Theme, from: Int, to: Int) {
+  (family, stretch) = (family_of(theme), Stretch { from, to })
+  expected = theme.members(plain, from, to)
+  expect count(edit sequence, family, stretch) == expected.size
+}
+
+test "every range of codes on every stretch of a short sequence" {
+  plain: List<Int> = [3, 1, 4, 1, 5, 0, 2, 6, 5, 3, 7]
+  var sequence = created(plain)
+  for to in 0..=plain.size {
+    for from in 0..=to {
+      for last in 0..10 {
+        for first in 0..=last {
+          expect_answers_of(edit sequence, plain, Theme { parts: [(first, last)] }, from, to)
+        }
+      }
+    }
+  }
+}
+
+test "a family's answers are those of a plain list" (book: Codebook, size: u8, seed: u64) {
+  var rng = random.new(seed)
+  plain = book.draw_list(Int(size) / 2, edit rng)
+  var sequence = created(plain)
+  for themes in [book, book, Codebook.dozens, Codebook.far_apart] {
+    (from, to) = model.draw_stretch(plain.size, edit rng)
+    expect_answers_of(edit sequence, plain, themes.draw_theme(edit rng), from, to)
+  }
+}
