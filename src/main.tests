@@ -73,6 +73,15 @@ test "a family's paragraphs count once, however its parts overlap" with scenario
   })
 }
 
+test "a find takes a family's paragraphs in order of position" with scenarios {
+  with_themes(() => {
+    expect_answer("s find 100-199,305 6", "10\n")
+    expect_answer("s find 100-199 2 --from 6", "9\n")
+    expect_answer("s find 100-199 3 --from 6 --to 10", "none\n")
+    expect_answer("s find 0-9223372036854775807 9223372036854775807", "none\n")
+  })
+}
+
 table Miswritten | word: Str               | problem: Str {
   backward       | "199-100"               | "a range is backward. Put its lower end first, as in 100-199"
   missing_end    | "100-"                  | "a range is missing an end. Give both, as in 100-199"
@@ -84,7 +93,7 @@ table Miswritten | word: Str               | problem: Str {
 test "a miswritten family is refused with its fault, before the store is opened" with scenarios {
   chosen = each(Miswritten.all)
   with_themes(() => {
-    for command in ["count {chosen.word}"] {
+    for command in ["count {chosen.word}", "find {chosen.word} 1"] {
       alone = run_command("missing {command}")
       expect alone.exit_code == 2 and alone.stdout == "" and alone.stderr.contains(chosen.problem)
       batch = run_command("s batch", input: "delete 1\n{command}\n")
@@ -748,6 +757,10 @@ test "a query reads a few paths of pages, however long its stretch" with scenari
       ("find 5 300", 3),
       ("find 5 300 --from 100 --to 19900", 3),
       ("find 5 20000", 2),
+
+      // A family's find counts up to a new place each time that it halves the stretch. After nine
+      // times, it's within one leaf.
+      ("find 3-12 3000 --from 100 --to 19900", 4 + 9),
       ("top 1", 2),
       ("top 1 --from 100 --to 19900", 2),
     ] {

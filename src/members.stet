@@ -14,6 +14,29 @@ pub fn count(edit sequence: Sequence, family: Family, stretch: Stretch) -> Int {
   count_in_group(edit sequence, family, 0, 0, stretch)
 }
 
+// Returns the position of the member that has `skipped` others before it in the stretch.
+pub fn find(edit sequence: Sequence, family: Family, skipped: Int, stretch: Stretch) -> Int? {
+  require not sequence.is_torn, skipped >= 0, stretch.to <= sequence.size()
+
+  if family.lone_code() is some(code) { return sequence.find(code, skipped, stretch) }
+  if count(edit sequence, family, stretch) <= skipped { return none }
+
+  // No layer keeps the members of different groups in order, so it halves the stretch instead.
+  var from = stretch.from, to = stretch.to, left = skipped
+  while to - from > 1 {
+    middle = from + (to - from) / 2
+    earlier = count(edit sequence, family, Stretch { from, to: middle })
+    if left < earlier {
+      to = middle
+    } else {
+      from = middle
+      left -= earlier
+    }
+  }
+
+  from
+}
+
 pub fn count_in_group(
   edit sequence: Sequence,
   family: Family,

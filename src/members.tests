@@ -17,6 +17,9 @@ fn expect_answers_of(edit sequence: Sequence, plain: [Int], theme: Theme, from: 
   (family, stretch) = (family_of(theme), Stretch { from, to })
   expected = theme.members(plain, from, to)
   expect count(edit sequence, family, stretch) == expected.size
+  for skipped in 0..=expected.size {
+    expect find(edit sequence, family, skipped, stretch) == expected.get(skipped)?.0
+  }
 }
 
 test "every range of codes on every stretch of a short sequence" {

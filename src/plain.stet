@@ -1,9 +1,19 @@
 // What the claims say about plain lists. None of this is built, and it shares nothing with the
 // engine.
+import ./family { Family }
 
 // Whether `at` is the position of the `item` that has `skipped` others like it before it.
 pub spec fn is_appearance<T: Exact>(items: [T], item: T, skipped: Int, at: Int) -> Bool {
   0 <= at < items.size and identical(items[at], item) and items[..at].count_of(item) == skipped
+}
+
+// Whether `at` is the position of the family's paragraph that has `skipped` others before it.
+pub spec fn is_member_at(codes: [Int], family: Family, skipped: Int, at: Int) -> Bool {
+  0 <= at < codes.size and family.has(codes[at]) and member_count(codes[..at], family) == skipped
+}
+
+pub spec fn member_count(codes: [Int], family: Family) -> Int {
+  codes.count(code => family.has(code))
 }
 
 pub spec fn with_inserted<T: Exact>(items: [T], at: Int, item: T) -> [T] {

@@ -5,7 +5,7 @@ import ./family { Family }
 import ./layer
 import ./leaders
 import ./members
-import ./plain { is_appearance }
+import ./plain { is_member_at, member_count }
 import ./sequence { Code, Contents, Sequence, Stretch }
 
 pub type Ordinal = Int where it >= 1
@@ -22,7 +22,7 @@ pub type Request =
   | list(Within)                           // print the codes in a stretch
   // count the paragraphs of a family of topics, such as 100-199,305
   | count(family: Family, Within)
-  | find(code: Code, nth: Ordinal, Within)  // print where a topic appears for the nth time
+  | find(family: Family, nth: Ordinal, Within)  // print the position of a family's nth paragraph
   | top(limit: Ordinal, Within)  // print the leading topics in a stretch, with their counts
   | batch  // run the commands on standard input, one on each line, and save all their edits or none
   | check  // read every page, and report any damage
@@ -81,13 +81,13 @@ spec fn is_answer(answer: [u8], request: Request, codes: [Int]) -> Bool {
   match request {
     :size => answer == "{codes.size}\n"
     :get(position) => position <= codes.size and answer == "{codes[position - 1]}\n"
-    :count(family, within) => answer == "{within.part_of(codes).count(code => family.has(code))}\n"
-    :find(code, nth, within) => if within.part_of(codes).count_of(code) < nth {
+    :count(family, within) => answer == "{member_count(within.part_of(codes), family)}\n"
+    :find(family, nth, within) => if member_count(within.part_of(codes), family) < nth {
       answer == "none\n"
     } else {
       any at in 0..codes.size {
         answer == "{at + 1}\n"
-          and is_appearance(within.part_of(codes), code, nth - 1, at + 1 - (within.from else 1))
+          and is_member_at(within.part_of(codes), family, nth - 1, at + 1 - (within.from else 1))
       }
     }
     else => true
@@ -144,8 +144,7 @@ pub fn perform(edit sequence: Sequence, request: Request) -> Text {
   claim if request is not :check { layer.check never called }
 
   // For a lone code, a count goes down each layer at most twice, and a find once more.
-  claim if request is :find(_, _, _)
-      or (request is :count(family, _) and family.lone_code() is not none) {
+  claim if request is :count(family, _) | :find(family, _, _) and family.lone_code() is not none {
     layer.tally_before.calls.size <= 2 * (old sequence).layer_count()
       and layer.find.calls.size <= (old sequence).layer_count()
   }
@@ -175,9 +174,11 @@ pub fn perform(edit sequence: Sequence, request: Request) -> Text {
     }
     :count(family, within) =>
       answer.add("{members.count(edit sequence, family, stretch_of(within, size))}\n")
-    :find(code, nth, within) => match sequence.find(code, nth - 1, stretch_of(within, size)) {
-      some(at) => answer.add("{at + 1}\n")
-      none => answer.add("none\n")
+    :find(family, nth, within) => {
+      match members.find(edit sequence, family, nth - 1, stretch_of(within, size)) {
+        some(at) => answer.add("{at + 1}\n")
+        none => answer.add("none\n")
+      }
     }
     :top(limit, within) => {
       for leader in leaders.leading(edit sequence, limit, stretch_of(within, size)) {
