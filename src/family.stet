@@ -27,6 +27,10 @@ pub fn Family.of(parts: [Range]) -> Family {
   Family { ranges }
 }
 
+pub fn Family.everything() -> Family {
+  Family { ranges: [Range { first: 0, last: Int.max_value() }] }
+}
+
 // Returns the family's code, if it has just one.
 pub fn Family.lone_code(self) -> Code? {
   if @ranges is [only] and only.first == only.last { only.first } else { none }

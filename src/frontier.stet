@@ -2,8 +2,9 @@
 import ./sequence { Code, Stretch }
 
 // The paragraphs of the searched stretch whose codes share their first `depth` bits. They're at
-// `stretch` in the layer at that depth. `lowest` is the lowest code that has those bits.
-pub data Group { depth: Int, lowest: Code, stretch: Stretch }
+// `stretch` in the layer at that depth. `lowest` is the lowest code that has those bits. Its
+// `population` counts only those that are in the searched family.
+pub data Group { depth: Int, lowest: Code, stretch: Stretch, population: Size }
 
 pub type Frontier { groups: Heap<Group> = Heap() }
   claim is_heap(@groups.items(), (a, b) => comes_before(a, b))
@@ -34,17 +35,14 @@ pub fn Frontier.take_most_populous(edit self) -> Group? {
   // No group has more paragraphs, and none with as many has lower codes.
   claim if result is some(taken) {
     every other in (old self).remaining() {
-      population(other) < population(taken)
-        or (population(other) == population(taken) and other.lowest >= taken.lowest)
+      other.population < taken.population
+        or (other.population == taken.population and other.lowest >= taken.lowest)
     }
   }
 
   @groups.pop((a, b) => comes_before(a, b))
 }
 
-pub spec fn population(group: Group) -> Int { group.stretch.to - group.stretch.from }
-
 fn comes_before(a: Group, b: Group) -> Bool {
-  a.stretch.size() > b.stretch.size()
-    or (a.stretch.size() == b.stretch.size() and a.lowest < b.lowest)
+  a.population > b.population or (a.population == b.population and a.lowest < b.lowest)
 }

@@ -1,12 +1,15 @@
-// The search for the leading topics of a stretch.
+// The search for the leading topics of a stretch, among those of a family.
 //
 // It starts with the whole stretch as one group, and keeps opening the most populous group that
 // remains, which the next layer divides in two. No topic has more paragraphs than its group, so a
 // single topic that comes up ahead of all the remaining groups is the next in rank.
 part proofs/leaders
 
-import ./frontier { Frontier, Group, population }
+import ./family { Family }
+import ./frontier { Frontier, Group }
 import ./matrix
+import ./members
+import ./plain { members_of }
 import ./sequence { Code, Contents, Sequence, Stretch, is_below, is_group }
 
 pub data Leader { code: Code, count: Int }
@@ -34,31 +37,32 @@ spec fn outranks(codes: [Int], code: Int, other: Int) -> Bool {
 }
 
 // Returns up to `limit` topics, the most frequent first, and the lower code first among equals.
-pub fn leading(edit sequence: Sequence, limit: Int, stretch: Stretch) -> List<Leader> {
+pub fn leading(
+  edit sequence: Sequence,
+  limit: Int,
+  family: Family,
+  stretch: Stretch,
+) -> List<Leader> {
   require stretch.to <= sequence.size()
   claim if succeeds { sequence.is_same_as(old sequence) }
   claim every store: Contents {
     if succeeds and (old sequence).holds(store) {
-      is_ranking(result, store.codes[stretch.from..stretch.to], limit)
+      is_ranking(result, members_of(store.codes[stretch.from..stretch.to], family), limit)
     }
   }
 
   // It only opens the group that the queue has just given out as its most populous,
-  claim before Sequence.divide(_, depth, opened) {
-    last Frontier.take_most_populous returned some(group)
-      and group.depth == depth
-      and group.stretch == opened
+  claim before open(_, _, opened) {
+    last Frontier.take_most_populous returned some(group) and group == opened
   }
 
   // so no group is opened after a smaller one.
-  claim before Sequence.divide(_, _, opened) {
-    every Sequence.divide(_, _, earlier) returned _ {
-      earlier.to - earlier.from >= opened.to - opened.from
-    }
+  claim before open(_, _, opened) {
+    every open(_, _, earlier) returned _ { earlier.population >= opened.population }
   }
 
   spec layers = sequence.layer_count()
-  var remaining = start(stretch), leaders = List<Leader>()
+  var remaining = start(edit sequence, family, stretch), leaders = List<Leader>()
   prove every store: Contents {
     if (old sequence).holds(store) {
       is_under_way(store.codes, layers, stretch, remaining.remaining(), leaders)
@@ -69,8 +73,8 @@ pub fn leading(edit sequence: Sequence, limit: Int, stretch: Stretch) -> List<Le
 
   while leaders.size < limit {
     invariant sequence.is_same_as(old sequence) and leaders.size <= max(limit, 0)
-    invariant every Sequence.divide(_, _, earlier) returned _ {
-      every group in remaining.remaining() { population(group) <= earlier.to - earlier.from }
+    invariant every open(_, _, earlier) returned _ {
+      every group in remaining.remaining() { group.population <= earlier.population }
     }
 
     invariant every store: Contents {
@@ -80,9 +84,9 @@ pub fn leading(edit sequence: Sequence, limit: Int, stretch: Stretch) -> List<Le
     }
 
     spec (had, ranked) = (remaining.remaining(), leaders)
-    group = open_next(edit sequence, edit remaining) else break
+    group = open_next(edit sequence, family, edit remaining) else break
     if group.depth == sequence.layer_count() {
-      leaders.push(Leader { code: group.lowest, count: group.stretch.size() })
+      leaders.push(Leader { code: group.lowest, count: group.population })
     }
 
     prove every store: Contents {
@@ -105,16 +109,15 @@ pub fn leading(edit sequence: Sequence, limit: Int, stretch: Stretch) -> List<Le
   leaders
 }
 
-fn start(stretch: Stretch) -> Frontier {
-  claim result.remaining() == unless_empty(Group { depth: 0, lowest: 0, stretch })
-
+fn start(edit sequence: Sequence, family: Family, stretch: Stretch) -> Frontier {
+  population = members.count_in_group(edit sequence, family, 0, 0, stretch)
   var remaining = Frontier.new()
-  add_unless_empty(edit remaining, Group { depth: 0, lowest: 0, stretch })
+  add_unless_empty(edit remaining, Group { depth: 0, lowest: 0, stretch, population })
   remaining
 }
 
 // Takes out the most populous group, and puts in its halves unless it's a single topic.
-fn open_next(edit sequence: Sequence, edit remaining: Frontier) -> Group? {
+fn open_next(edit sequence: Sequence, family: Family, edit remaining: Frontier) -> Group? {
   spec had = (old remaining).remaining()
   claim if succeeds { sequence.is_same_as(old sequence) }
   claim if succeeds and result is none { had.is_empty() and remaining.remaining().is_empty() }
@@ -135,11 +138,7 @@ fn open_next(edit sequence: Sequence, edit remaining: Frontier) -> Group? {
   group = try remaining.take_most_populous()
   spec rest = remaining.remaining()
   if group.depth < sequence.layer_count() {
-    (zeros, ones) = sequence.divide(group.depth, group.stretch)
-    depth = group.depth + 1
-    middle = group.lowest + (1 << (sequence.layer_count() - depth))
-    low = Group { depth, lowest: group.lowest, stretch: zeros }
-    high = Group { depth, lowest: middle, stretch: ones }
+    (low, high) = open(edit sequence, family, group)
     add_unless_empty(edit remaining, low)
     add_unless_empty(edit remaining, high)
     prove is_permutation(remaining.remaining(), rest + unless_empty(low) + unless_empty(high))
@@ -163,8 +162,27 @@ fn open_next(edit sequence: Sequence, edit remaining: Frontier) -> Group? {
   group
 }
 
+// Returns a group's two halves.
+fn open(edit sequence: Sequence, family: Family, group: Group) -> (Group, Group) {
+  (zeros, ones) = sequence.divide(group.depth, group.stretch)
+  depth = group.depth + 1
+  shift = sequence.layer_count() - depth
+  middle = group.lowest + (1 << shift)
+
+  // One half's population gives the other's, so it only counts if both are in doubt.
+  lows = match members.evident_count(family, middle >> shift, shift, ones) {
+    some(highs) => group.population - highs
+    none => members.count_in_group(edit sequence, family, depth, group.lowest >> shift, zeros)
+  }
+
+  (
+    Group { depth, lowest: group.lowest, stretch: zeros, population: lows },
+    Group { depth, lowest: middle, stretch: ones, population: group.population - lows },
+  )
+}
+
 fn add_unless_empty(edit remaining: Frontier, group: Group) {
   claim is_permutation(remaining.remaining(), (old remaining).remaining() + unless_empty(group))
 
-  if group.stretch.size() > 0 { remaining.add(group) }
+  if group.population > 0 { remaining.add(group) }
 }

@@ -1,6 +1,6 @@
 import random
 import system { FakeDisk }
-import ./model { Codebook }
+import ./model { Codebook, Theme }
 import ./page { Capacity }
 
 with Fs, Disk, FileInfo, FileControl = FakeDisk.new()
@@ -14,9 +14,9 @@ fn pairs(leaders: [Leader]) -> List<(Int, Int)> {
 }
 
 // Returns the groups that a search opens until none remain.
-fn opened_groups(edit sequence: Sequence, stretch: Stretch) -> List<Group> {
-  var remaining = start(stretch), opened = List<Group>()
-  while open_next(edit sequence, edit remaining) is some(group) { opened.push(group) }
+fn opened_groups(edit sequence: Sequence, family: Family, stretch: Stretch) -> List<Group> {
+  var remaining = start(edit sequence, family, stretch), opened = List<Group>()
+  while open_next(edit sequence, family, edit remaining) is some(group) { opened.push(group) }
   opened
 }
 
@@ -26,14 +26,26 @@ test "the leading topics are those of a plain list" (book: Codebook, size: u8, s
   var sequence = created(plain)
   for limit in [0, 1, 3, 1000] {
     (from, to) = model.draw_stretch(plain.size, edit rng)
-    expect pairs(leading(edit sequence, limit, Stretch { from, to }))
+    expect pairs(leading(edit sequence, limit, Family.everything(), Stretch { from, to }))
       == model.ranking(plain, from, to).first_items(limit)
+  }
+}
+
+test "a family's leading topics are those of a plain list" (book: Codebook, size: u8, seed: u64) {
+  var rng = random.new(seed)
+  plain = book.draw_list(Int(size) / 2, edit rng)
+  var sequence = created(plain)
+  for limit in [1, 3, 1000] {
+    (from, to) = model.draw_stretch(plain.size, edit rng)
+    theme = book.draw_theme(edit rng)
+    expect pairs(leading(edit sequence, limit, theme.family(), Stretch { from, to }))
+      == model.ranking(plain, from, to).filter(row => theme.has(row.0)).first_items(limit)
   }
 }
 
 test "the leader may be in the smaller half, and ties go to the lower code" {
   var sequence = created([0, 1, 2, 3, 7, 7, 7, 3, 1])
-  expect pairs(leading(edit sequence, 4, Stretch { from: 0, to: 9 }))
+  expect pairs(leading(edit sequence, 4, Family.everything(), Stretch { from: 0, to: 9 }))
     == [(7, 3), (1, 2), (3, 2), (0, 1)]
 }
 
@@ -45,19 +57,25 @@ test "each group is opened once, with its true population, and never before a la
   var rng = random.new(seed)
   plain = book.draw_list(Int(size) / 2, edit rng)
   (from, to) = model.draw_stretch(plain.size, edit rng)
+  theme = if each(false, true) {
+    book.draw_theme(edit rng)
+  } else {
+    Theme { parts: [(0, Int.max_value())] }
+  }
+
   var sequence = created(plain), populations = Map<(Int, Int), Int>()
   layers = sequence.layer_count()
-  for code in plain[from..to] {
+  for (_, code) in theme.members(plain, from, to) {
     for depth in 0..=layers {
       populations.increment((depth, code >> (layers - depth) << (layers - depth)))
     }
   }
 
-  opened = opened_groups(edit sequence, Stretch { from, to })
+  opened = opened_groups(edit sequence, theme.family(), Stretch { from, to })
   expect opened.size == populations.size
-  expect Map.of(opened, group => ((group.depth, Int(group.lowest)), group.stretch.size()))
+  expect Map.of(opened, group => ((group.depth, Int(group.lowest)), Int(group.population)))
     == populations
-  expect opened.map(group => -group.stretch.size()).is_sorted()
+  expect opened.map(group => -group.population).is_sorted()
 }
 
 test "the search stops at the last leader that was asked for" {
@@ -67,6 +85,6 @@ test "the search stops at the last leader that was asked for" {
   stretch = Stretch { from: 0, to: 1000 }
   _ = sequence.count(0, stretch)
   reads = Disk.read_at.calls.size
-  expect pairs(leading(edit sequence, 1, stretch)) == [(0, 766)]
+  expect pairs(leading(edit sequence, 1, Family.everything(), stretch)) == [(0, 766)]
   expect Disk.read_at.calls.size == reads
 }

@@ -82,6 +82,14 @@ test "a find takes a family's paragraphs in order of position" with scenarios {
   })
 }
 
+test "a ranking among a family leaves out the other topics" with scenarios {
+  with_themes(() => {
+    expect_answer("s top 3 --among 100-199", "110 3\n101 2\n100 1\n")
+    expect_answer("s top 9 --among 101,199-299 --from 4", "101 1\n199 1\n200 1\n")
+    expect_answer("s top 1 --among 102-109", "")
+  })
+}
+
 table Miswritten | word: Str               | problem: Str {
   backward       | "199-100"               | "a range is backward. Put its lower end first, as in 100-199"
   missing_end    | "100-"                  | "a range is missing an end. Give both, as in 100-199"
@@ -93,7 +101,7 @@ table Miswritten | word: Str               | problem: Str {
 test "a miswritten family is refused with its fault, before the store is opened" with scenarios {
   chosen = each(Miswritten.all)
   with_themes(() => {
-    for command in ["count {chosen.word}", "find {chosen.word} 1"] {
+    for command in ["count {chosen.word}", "find {chosen.word} 1", "top 1 --among {chosen.word}"] {
       alone = run_command("missing {command}")
       expect alone.exit_code == 2 and alone.stdout == "" and alone.stderr.contains(chosen.problem)
       batch = run_command("s batch", input: "delete 1\n{command}\n")
@@ -763,6 +771,7 @@ test "a query reads a few paths of pages, however long its stretch" with scenari
       ("find 3-12 3000 --from 100 --to 19900", 4 + 9),
       ("top 1", 2),
       ("top 1 --from 100 --to 19900", 2),
+      ("top 1 --among 0-12 --from 100 --to 19900", 4),
     ] {
       for (reads, writes) in [pages_touched(command), pages_touched("batch", command)] {
         expect 0 < reads <= 1 + paths * path_pages and writes == 0

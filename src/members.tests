@@ -9,12 +9,8 @@ fn created(codes: [Int]) -> Sequence {
   Sequence.create("s", codes.map(code => Code(code)), Capacity { leaf_bits: 8, children: 4 })
 }
 
-fn family_of(theme: Theme) -> Family {
-  Family.of(theme.parts.map(((first, last)) => Range { first, last }))
-}
-
 fn expect_answers_of(edit sequence: Sequence, plain: [Int], theme: Theme, from: Int, to: Int) {
-  (family, stretch) = (family_of(theme), Stretch { from, to })
+  (family, stretch) = (theme.family(), Stretch { from, to })
   expected = theme.members(plain, from, to)
   expect count(edit sequence, family, stretch) == expected.size
   for skipped in 0..=expected.size {

@@ -1,6 +1,7 @@
 // The spec's "plain list of the codes", which the engine's answers are compared with. It shares no
 // code with the engine. Positions count from 0, and a stretch is `from..to`.
 import random
+import ./family { Family, Range }
 
 pub fn count(codes: [Int], code: Int, from: Int, to: Int) -> Int {
   codes[from..to].count(each => each == code)
@@ -31,6 +32,11 @@ pub fn Theme.has(self, code: Int) -> Bool { @parts.any(((first, last)) => first 
 
 pub fn Theme.word(self) -> Text {
   @parts.map(((first, last)) => if first == last { "{first}" } else { "{first}-{last}" }).join(",")
+}
+
+// The same family, to hand to the engine.
+pub fn Theme.family(self) -> Family {
+  Family.of(@parts.map(((first, last)) => Range { first, last }))
 }
 
 // Returns the position and the code of each of the family's paragraphs in the stretch.

@@ -12,6 +12,10 @@ pub spec fn is_member_at(codes: [Int], family: Family, skipped: Int, at: Int) ->
   0 <= at < codes.size and family.has(codes[at]) and member_count(codes[..at], family) == skipped
 }
 
+pub spec fn members_of(codes: [Int], family: Family) -> [Int] {
+  codes.filter(code => family.has(code))
+}
+
 pub spec fn member_count(codes: [Int], family: Family) -> Int {
   codes.count(code => family.has(code))
 }

@@ -23,7 +23,8 @@ pub type Request =
   // count the paragraphs of a family of topics, such as 100-199,305
   | count(family: Family, Within)
   | find(family: Family, nth: Ordinal, Within)  // print the position of a family's nth paragraph
-  | top(limit: Ordinal, Within)  // print the leading topics in a stretch, with their counts
+  // print the leading topics with their counts, of all or --among FAMILY
+  | top(limit: Ordinal, Among, Within)
   | batch  // run the commands on standard input, one on each line, and save all their edits or none
   | check  // read every page, and report any damage
 
@@ -35,6 +36,12 @@ pub data Within {
 } where (from else 1) <= (to else Int.max_value()), "--from is after --to"
 
 pub Within is cli.Cli { from as "--from POSITION", to as "--to POSITION" }
+
+pub data Among {
+  among: Family?,  // rank only these topics, such as 100-199,305 (default: all)
+}
+
+pub Among is cli.Cli { among as "--among FAMILY" }
 
 pub type Refusal =
   | no_paragraph(position: Int, size: Int)
@@ -54,7 +61,7 @@ pub Refusal is Shown {
 pub fn Request.is_edit(self) -> Bool {
   match self {
     :create | :load | :batch | :insert(_, _) | :append(_) | :delete(_) | :recode(_, _) => true
-    :size | :get(_) | :list(_) | :count(_, _) | :find(_, _, _) | :top(_, _) | :check => false
+    :size | :get(_) | :list(_) | :count(_, _) | :find(_, _, _) | :top(_, _, _) | :check => false
   }
 }
 
@@ -65,7 +72,7 @@ spec fn is_in_range(request: Request, size: Int) -> Bool {
     :append(_) | :size | :check => true
     :insert(position, _) => position <= size + 1
     :delete(position) | :recode(position, _) | :get(position) => position <= size
-    :list(within) | :count(_, within) | :find(_, _, within) | :top(_, within) =>
+    :list(within) | :count(_, within) | :find(_, _, within) | :top(_, _, within) =>
       (within.from else 0) <= size and (within.to else 0) <= size
   }
 }
@@ -111,10 +118,15 @@ pub fn perform(edit sequence: Sequence, request: Request) -> Text {
     if succeeds and (old sequence).holds(store) { is_answer(result, request, store.codes) }
   }
 
-  // The search is given the stretch and the limit that were asked for.
-  claim before leaders.leading(_, limit, stretch) {
-    request is :top(asked, within)
+  // The search is given the limit, the family and the stretch that were asked for.
+  claim before leaders.leading(_, limit, family, stretch) {
+    request is :top(asked, options, within)
       and limit == asked
+      and (if options.among is some(among) {
+        family == among
+      } else {
+        every code: Code { family.has(code) }
+      })
       and stretch.from == (within.from else 1) - 1
       and stretch.to == (within.to else (old sequence).size())
   }
@@ -180,8 +192,9 @@ pub fn perform(edit sequence: Sequence, request: Request) -> Text {
         none => answer.add("none\n")
       }
     }
-    :top(limit, within) => {
-      for leader in leaders.leading(edit sequence, limit, stretch_of(within, size)) {
+    :top(limit, options, within) => {
+      family = options.among else Family.everything()
+      for leader in leaders.leading(edit sequence, limit, family, stretch_of(within, size)) {
         answer.add("{leader.code} {leader.count}\n")
       }
     }

@@ -2,15 +2,15 @@
 part of leaders
 
 spec fn unless_empty(group: Group) -> [Group] {
-  if population(group) > 0 { [group] } else { [] }
+  if group.population > 0 { [group] } else { [] }
 }
 
 spec fn is_ahead(count: Int, code: Int, other: Group) -> Bool {
-  population(other) < count or (population(other) == count and other.lowest >= code)
+  other.population < count or (other.population == count and other.lowest >= code)
 }
 
 spec fn is_ahead_of_all(group: Group, others: [Group]) -> Bool {
-  every other in others { is_ahead(population(group), group.lowest, other) }
+  every other in others { is_ahead(group.population, group.lowest, other) }
 }
 
 // Whether a code starts with a group's bits.
@@ -25,7 +25,7 @@ spec fn covering(groups: [Group], layers: Int, code: Int) -> Int {
 
 // Whether a group has some paragraphs, and just those of the stretch whose codes it covers.
 spec fn is_true_group(codes: [Int], layers: Int, stretch: Stretch, group: Group) -> Bool {
-  population(group) > 0 and is_placed(codes, layers, stretch, group)
+  group.population > 0 and is_placed(codes, layers, stretch, group)
 }
 
 spec fn is_placed(codes: [Int], layers: Int, stretch: Stretch, group: Group) -> Bool {
@@ -83,7 +83,7 @@ spec fn is_under_way(
 proof fn started(codes: [Int], layers: Int, stretch: Stretch, groups: [Group]) {
   spec is_start = sequence.are_codes(codes, layers)
     and stretch.to <= codes.size
-    and groups == unless_empty(Group { depth: 0, lowest: 0, stretch })
+    and groups == unless_empty(Group { depth: 0, lowest: 0, stretch, population: stretch.size() })
   claim if is_start { is_under_way(codes, layers, stretch, groups, []) }
 }
 
@@ -101,8 +101,8 @@ proof fn topic_in_group(codes: [Int], layers: Int, stretch: Stretch, group: Grou
   require is_placed(codes, layers, stretch, group), covers(group, layers, code)
 
   spec count = codes[stretch.from..stretch.to].count_of(code)
-  claim group.lowest <= code and count <= population(group)
-  claim if group.depth == layers { count == population(group) }
+  claim group.lowest <= code and count <= group.population
+  claim if group.depth == layers { count == group.population }
 }
 
 spec fn are_halves(codes: [Int], layers: Int, group: Group, low: Group, high: Group) -> Bool {
@@ -227,7 +227,7 @@ proof fn went_on(
     leaders.size == ranked.size + 1
       and leaders[..ranked.size] == ranked
       and leaders[ranked.size].code == group.lowest
-      and leaders[ranked.size].count == population(group)
+      and leaders[ranked.size].count == group.population
   } else {
     leaders == ranked
   }
