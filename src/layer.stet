@@ -136,32 +136,28 @@ pub fn find(edit pager: Pager, root: Link, bit: Bool, skipped: Int) -> Int {
     }
   }
 
-  var link = root, before = Tally {}
-  loop {
-    invariant has_only_read(old pager, pager) and is_on_path(old pager, root, link, before)
-    invariant every pages: List<Page> {
-      every plain: List<Bool> {
-        if reads_from(old pager, pages) and is_layer(pages, root, plain) {
-          0 <= skipped - before.count(bit) < link.tally.count(bit)
-        }
-      }
-    }
+  with_leaf_having(edit pager, root, bit, skipped, (leaf, before) => {
+    before.size + leaf.find(bit, skipped - before.count(bit))
+  })
+}
 
-    left = skipped - before.count(bit)
-    match follow(edit pager, link) {
-      :leaf(leaf) => {
-        at = leaf.find(bit, left)
-        prove has_reached_leaf(old pager, root, link, before, leaf, at)
-        return before.size + at
+// Like `find`, for each of some rising ranks. It takes one path for all those in the same leaf.
+pub fn find_each(edit pager: Pager, root: Link, bit: Bool, ranks: [Int]) -> List<Int> {
+  var found = List<Int>()
+  found.reserve(ranks.size)
+  while found.size < ranks.size {
+    rest = ranks[found.size..]
+    with_leaf_having(edit pager, root, bit, rest[0], (leaf, before) => {
+      earlier = before.count(bit)
+      end = earlier + Tally { size: leaf.size, ones: leaf.ones() }.count(bit)
+      here = rest[..rest.partition_point(rank => rank < end)]
+      for at in leaf.find_each(bit, here.map(rank => rank - earlier)) {
+        found.push(before.size + at)
       }
-      :branch(branch) => {
-        prove has_reached_branch(old pager, root, link, before, branch)
-        index = branch.child_with(bit, left)
-        before = before.plus(branch.before(index))
-        link = branch.link(index)
-      }
-    }
+    })
   }
+
+  found
 }
 
 // Returns the total of the bits before the new one.
@@ -227,6 +223,40 @@ fn with_leaf<T: Owned>(edit pager: Pager, root: Link, at: Int, visit: fn(Leaf, T
       :branch(branch) => {
         prove has_reached_branch(old pager, root, link, before, branch)
         index = branch.child_at(at - before.size)
+        before = before.plus(branch.before(index))
+        link = branch.link(index)
+      }
+    }
+  }
+}
+
+// Like `with_leaf`, for the leaf that holds the `bit` with `skipped` others like it before it.
+fn with_leaf_having<T: Owned>(
+  edit pager: Pager,
+  root: Link,
+  bit: Bool,
+  skipped: Int,
+  visit: fn(Leaf, Tally) -> T,
+) -> T {
+  require 0 <= skipped < root.tally.count(bit)
+  claim if succeeds { has_only_read(old pager, pager) }
+
+  var link = root, before = Tally {}
+  loop {
+    invariant has_only_read(old pager, pager) and is_on_path(old pager, root, link, before)
+    invariant every pages: List<Page> {
+      every plain: List<Bool> {
+        if reads_from(old pager, pages) and is_layer(pages, root, plain) {
+          0 <= skipped - before.count(bit) < link.tally.count(bit)
+        }
+      }
+    }
+
+    match follow(edit pager, link) {
+      :leaf(leaf) => return visit(leaf, before)
+      :branch(branch) => {
+        prove has_reached_branch(old pager, root, link, before, branch)
+        index = branch.child_with(bit, skipped - before.count(bit))
         before = before.plus(branch.before(index))
         link = branch.link(index)
       }

@@ -32,6 +32,18 @@ test "a new layer answers as a plain list of bits does" (size: u8, seed: u64) {
   expect bits(edit pager, root, from, to) == plain[from..to]
 }
 
+test "finding many bits at once gives each one's position" (size: u8, seed: u64, bit: Bool) {
+  var pager = small_pager(), rng = random.new(seed)
+  density = rng.below(9)
+  plain = List.filled_by(size, _ => rng.below(8) < density)
+  root = build(edit pager, plain.size, at => plain[at])
+  positions = List.filled_by(size, at => at).filter(at => plain[at] == bit)
+  for one_in in [1, 3, 30] {
+    ranks = List.filled_by(positions.size, rank => rank).filter(_ => rng.below(one_in) == 0)
+    expect find_each(edit pager, root, bit, ranks) == ranks.map(rank => positions[rank])
+  }
+}
+
 test "a page that disagrees with its link is reported" {
   var pager = small_pager()
   root = build(edit pager, 21, _ => true)

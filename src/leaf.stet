@@ -95,19 +95,13 @@ pub fn Leaf.ones_before(self, at: Int) -> Int {
 pub fn Leaf.find(self, bit: Bool, skipped: Int) -> Int {
   claim if 0 <= skipped < @bits().count_of(bit) { is_appearance(@bits(), bit, skipped, result) }
 
-  var block = 0
-  while block + 1 < @running.size and @before_block(bit, block + 1) <= skipped {
-    invariant skipped < 0 or count_below(@words, bit, block * block_bits) <= skipped
-
-    block += 1
-  }
-
+  block = @block_with(bit, skipped)
   var left = skipped - @before_block(bit, block)
   for index in block * block_words..@words.size {
     invariant left == skipped - count_below(@words, bit, index * 64)
     invariant skipped < 0 or left >= 0
 
-    matches = if bit { @words[index] } else { ~@words[index] }
+    matches = @matches(bit, index)
     proof count_of_part(@words, bit, index, 64)
     if left < matches.count_ones() {
       offset = find_one(matches, left)
@@ -123,6 +117,32 @@ pub fn Leaf.find(self, bit: Bool, skipped: Int) -> Int {
   }
 
   panic("a leaf was asked for a bit that it doesn't have")
+}
+
+// Like `find`, for each of some rising ranks. Each search goes on from where the last one ended.
+pub fn Leaf.find_each(self, bit: Bool, ranks: [Int]) -> List<Int> {
+  block = @block_with(bit, ranks.first() else return [])
+  var found = List<Int>(), index = block * block_words
+  found.reserve(ranks.size)
+
+  // `rest` has those of the word's matches that aren't yet among the `passed`.
+  var rest = @matches(bit, index), passed = @before_block(bit, block)
+  for rank in ranks {
+    while passed + rest.count_ones() <= rank {
+      passed += rest.count_ones()
+      index += 1
+      rest = @matches(bit, index)
+    }
+
+    while passed < rank {
+      rest &= rest - 1
+      passed += 1
+    }
+
+    found.push(index * 64 + rest.trailing_zeros())
+  }
+
+  found
 }
 
 pub fn Leaf.insert(edit self, at: Int, bit: Bool) {
@@ -234,6 +254,23 @@ pub fn Leaf.halves(self) -> (Leaf, Leaf) {
 
   middle = @size / 2
   (Leaf.of(middle, at => @bit(at)), Leaf.of(@size - middle, at => @bit(middle + at)))
+}
+
+// Returns the block that holds the `bit` with `skipped` others like it before it.
+fn Leaf.block_with(self, bit: Bool, skipped: Int) -> Int {
+  var block = 0
+  while block + 1 < @running.size and @before_block(bit, block + 1) <= skipped {
+    invariant skipped < 0 or count_below(@words, bit, block * block_bits) <= skipped
+
+    block += 1
+  }
+
+  block
+}
+
+// Returns a word with ones wherever this one of the leaf's has `bit`.
+fn Leaf.matches(self, bit: Bool, index: Int) -> u64 {
+  if bit { @words[index] } else { ~@words[index] }
 }
 
 fn Leaf.before_block(self, bit: Bool, block: Int) -> Int {

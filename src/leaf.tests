@@ -30,6 +30,18 @@ test "counts and positions match a plain list of bits" (seed: u64) {
   }
 }
 
+test "finding many bits at once gives each one's position" (seed: u64, bit: Bool) {
+  var rng = random.new(seed)
+  for size in edge_sizes {
+    bits = random_bits(size, seed)
+    positions = List.filled_by(size, at => at).filter(at => bits[at] == bit)
+    for one_in in [1, 3, 200] {
+      ranks = List.filled_by(positions.size, rank => rank).filter(_ => rng.below(one_in) == 0)
+      expect leaf_of(bits).find_each(bit, ranks) == ranks.map(rank => positions[rank])
+    }
+  }
+}
+
 test "an edit leaves the leaf that building afresh would give" (seed: u64, place: u16, bit: Bool) {
   for size in edge_sizes {
     bits = random_bits(size, seed)
