@@ -90,6 +90,36 @@ test "a ranking among a family leaves out the other topics" with scenarios {
   })
 }
 
+test "where prints a family's paragraphs with their positions in the whole store" with scenarios {
+  with_themes(() => {
+    expect_answer("s where 100-199 --from 3 --to 11", "3 101\n5 110\n6 199\n9 101\n11 100\n")
+    expect_answer("s where 305", "10 305\n")
+    expect_answer("s where 102-109", "")
+  })
+}
+
+test "each answer about a family takes one line of a batch, even if it's empty" with scenarios {
+  with_themes(() => {
+    input = """
+      count 100-199
+      count 305,150-199,100-160,110
+      count 0-9223372036854775807 --from 2
+      count 512-9223372036854775807
+      find 100-199,305 6
+      find 100-199 2 --from 6
+      find 100-199 3 --from 6 --to 10
+      top 3 --among 100-199
+      top 9 --among 101,199-299 --from 4
+      where 102-109
+      top 1 --among 102-109
+      where 305,99-100
+      """
+    stdout = "7\n8\n13\n0\n10\n9\nnone\n110 3, 101 2, 100 1\n101 1, 199 1, 200 1\n\n\n"
+      + "8 99, 10 305, 11 100\n"
+    expect run_command("s batch", input: input) == CommandResult { stdout }
+  })
+}
+
 table Miswritten | word: Str               | problem: Str {
   backward       | "199-100"               | "a range is backward. Put its lower end first, as in 100-199"
   missing_end    | "100-"                  | "a range is missing an end. Give both, as in 100-199"
@@ -101,7 +131,12 @@ table Miswritten | word: Str               | problem: Str {
 test "a miswritten family is refused with its fault, before the store is opened" with scenarios {
   chosen = each(Miswritten.all)
   with_themes(() => {
-    for command in ["count {chosen.word}", "find {chosen.word} 1", "top 1 --among {chosen.word}"] {
+    for command in [
+      "count {chosen.word}",
+      "find {chosen.word} 1",
+      "where {chosen.word}",
+      "top 1 --among {chosen.word}",
+    ] {
       alone = run_command("missing {command}")
       expect alone.exit_code == 2 and alone.stdout == "" and alone.stderr.contains(chosen.problem)
       batch = run_command("s batch", input: "delete 1\n{command}\n")
@@ -131,6 +166,9 @@ test "an empty store answers too" with scenarios {
     expect_answer("new/e count 0", "0\n")
     expect_answer("new/e find 0 1", "none\n")
     expect_answer("new/e top 3", "")
+    expect_answer("new/e count 0-9", "0\n")
+    expect_answer("new/e find 0-9 1", "none\n")
+    expect_answer("new/e where 0-9", "")
     expect_answer("new/e insert 1 9223372036854775807", "")
     expect_answer("new/e top 3", "9223372036854775807 1\n")
   })

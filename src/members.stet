@@ -7,6 +7,8 @@ import ./family { Family, Overlap, Range }
 import ./page { max_layers }
 import ./sequence { Code, Sequence, Stretch }
 
+pub data Member { at: Int, code: Code }
+
 pub fn count(edit sequence: Sequence, family: Family, stretch: Stretch) -> Int {
   require not sequence.is_torn, stretch.to <= sequence.size()
 
@@ -37,6 +39,13 @@ pub fn find(edit sequence: Sequence, family: Family, skipped: Int, stretch: Stre
   from
 }
 
+// Returns the members in a stretch, in order of position.
+pub fn locate(edit sequence: Sequence, family: Family, stretch: Stretch) -> List<Member> {
+  require not sequence.is_torn, stretch.to <= sequence.size()
+
+  locate_in_group(edit sequence, family, 0, 0, stretch)
+}
+
 pub fn count_in_group(
   edit sequence: Sequence,
   family: Family,
@@ -63,6 +72,55 @@ pub fn evident_count(family: Family, prefix: Code, shift: Int, stretch: Stretch)
     :partial => none
     :whole => stretch.size()
   }
+}
+
+// Returns a group's members, with their positions in its layer. It goes down to each of their
+// topics, and carries just the members back up.
+fn locate_in_group(
+  edit sequence: Sequence,
+  family: Family,
+  depth: Int,
+  prefix: Code,
+  stretch: Stretch,
+) -> List<Member> {
+  if evident_count(family, prefix, sequence.layer_count() - depth, stretch) == 0 { return [] }
+  if depth == sequence.layer_count() {
+    return List.filled_by(stretch.size(), offset => Member {
+      at: stretch.from + offset,
+      code: prefix,
+    })
+  }
+
+  (zeros, ones) = sequence.divide(depth, stretch)
+  var low = locate_in_group(edit sequence, family, depth + 1, prefix * 2, zeros)
+  var high = locate_in_group(edit sequence, family, depth + 1, prefix * 2 + 1, ones)
+  move_up(edit sequence, depth, false, edit low)
+  move_up(edit sequence, depth, true, edit high)
+  in_order(low, high)
+}
+
+fn move_up(edit sequence: Sequence, depth: Int, bit: Bool, edit found: List<Member>) {
+  above = sequence.positions_above(depth, bit, found.map(member => member.at))
+  for index, edit member in found { member.at = above[index] }
+}
+
+// Joins two lists that are each in order of position.
+fn in_order(take low: List<Member>, take high: List<Member>) -> List<Member> {
+  if low.is_empty() { return high }
+  if high.is_empty() { return low }
+
+  var joined = List<Member>(), lows = 0, highs = 0
+  joined.reserve(low.size + high.size)
+  while lows < low.size and highs < high.size {
+    is_low = low[lows].at < high[highs].at
+    joined.push(if is_low { low[lows] } else { high[highs] })
+    lows += Int(is_low)
+    highs += Int(not is_low)
+  }
+
+  joined.extend(low[lows..])
+  joined.extend(high[highs..])
+  joined
 }
 
 fn range_of(prefix: Code, shift: Int) -> Range {

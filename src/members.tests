@@ -13,6 +13,8 @@ fn expect_answers_of(edit sequence: Sequence, plain: [Int], theme: Theme, from: 
   (family, stretch) = (theme.family(), Stretch { from, to })
   expected = theme.members(plain, from, to)
   expect count(edit sequence, family, stretch) == expected.size
+  expect locate(edit sequence, family, stretch).map(member => (member.at, Int(member.code)))
+    == expected
   for skipped in 0..=expected.size {
     expect find(edit sequence, family, skipped, stretch) == expected.get(skipped)?.0
   }

@@ -24,6 +24,8 @@ pub type Request =
   | count(family: Family, Within)
   | find(family: Family, nth: Ordinal, Within)  // print the position of a family's nth paragraph
   // print the leading topics with their counts, of all or --among FAMILY
+  // print the position and the code of each of a family's paragraphs
+  | where(family: Family, Within)
   | top(limit: Ordinal, Among, Within)
   | batch  // run the commands on standard input, one on each line, and save all their edits or none
   | check  // read every page, and report any damage
@@ -61,7 +63,14 @@ pub Refusal is Shown {
 pub fn Request.is_edit(self) -> Bool {
   match self {
     :create | :load | :batch | :insert(_, _) | :append(_) | :delete(_) | :recode(_, _) => true
-    :size | :get(_) | :list(_) | :count(_, _) | :find(_, _, _) | :top(_, _, _) | :check => false
+    :size
+      | :get(_)
+      | :list(_)
+      | :count(_, _)
+      | :find(_, _, _)
+      | :where(_, _)
+      | :top(_, _, _)
+      | :check => false
   }
 }
 
@@ -72,8 +81,11 @@ spec fn is_in_range(request: Request, size: Int) -> Bool {
     :append(_) | :size | :check => true
     :insert(position, _) => position <= size + 1
     :delete(position) | :recode(position, _) | :get(position) => position <= size
-    :list(within) | :count(_, within) | :find(_, _, within) | :top(_, _, within) =>
-      (within.from else 0) <= size and (within.to else 0) <= size
+    :list(within)
+      | :count(_, within)
+      | :find(_, _, within)
+      | :where(_, within)
+      | :top(_, _, within) => (within.from else 0) <= size and (within.to else 0) <= size
   }
 }
 
@@ -190,6 +202,19 @@ pub fn perform(edit sequence: Sequence, request: Request) -> Text {
       match members.find(edit sequence, family, nth - 1, stretch_of(within, size)) {
         some(at) => answer.add("{at + 1}\n")
         none => answer.add("none\n")
+      }
+    }
+    :where(family, within) => {
+      // These pieces hold as many members as a list's hold codes, on average. So a rare family
+      // takes just one, however long the stretch.
+      stretch = stretch_of(within, size)
+      pieces = members.count(edit sequence, family, stretch) / list_piece + 1
+      step = stretch.size() / pieces + 1
+      for from in stretch.from..stretch.to by step {
+        piece = Stretch { from, to: min(from + step, stretch.to) }
+        for member in members.locate(edit sequence, family, piece) {
+          answer.add("{member.at + 1} {member.code}\n")
+        }
       }
     }
     :top(limit, options, within) => {

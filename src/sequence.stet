@@ -288,6 +288,15 @@ pub fn Sequence.divide(edit self, depth: Int, stretch: Stretch) -> (Stretch, Str
   )
 }
 
+// The way back from `divide`: given some rising positions in the next layer, whose paragraphs have
+// `bit` in the layer at `depth`, returns their positions in that one.
+pub fn Sequence.positions_above(edit self, depth: Int, bit: Bool, positions: [Int]) -> List<Int> {
+  require not @is_torn
+
+  root = @root(depth)
+  layer.find_each(edit @pager, root, bit, positions.map(at => at - start_below(root, bit)))
+}
+
 fn Sequence.insert_bits(edit self, position: Int, code: Code) {
   spec layers = max((old self).layer_count(), layers_for(code))
   claim if succeeds {
