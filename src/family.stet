@@ -31,6 +31,21 @@ pub fn Family.everything() -> Family {
   Family { ranges: [Range { first: 0, last: Int.max_value() }] }
 }
 
+pub fn Family.without(self, code: Code) -> Family {
+  var parts = List<Range>()
+  for range in @ranges {
+    if range.first < code {
+      parts.push(Range { first: range.first, last: min(range.last, code - 1) })
+    }
+
+    if code < range.last {
+      parts.push(Range { first: max(range.first, code + 1), last: range.last })
+    }
+  }
+
+  Family.of(parts)
+}
+
 // Returns the family's code, if it has just one.
 pub fn Family.lone_code(self) -> Code? {
   if @ranges is [only] and only.first == only.last { only.first } else { none }

@@ -14,6 +14,21 @@ test "a lone code is read as any other code is" {
   expect ends_of("-0") == [(0, 0)]
 }
 
+test "leaving out a code cuts or splits its range" {
+  for (word, code, left) in [
+    ("1-5", 1, "2-5"),
+    ("1-5", 5, "1-4"),
+    ("1-5,9", 3, "1-2,4-5,9"),
+    ("1-5,9", 7, "1-5,9"),
+    ("0,9223372036854775807", 0, "9223372036854775807"),
+    ("0,9223372036854775807", Int.max_value(), "0"),
+  ] {
+    expect Family.of(read_parts(word)).without(code) == Family.of(read_parts(left))
+  }
+
+  expect Family.of(read_parts("4")).without(4).overlap(Range { first: 0, last: 9 }) is :nothing
+}
+
 test "each way to miswrite a family has its own flaw" {
   for word in ["", ",", "1,,2", "1,", ",1"] { expect flaw_in(word) == :empty_part }
   for word in ["100-", "-", "1,2-", "-1-2"] { expect flaw_in(word) == :missing_end }

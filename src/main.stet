@@ -113,7 +113,7 @@ fn run_one(folder: Path, request: Request) -> Text {
   answer
 }
 
-// Each query's answer takes one line, so that a caller can tell which is which.
+// Each answer takes one line, so that a caller can tell which is which.
 fn run_batch(folder: Path, batch: [(Int, Request)]) -> Text {
   claim Sequence.commit.calls.size <= 1
   claim if succeeds and batch.any(((_, request)) => request.is_edit()) {
@@ -136,7 +136,7 @@ fn run_batch(folder: Path, batch: [(Int, Request)]) -> Text {
       fail BadLine { number, problem: refusal.text() }
     }
 
-    if not request.is_edit() { answers.add("{answer.trim_end().replace("\n", ", ")}\n") }
+    if request.has_answer() { answers.add("{answer.trim_end().replace("\n", ", ")}\n") }
   }
 
   if has_edits { save(edit sequence) }

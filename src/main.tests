@@ -120,6 +120,81 @@ test "each answer about a family takes one line of a batch, even if it's empty" 
   })
 }
 
+test "a merge recodes a family in a stretch, and counts those that changed" with scenarios {
+  with_themes(() => {
+    expect_answer("s merge 100-199,305 110 --from 4", "4\n")
+
+    // A later line that's refused undoes a merge, whether it's miswritten or out of range.
+    for line in ["where 1,,2", "get 15"] {
+      result = run_command("s batch", input: "merge 300 7\ncount 7\n{line}\n")
+      expect result.exit_code == 1 and result.stdout == "" and result.stderr.contains("line 3")
+    }
+
+    input = """
+      list
+      merge 110 110
+      insert 1 250
+      merge 200-300 9223372036854775807 --to 13
+      where 111-9223372036854775807
+      top 2
+      merge 0-9223372036854775807 0 --from 14
+      list --from 12
+      check
+      """
+    most = "9223372036854775807"
+    stdout = "205, 110, 101, 300, 110, 110, 200, 99, 110, 110, 110, 300, 300, 110\n0\n5\n"
+      + "1 {most}, 2 {most}, 5 {most}, 8 {most}, 13 {most}, 14 300\n110 7, {most} 5\n2\n"
+      + "110, {most}, 0, 0\nok\n"
+    expect run_command("s batch", input: input) == CommandResult { stdout }
+  })
+}
+
+test "a merge that changes nothing prints 0, and adds no layers" with scenarios {
+  with_themes(() => {
+    pages = file_of("codes.pages")
+    for merge in ["102-109 9223372036854775807", "305 1024 --to 9", "102-198 110"] {
+      expect_answer("s merge {merge}", "0\n")
+    }
+
+    expect file_of("codes.pages") == pages
+  })
+}
+
+test "a merge's number isn't printed unless it was saved" with scenarios {
+  with_themes(() => {
+    set_disk_fault(:full)
+    for result in [run_command("s merge 300 7"), run_command("s batch", input: "merge 300 7")] {
+      expect result.exit_code == 3 and result.stdout == ""
+    }
+
+    set_disk_fault(:ok)
+    expect_answer("s count 300", "3\n")
+  })
+}
+
+test "a code that's given to paragraphs can't be a family" with scenarios {
+  with_themes(() => {
+    for command in ["recode 1 100-199", "insert 1 1,2", "append 1-1", "merge 100 100-199"] {
+      expect run_command("s {command}").exit_code == 2
+    }
+
+    expect run_command("t load", input: "100-199").exit_code == 1
+  })
+}
+
+test "the help shows the commands that take a family" with scenarios {
+  with_themes(() => {
+    lines = run_command("--help").stdout.lines().map(line => line.words().list().join(" "))
+    expect lines.filter(line => line.contains("FAMILY")) == [
+      "merge FAMILY CODE recode a family, and print how many changed",
+      "count FAMILY count a family of topics, such as 100-199,305",
+      "find FAMILY NTH print the position of a family's nth paragraph",
+      "where FAMILY print a family's positions, with their codes",
+      "top LIMIT rank all topics, or those --among FAMILY",
+    ]
+  })
+}
+
 table Miswritten | word: Str               | problem: Str {
   backward       | "199-100"               | "a range is backward. Put its lower end first, as in 100-199"
   missing_end    | "100-"                  | "a range is missing an end. Give both, as in 100-199"
@@ -135,6 +210,7 @@ test "a miswritten family is refused with its fault, before the store is opened"
       "count {chosen.word}",
       "find {chosen.word} 1",
       "where {chosen.word}",
+      "merge {chosen.word} 5",
       "top 1 --among {chosen.word}",
     ] {
       alone = run_command("missing {command}")
@@ -176,7 +252,16 @@ test "an empty store answers too" with scenarios {
 
 test "a refused command says why, and changes nothing" with scenarios {
   with_store(() => {
-    for command in ["get 11", "delete 11", "recode 11 0", "count 1 --to 11", "top 1 --from 11"] {
+    for command in [
+      "get 11",
+      "delete 11",
+      "recode 11 0",
+      "count 1 --to 11",
+      "top 1 --from 11",
+      "find 1-9 1 --to 11",
+      "where 1-9 --from 11",
+      "merge 1-9 0 --to 11",
+    ] {
       expect run_command("s {command}")
         == failure(1, "there's no paragraph 11, as the store has 10")
     }
@@ -190,7 +275,14 @@ test "a refused command says why, and changes nothing" with scenarios {
     }
 
     expect run_command("t append 1") == failure(1, "there's no store in this folder")
-    for command in ["get 0", "append -1", "find 1 0", "list --from 3 --to 2", "sort"] {
+    for command in [
+      "get 0",
+      "append -1",
+      "find 1 0",
+      "list --from 3 --to 2",
+      "merge 1 2 --from 3 --to 2",
+      "sort",
+    ] {
       expect run_command("s {command}").exit_code == 2
     }
 
@@ -321,8 +413,8 @@ test "one bad line refuses a whole batch" with scenarios {
   })
 }
 
-type Verb = insert | delete | recode | count | find | top
-data Line { verb: Verb, first: u8, second: u8, topic: u8 }
+type Verb = insert | delete | recode | count | find | top | merge | family_queries
+data Line { verb: Verb, first: u8, second: u8, topic: u8, range: (u8, u8), extra: u8 }
 
 test "a batch prints what a plain list would" (lines: List<Line>) with scenarios {
   var plain: List<Int> = [3, 1, 4, 1, 5, 9, 2, 6, 5, 3], input = "", expected = ""
@@ -338,6 +430,8 @@ test "a batch prints what a plain list would" (lines: List<Line>) with scenarios
     from = Int(line.first) % plain.size
     to = plain.size - Int(line.second) % (plain.size - from)
     within = "--from {from + 1} --to {to}"
+    (lowest, extra) = (Int(line.range.0) % 20, Int(line.extra) % 20)
+    theme = model.Theme { parts: [(lowest, lowest + Int(line.range.1) % 8), (extra, extra)] }
     match line.verb {
       :insert => {}
       :delete => {
@@ -362,6 +456,25 @@ test "a batch prints what a plain list would" (lines: List<Line>) with scenarios
         rows = model.ranking(plain, from, to).first_items(3).map(row => "{row.0} {row.1}")
         expected.add("{rows.join(", ")}\n")
       }
+      :merge => {
+        input.add("merge {theme.word()} {code} {within}\n")
+        expected.add("{theme.merge(edit plain, code, from, to)}\n")
+      }
+      :family_queries => {
+        for query in ["count #", "find # 2", "where #", "top 3 --among #"] {
+          input.add("{query.replace("#", theme.word())} {within}\n")
+        }
+
+        found = theme.members(plain, from, to)
+        rows = model.ranking(plain, from, to)
+          .filter(row => theme.has(row.0))
+          .first_items(3)
+          .map(row => "{row.0} {row.1}")
+        expected.add("{found.size}\n")
+        expected.add(if found.get(1) is some((at, _)) { "{at + 1}\n" } else { "none\n" })
+        expected.add("{found.map(((at, had)) => "{at + 1} {had}").join(", ")}\n")
+        expected.add("{rows.join(", ")}\n")
+      }
     }
   }
 
@@ -371,12 +484,13 @@ test "a batch prints what a plain list would" (lines: List<Line>) with scenarios
   })
 }
 
-// One edit of each kind. The recoding adds layers, and so makes the file grow.
-table Edit | arguments: Str  | input: Str {
-  insert   | "s insert 4 7"  | ""
-  delete   | "s delete 6"    | ""
-  recode   | "s recode 2 40" | ""
-  batch    | "s batch"       | "delete 1\nappend 20\nrecode 3 0\n"
+// One edit of each kind. The recoding and the merge add layers, and so make the file grow.
+table Edit | arguments: Str              | input: Str {
+  insert   | "s insert 4 7"              | ""
+  delete   | "s delete 6"                | ""
+  recode   | "s recode 2 40"             | ""
+  merge    | "s merge 1-4,9 20 --from 2" | ""
+  batch    | "s batch"                   | "delete 1\nappend 20\nrecode 3 0\n"
 }
 
 test "after a kill, a power cut or a disk fault, every layer has an edit or none has"
@@ -435,6 +549,12 @@ test "two commands at once act as if one ran after the other" with scenarios {
   with_store(() => check_concurrent(first.arguments, second.arguments, reads: [
     "s list", "s check",
   ]))
+}
+
+test "a merge and another command at once act as if one ran after the other" with scenarios {
+  set_time_limit(120s)
+  other = each("s insert 1 2", "s where 1-4")
+  with_store(() => check_concurrent("s merge 1-3 4 --to 5", other, reads: ["s list", "s check"]))
 }
 
 test "of two loads at once, just one makes the store" with scenarios {

@@ -1,4 +1,4 @@
-// Queries about a family's paragraphs, which are its members. Positions here count from 0.
+// Counts, locates and merges a family's paragraphs, its members. Positions here count from 0.
 //
 // A group is the paragraphs at `stretch` in the layer at `depth`, whose codes all start with the
 // bits of `prefix`. So its codes lie in one range, and a family may have all of that or none. In
@@ -44,6 +44,17 @@ pub fn locate(edit sequence: Sequence, family: Family, stretch: Stretch) -> List
   require not sequence.is_torn, stretch.to <= sequence.size()
 
   locate_in_group(edit sequence, family, 0, 0, stretch)
+}
+
+// Gives a code to each member in a stretch, and returns how many had another.
+pub fn merge(edit sequence: Sequence, family: Family, code: Code, stretch: Stretch) -> Int {
+  require not sequence.is_torn, stretch.to <= sequence.size()
+
+  // Those that have the code are never visited. The others are all found before the first change,
+  // so a failure leaves the sequence either as it was or torn.
+  others = locate(edit sequence, family.without(code), stretch)
+  for member in others { sequence.recode(member.at, code) }
+  others.size
 }
 
 pub fn count_in_group(

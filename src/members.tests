@@ -43,3 +43,26 @@ test "a family's answers are those of a plain list" (book: Codebook, size: u8, s
     expect_answers_of(edit sequence, plain, themes.draw_theme(edit rng), from, to)
   }
 }
+
+test "merges leave the codes that a plain list would have" (
+  book: Codebook,
+  targets: Codebook,
+  size: u8,
+  seed: u64,
+) {
+  var rng = random.new(seed)
+  var plain = book.draw_list(Int(size) / 4, edit rng)
+  var sequence = created(plain)
+  for _ in 0..3 {
+    (from, to) = model.draw_stretch(plain.size, edit rng)
+    (theme, code) = (book.draw_theme(edit rng), targets.draw(edit rng))
+    layers = sequence.layer_count()
+    changed = merge(edit sequence, theme.family(), code, Stretch { from, to })
+    expect changed == theme.merge(edit plain, code, from, to)
+    expect changed > 0 or sequence.layer_count() == layers
+    expect sequence.codes(Stretch { from: 0, to: sequence.size() }).map(each => Int(each)) == plain
+  }
+
+  sequence.check()
+  expect_answers_of(edit sequence, plain, book.draw_theme(edit rng), 0, plain.size)
+}

@@ -49,6 +49,19 @@ pub fn Theme.members(self, codes: [Int], from: Int, to: Int) -> List<(Int, Int)>
   found
 }
 
+// Gives a code to the family's paragraphs in the stretch, and returns how many changed.
+pub fn Theme.merge(self, edit codes: List<Int>, code: Int, from: Int, to: Int) -> Int {
+  var changed = 0
+  for at in from..to {
+    if @has(codes[at]) and codes[at] != code {
+      codes[at] = code
+      changed += 1
+    }
+  }
+
+  changed
+}
+
 // The codes that a test draws from.
 pub type Codebook = one_topic | few | dozens | far_apart
 

@@ -11,22 +11,20 @@ import ./sequence { Code, Contents, Sequence, Stretch }
 pub type Ordinal = Int where it >= 1
 
 pub type Request =
-  | create                                 // make an empty store
-  | load                                   // make a store from the codes on standard input
+  | create  // make an empty store
+  | load  // make a store from the codes on standard input
   | insert(position: Ordinal, code: Code)  // add a paragraph, which gets this position
-  | append(code: Code)                     // add a paragraph at the end
-  | delete(position: Ordinal)              // remove a paragraph
+  | append(code: Code)  // add a paragraph at the end
+  | delete(position: Ordinal)  // remove a paragraph
   | recode(position: Ordinal, code: Code)  // change a paragraph's topic
-  | size                                   // print the number of paragraphs
-  | get(position: Ordinal)                 // print a paragraph's code
-  | list(Within)                           // print the codes in a stretch
-  // count the paragraphs of a family of topics, such as 100-199,305
-  | count(family: Family, Within)
+  | merge(family: Family, code: Code, Within)  // recode a family, and print how many changed
+  | size  // print the number of paragraphs
+  | get(position: Ordinal)  // print a paragraph's code
+  | list(Within)  // print the codes in a stretch
+  | count(family: Family, Within)  // count a family of topics, such as 100-199,305
   | find(family: Family, nth: Ordinal, Within)  // print the position of a family's nth paragraph
-  // print the leading topics with their counts, of all or --among FAMILY
-  // print the position and the code of each of a family's paragraphs
-  | where(family: Family, Within)
-  | top(limit: Ordinal, Among, Within)
+  | where(family: Family, Within)  // print a family's positions, with their codes
+  | top(limit: Ordinal, Among, Within)  // rank all topics, or those --among FAMILY
   | batch  // run the commands on standard input, one on each line, and save all their edits or none
   | check  // read every page, and report any damage
 
@@ -62,7 +60,14 @@ pub Refusal is Shown {
 
 pub fn Request.is_edit(self) -> Bool {
   match self {
-    :create | :load | :batch | :insert(_, _) | :append(_) | :delete(_) | :recode(_, _) => true
+    :create
+      | :load
+      | :batch
+      | :insert(_, _)
+      | :append(_)
+      | :delete(_)
+      | :recode(_, _)
+      | :merge(_, _, _) => true
     :size
       | :get(_)
       | :list(_)
@@ -74,6 +79,8 @@ pub fn Request.is_edit(self) -> Bool {
   }
 }
 
+pub fn Request.has_answer(self) -> Bool { self is :merge(_, _, _) or not @is_edit() }
+
 // Whether a request names only paragraphs that a store of this size has, or may get by an insert.
 spec fn is_in_range(request: Request, size: Int) -> Bool {
   match request {
@@ -81,7 +88,8 @@ spec fn is_in_range(request: Request, size: Int) -> Bool {
     :append(_) | :size | :check => true
     :insert(position, _) => position <= size + 1
     :delete(position) | :recode(position, _) | :get(position) => position <= size
-    :list(within)
+    :merge(_, _, within)
+      | :list(within)
       | :count(_, within)
       | :find(_, _, within)
       | :where(_, within)
@@ -148,7 +156,7 @@ pub fn perform(edit sequence: Sequence, request: Request) -> Text {
   claim if fails Refusal(_) { identical(sequence, old sequence) }
 
   // An edit is made once, at the paragraph that was asked for, with the code that was asked for.
-  claim if succeeds and request.is_edit() {
+  claim if succeeds and request.is_edit() and request is not :merge(_, _, _) {
     Sequence.insert.calls.size + Sequence.delete.calls.size + Sequence.recode.calls.size == 1
   }
 
@@ -159,7 +167,8 @@ pub fn perform(edit sequence: Sequence, request: Request) -> Text {
 
   claim before Sequence.delete(_, at) { request is :delete(position) and at == position - 1 }
   claim before Sequence.recode(_, at, code) {
-    request is :recode(position, asked) and at == position - 1 and code == asked
+    (request is :recode(position, asked) and at == position - 1 and code == asked)
+      or (request is :merge(_, merged, _) and code == merged)
   }
 
   // Only the commands that print codes go through a stretch's bits, and only a check reads it all.
@@ -184,6 +193,8 @@ pub fn perform(edit sequence: Sequence, request: Request) -> Text {
     :append(code) => sequence.insert(size, code)
     :delete(position) => sequence.delete(index_of(position, size))
     :recode(position, code) => sequence.recode(index_of(position, size), code)
+    :merge(family, code, within) =>
+      answer.add("{members.merge(edit sequence, family, code, stretch_of(within, size))}\n")
     :size => answer.add("{size}\n")
     :get(position) => {
       at = index_of(position, size)
