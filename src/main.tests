@@ -764,7 +764,7 @@ test "damage anywhere in the file is reported" (place: u16, flip: u8) with scena
     at = Int(place) * 331 % bytes.size
     bytes[at] ^= max(flip, 1)
     write_file("s/codes.pages", bytes)
-    for command in ["s list", "s check", "s delete 1"] {
+    for command in ["s list", "s check", "s delete 1", "s where 1-9", "s merge 1-9 0"] {
       expect run_command(command) == failure(3, "page {at / 4096} is damaged")
     }
 
@@ -956,5 +956,37 @@ test "an edit reads and writes one path of pages in each layer" with scenarios {
         expect 2 * (1 + path_pages) <= writes <= 2 * (1 + paths * path_pages)
       }
     }
+  })
+}
+
+test "where and merge touch a few paths for each paragraph that they print or change"
+    with scenarios {
+  with_deep_store(() => {
+    // Topics 1 to 3 are left with three paragraphs, far apart. Nearly 12,000 have topic 0.
+    main_host().run_function(() => {
+      codes = List.filled_by(20_000, at => {
+        Code(if at % 7000 == 3000 { 1 + at / 7000 } else if at % 5 < 3 { 0 } else { 4 + at % 12 })
+      })
+
+      _ = Sequence.create("t", codes, Capacity { leaf_bits: 64, children: 32 }).commit()
+    })
+
+    swap_stores()
+
+    // Two paths lead to the stretch's ends. A paragraph takes one more to find, and two to recode.
+    for (command, read_paths, written_paths) in [
+      ("where 16-9223372036854775807", 0, 0),
+      ("where 1-3", 2 + 3, 0),
+      ("where 1-3 --from 3002 --to 10000", 2, 0),
+      ("merge 0 0", 0, 0),
+      ("merge 0-3 0 --from 3002 --to 10000", 2, 0),
+      ("merge 0-3 0", 2 + 3 * 2, 3 * 2),
+    ] {
+      (reads, writes) = pages_touched(command)
+      expect 0 < reads <= 1 + read_paths * path_pages
+      expect writes <= if written_paths == 0 { 0 } else { 2 * (1 + written_paths * path_pages) }
+    }
+
+    expect_answer("s count 1-3", "0\n")
   })
 }

@@ -1,7 +1,8 @@
+import io
 import random
 import system { FakeDisk }
 import ./model { Codebook, Theme }
-import ./page { Capacity }
+import ./page { Capacity, Damage }
 
 with Fs, Disk, FileInfo, FileControl = FakeDisk.new()
 
@@ -65,4 +66,34 @@ test "merges leave the codes that a plain list would have" (
 
   sequence.check()
   expect_answers_of(edit sequence, plain, book.draw_theme(edit rng), 0, plain.size)
+}
+
+test "with any one page damaged, a merge is made whole, or can't be committed in part" {
+  plain = List.filled_by(60, at => at * at % 7)
+  _ = created(plain).commit()
+  good = io.read("s/codes.pages")
+  theme = Theme { parts: [(1, 2)] }
+  var merged = copy plain, outcomes = Set<Text>()
+  changed = theme.merge(edit merged, 4, 9, 30)
+
+  for start in 4096..good.size by 4096 {
+    Fs.files["s/codes.pages"] =
+      concat([good[..start], List.filled(4096, u8(0)), good[start + 4096..]])
+    var sequence = Sequence.open("s", :editing)
+    outcome = {
+      answer = merge(edit sequence, theme.family(), 4, Stretch { from: 9, to: 30 })
+      expect answer == changed
+      "merged"
+    } catch Damage(_) {
+      if sequence.is_torn { "torn" } else { "unchanged" }
+    }
+
+    outcomes.add(outcome)
+    if sequence.is_torn { continue }
+    Fs.files["s/codes.pages"] = copy good
+    expect sequence.codes(Stretch { from: 0, to: 60 }).map(each => Int(each))
+      == if outcome == "merged" { merged } else { plain }
+  }
+
+  expect outcomes.size == 3
 }
