@@ -6,6 +6,13 @@ pub data Range { first: Code, last: Code } where first <= last
 
 // The ranges are in order, with a gap between any two.
 pub type Family { ranges: List<Range> }
+  claim are_apart(@ranges)
+
+spec fn are_apart(ranges: [Range]) -> Bool {
+  every later in 0..ranges.size {
+    every earlier in 0..later { ranges[earlier].last + 1 < ranges[later].first }
+  }
+}
 
 pub spec fn Family.has(self, code: Int) -> Bool { is_in_any(@ranges, code) }
 
@@ -15,8 +22,16 @@ pub spec fn is_in_any(ranges: [Range], code: Int) -> Bool {
 
 // The parts may come in any order, and may overlap.
 pub fn Family.of(parts: [Range]) -> Family {
+  claim every code: Int { result.has(code) == is_in_any(parts, code) }
+
   var ranges = List<Range>()
-  for part in parts.sorted_by(part => part.first) {
+  sorted = parts.sorted_by(part => part.first)
+  for at, part in sorted {
+    invariant are_apart(ranges)
+    invariant ranges.is_empty()
+      or (at > 0 and ranges[ranges.size - 1].first <= sorted[at - 1].first)
+    invariant every code: Int { is_in_any(ranges, code) == is_in_any(sorted[..at], code) }
+
     if ranges.last() is some(previous) and part.first - 1 <= previous.last {
       ranges[ranges.size - 1] = Range { first: previous.first, last: max(previous.last, part.last) }
     } else {
@@ -28,12 +43,20 @@ pub fn Family.of(parts: [Range]) -> Family {
 }
 
 pub fn Family.everything() -> Family {
+  claim every code: Code { result.has(code) }
+
   Family { ranges: [Range { first: 0, last: Int.max_value() }] }
 }
 
 pub fn Family.without(self, code: Code) -> Family {
+  claim every other: Int { result.has(other) == (@has(other) and other != code) }
+
   var parts = List<Range>()
-  for range in @ranges {
+  for at, range in @ranges {
+    invariant every other: Int {
+      is_in_any(parts, other) == (is_in_any(@ranges[..at], other) and other != code)
+    }
+
     if range.first < code {
       parts.push(Range { first: range.first, last: min(range.last, code - 1) })
     }
@@ -48,6 +71,10 @@ pub fn Family.without(self, code: Code) -> Family {
 
 // Returns the family's code, if it has just one.
 pub fn Family.lone_code(self) -> Code? {
+  claim if result is some(lone) {
+    every code: Int { @has(code) == (code == lone) }
+  }
+
   if @ranges is [only] and only.first == only.last { only.first } else { none }
 }
 
@@ -55,6 +82,14 @@ pub fn Family.lone_code(self) -> Code? {
 pub type Overlap = nothing | partial | whole
 
 pub fn Family.overlap(self, range: Range) -> Overlap {
+  claim if result is :nothing {
+    every code in range.first..=range.last { not @has(code) }
+  }
+
+  claim if result is :whole {
+    every code in range.first..=range.last { @has(code) }
+  }
+
   next = @ranges.get(@ranges.partition_point(each => each.last < range.first)) else return :nothing
   if next.first > range.last { return :nothing }
   if next.first <= range.first and range.last <= next.last { :whole } else { :partial }
