@@ -7,7 +7,7 @@ import ./branch { Branch, Link, PageNumber, Pointer, Tally }
 import ./leaf { Leaf }
 import ./page { Capacity, Damage, Node, Page }
 import ./pager { Pager, has_only_read, reads_from }
-import ./plain { is_appearance, zeros_are_the_rest }
+import ./plain { are_appearances, are_ranks, is_appearance, zeros_are_the_rest }
 
 // Whether these pages hold a layer that has this root and these bits.
 pub spec fn is_layer(pages: [Page], root: Link, bits: [Bool]) -> Bool {
@@ -143,9 +143,32 @@ pub fn find(edit pager: Pager, root: Link, bit: Bool, skipped: Int) -> Int {
 
 // Like `find`, for each of some rising ranks. It takes one path for all those in the same leaf.
 pub fn find_each(edit pager: Pager, root: Link, bit: Bool, ranks: [Int]) -> List<Int> {
+  claim if succeeds {
+    has_only_read(old pager, pager) and result.size == ranks.size
+  }
+
+  claim every pages: List<Page> {
+    every plain: List<Bool> {
+      if succeeds and reads_from(old pager, pages) and is_layer(pages, root, plain) {
+        if are_ranks(ranks, plain.count_of(bit)) { are_appearances(plain, bit, ranks, result) }
+      }
+    }
+  }
+
   var found = List<Int>()
   found.reserve(ranks.size)
   while found.size < ranks.size {
+    invariant has_only_read(old pager, pager) and found.size <= ranks.size
+    invariant every pages: List<Page> {
+      every plain: List<Bool> {
+        if reads_from(old pager, pages)
+            and is_layer(pages, root, plain)
+            and are_ranks(ranks, plain.count_of(bit)) {
+          are_appearances(plain, bit, ranks[..found.size], found)
+        }
+      }
+    }
+
     rest = ranks[found.size..]
     with_leaf_having(edit pager, root, bit, rest[0], (leaf, before) => {
       earlier = before.count(bit)
@@ -253,7 +276,10 @@ fn with_leaf_having<T: Owned>(
     }
 
     match follow(edit pager, link) {
-      :leaf(leaf) => return visit(leaf, before)
+      :leaf(leaf) => {
+        prove has_found_leaf(old pager, root, before, leaf, bit, skipped)
+        return visit(leaf, before)
+      }
       :branch(branch) => {
         prove has_reached_branch(old pager, root, link, before, branch)
         index = branch.child_with(bit, skipped - before.count(bit))

@@ -1,7 +1,7 @@
 // The bits of one page of a layer, with running counts of their ones.
 part proofs/leaf
 
-import ./plain { is_appearance }
+import ./plain { are_appearances, are_ranks, is_appearance }
 
 // A running count is kept for every block of this many bits, so a count reads at most one block.
 const block_bits = 512
@@ -121,24 +121,43 @@ pub fn Leaf.find(self, bit: Bool, skipped: Int) -> Int {
 
 // Like `find`, for each of some rising ranks. Each search goes on from where the last one ended.
 pub fn Leaf.find_each(self, bit: Bool, ranks: [Int]) -> List<Int> {
+  claim result.size == ranks.size
+  claim if are_ranks(ranks, @bits().count_of(bit)) { are_appearances(@bits(), bit, ranks, result) }
+
   block = @block_with(bit, ranks.first() else return [])
   var found = List<Int>(), index = block * block_words
   found.reserve(ranks.size)
 
   // `rest` has those of the word's matches that aren't yet among the `passed`.
   var rest = @matches(bit, index), passed = @before_block(bit, block)
-  for rank in ranks {
+  spec is_valid = are_ranks(ranks, @bits().count_of(bit))
+  proof cursor_at_word(@words, bit, index)
+  for done, rank in ranks {
+    invariant is_cursor(@words, bit, index, rest, passed) and found.size == done
+    invariant if is_valid {
+      passed <= ranks[max(done - 1, 0)] and are_appearances(@bits(), bit, ranks[..done], found)
+    }
+
     while passed + rest.count_ones() <= rank {
+      invariant is_cursor(@words, bit, index, rest, passed) and (not is_valid or passed <= rank)
+
+      proof cursor_after_word(@words, bit, index, rest, passed)
       passed += rest.count_ones()
       index += 1
       rest = @matches(bit, index)
+      proof cursor_at_word(@words, bit, index)
     }
 
     while passed < rank {
+      invariant is_cursor(@words, bit, index, rest, passed) and (not is_valid or passed <= rank)
+      invariant rank < passed + rest.count_ones()
+
+      proof cursor_at_match(@words, @size, bit, index, rest, passed)
       rest &= rest - 1
       passed += 1
     }
 
+    proof if is_valid { cursor_at_match(@words, @size, bit, index, rest, passed) }
     found.push(index * 64 + rest.trailing_zeros())
   }
 

@@ -7,6 +7,18 @@ pub spec fn is_appearance<T: Exact>(items: [T], item: T, skipped: Int, at: Int) 
   0 <= at < items.size and identical(items[at], item) and items[..at].count_of(item) == skipped
 }
 
+pub spec fn are_appearances(bits: [Bool], bit: Bool, ranks: [Int], found: [Int]) -> Bool {
+  found.size == ranks.size
+    and every index, at in found { is_appearance(bits, bit, ranks[index], at) }
+}
+
+// Whether these rise, and are all in `0..count`.
+pub spec fn are_ranks(ranks: [Int], count: Int) -> Bool {
+  (every rank in ranks { 0 <= rank < count }) and every later in 0..ranks.size {
+    every earlier in 0..later { ranks[earlier] < ranks[later] }
+  }
+}
+
 // Whether `at` is the position of the family's paragraph that has `skipped` others before it.
 pub spec fn is_member_at(codes: [Int], family: Family, skipped: Int, at: Int) -> Bool {
   0 <= at < codes.size and family.has(codes[at]) and member_count(codes[..at], family) == skipped

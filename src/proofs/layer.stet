@@ -141,3 +141,44 @@ spec fn has_reached_branch(
     }
   }
 }
+
+// Whether a leaf holds the `bit` that's sought, and whatever is found in it is found in the layer.
+spec fn has_found_leaf(
+  start: Pager,
+  root: Link,
+  before: Tally,
+  leaf: Leaf,
+  bit: Bool,
+  skipped: Int,
+) -> Bool {
+  every pages: List<Page> {
+    every bits: List<Bool> {
+      if reads_from(start, pages) and is_layer(pages, root, bits) {
+        0 <= skipped - count_in(before, bit) < leaf.bits().count_of(bit)
+          and is_leaf_after(before, bits, leaf)
+      }
+    }
+  }
+}
+
+spec fn count_in(tally: Tally, bit: Bool) -> Int {
+  if bit { tally.ones } else { tally.size - tally.ones }
+}
+
+spec fn is_leaf_after(before: Tally, bits: [Bool], leaf: Leaf) -> Bool {
+  0 <= before.size <= bits.size - leaf.size
+    and is_tally_of(before, bits[..before.size])
+    and leaf.bits() == bits[before.size..before.size + leaf.size]
+}
+
+proof fn found_in_leaf(before: Tally, bits: [Bool], leaf: Leaf, bit: Bool, skipped: Int, at: Int) {
+  about is_leaf_after(before, bits, leaf), is_appearance(leaf.bits(), bit, skipped, at)
+  claim if is_leaf_after(before, bits, leaf) and is_appearance(leaf.bits(), bit, skipped, at) {
+    is_appearance(bits, bit, count_in(before, bit) + skipped, before.size + at)
+  }
+
+  if is_leaf_after(before, bits, leaf) and is_appearance(leaf.bits(), bit, skipped, at) {
+    prove bits[..before.size + at] == bits[..before.size] + leaf.bits()[..at]
+    zeros_are_the_rest(bits[..before.size])
+  }
+}

@@ -135,6 +135,60 @@ proof fn lowest_one_cleared(word: u64, cleared: Int, rest: u64) {
   one_more_bit(word, at)
 }
 
+// Whether `rest` has the matches of one word that follow the first `passed` of the whole leaf.
+spec fn is_cursor(words: [u64], bit: Bool, index: Int, rest: u64, passed: Int) -> Bool {
+  0 <= index < words.size
+    and is_left_after(
+      matches_in(words[index], bit),
+      passed - count_below(words, bit, index * 64),
+      rest,
+    )
+}
+
+spec fn matches_in(word: u64, bit: Bool) -> u64 {
+  if bit { word } else { ~word }
+}
+
+proof fn ones_left(word: u64, cleared: Int, rest: u64) {
+  require is_left_after(word, cleared, rest)
+  claim cleared + rest.count_ones() == word.count_ones()
+}
+
+proof fn cursor_at_word(words: [u64], bit: Bool, index: Int) {
+  require 0 <= index < words.size
+  claim is_cursor(
+    words,
+    bit,
+    index,
+    matches_in(words[index], bit),
+    count_below(words, bit, index * 64),
+  )
+}
+
+proof fn cursor_after_word(words: [u64], bit: Bool, index: Int, rest: u64, passed: Int) {
+  require is_cursor(words, bit, index, rest, passed)
+  claim passed + rest.count_ones() == count_below(words, bit, (index + 1) * 64)
+
+  ones_left(matches_in(words[index], bit), passed - count_below(words, bit, index * 64), rest)
+  count_of_part(words, bit, index, 64)
+}
+
+proof fn cursor_at_match(words: [u64], size: Int, bit: Bool, index: Int, rest: u64, passed: Int) {
+  require is_cursor(words, bit, index, rest, passed), size >= 0, rest.count_ones() > 0
+  claim rest != 0 and is_cursor(words, bit, index, rest & (rest - 1), passed + 1)
+  claim (rest & (rest - 1)).count_ones() == rest.count_ones() - 1
+  claim if passed < bits_in(words, size).count_of(bit) {
+    is_appearance(bits_in(words, size), bit, passed, index * 64 + rest.trailing_zeros())
+  }
+
+  (word, cleared) = (matches_in(words[index], bit), passed - count_below(words, bit, index * 64))
+  ones_left(word, cleared, rest)
+  lowest_one_cleared(word, cleared, rest)
+  ones_left(word, cleared + 1, rest & (rest - 1))
+  count_of_part(words, bit, index, rest.trailing_zeros())
+  found_inside(words, size, bit, index * 64 + rest.trailing_zeros())
+}
+
 spec fn carried_up(word: u64, below: u64) -> u64 { (word <<% 1) | (below >> 63) }
 
 proof fn word_carried_up(word: u64, below: u64, k: Int) {
