@@ -3,14 +3,45 @@
 // A group is the paragraphs at `stretch` in the layer at `depth`, whose codes all start with the
 // bits of `prefix`. So its codes lie in one range, and a family may have all of that or none. In
 // each layer, only the groups that hold an end of one of the family's ranges are in doubt.
-import ./family { Family, Overlap, Range }
+part proofs/members
+
+import ./family { Family, Range }
+import ./matrix { below, bit_at, bits_at, having, ones_last, order_at }
 import ./page { max_layers }
-import ./sequence { Code, Sequence, Stretch }
+import ./plain { is_member_at, member_count }
+import ./sequence { Code, Contents, Sequence, Stretch, are_above, is_below, is_half_of_run, is_run }
 
 pub data Member { at: Int, code: Code }
 
+// Whether these are all of a stretch's members, each with its code, in order of position.
+pub spec fn are_members(found: [Member], codes: [Int], family: Family, stretch: Stretch) -> Bool {
+  stretch.to <= codes.size
+    and found.size == member_count(codes[stretch.from..stretch.to], family)
+    and are_some_members(found, codes, family, stretch)
+}
+
+spec fn are_some_members(found: [Member], codes: [Int], family: Family, stretch: Stretch) -> Bool {
+  are_in_order(found) and every member in found {
+    stretch.from <= member.at < stretch.to
+      and codes.get(member.at) == member.code
+      and family.has(member.code)
+  }
+}
+
+spec fn are_in_order(found: [Member]) -> Bool {
+  every later in 0..found.size {
+    every earlier in 0..later { found[earlier].at < found[later].at }
+  }
+}
+
 pub fn count(edit sequence: Sequence, family: Family, stretch: Stretch) -> Int {
   require not sequence.is_torn, stretch.to <= sequence.size()
+  claim if succeeds { sequence.is_same_as(old sequence) }
+  claim every store: Contents {
+    if succeeds and (old sequence).holds(store) {
+      result == member_count(store.codes[stretch.from..stretch.to], family)
+    }
+  }
 
   if family.lone_code() is some(code) { return sequence.count(code, stretch) }
   count_in_group(edit sequence, family, 0, 0, stretch)
@@ -19,6 +50,16 @@ pub fn count(edit sequence: Sequence, family: Family, stretch: Stretch) -> Int {
 // Returns the position of the member that has `skipped` others before it in the stretch.
 pub fn find(edit sequence: Sequence, family: Family, skipped: Int, stretch: Stretch) -> Int? {
   require not sequence.is_torn, skipped >= 0, stretch.to <= sequence.size()
+  claim if succeeds { sequence.is_same_as(old sequence) }
+  claim every store: Contents {
+    if succeeds and (old sequence).holds(store) {
+      codes = store.codes[stretch.from..stretch.to]
+      match result {
+        some(at) => is_member_at(codes, family, skipped, at - stretch.from)
+        none => member_count(codes, family) <= skipped
+      }
+    }
+  }
 
   if family.lone_code() is some(code) { return sequence.find(code, skipped, stretch) }
   if count(edit sequence, family, stretch) <= skipped { return none }
@@ -26,6 +67,14 @@ pub fn find(edit sequence: Sequence, family: Family, skipped: Int, stretch: Stre
   // No layer keeps the members of different groups in order, so it halves the stretch instead.
   var from = stretch.from, to = stretch.to, left = skipped
   while to - from > 1 {
+    invariant sequence.is_same_as(old sequence) and stretch.from <= from <= to <= stretch.to
+    invariant every store: Contents {
+      if (old sequence).holds(store) {
+        0 <= left < member_count(store.codes[from..to], family)
+          and member_count(store.codes[stretch.from..from], family) + left == skipped
+      }
+    }
+
     middle = from + (to - from) / 2
     earlier = count(edit sequence, family, Stretch { from, to: middle })
     if left < earlier {
@@ -42,6 +91,12 @@ pub fn find(edit sequence: Sequence, family: Family, skipped: Int, stretch: Stre
 // Returns the members in a stretch, in order of position.
 pub fn locate(edit sequence: Sequence, family: Family, stretch: Stretch) -> List<Member> {
   require not sequence.is_torn, stretch.to <= sequence.size()
+  claim if succeeds { sequence.is_same_as(old sequence) }
+  claim every store: Contents {
+    if succeeds and (old sequence).holds(store) {
+      are_members(result, store.codes, family, stretch)
+    }
+  }
 
   locate_in_group(edit sequence, family, 0, 0, stretch)
 }
@@ -49,12 +104,53 @@ pub fn locate(edit sequence: Sequence, family: Family, stretch: Stretch) -> List
 // Gives a code to each member in a stretch, and returns how many had another.
 pub fn merge(edit sequence: Sequence, family: Family, code: Code, stretch: Stretch) -> Int {
   require not sequence.is_torn, stretch.to <= sequence.size()
+  claim if succeeds { not sequence.is_torn }
+
+  // It only recodes members of the stretch that had another code, and each of them just once.
+  claim before Sequence.recode(_, at, given) {
+    given == code and every store: Contents {
+      if (old sequence).holds(store) {
+        stretch.from <= at < stretch.to and family.has(store.codes[at]) and store.codes[at] != code
+      }
+    }
+  }
+
+  claim before Sequence.recode(_, at, _) {
+    every store: Contents {
+      if (old sequence).holds(store) {
+        every Sequence.recode(_, earlier, _) returned _ { earlier < at }
+      }
+    }
+  }
+
+  // It leaves none of them out, and says how many there were.
+  claim if succeeds { result == Sequence.recode.calls.size }
+  claim every store: Contents {
+    if succeeds and (old sequence).holds(store) {
+      result == store.codes[stretch.from..stretch.to].count(had => family.has(had) and had != code)
+    }
+  }
+
+  claim if succeeds and result == 0 { sequence.is_same_as(old sequence) }
 
   // Those that have the code are never visited. The others are all found before the first change,
   // so a failure leaves the sequence either as it was or torn.
   others = locate(edit sequence, family.without(code), stretch)
   for member in others { sequence.recode(member.at, code) }
   others.size
+}
+
+// How many of the paragraphs at `stretch` in the layer at `depth` are members.
+pub spec fn members_in(
+  codes: [Int],
+  layers: Int,
+  family: Family,
+  depth: Int,
+  stretch: Stretch,
+) -> Int {
+  require stretch.to <= codes.size
+
+  member_count(order_at(codes, layers, depth)[stretch.from..stretch.to], family)
 }
 
 pub fn count_in_group(
@@ -64,11 +160,37 @@ pub fn count_in_group(
   prefix: Code,
   stretch: Stretch,
 ) -> Int {
+  claim if succeeds { sequence.is_same_as(old sequence) }
+  claim every store: Contents {
+    if succeeds
+        and (old sequence).holds(store)
+        and is_run(store.codes, sequence.layer_count(), depth, prefix, stretch) {
+      result == members_in(store.codes, sequence.layer_count(), family, depth, stretch)
+    }
+  }
+
+  spec layers = sequence.layer_count()
   if evident_count(family, prefix, sequence.layer_count() - depth, stretch) is some(known) {
+    prove every store: Contents {
+      if is_run(store.codes, layers, depth, prefix, stretch) {
+        known == members_in(store.codes, layers, family, depth, stretch)
+      }
+    } by {
+      evident_is_right(store.codes, layers, family, depth, prefix, stretch, known)
+    }
+
     return known
   }
 
   (zeros, ones) = sequence.divide(depth, stretch)
+  prove every store: Contents {
+    if (old sequence).holds(store) and is_run(store.codes, layers, depth, prefix, stretch) {
+      are_halves(store.codes, layers, family, depth, prefix, stretch, zeros, ones)
+    }
+  } by {
+    divided(store.codes, layers, family, depth, prefix, stretch, zeros, ones)
+  }
+
   low = count_in_group(edit sequence, family, depth + 1, prefix * 2, zeros)
   high = count_in_group(edit sequence, family, depth + 1, prefix * 2 + 1, ones)
   low + high
@@ -77,6 +199,8 @@ pub fn count_in_group(
 // Returns how many members a group has, if that's clear without dividing it. Its codes have `shift`
 // more bits after the prefix.
 pub fn evident_count(family: Family, prefix: Code, shift: Int, stretch: Stretch) -> Int? {
+  claim if result is some(known) { is_evident(family, prefix, shift, stretch, known) }
+
   if stretch.size() == 0 { return 0 }
   match family.overlap(range_of(prefix, shift)) {
     :nothing => 0
@@ -94,7 +218,28 @@ fn locate_in_group(
   prefix: Code,
   stretch: Stretch,
 ) -> List<Member> {
-  if evident_count(family, prefix, sequence.layer_count() - depth, stretch) == 0 { return [] }
+  claim if succeeds { sequence.is_same_as(old sequence) }
+  claim every store: Contents {
+    if succeeds
+        and (old sequence).holds(store)
+        and is_run(store.codes, sequence.layer_count(), depth, prefix, stretch) {
+      are_members(result, order_at(store.codes, sequence.layer_count(), depth), family, stretch)
+    }
+  }
+
+  spec layers = sequence.layer_count()
+  if evident_count(family, prefix, sequence.layer_count() - depth, stretch) == 0 {
+    prove every store: Contents {
+      if is_run(store.codes, layers, depth, prefix, stretch) {
+        members_in(store.codes, layers, family, depth, stretch) == 0
+      }
+    } by {
+      evident_is_right(store.codes, layers, family, depth, prefix, stretch, 0)
+    }
+
+    return []
+  }
+
   if depth == sequence.layer_count() {
     return List.filled_by(stretch.size(), offset => Member {
       at: stretch.from + offset,
@@ -103,26 +248,71 @@ fn locate_in_group(
   }
 
   (zeros, ones) = sequence.divide(depth, stretch)
+  prove every store: Contents {
+    if (old sequence).holds(store) and is_run(store.codes, layers, depth, prefix, stretch) {
+      are_halves(store.codes, layers, family, depth, prefix, stretch, zeros, ones)
+    }
+  } by {
+    divided(store.codes, layers, family, depth, prefix, stretch, zeros, ones)
+  }
+
   var low = locate_in_group(edit sequence, family, depth + 1, prefix * 2, zeros)
   var high = locate_in_group(edit sequence, family, depth + 1, prefix * 2 + 1, ones)
+  spec (low_below, high_below) = (low, high)
   move_up(edit sequence, depth, false, edit low)
   move_up(edit sequence, depth, true, edit high)
-  in_order(low, high)
+  spec (lows, highs) = (low, high)
+  found = in_order(low, high)
+  prove every store: Contents {
+    if (old sequence).holds(store) and is_run(store.codes, layers, depth, prefix, stretch) {
+      are_members(found, order_at(store.codes, layers, depth), family, stretch)
+    }
+  } by {
+    order = order_at(store.codes, layers, depth)
+    moved_up(order, layers - 1 - depth, family, stretch, false, zeros, low_below, lows)
+    moved_up(order, layers - 1 - depth, family, stretch, true, ones, high_below, highs)
+    halves_joined(order, layers - 1 - depth, family, stretch, lows, highs, found)
+  }
+
+  found
 }
 
 fn move_up(edit sequence: Sequence, depth: Int, bit: Bool, edit found: List<Member>) {
+  claim if succeeds { sequence.is_same_as(old sequence) }
+  claim every store: Contents {
+    if succeeds and (old sequence).holds(store) {
+      is_moved_up(
+        matrix.layer_at(store.codes, sequence.layer_count(), depth),
+        bit,
+        old found,
+        found,
+      )
+    }
+  }
+
   above = sequence.positions_above(depth, bit, found.map(member => member.at))
   for index, edit member in found { member.at = above[index] }
 }
 
 // Joins two lists that are each in order of position.
 fn in_order(take low: List<Member>, take high: List<Member>) -> List<Member> {
+  claim is_joined(old low, old high, result)
+
   if low.is_empty() { return high }
   if high.is_empty() { return low }
 
   var joined = List<Member>(), lows = 0, highs = 0
   joined.reserve(low.size + high.size)
   while lows < low.size and highs < high.size {
+    invariant joined.size == lows + highs
+      and every member in joined { low.has(member) or high.has(member) }
+    invariant if are_apart(low, high) {
+      are_in_order(joined) and every member in joined {
+        (lows == low.size or member.at < low[lows].at)
+          and (highs == high.size or member.at < high[highs].at)
+      }
+    }
+
     is_low = low[lows].at < high[highs].at
     joined.push(if is_low { low[lows] } else { high[highs] })
     lows += Int(is_low)
@@ -135,6 +325,10 @@ fn in_order(take low: List<Member>, take high: List<Member>) -> List<Member> {
 }
 
 fn range_of(prefix: Code, shift: Int) -> Range {
+  claim every code: Code {
+    (result.first <= code <= result.last) == (code >> shift == prefix)
+  }
+
   first = prefix << shift
   Range { first, last: first + (Int.max_value() >> (max_layers - shift)) }
 }

@@ -12,10 +12,13 @@ pub spec fn are_appearances(bits: [Bool], bit: Bool, ranks: [Int], found: [Int])
     and every index, at in found { is_appearance(bits, bit, ranks[index], at) }
 }
 
-// Whether these rise, and are all in `0..count`.
 pub spec fn are_ranks(ranks: [Int], count: Int) -> Bool {
-  (every rank in ranks { 0 <= rank < count }) and every later in 0..ranks.size {
-    every earlier in 0..later { ranks[earlier] < ranks[later] }
+  is_rising(ranks) and every rank in ranks { 0 <= rank < count }
+}
+
+pub spec fn is_rising(numbers: [Int]) -> Bool {
+  every later in 0..numbers.size {
+    every earlier in 0..later { numbers[earlier] < numbers[later] }
   }
 }
 

@@ -12,7 +12,7 @@ import ./layer { is_layer, is_tally_of }
 import ./matrix { below, bit_at, having, layer_at, order_at, starting_with }
 import ./page { Capacity, Damage, Page, max_layers }
 import ./pager { Access, Committed, Pager, has_only_read, reads_from, usual_cache_size }
-import ./plain { is_appearance, is_one_more, with_inserted }
+import ./plain { is_appearance, is_one_more, is_rising, with_inserted }
 
 pub type Code = Int where it >= 0
 
@@ -48,6 +48,15 @@ pub spec fn is_below(bits: [Bool], bit: Bool, stretch: Stretch, next: Stretch) -
   stretch.to <= bits.size
     and next.from == below(bits, bit, stretch.from)
     and next.to == below(bits, bit, stretch.to)
+}
+
+// Whether each of `above` has `bit`, and leads to its own one of `positions` in the next layer.
+// That only holds if those rise, and lie where such bits go.
+pub spec fn are_above(bits: [Bool], bit: Bool, positions: [Int], above: [Int]) -> Bool {
+  (start, end) = (below(bits, bit, 0), below(bits, bit, bits.size))
+  not (is_rising(positions) and every next in positions { start <= next < end })
+    or (above.size == positions.size
+      and every index, at in above { is_appearance(bits, bit, positions[index] - start, at) })
 }
 
 // Whether `place`, in the layer at `depth`, has just those codes of a stretch that start with
@@ -292,9 +301,34 @@ pub fn Sequence.divide(edit self, depth: Int, stretch: Stretch) -> (Stretch, Str
 // `bit` in the layer at `depth`, returns their positions in that one.
 pub fn Sequence.positions_above(edit self, depth: Int, bit: Bool, positions: [Int]) -> List<Int> {
   require not @is_torn
+  claim if succeeds { @is_same_as(old self) and result.size == positions.size }
+  claim every store: Contents {
+    if succeeds and (old self).holds(store) {
+      0 <= depth < @layer_count()
+        and are_above(layer_at(store.codes, @layer_count(), depth), bit, positions, result)
+    }
+  }
 
   root = @root(depth)
-  layer.find_each(edit @pager, root, bit, positions.map(at => at - start_below(root, bit)))
+  ranks = positions.map(at => at - start_below(root, bit))
+  above = layer.find_each(edit @pager, root, bit, ranks)
+  prove every store: Contents {
+    if (old self).holds(store) {
+      bits = layer_at(store.codes, @layer_count(), depth)
+      is_layer(store.pages, root, bits) and are_above(bits, bit, positions, above)
+    }
+  } by {
+    ranks_lead_above(
+      layer_at(store.codes, @layer_count(), depth),
+      root,
+      bit,
+      positions,
+      ranks,
+      above,
+    )
+  }
+
+  above
 }
 
 fn Sequence.insert_bits(edit self, position: Int, code: Code) {

@@ -23,6 +23,26 @@ proof fn tallies_lead_below(bits: [Bool], root: Link, before: Tally) {
   plain.zeros_are_the_rest(bits)
 }
 
+proof fn ranks_lead_above(
+  bits: [Bool],
+  root: Link,
+  bit: Bool,
+  positions: [Int],
+  ranks: [Int],
+  above: [Int],
+) {
+  spec start = if bit { root.tally.size - root.tally.ones } else { 0 }
+  claim if is_tally_of(root.tally, bits)
+      and ranks.size == positions.size
+      and (every index, rank in ranks { rank == positions[index] - start })
+      and (not plain.are_ranks(ranks, bits.count_of(bit))
+        or plain.are_appearances(bits, bit, ranks, above)) {
+    are_above(bits, bit, positions, above)
+  }
+
+  plain.zeros_are_the_rest(bits)
+}
+
 pub proof fn first_group(codes: [Int], layers: Int, stretch: Stretch) {
   claim if are_codes(codes, layers) and stretch.to <= codes.size {
     is_group(codes, layers, stretch, 0, 0, stretch)
@@ -210,7 +230,7 @@ proof fn sought_at_top(
 }
 
 // Whether all the codes in a stretch of the layer at `depth` start with `prefix`.
-spec fn is_run(codes: [Int], layers: Int, depth: Int, prefix: Int, stretch: Stretch) -> Bool {
+pub spec fn is_run(codes: [Int], layers: Int, depth: Int, prefix: Int, stretch: Stretch) -> Bool {
   0 <= depth <= layers <= max_layers
     and stretch.to <= codes.size
     and every code in order_at(codes, layers, depth)[stretch.from..stretch.to] {
@@ -218,7 +238,7 @@ spec fn is_run(codes: [Int], layers: Int, depth: Int, prefix: Int, stretch: Stre
     }
 }
 
-spec fn is_half_of_run(
+pub spec fn is_half_of_run(
   codes: [Int],
   layers: Int,
   depth: Int,
@@ -233,7 +253,7 @@ spec fn is_half_of_run(
       == having(order_at(codes, layers, depth)[stretch.from..stretch.to], layers - 1 - depth, bit)
 }
 
-proof fn half_of_run(
+pub proof fn half_of_run(
   codes: [Int],
   layers: Int,
   depth: Int,

@@ -1,0 +1,196 @@
+// Why a family's members are those of a group's two halves.
+part of members
+
+// Whether a group's count follows from its being empty, or from the codes that it could have.
+pub spec fn is_evident(
+  family: Family,
+  prefix: Int,
+  shift: Int,
+  stretch: Stretch,
+  known: Int,
+) -> Bool {
+  (known == 0 or known == stretch.to - stretch.from)
+    and (stretch.from == stretch.to
+      or (shift >= 0 and every code: Code {
+        if code >> shift == prefix { family.has(code) == (known > 0) }
+      }))
+}
+
+pub proof fn evident_is_right(
+  codes: [Int],
+  layers: Int,
+  family: Family,
+  depth: Int,
+  prefix: Int,
+  stretch: Stretch,
+  known: Int,
+) {
+  require is_run(codes, layers, depth, prefix, stretch),
+    is_evident(family, prefix, layers - depth, stretch, known)
+  claim known == members_in(codes, layers, family, depth, stretch)
+}
+
+pub spec fn are_halves(
+  codes: [Int],
+  layers: Int,
+  family: Family,
+  depth: Int,
+  prefix: Int,
+  stretch: Stretch,
+  zeros: Stretch,
+  ones: Stretch,
+) -> Bool {
+  stretch.to <= codes.size
+    and is_run(codes, layers, depth + 1, 2 * prefix, zeros)
+    and is_run(codes, layers, depth + 1, 2 * prefix + 1, ones)
+    and members_in(codes, layers, family, depth, stretch)
+      == members_in(codes, layers, family, depth + 1, zeros)
+        + members_in(codes, layers, family, depth + 1, ones)
+}
+
+pub proof fn divided(
+  codes: [Int],
+  layers: Int,
+  family: Family,
+  depth: Int,
+  prefix: Int,
+  stretch: Stretch,
+  zeros: Stretch,
+  ones: Stretch,
+) {
+  spec bits = matrix.layer_at(codes, layers, depth)
+
+  require is_run(codes, layers, depth, prefix, stretch), depth < layers
+  require is_below(bits, false, stretch, zeros), is_below(bits, true, stretch, ones)
+
+  claim are_halves(codes, layers, family, depth, prefix, stretch, zeros, ones)
+
+  prove is_half_of_run(codes, layers, depth, prefix, stretch, false, zeros)
+  prove is_half_of_run(codes, layers, depth, prefix, stretch, true, ones)
+  counts_of_halves(
+    order_at(codes, layers, depth)[stretch.from..stretch.to],
+    layers - 1 - depth,
+    family,
+  )
+}
+
+proof fn counts_of_halves(codes: [Int], shift: Int, family: Family) {
+  claim member_count(codes, family)
+    == member_count(having(codes, shift, false), family)
+      + member_count(having(codes, shift, true), family)
+}
+
+spec fn is_moved_up(bits: [Bool], bit: Bool, found: [Member], moved: [Member]) -> Bool {
+  moved.size == found.size
+    and (every index, member in moved { member.code == found[index].code })
+    and are_above(bits, bit, found.map(member => member.at), moved.map(member => member.at))
+}
+
+spec fn are_members_having(
+  found: [Member],
+  codes: [Int],
+  family: Family,
+  stretch: Stretch,
+  shift: Int,
+  bit: Bool,
+) -> Bool {
+  are_some_members(found, codes, family, stretch)
+    and every member in found { bit_at(member.code, shift) == bit }
+}
+
+proof fn counts_rise(bits: [Bool], bit: Bool, at: Int, later: Int) {
+  require 0 <= at <= later <= bits.size
+  claim bits[..at].count_of(bit) <= bits[..later].count_of(bit)
+  claim if at < later and bits[at] == bit { bits[..at].count_of(bit) < bits[..later].count_of(bit) }
+}
+
+proof fn one_moved_up(
+  codes: [Int],
+  shift: Int,
+  stretch: Stretch,
+  bit: Bool,
+  half: Stretch,
+  next: Int,
+  at: Int,
+) {
+  spec bits = bits_at(codes, shift)
+
+  require is_below(bits, bit, stretch, half), half.from <= next < half.to
+  require plain.is_appearance(bits, bit, next - below(bits, bit, 0), at)
+
+  claim stretch.from <= at < stretch.to and bit_at(codes[at], shift) == bit
+  claim ones_last(codes, shift).get(next) == codes[at]
+
+  if at < stretch.from { counts_rise(bits, bit, at, stretch.from) }
+  if stretch.to <= at { counts_rise(bits, bit, stretch.to, at) }
+  matrix.stretch_below(codes, shift, bit, at, at + 1)
+}
+
+proof fn moved_up(
+  codes: [Int],
+  shift: Int,
+  family: Family,
+  stretch: Stretch,
+  bit: Bool,
+  half: Stretch,
+  found: [Member],
+  moved: [Member],
+) {
+  spec bits = bits_at(codes, shift)
+
+  require is_below(bits, bit, stretch, half), is_moved_up(bits, bit, found, moved)
+  require are_some_members(found, ones_last(codes, shift), family, half)
+
+  claim are_members_having(moved, codes, family, stretch, shift, bit)
+
+  counts_rise(bits, bit, stretch.to, bits.size)
+  prove plain.is_rising(found.map(member => member.at))
+  prove every index, member in moved {
+    plain.is_appearance(bits, bit, found[index].at - below(bits, bit, 0), member.at)
+  }
+
+  prove every index, member in moved {
+    stretch.from <= member.at < stretch.to
+      and codes[member.at] == member.code
+      and bit_at(member.code, shift) == bit
+  } by {
+    one_moved_up(codes, shift, stretch, bit, half, found[index].at, member.at)
+  }
+
+  prove every later in 0..moved.size {
+    every earlier in 0..later { moved[earlier].at < moved[later].at }
+  } by {
+    if moved[later].at <= moved[earlier].at {
+      counts_rise(bits, bit, moved[later].at, moved[earlier].at)
+    }
+  }
+}
+
+spec fn are_apart(low: [Member], high: [Member]) -> Bool {
+  are_in_order(low) and are_in_order(high) and every one in low {
+    every other in high { one.at != other.at }
+  }
+}
+
+spec fn is_joined(low: [Member], high: [Member], joined: [Member]) -> Bool {
+  joined.size == low.size + high.size
+    and (every member in joined { low.has(member) or high.has(member) })
+    and (not are_apart(low, high) or are_in_order(joined))
+}
+
+proof fn halves_joined(
+  codes: [Int],
+  shift: Int,
+  family: Family,
+  stretch: Stretch,
+  low: [Member],
+  high: [Member],
+  joined: [Member],
+) {
+  require are_members_having(low, codes, family, stretch, shift, false)
+  require are_members_having(high, codes, family, stretch, shift, true),
+    is_joined(low, high, joined)
+  claim are_some_members(joined, codes, family, stretch)
+
+  prove are_apart(low, high)
+}
