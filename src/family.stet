@@ -1,4 +1,7 @@
 // A family of topics, which a user writes as codes and ranges joined by commas: `100-199,305`.
+part proofs/family
+
+import ./matrix
 import ./sequence { Code }
 
 // The codes from `first` to `last`, including both.
@@ -16,6 +19,28 @@ spec fn are_apart(ranges: [Range]) -> Bool {
 
 pub spec fn Family.has(self, code: Int) -> Bool { is_in_any(@ranges, code) }
 
+pub spec fn Family.is_everything(self) -> Bool {
+  @ranges is [only] and only.first == 0 and only.last == Int.max_value()
+}
+
+pub spec fn Family.is_lone(self) -> Bool { @ranges is [only] and only.first == only.last }
+
+pub spec fn Family.range_count(self) -> Int { @ranges.size }
+
+// How many ends of the family's ranges are `prefix` once their lowest `shift` bits are dropped.
+pub spec fn Family.ends_with_prefix(self, prefix: Int, shift: Int) -> Int {
+  require 0 <= shift <= 63
+  claim 0 <= result <= 2 * @range_count()
+
+  ends_in(@ranges, prefix, shift)
+}
+
+pub spec fn Family.has_end_in(self, range: Range) -> Bool {
+  any each in @ranges {
+    range.first <= each.first <= range.last or range.first <= each.last <= range.last
+  }
+}
+
 pub spec fn is_in_any(ranges: [Range], code: Int) -> Bool {
   any range in ranges { range.first <= code <= range.last }
 }
@@ -23,6 +48,7 @@ pub spec fn is_in_any(ranges: [Range], code: Int) -> Bool {
 // The parts may come in any order, and may overlap.
 pub fn Family.of(parts: [Range]) -> Family {
   claim every code: Int { result.has(code) == is_in_any(parts, code) }
+  claim if parts is [only] and only.first == only.last { result.is_lone() }
 
   var ranges = List<Range>()
   sorted = parts.sorted_by(part => part.first)
@@ -43,7 +69,7 @@ pub fn Family.of(parts: [Range]) -> Family {
 }
 
 pub fn Family.everything() -> Family {
-  claim every code: Code { result.has(code) }
+  claim result.is_everything() and every code: Code { result.has(code) }
 
   Family { ranges: [Range { first: 0, last: Int.max_value() }] }
 }
@@ -71,6 +97,7 @@ pub fn Family.without(self, code: Code) -> Family {
 
 // Returns the family's code, if it has just one.
 pub fn Family.lone_code(self) -> Code? {
+  claim (result is not none) == @is_lone()
   claim if result is some(lone) {
     every code: Int { @has(code) == (code == lone) }
   }
@@ -82,6 +109,8 @@ pub fn Family.lone_code(self) -> Code? {
 pub type Overlap = nothing | partial | whole
 
 pub fn Family.overlap(self, range: Range) -> Overlap {
+  claim if @is_everything() { result is :whole }
+  claim if result is :partial { @has_end_in(range) }
   claim if result is :nothing {
     every code in range.first..=range.last { not @has(code) }
   }

@@ -8,9 +8,9 @@ part proofs/leaders
 import ./family { Family }
 import ./frontier { Frontier, Group }
 import ./matrix
-import ./members
+import ./members { members_in }
 import ./plain { members_of }
-import ./sequence { Code, Contents, Sequence, Stretch, is_below, is_group }
+import ./sequence { Code, Contents, Sequence, Stretch, is_below, is_group, is_run }
 
 pub data Leader { code: Code, count: Int }
 
@@ -61,16 +61,16 @@ pub fn leading(
     every open(_, _, earlier) returned _ { earlier.population >= opened.population }
   }
 
-  spec layers = sequence.layer_count()
-  var remaining = start(edit sequence, family, stretch), leaders = List<Leader>()
-  prove every store: Contents {
-    if (old sequence).holds(store) {
-      is_under_way(store.codes, layers, stretch, remaining.remaining(), leaders)
-    }
-  } by {
-    started(store.codes, layers, stretch, remaining.remaining())
+  // Among all topics, there's nothing to count, so it divides no other group.
+  claim before Sequence.divide(_, depth, divided) {
+    not family.is_everything()
+      or (last Frontier.take_most_populous returned some(group)
+        and group.depth == depth
+        and group.stretch == divided)
   }
 
+  spec layers = sequence.layer_count()
+  var remaining = start(edit sequence, family, stretch), leaders = List<Leader>()
   while leaders.size < limit {
     invariant sequence.is_same_as(old sequence) and leaders.size <= max(limit, 0)
     invariant every open(_, _, earlier) returned _ {
@@ -79,7 +79,7 @@ pub fn leading(
 
     invariant every store: Contents {
       if (old sequence).holds(store) {
-        is_under_way(store.codes, layers, stretch, remaining.remaining(), leaders)
+        is_under_way(store.codes, layers, family, stretch, remaining.remaining(), leaders)
       }
     }
 
@@ -91,28 +91,57 @@ pub fn leading(
 
     prove every store: Contents {
       if (old sequence).holds(store) {
-        is_under_way(store.codes, layers, stretch, remaining.remaining(), leaders)
+        is_under_way(store.codes, layers, family, stretch, remaining.remaining(), leaders)
       }
     } by {
-      went_on(store.codes, layers, stretch, had, ranked, group, remaining.remaining(), leaders)
+      went_on(
+        store.codes,
+        layers,
+        family,
+        stretch,
+        had,
+        ranked,
+        group,
+        remaining.remaining(),
+        leaders,
+      )
     }
   }
 
   prove every store: Contents {
     if (old sequence).holds(store) {
-      is_ranking(leaders, store.codes[stretch.from..stretch.to], limit)
+      is_ranking(leaders, members_of(store.codes[stretch.from..stretch.to], family), limit)
     }
   } by {
-    finished(store.codes, layers, stretch, remaining.remaining(), leaders, limit)
+    finished(store.codes, layers, family, stretch, remaining.remaining(), leaders, limit)
   }
 
   leaders
 }
 
 fn start(edit sequence: Sequence, family: Family, stretch: Stretch) -> Frontier {
+  spec layers = (old sequence).layer_count()
+  claim if succeeds { sequence.is_same_as(old sequence) }
+  claim every store: Contents {
+    if succeeds and (old sequence).holds(store) and stretch.to <= store.codes.size {
+      is_under_way(store.codes, layers, family, stretch, result.remaining(), [])
+    }
+  }
+
   population = members.count_in_group(edit sequence, family, 0, 0, stretch)
+  whole = Group { depth: 0, lowest: 0, stretch, population }
   var remaining = Frontier.new()
-  add_unless_empty(edit remaining, Group { depth: 0, lowest: 0, stretch, population })
+  add_unless_empty(edit remaining, whole)
+  prove remaining.remaining() == unless_empty(whole)
+  prove every store: Contents {
+    if (old sequence).holds(store) and stretch.to <= store.codes.size {
+      is_under_way(store.codes, layers, family, stretch, remaining.remaining(), [])
+    }
+  } by {
+    prove is_run(store.codes, layers, 0, 0, stretch)
+    started(store.codes, layers, family, stretch, whole)
+  }
+
   remaining
 }
 
@@ -129,7 +158,15 @@ fn open_next(edit sequence: Sequence, family: Family, edit remaining: Frontier) 
   claim every store: Contents {
     every stretch: Stretch {
       if succeeds and result is some(group) and (old sequence).holds(store) {
-        is_opened(store.codes, sequence.layer_count(), stretch, had, group, remaining.remaining())
+        is_opened(
+          store.codes,
+          sequence.layer_count(),
+          family,
+          stretch,
+          had,
+          group,
+          remaining.remaining(),
+        )
       }
     }
   }
@@ -145,17 +182,30 @@ fn open_next(edit sequence: Sequence, family: Family, edit remaining: Frontier) 
     prove every store: Contents {
       every stretch: Stretch {
         if (old sequence).holds(store) {
-          is_opened(store.codes, layers, stretch, had, group, remaining.remaining())
+          is_opened(store.codes, layers, family, stretch, had, group, remaining.remaining())
         }
       }
     } by {
-      divided(store.codes, layers, stretch, had, group, rest, low, high, remaining.remaining())
+      divided(
+        store.codes,
+        layers,
+        family,
+        stretch,
+        had,
+        group,
+        rest,
+        low,
+        high,
+        remaining.remaining(),
+      )
     }
   } else {
     prove every store: Contents {
-      every stretch: Stretch { is_opened(store.codes, layers, stretch, had, group, rest) }
+      every stretch: Stretch {
+        is_opened(store.codes, layers, family, stretch, had, group, rest)
+      }
     } by {
-      taken_out(store.codes, layers, stretch, had, group, rest)
+      taken_out(store.codes, layers, family, stretch, had, group, rest)
     }
   }
 
@@ -164,14 +214,52 @@ fn open_next(edit sequence: Sequence, family: Family, edit remaining: Frontier) 
 
 // Returns a group's two halves.
 fn open(edit sequence: Sequence, family: Family, group: Group) -> (Group, Group) {
+  spec layers = (old sequence).layer_count()
+  claim if succeeds {
+    sequence.is_same_as(old sequence) and is_ahead_of_all(group, [result.0, result.1])
+  }
+
+  claim every store: Contents {
+    if succeeds and (old sequence).holds(store) {
+      are_halves(store.codes, layers, group, result.0, result.1)
+        and are_counted(store.codes, layers, family, group, result.0, result.1)
+    }
+  }
+
   (zeros, ones) = sequence.divide(group.depth, group.stretch)
   depth = group.depth + 1
   shift = sequence.layer_count() - depth
   middle = group.lowest + (1 << shift)
 
+  spec prefix = group.lowest >> (shift + 1)
+  prove every store: Contents {
+    if (old sequence).holds(store) and is_counted(store.codes, layers, family, group) {
+      members.are_halves(
+        store.codes, layers, family, group.depth, prefix, group.stretch, zeros, ones,
+      )
+        and is_lowest(group.lowest, shift)
+        and is_lowest(middle, shift)
+        and group.lowest >> shift == 2 * prefix
+        and middle >> shift == 2 * prefix + 1
+    }
+  } by {
+    members.divided(store.codes, layers, family, group.depth, prefix, group.stretch, zeros, ones)
+    halves_of_range(group.lowest, shift)
+  }
+
   // One half's population gives the other's, so it only counts if both are in doubt.
   lows = match members.evident_count(family, middle >> shift, shift, ones) {
-    some(highs) => group.population - highs
+    some(highs) => {
+      prove every store: Contents {
+        if is_run(store.codes, layers, depth, middle >> shift, ones) {
+          highs == members_in(store.codes, layers, family, depth, ones)
+        }
+      } by {
+        members.evident_is_right(store.codes, layers, family, depth, middle >> shift, ones, highs)
+      }
+
+      group.population - highs
+    }
     none => members.count_in_group(edit sequence, family, depth, group.lowest >> shift, zeros)
   }
 

@@ -5,7 +5,8 @@
 // each layer, only the groups that hold an end of one of the family's ranges are in doubt.
 part proofs/members
 
-import ./family { Family, Range }
+import ./family { Family, Range, ends_in_halves }
+import ./layer
 import ./matrix { below, bit_at, bits_at, having, ones_last, order_at }
 import ./page { max_layers }
 import ./plain { is_member_at, member_count }
@@ -43,6 +44,12 @@ pub fn count(edit sequence: Sequence, family: Family, stretch: Stretch) -> Int {
     }
   }
 
+  // Its work is limited by the number of ranges, whatever their width, the stretch or the answer.
+  claim layer.tally_before.calls.size <= 4 * (old sequence).layer_count() * family.range_count()
+  claim if family.is_lone() {
+    layer.tally_before.calls.size <= 2 * (old sequence).layer_count()
+  }
+
   if family.lone_code() is some(code) { return sequence.count(code, stretch) }
   count_in_group(edit sequence, family, 0, 0, stretch)
 }
@@ -59,6 +66,11 @@ pub fn find(edit sequence: Sequence, family: Family, skipped: Int, stretch: Stre
         none => member_count(codes, family) <= skipped
       }
     }
+  }
+
+  claim if family.is_lone() {
+    layer.tally_before.calls.size <= 2 * (old sequence).layer_count()
+      and layer.find.calls.size <= (old sequence).layer_count()
   }
 
   if family.lone_code() is some(code) { return sequence.find(code, skipped, stretch) }
@@ -160,6 +172,11 @@ pub fn count_in_group(
   prefix: Code,
   stretch: Stretch,
 ) -> Int {
+  require 0 <= depth <= sequence.layer_count() <= max_layers
+
+  spec shift = (old sequence).layer_count() - depth
+  claim layer.tally_before.calls.size <= 2 * shift * family.ends_with_prefix(prefix, shift)
+  claim if family.is_everything() { Sequence.divide never called }
   claim if succeeds { sequence.is_same_as(old sequence) }
   claim every store: Contents {
     if succeeds
@@ -182,6 +199,7 @@ pub fn count_in_group(
     return known
   }
 
+  proof if shift > 0 { ends_in_halves(family, prefix, shift - 1) }
   (zeros, ones) = sequence.divide(depth, stretch)
   prove every store: Contents {
     if (old sequence).holds(store) and is_run(store.codes, layers, depth, prefix, stretch) {
@@ -199,6 +217,11 @@ pub fn count_in_group(
 // Returns how many members a group has, if that's clear without dividing it. Its codes have `shift`
 // more bits after the prefix.
 pub fn evident_count(family: Family, prefix: Code, shift: Int, stretch: Stretch) -> Int? {
+  claim if family.is_everything() { result is not none }
+  claim if result is none {
+    0 <= shift <= 63 and family.ends_with_prefix(prefix, shift) > 0
+  }
+
   claim if result is some(known) { is_evident(family, prefix, shift, stretch, known) }
 
   if stretch.size() == 0 { return 0 }
@@ -218,6 +241,11 @@ fn locate_in_group(
   prefix: Code,
   stretch: Stretch,
 ) -> List<Member> {
+  require 0 <= depth <= sequence.layer_count()
+
+  // It never divides an empty group.
+  spec shift = (old sequence).layer_count() - depth
+  claim layer.tally_before.calls.size <= 2 * shift * stretch.size()
   claim if succeeds { sequence.is_same_as(old sequence) }
   claim every store: Contents {
     if succeeds
@@ -256,6 +284,7 @@ fn locate_in_group(
     divided(store.codes, layers, family, depth, prefix, stretch, zeros, ones)
   }
 
+  proof work_of_halves(shift, zeros.size(), ones.size(), stretch.size())
   var low = locate_in_group(edit sequence, family, depth + 1, prefix * 2, zeros)
   var high = locate_in_group(edit sequence, family, depth + 1, prefix * 2 + 1, ones)
   spec (low_below, high_below) = (low, high)

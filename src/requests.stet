@@ -102,13 +102,19 @@ spec fn Within.part_of(self, codes: [Int]) -> [Int] {
   if from <= to <= codes.size { codes[from..to] } else { [] }
 }
 
-// Whether this is what a plain list of the codes answers. It leaves out the text of `list` and
-// `top`.
+spec fn Within.is_given_by(self, stretch: Stretch, size: Int) -> Bool {
+  stretch.from == (@from else 1) - 1 and stretch.to == (@to else size)
+}
+
+// Whether this is what a plain list of the codes answers. It leaves out the text of `list`,
+// `where` and `top`.
 spec fn is_answer(answer: [u8], request: Request, codes: [Int]) -> Bool {
   match request {
     :size => answer == "{codes.size}\n"
     :get(position) => position <= codes.size and answer == "{codes[position - 1]}\n"
     :count(family, within) => answer == "{member_count(within.part_of(codes), family)}\n"
+    :merge(family, code, within) =>
+      answer == "{within.part_of(codes).count(had => family.has(had) and had != code)}\n"
     :find(family, nth, within) => if member_count(within.part_of(codes), family) < nth {
       answer == "none\n"
     } else {
@@ -142,13 +148,8 @@ pub fn perform(edit sequence: Sequence, request: Request) -> Text {
   claim before leaders.leading(_, limit, family, stretch) {
     request is :top(asked, options, within)
       and limit == asked
-      and (if options.among is some(among) {
-        family == among
-      } else {
-        every code: Code { family.has(code) }
-      })
-      and stretch.from == (within.from else 1) - 1
-      and stretch.to == (within.to else (old sequence).size())
+      and (if options.among is some(among) { family == among } else { family.is_everything() })
+      and within.is_given_by(stretch, (old sequence).size())
   }
 
   // A request is refused just if it's out of range, and then nothing is changed.
@@ -171,13 +172,26 @@ pub fn perform(edit sequence: Sequence, request: Request) -> Text {
       or (request is :merge(_, merged, _) and code == merged)
   }
 
+  // A merge is made once, as it was asked for, and it's the request's only edit.
+  claim before members.merge(_, family, code, stretch) {
+    request is :merge(asked, merged, within)
+      and family == asked
+      and code == merged
+      and within.is_given_by(stretch, (old sequence).size())
+      and members.merge never called
+  }
+
+  claim if succeeds and request is :merge(_, _, _) {
+    any members.merge(_, _, _, _) returned changed { changed == Sequence.recode.calls.size }
+  }
+
   // Only the commands that print codes go through a stretch's bits, and only a check reads it all.
   claim if request is not :list(_) | :get(_) { Sequence.codes never called }
   claim never uses layer.bits except [Sequence.codes]
   claim if request is not :check { layer.check never called }
 
   // For a lone code, a count goes down each layer at most twice, and a find once more.
-  claim if request is :count(family, _) | :find(family, _, _) and family.lone_code() is not none {
+  claim if request is :count(family, _) | :find(family, _, _) and family.is_lone() {
     layer.tally_before.calls.size <= 2 * (old sequence).layer_count()
       and layer.find.calls.size <= (old sequence).layer_count()
   }

@@ -11,7 +11,7 @@ pub spec fn is_evident(
 ) -> Bool {
   (known == 0 or known == stretch.to - stretch.from)
     and (stretch.from == stretch.to
-      or (shift >= 0 and every code: Code {
+      or (0 <= shift <= 63 and prefix <= Int.max_value() >> shift and every code: Code {
         if code >> shift == prefix { family.has(code) == (known > 0) }
       }))
 }
@@ -193,4 +193,11 @@ proof fn halves_joined(
   claim are_some_members(joined, codes, family, stretch)
 
   prove are_apart(low, high)
+}
+
+// Two counts divide a group, and leave enough of its allowance for its halves.
+proof fn work_of_halves(shift: Int, low: Int, high: Int, whole: Int) {
+  require shift > 0, low >= 0, high >= 0, whole == low + high, whole > 0
+  claim 2 * (shift - 1) * low >= 0 and 2 * (shift - 1) * high >= 0
+  claim 2 + 2 * (shift - 1) * low + 2 * (shift - 1) * high <= 2 * shift * whole
 }
