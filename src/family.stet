@@ -53,6 +53,7 @@ pub fn Family.of(parts: [Range]) -> Family {
   var ranges = List<Range>()
   sorted = parts.sorted_by(part => part.first)
   for at, part in sorted {
+    // The parts are sorted, so each can only touch the last of the ranges so far.
     invariant are_apart(ranges)
     invariant ranges.is_empty()
       or (at > 0 and ranges[ranges.size - 1].first <= sorted[at - 1].first)

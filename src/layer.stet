@@ -97,7 +97,6 @@ pub fn bits(edit pager: Pager, root: Link, from: Int, to: Int) -> List<Bool> {
 
   var found = List<Bool>()
   while from + found.size < to {
-    invariant has_only_read(old pager, pager) and (from > to or from + found.size <= to)
     invariant every pages: List<Page> {
       every plain: List<Bool> {
         if reads_from(old pager, pages)
@@ -110,14 +109,7 @@ pub fn bits(edit pager: Pager, root: Link, from: Int, to: Int) -> List<Bool> {
 
     next = from + found.size
     with_leaf(edit pager, root, next, (leaf, before) => {
-      spec earlier = found
-      for at in next - before.size..min(to - before.size, leaf.size) {
-        invariant found
-          == earlier
-            + range_list(next - before.size, at).map(each => leaf.bits().get(each) else false)
-
-        found.push(leaf.bit(at))
-      }
+      for at in next - before.size..min(to - before.size, leaf.size) { found.push(leaf.bit(at)) }
     })
   }
 

@@ -149,7 +149,6 @@ pub fn Leaf.find_each(self, bit: Bool, ranks: [Int]) -> List<Int> {
     }
 
     while passed < rank {
-      invariant is_cursor(@words, bit, index, rest, passed) and (not is_valid or passed <= rank)
       invariant rank < passed + rest.count_ones()
 
       proof cursor_at_match(@words, @size, bit, index, rest, passed)
@@ -190,8 +189,6 @@ pub fn Leaf.insert(edit self, at: Int, bit: Bool) {
       } else {
         bit_in(grown, if k < at { k } else { k - 1 })
       }
-  } by {
-    bit_after_insert(grown, @words, at, bit, k)
   }
 
   prove is_inserted(old @words, @words, at, bit)

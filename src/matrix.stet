@@ -88,10 +88,8 @@ pub proof fn count_below(codes: [Int], shift: Int, code: Int, at: Int) {
   claim ones_last(codes, shift)[..next].count_of(code) == codes[..at].count_of(code)
 
   bit = bit_at(code, shift)
-  start = below(bits_at(codes, shift), bit, 0)
   stretch_below(codes, shift, bit, 0, at)
   sizes_of_halves(codes, shift)
-  prove ones_last(codes, shift)[..start].count_of(code) == 0
 }
 
 // The step back up: an appearance of a code in the next layer comes from the bit that's found.

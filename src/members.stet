@@ -188,14 +188,6 @@ pub fn count_in_group(
 
   spec layers = sequence.layer_count()
   if evident_count(family, prefix, sequence.layer_count() - depth, stretch) is some(known) {
-    prove every store: Contents {
-      if is_run(store.codes, layers, depth, prefix, stretch) {
-        known == members_in(store.codes, layers, family, depth, stretch)
-      }
-    } by {
-      evident_is_right(store.codes, layers, family, depth, prefix, stretch, known)
-    }
-
     return known
   }
 
@@ -333,8 +325,6 @@ fn in_order(take low: List<Member>, take high: List<Member>) -> List<Member> {
   var joined = List<Member>(), lows = 0, highs = 0
   joined.reserve(low.size + high.size)
   while lows < low.size and highs < high.size {
-    invariant joined.size == lows + highs
-      and every member in joined { low.has(member) or high.has(member) }
     invariant if are_apart(low, high) {
       are_in_order(joined) and every member in joined {
         (lows == low.size or member.at < low[lows].at)

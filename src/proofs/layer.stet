@@ -49,7 +49,6 @@ proof fn end_of_path(pages: [Page], link: Link, before: Tally, bits: [Bool], lea
 
   if is_part(pages, link, before, bits) and is_leaf_at(pages, link.page.number, leaf) {
     end = before.size + link.tally.size
-    prove leaf.bits() == bits[before.size..end]
     if 0 <= at <= leaf.size {
       counts_add(bits, before.size, end, at)
       zeros_are_the_rest(leaf.bits()[..at])

@@ -300,14 +300,11 @@ proof fn went_on(
   claim if is_step { is_under_way(codes, layers, family, stretch, left, leaders) }
 
   if is_step and group.depth == layers {
-    searched = members_of(codes[stretch.from..stretch.to], family)
     topic_in_group(codes, layers, family, stretch, group, group.lowest)
-    count_of_positive(searched, group.lowest)
     prove covering(had, layers, group.lowest) > 0
     prove ranked.count(leader => leader.code == group.lowest) == 0
     prove every leader in ranked { leader.code != group.lowest }
     prove leaders == ranked + [leaders[ranked.size]]
-    prove are_in_order(leaders, searched)
   }
 }
 

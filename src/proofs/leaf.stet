@@ -184,46 +184,8 @@ proof fn cursor_at_match(words: [u64], size: Int, bit: Bool, index: Int, rest: u
   (word, cleared) = (matches_in(words[index], bit), passed - count_below(words, bit, index * 64))
   ones_left(word, cleared, rest)
   lowest_one_cleared(word, cleared, rest)
-  ones_left(word, cleared + 1, rest & (rest - 1))
   count_of_part(words, bit, index, rest.trailing_zeros())
   found_inside(words, size, bit, index * 64 + rest.trailing_zeros())
-}
-
-spec fn carried_up(word: u64, below: u64) -> u64 { (word <<% 1) | (below >> 63) }
-
-proof fn word_carried_up(word: u64, below: u64, k: Int) {
-  require 0 <= k < 64
-  claim is_set(carried_up(word, below), k)
-    == if k == 0 { is_set(below, 63) } else { is_set(word, k - 1) }
-}
-
-proof fn word_after_insert(word: u64, at: Offset, bit: Bool, k: Int) {
-  require 0 <= k < 64
-  claim is_set(with_bit_inserted(word, at, bit), k)
-    == if k == at {
-      bit
-    } else {
-      is_set(word, if k < at { k } else { k - 1 })
-    }
-}
-
-proof fn bit_after_insert(was: [u64], now: [u64], at: Int, bit: Bool, k: Int) {
-  require was.size == now.size, 0 <= at < was.size * 64, 0 <= k < was.size * 64
-  require every index in 0..at / 64 { now[index] == was[index] }
-  require now[at / 64] == with_bit_inserted(was[at / 64], at % 64, bit)
-  require every index in at / 64 + 1..now.size {
-    now[index] == carried_up(was[index], was[index - 1])
-  }
-
-  claim bit_in(now, k)
-    == if k == at {
-      bit
-    } else {
-      bit_in(was, if k < at { k } else { k - 1 })
-    }
-
-  if k / 64 == at / 64 { word_after_insert(was[at / 64], at % 64, bit, k % 64) }
-  if k / 64 > at / 64 { word_carried_up(was[k / 64], was[k / 64 - 1], k % 64) }
 }
 
 // A word after a removal at `at`, before it gets its top bit from the next one.

@@ -67,17 +67,6 @@ pub proof fn divided(
 
   prove is_half_of_run(codes, layers, depth, prefix, stretch, false, zeros)
   prove is_half_of_run(codes, layers, depth, prefix, stretch, true, ones)
-  counts_of_halves(
-    order_at(codes, layers, depth)[stretch.from..stretch.to],
-    layers - 1 - depth,
-    family,
-  )
-}
-
-proof fn counts_of_halves(codes: [Int], shift: Int, family: Family) {
-  claim member_count(codes, family)
-    == member_count(having(codes, shift, false), family)
-      + member_count(having(codes, shift, true), family)
 }
 
 spec fn is_moved_up(bits: [Bool], bit: Bool, found: [Member], moved: [Member]) -> Bool {
@@ -191,8 +180,6 @@ proof fn halves_joined(
   require are_members_having(high, codes, family, stretch, shift, true),
     is_joined(low, high, joined)
   claim are_some_members(joined, codes, family, stretch)
-
-  prove are_apart(low, high)
 }
 
 // Two counts divide a group, and leave enough of its allowance for its halves.

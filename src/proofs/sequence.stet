@@ -357,7 +357,6 @@ proof fn edited_below(
       layers - 1 - depth,
     )
     plain.zeros_are_the_rest(few)
-    plain.zeros_are_the_rest(few[..at])
   }
 }
 
