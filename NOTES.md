@@ -37,7 +37,9 @@ None.
   reported.
 - A family's cost grows with the number of its separate ranges, and not with their width. So even a
   `where` that prints nothing, or a merge that changes nothing, looks up the ends of each range.
-- A merge that changes nothing writes nothing of its own, but it still waits for its turn as an edit.
+- A merge that changes nothing adds nothing to save, but it still waits its turn as an edit.
+- A merge holds the store for as long as it takes, which is about as long as recoding each paragraph
+  that it changes.
 - Only `create` and `load` make a store, and they never replace one. They refuse a folder that has
   one with exit 1, even if it's damaged or in the older format.
 - `load` can't tell an input that was cut short from a whole one, unless it has no codes at all.

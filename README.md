@@ -1,7 +1,8 @@
 # Counting Codes in Any Stretch
 
 `codes` keeps the topic codes of a consultation's paragraphs in a folder. You can insert, delete
-and recode paragraphs, and count, locate and rank topics in any stretch without scanning it.
+and recode paragraphs, merge topics, and count, locate and rank topics or whole families of them in
+any stretch without scanning it.
 
 ## Using it
 Build it with `stet release -o out/codes`, and put `out` on your PATH.
@@ -18,24 +19,38 @@ Build it with `stet release -o out/codes`, and put `out` on your PATH.
     $ printf 'delete 1\nrecode 1 4\ntop 2\nlist --to 3\n' | codes survey batch
     5 3, 4 2
     4, 5, 4
+    $ codes survey where 1-3,9 --from 5
+    6 9
+    7 2
+    10 3
+    $ codes survey merge 1-3,9 2
+    3
 
 A code is a whole number from 0 to 2^63 - 1. Paragraphs are numbered from 1.
+
+A family is one word, of codes and ranges joined by commas, as in `100-199,305`. A lone code is one
+too. A range includes both ends, and may be of any width. Parts may come in any order and may
+overlap, but a paragraph counts once. A backward range, a missing end, an empty part or a number
+that isn't a code is a wrong command line.
 
 | `codes STORE …` | What it does |
 |-|-|
 | `create`, `load` | Makes a store: an empty one, or one with the codes on standard input. `load` refuses an input that has none |
 | `insert POSITION CODE`, `append CODE` | Adds a paragraph |
 | `delete POSITION`, `recode POSITION CODE` | Removes a paragraph, or changes its topic |
+| `merge FAMILY CODE` | Gives the code to each of the family's paragraphs, as one edit. Once that's saved, it prints how many had another code |
 | `size`, `get POSITION` | Prints the number of paragraphs, or the code of one |
-| `count CODE` | Counts a topic |
-| `find CODE NTH` | Prints the position of its nth appearance, or `none` |
-| `top LIMIT` | Prints the leading topics with their counts, the lower code first in a tie |
+| `count FAMILY` | Counts the family's paragraphs |
+| `find FAMILY NTH` | Prints the position of the nth of them, or `none` |
+| `where FAMILY` | Prints a line `POSITION CODE` for each of them, in order of position |
+| `top LIMIT` | Prints the leading topics with their counts, the lower code first in a tie. With `--among FAMILY`, it ranks only that family's |
 | `list` | Prints the codes |
-| `batch` | Runs a command from each line of standard input, and saves all their edits or none. Each query's answer takes one line |
+| `batch` | Runs a command from each line of standard input, and saves all their edits or none. Each query's answer, and each merge's number, takes one line |
 | `check` | Reads every page, and prints `ok` or reports damage |
 
-`count`, `find`, `top` and `list` take `--from` and `--to`, the first and last paragraphs of a
-stretch. Without them, they cover the whole store.
+`count`, `find`, `where`, `top`, `list` and `merge` take `--from` and `--to`, the first and last
+paragraphs of a stretch. Without them, they cover the whole store. The positions that they print are
+in the whole store.
 
 It exits with 1 if it refuses a request, 2 for a wrong command line, 3 if the store is damaged or in
 the older format or if a read or a save fails, and 4 if the work was done but its output was lost,
@@ -71,10 +86,18 @@ If the old store is empty, use `create` in place of `load`.
 - Queries share a lock on the folder, which an edit has to itself. Each command first passes a
   second lock, on one of the store's files, and an edit keeps that one for as long as it waits.
 - `top` keeps opening the most populous remaining group of topics (src/leaders.stet).
+- A family's `count` only divides the groups that hold an end of one of its ranges, and its `find`
+  keeps halving the stretch by such counts. `where` goes down to each of its topics, and carries
+  their paragraphs back up. A merge locates those that have another code in the same way, and then
+  recodes them one by one (src/family.stet, src/members.stet).
 
 On a small virtual machine, 100 million paragraphs with 1,000 topics loaded in 10 s, with 1.2 GB of
 memory, and took 155 MB on disk. A single count, find, top ten or edit then took 3 to 7 ms, and a
 batch ran some 35,000 counts or inserts a second.
+
+On 10 million such paragraphs, a family's count or find took 1 to 2 ms, or 11 ms with 500 separate
+parts. A `where` of them all took 1.2 to 1.5 times as long as `list`, and a merge that changed a
+million took 6 s.
 
 ## What's proved, and what's tested
 The proofs of answers are about calls that succeed, so they don't rule out a panic or a false report
@@ -85,20 +108,28 @@ of damage. To read a module without its proofs, run `stet doc src/sequence.stet 
 These suppose that the store is sound: its pages, as they're read, hold the layers of some list of
 codes (`is_store` in src/sequence.stet). That loads, edits and saves leave it so is only tested.
 - `size`, `get`, `count` and `find` answer as that plain list would, down to the text of the answer.
-  The proof runs through the layers, their trees, the page cache and the bits in each word.
-- `top` finds that list's leading topics with their counts, the lower code first in a tie. The codes
-  that the engine gives for a stretch are that list's. Turning those two into text, reading a
-  long `list` in pieces and putting a batch's answers on their lines are only tested.
+  The proof runs through the layers, their trees, the page cache and the bits in each word. It
+  covers any family, and the number that a merge prints.
+- `top` finds that list's leading topics with their counts, among all or a family's, the lower code
+  first in a tie. The codes that the engine gives for a stretch are that list's, and so are a
+  family's positions and codes. Turning those three into text, reading a long `list` or `where` in
+  pieces and putting a batch's answers on their lines are only tested.
+- A family has just the codes of its parts. Reading those parts from a word is only tested.
 
 **Proved, of the search**
 - It only opens the group that its queue has just given out, and that's the most populous one there.
-  No group is opened after a smaller one.
-- In a sound store, opening a group loses no topic from the queue, and puts none in two groups.
+  No group is opened after a smaller one. With `--among`, it also counts inside groups that the
+  family only partly covers, to learn their populations.
+- In a sound store, a group's population is the number of the family's paragraphs in it. Opening a
+  group loses none of the family's topics from the queue, and puts none in two groups.
 
 **Proved, of the edits**
 - Building, editing, splitting or joining a leaf or a branch gives the bits or the children that a
   plain list would have, with running counts to match.
-- An accepted edit is made once, with the position and the code that were asked for.
+- An accepted edit is made once, with the position and the code that were asked for, or for a merge,
+  the family, the code and the stretch.
+- In a sound store, a merge recodes each of the family's paragraphs in the stretch that had another
+  code, once, and makes no other edit. If there are none, it changes no page and adds no layer.
 - An insert or a delete goes through each layer once, and asks for just the change that makes it
   the layer of the edited list, provided that the layers above returned the right counts. It keeps
   each layer's new root. A recoding is a delete and then an insert.
@@ -107,9 +138,10 @@ codes (`is_store` in src/sequence.stet). That loads, edits and saves leave it so
   rebalancing it, reusing freed pages and adding layers for a longer code are only tested.
 
 **Proved, of the work that's done**
-- A count or a find asks the layers at most three times as many questions as there are layers. Only
-  `list` and `get` ask for the bits of a stretch. That a question takes one path from a root to a
-  leaf is only tested.
+- A count or a find of a lone code asks the layers at most three times as many questions as there
+  are layers. A family's count asks at most four times as many for each of its ranges, however wide.
+  Only `list` and `get` ask for the bits of a stretch. That a question takes one path from a root to
+  a leaf is only tested, and so is the work of a family's `find`, `where`, `top` and `merge`.
 
 **Proved, of the files and the exit codes**
 - Apart from locks, and making and syncing the folder, only a commit changes anything on disk.
@@ -144,7 +176,11 @@ codes (`is_store` in src/sequence.stet). That loads, edits and saves leave it so
 - A change that a command has seen after a kill or a failed save outlasts a power cut.
 - If another store takes the folder's name during an edit, just one of the two is edited.
 - Each query and edit, alone or in a batch, reads and writes only a few paths of pages. `top` is
-  measured where one topic is well ahead, since it has to open more groups in a close race.
+  measured where one topic is well ahead, since it has to open more groups in a close race. A
+  family's `find` takes a few each time that it halves the stretch, and `where` and `merge` a few
+  for each paragraph that they print or change.
+- Families' answers and merges agree with a plain list on three million paragraphs too, where a
+  `where` of them all takes less than four times as long as `list`.
 - A page that's garbled, zeroed or in the wrong place is reported, and so is a damaged journal or a
   file of the wrong size.
 - However pages and journals from different versions are mixed, all the answers are those of one
