@@ -4,17 +4,18 @@
 None.
 
 ## Rules that must always hold
-1. Every count and position, of a topic or of a family, equals the answer from a plain list of the
-   codes.
+1. Every count and position, of a topic, a theme or a family, equals the answer from a plain list of
+   the codes. So without `--among`, the number beside a theme is what `count` gives for its range.
 2. The search for leading topics always opens the most populous remaining group first. Among a
-   family, only that family's paragraphs count toward a group's population.
+   family, only that family's paragraphs count toward a group's population. With `--by`, a group is
+   made of whole themes, so no theme's paragraphs are ever split between two.
 3. A kill never leaves one layer holding an edit that another lacks. Nor does a power cut or a
    failing disk.
 4. An edit that was reported as done, or that a later command has seen, is never lost. One that was
    refused changes nothing.
-5. A query never scans its stretch, and nothing goes through a range code by code. `where` works in
-   proportion to what it prints. Apart from adding layers, an edit touches only a few pages in each
-   layer for each paragraph that it changes.
+5. A query never scans its stretch, and nothing goes through a range or a theme code by code.
+   `where` works in proportion to what it prints. Apart from adding layers, an edit touches only a
+   few pages in each layer for each paragraph that it changes.
 6. A damaged page is reported, and is never turned into a wrong answer. Whatever mix of versions a
    store's files hold, a command either reports damage and changes nothing, or acts on one version
    that the store really held. `check` prints `ok` only if every layer is wholly of that version.
@@ -48,7 +49,9 @@ None.
 - Layers are never removed and the file never shrinks, though freed pages are used again. To make a
   compact copy, save `list` to a file, see that it exited with 0, and `load` that as another store.
 - `top` opens every group that's more populous than its last answer. So where thousands of topics
-  are nearly tied, its time grows with their number, whatever the limit.
+  are nearly tied, its time grows with their number, whatever the limit. With `--by`, it's the number
+  of nearly tied themes that matters, and not their width or the topics in them.
+- A width is read as any other number is, so `--by +100` and `--by 0100` are `--by 100`.
 - Where versions are mixed, a command acts on the journal's, or with no journal on the first page's,
   even if that's the older one. It only notices the damage if it reads a page of another version.
 - A wait has no time limit. A quick query may have to wait for a long one, and then for an edit.
