@@ -96,6 +96,22 @@ pub fn Family.without(self, code: Code) -> Family {
   Family.of(parts)
 }
 
+// Returns the family's codes that lie in a range. It only visits the ranges that reach into it.
+pub fn Family.within(self, bounds: Range) -> Family {
+  claim every code: Int {
+    result.has(code) == (@has(code) and bounds.first <= code <= bounds.last)
+  }
+
+  from = @ranges.partition_point(each => each.last < bounds.first)
+  to = @ranges.partition_point(each => each.first <= bounds.last)
+  Family {
+    ranges: @ranges[from..to].map(each => Range {
+      first: max(each.first, bounds.first),
+      last: min(each.last, bounds.last),
+    }),
+  }
+}
+
 // Returns the family's code, if it has just one.
 pub fn Family.lone_code(self) -> Code? {
   claim (result is not none) == @is_lone()

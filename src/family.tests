@@ -29,6 +29,20 @@ test "leaving out a code cuts or splits its range" {
   expect Family.of(read_parts("4")).without(4).overlap(Range { first: 0, last: 9 }) is :nothing
 }
 
+test "the part of a family within a range has just the codes that are in both" {
+  family = Family.of(read_parts("1-5,7,9-12"))
+  for last in 0..15 {
+    for first in 0..=last {
+      both = [1, 2, 3, 4, 5, 7, 9, 10, 11, 12].filter(code => first <= code <= last)
+      expect family.within(Range { first, last })
+        == Family.of(both.map(code => Range { first: code, last: code }))
+    }
+  }
+
+  highest = Range { first: Int.max_value(), last: Int.max_value() }
+  expect Family.everything().within(highest) == Family.of([highest])
+}
+
 test "each way to miswrite a family has its own flaw" {
   for word in ["", ",", "1,,2", "1,", ",1"] { expect flaw_in(word) == :empty_part }
   for word in ["100-", "-", "1,2-", "-1-2"] { expect flaw_in(word) == :missing_end }
