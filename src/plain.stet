@@ -35,6 +35,12 @@ pub spec fn member_count(codes: [Int], family: Family) -> Int {
   codes.count(code => family.has(code))
 }
 
+pub spec fn theme_start(code: Int, width: Int) -> Int {
+  require width >= 1
+
+  code / width * width
+}
+
 pub spec fn with_inserted<T: Exact>(items: [T], at: Int, item: T) -> [T] {
   require 0 <= at <= items.size
 
