@@ -3,7 +3,8 @@ import ./sequence { Code, Stretch }
 
 // The paragraphs of the searched stretch whose codes share their first `depth` bits. They're at
 // `stretch` in the layer at that depth. `lowest` is the lowest code that has those bits. Its
-// `population` counts only those that are in the searched family.
+// `population` is the number of the searched family's paragraphs whose theme starts at a code with
+// those bits, though the last such theme may reach beyond `stretch`.
 pub data Group { depth: Int, lowest: Code, stretch: Stretch, population: Size }
 
 pub type Frontier { groups: Heap<Group> = Heap() }

@@ -1,17 +1,22 @@
-// The search for the leading topics of a stretch, among those of a family.
+// The search for the leading themes of a stretch, counting just a family's paragraphs. With a width
+// of 1, they're the leading topics.
 //
 // It starts with the whole stretch as one group, and keeps opening the most populous group that
-// remains, which the next layer divides in two. No topic has more paragraphs than its group, so a
-// single topic that comes up ahead of all the remaining groups is the next in rank.
+// remains, which the next layer divides in two. A theme that straddles the halves goes whole to the
+// one that it starts in. So no theme has more paragraphs than its group, and a single theme that
+// comes up ahead of all the remaining groups is the next in rank.
 part proofs/leaders
 
-import ./family { Family }
+import ./family { Family, Range }
 import ./frontier { Frontier, Group }
 import ./matrix
 import ./members { members_in }
-import ./plain { members_of }
+import ./page { max_layers }
+import ./plain { members_of, theme_start }
 import ./sequence { Code, Contents, Sequence, Stretch, is_below, is_group, is_run }
+import ./themes { Width, theme_of }
 
+// `code` is the first of the theme.
 pub data Leader { code: Code, count: Int }
 
 // Whether these are the `limit` leading topics of a plain list, or all its topics if it has fewer.
@@ -36,34 +41,42 @@ spec fn outranks(codes: [Int], code: Int, other: Int) -> Bool {
     or (codes.count_of(code) == codes.count_of(other) and code < other)
 }
 
-// Returns up to `limit` topics, the most frequent first, and the lower code first among equals.
+// For each of the family's paragraphs in a stretch, the first code of its theme.
+spec fn starts_in(codes: [Int], family: Family, width: Width, stretch: Stretch) -> [Int] {
+  require stretch.to <= codes.size
+
+  members_of(codes[stretch.from..stretch.to], family).map(code => theme_start(code, width))
+}
+
+// Returns up to `limit` themes, the most populous first, and the lower one first among equals.
 pub fn leading(
   edit sequence: Sequence,
   limit: Int,
   family: Family,
+  width: Width,
   stretch: Stretch,
 ) -> List<Leader> {
   require stretch.to <= sequence.size()
   claim if succeeds { sequence.is_same_as(old sequence) }
   claim every store: Contents {
     if succeeds and (old sequence).holds(store) {
-      is_ranking(result, members_of(store.codes[stretch.from..stretch.to], family), limit)
+      is_ranking(result, starts_in(store.codes, family, width, stretch), limit)
     }
   }
 
   // It only opens the group that the queue has just given out as its most populous,
-  claim before open(_, _, opened) {
+  claim before open(_, _, _, opened) {
     last Frontier.take_most_populous returned some(group) and group == opened
   }
 
   // so no group is opened after a smaller one.
-  claim before open(_, _, opened) {
-    every open(_, _, earlier) returned _ { earlier.population >= opened.population }
+  claim before open(_, _, _, opened) {
+    every open(_, _, _, earlier) returned _ { earlier.population >= opened.population }
   }
 
-  // Among all topics, there's nothing to count, so it divides no other group.
+  // To rank all topics, there's nothing to count, so it divides no other group.
   claim before Sequence.divide(_, depth, divided) {
-    not family.is_everything()
+    not (family.is_everything() and width == 1)
       or (last Frontier.take_most_populous returned some(group)
         and group.depth == depth
         and group.stretch == divided)
@@ -73,7 +86,7 @@ pub fn leading(
   var remaining = start(edit sequence, family, stretch), leaders = List<Leader>()
   while leaders.size < limit {
     invariant sequence.is_same_as(old sequence) and leaders.size <= max(limit, 0)
-    invariant every open(_, _, earlier) returned _ {
+    invariant every open(_, _, _, earlier) returned _ {
       every group in remaining.remaining() { group.population <= earlier.population }
     }
 
@@ -84,9 +97,9 @@ pub fn leading(
     }
 
     spec (had, ranked) = (remaining.remaining(), leaders)
-    group = open_next(edit sequence, family, edit remaining) else break
-    if group.depth == sequence.layer_count() {
-      leaders.push(Leader { code: group.lowest, count: group.population })
+    group = open_next(edit sequence, family, width, edit remaining) else break
+    if lone_theme(group, sequence.layer_count(), width) is some(code) {
+      leaders.push(Leader { code, count: group.population })
     }
 
     prove every store: Contents {
@@ -145,8 +158,13 @@ fn start(edit sequence: Sequence, family: Family, stretch: Stretch) -> Frontier 
   remaining
 }
 
-// Takes out the most populous group, and puts in its halves unless it's a single topic.
-fn open_next(edit sequence: Sequence, family: Family, edit remaining: Frontier) -> Group? {
+// Takes out the most populous group, and puts in its halves unless it's a single theme.
+fn open_next(
+  edit sequence: Sequence,
+  family: Family,
+  width: Width,
+  edit remaining: Frontier,
+) -> Group? {
   spec had = (old remaining).remaining()
   claim if succeeds { sequence.is_same_as(old sequence) }
   claim if succeeds and result is none { had.is_empty() and remaining.remaining().is_empty() }
@@ -174,8 +192,8 @@ fn open_next(edit sequence: Sequence, family: Family, edit remaining: Frontier) 
   spec layers = sequence.layer_count()
   group = try remaining.take_most_populous()
   spec rest = remaining.remaining()
-  if group.depth < sequence.layer_count() {
-    (low, high) = open(edit sequence, family, group)
+  if lone_theme(group, sequence.layer_count(), width) is none {
+    (low, high) = open(edit sequence, family, width, group)
     add_unless_empty(edit remaining, low)
     add_unless_empty(edit remaining, high)
     prove is_permutation(remaining.remaining(), rest + unless_empty(low) + unless_empty(high))
@@ -212,8 +230,15 @@ fn open_next(edit sequence: Sequence, family: Family, edit remaining: Frontier) 
   group
 }
 
-// Returns a group's two halves.
-fn open(edit sequence: Sequence, family: Family, group: Group) -> (Group, Group) {
+// Returns the first code of a group's theme, if it has just one.
+fn lone_theme(group: Group, layers: Int, width: Width) -> Code? {
+  highest = group.lowest + (Int.max_value() >> (max_layers - (layers - group.depth)))
+  last_start = theme_of(highest, width).first
+  if last_start - width < group.lowest { last_start } else { none }
+}
+
+// Returns the two halves of a group that has several themes.
+fn open(edit sequence: Sequence, family: Family, width: Width, group: Group) -> (Group, Group) {
   spec layers = (old sequence).layer_count()
   claim if succeeds {
     sequence.is_same_as(old sequence) and is_ahead_of_all(group, [result.0, result.1])
@@ -247,20 +272,25 @@ fn open(edit sequence: Sequence, family: Family, group: Group) -> (Group, Group)
     halves_of_range(group.lowest, shift)
   }
 
-  // One half's population gives the other's, so it only counts if both are in doubt.
-  lows = match members.evident_count(family, middle >> shift, shift, ones) {
-    some(highs) => {
-      prove every store: Contents {
-        if is_run(store.codes, layers, depth, middle >> shift, ones) {
-          highs == members_in(store.codes, layers, family, depth, ones)
-        }
-      } by {
-        members.evident_is_right(store.codes, layers, family, depth, middle >> shift, ones, highs)
+  // One half's population gives the other's, so it counts at most the lower one's.
+  lows = if (1 << shift) % width != 0 {
+    // The lower half's themes may start some way into it, and end some way into the higher one.
+    bounds = Range { first: group.lowest.round_up(width), last: middle.round_up(width) - 1 }
+    counted = family.within(bounds)
+    members.count_in_group(edit sequence, counted, depth, group.lowest >> shift, zeros)
+      + members.count_in_group(edit sequence, counted, depth, middle >> shift, ones)
+  } else if members.evident_count(family, middle >> shift, shift, ones) is some(highs) {
+    prove every store: Contents {
+      if is_run(store.codes, layers, depth, middle >> shift, ones) {
+        highs == members_in(store.codes, layers, family, depth, ones)
       }
-
-      group.population - highs
+    } by {
+      members.evident_is_right(store.codes, layers, family, depth, middle >> shift, ones, highs)
     }
-    none => members.count_in_group(edit sequence, family, depth, group.lowest >> shift, zeros)
+
+    group.population - highs
+  } else {
+    members.count_in_group(edit sequence, family, depth, group.lowest >> shift, zeros)
   }
 
   (

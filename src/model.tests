@@ -25,6 +25,18 @@ pub fn ranking(codes: [Int], from: Int, to: Int) -> List<(Int, Int)> {
     .sorted_by(((code, times)) => (-times, code))
 }
 
+// Returns the two ends of each theme of these codes, with its count, the most populous first, and
+// then the lower.
+pub fn theme_ranking(codes: [Int], width: Int) -> List<(Int, Int, Int)> {
+  Set.of(codes.map(code => code / width * width))
+    .keys()
+    .map(low => {
+      high = low.checked_add(width - 1) else Int.max_value()
+      (low, high, codes.count(code => low <= code <= high))
+    })
+    .sorted_by(((low, _, times)) => (-times, low))
+}
+
 // A family, as the user wrote it: the two ends of each of its parts.
 pub data Theme { parts: List<(Int, Int)> }
 
@@ -88,6 +100,11 @@ pub fn Codebook.draw_theme(self, edit rng: random.Rng) -> Theme {
   }
 
   Theme { parts }
+}
+
+// Its themes are small, or else the first one ends at one of the book's codes or just beside it.
+pub fn Codebook.draw_width(self, edit rng: random.Rng) -> Int {
+  if rng.below(2) == 0 { 1 + rng.below(12) } else { max(@draw_near(edit rng), 1) }
 }
 
 fn Codebook.draw_near(self, edit rng: random.Rng) -> Int {

@@ -145,7 +145,7 @@ pub fn perform(edit sequence: Sequence, request: Request) -> Text {
   }
 
   // The search is given the limit, the family and the stretch that were asked for.
-  claim before leaders.leading(_, limit, family, stretch) {
+  claim before leaders.leading(_, limit, family, _, stretch) {
     request is :top(asked, options, within)
       and limit == asked
       and (if options.among is some(among) { family == among } else { family.is_everything() })
@@ -244,7 +244,7 @@ pub fn perform(edit sequence: Sequence, request: Request) -> Text {
     }
     :top(limit, options, within) => {
       family = options.among else Family.everything()
-      for leader in leaders.leading(edit sequence, limit, family, stretch_of(within, size)) {
+      for leader in leaders.leading(edit sequence, limit, family, 1, stretch_of(within, size)) {
         answer.add("{leader.code} {leader.count}\n")
       }
     }
