@@ -190,7 +190,7 @@ test "the help shows the commands that take a family" with scenarios {
       "count FAMILY count a family of topics, such as 100-199,305",
       "find FAMILY NTH print the position of a family's nth paragraph",
       "where FAMILY print a family's positions, with their codes",
-      "top LIMIT rank all topics, or those --among FAMILY",
+      "top LIMIT rank topics or themes --by WIDTH, all or --among FAMILY",
     ]
   })
 }
@@ -224,6 +224,92 @@ test "a miswritten family is refused with its fault, before the store is opened"
   })
 }
 
+// Runs a test's commands on a store s whose leading topic isn't in its leading theme.
+fn with_survey(scene: fn()) {
+  scenarios.run(main, autostart: false, () => {
+    codes = "305 104 210 305 110 5 107 305 208 104 210 110 305 211\n"
+    expect run_command("s load", input: codes) == CommandResult {}
+    scene()
+  })
+}
+
+test "top ranks whole themes, the lower one first in a tie" with scenarios {
+  with_survey(() => {
+    expect_answer("s top 3 --by 100", "100-199 5\n200-299 4\n300-399 4\n")
+    expect_answer("s top 9 --by 100 --from 4 --to 9", "100-199 2\n300-399 2\n0-99 1\n200-299 1\n")
+    expect_answer("s top 1 --by {each("+100", "0100")}", "100-199 5\n")
+  })
+}
+
+test "a ranking of themes takes one line of a batch, and names each theme whole" with scenarios {
+  with_survey(() => {
+    input = """
+      top 2
+      top 2 --by 1
+      top 3 --by 10
+      top 5 --by 1000
+      top 5 --by 100 --among 104,211,300-399
+      top 5 --by 100 --among 400-499
+      top 1 --by 9223372036854775807
+      """
+    stdout = "305 4, 104 2\n305-305 4, 104-104 2\n300-309 4, 100-109 3, 210-219 3\n0-999 14\n"
+      + "300-399 4, 100-199 2, 200-299 1\n\n0-9223372036854775806 14\n"
+    expect run_command("s batch", input: input) == CommandResult { stdout }
+  })
+}
+
+test "a ranking of themes sees a batch's edits, up to the highest code" with scenarios {
+  with_survey(() => {
+    input = "merge 305 210\ntop 9 --by 100\nappend 9223372036854775807\ntop 2 --by 1000\n"
+    stdout =
+      "4\n200-299 8, 100-199 5, 0-99 1\n" + "0-999 14, 9223372036854775000-9223372036854775807 1\n"
+    expect run_command("s batch", input: input) == CommandResult { stdout }
+  })
+}
+
+test "the number beside a theme is what count gives for its first word" with scenarios {
+  width = each(1, 7, 64, 105, 1 << 62, Int.max_value())
+  with_survey(() => {
+    expect_answer("s append 9223372036854775807", "")
+    var total = 0
+    for line in run_command("s top 99 --by {width} --from 3").stdout.lines() {
+      (range, some(number)) = line.cut(' ') else panic("a line has two words")
+      expect_answer("s count {range} --from 3", "{number}\n")
+      total += number.to_int() else panic("a count is a number")
+    }
+
+    expect total == 13
+  })
+}
+
+test "a wrong width is refused, and so is a width for any command but top" with scenarios {
+  with_survey(() => {
+    for command in [
+      "top 3 --by 0",
+      "top 3 --by -1",
+      "top 1 --by ten",
+      "top 3 --by 1.5",
+      "top 3 --by 100-199",
+      "top 3 --by 9223372036854775808",
+      "top 3 --by",
+      "count 100-199 --by 100",
+      "find 100-199 1 --by 100",
+      "where 100-199 --by 100",
+      "merge 100-199 5 --by 100",
+      "list --by 100",
+    ] {
+      alone = run_command("s {command}")
+      expect alone.exit_code == 2 and alone.stdout == "" and alone.stderr.contains("--by")
+      batch = run_command("s batch", input: "delete 1\n{command}\n")
+      expect batch.exit_code == 1 and batch.stdout == ""
+      expect batch.stderr.starts_with("codes: line 2: ")
+    }
+
+    expect_answer("s size", "14\n")
+    expect run_command("s top --help").stdout.contains("  --by WIDTH  ")
+  })
+}
+
 test "edits last from one run to the next" with scenarios {
   with_store(() => {
     for edit_command in ["insert 1 7", "insert 12 8", "delete 3", "recode 2 1000", "append 0"] {
@@ -242,6 +328,7 @@ test "an empty store answers too" with scenarios {
     expect_answer("new/e count 0", "0\n")
     expect_answer("new/e find 0 1", "none\n")
     expect_answer("new/e top 3", "")
+    expect_answer("new/e top 3 --by 100", "")
     expect_answer("new/e count 0-9", "0\n")
     expect_answer("new/e find 0-9 1", "none\n")
     expect_answer("new/e where 0-9", "")
@@ -258,6 +345,7 @@ test "a refused command says why, and changes nothing" with scenarios {
       "recode 11 0",
       "count 1 --to 11",
       "top 1 --from 11",
+      "top 1 --by 3 --to 11",
       "find 1-9 1 --to 11",
       "where 1-9 --from 11",
       "merge 1-9 0 --to 11",
@@ -413,7 +501,7 @@ test "one bad line refuses a whole batch" with scenarios {
   })
 }
 
-type Verb = insert | delete | recode | count | find | top | merge | family_queries
+type Verb = insert | delete | recode | count | find | top | merge | family_queries | top_themes
 data Line { verb: Verb, first: u8, second: u8, topic: u8, range: (u8, u8), extra: u8 }
 
 test "a batch prints what a plain list would" (lines: List<Line>) with scenarios {
@@ -473,6 +561,17 @@ test "a batch prints what a plain list would" (lines: List<Line>) with scenarios
         expected.add("{found.size}\n")
         expected.add(if found.get(1) is some((at, _)) { "{at + 1}\n" } else { "none\n" })
         expected.add("{found.map(((at, had)) => "{at + 1} {had}").join(", ")}\n")
+        expected.add("{rows.join(", ")}\n")
+      }
+      :top_themes => for (among, codes) in [
+        ("", copy plain[from..to]),
+        ("--among {theme.word()}", plain[from..to].filter(had => theme.has(had))),
+      ] {
+        width = 1 + code % 10
+        input.add("top 3 --by {width} {among} {within}\n")
+        rows = model.theme_ranking(codes, width)
+          .first_items(3)
+          .map(((low, high, times)) => "{low}-{high} {times}")
         expected.add("{rows.join(", ")}\n")
       }
     }

@@ -7,6 +7,7 @@ import ./leaders
 import ./members
 import ./plain { is_member_at, member_count }
 import ./sequence { Code, Contents, Sequence, Stretch }
+import ./themes { Width, theme_of }
 
 pub type Ordinal = Int where it >= 1
 
@@ -24,7 +25,7 @@ pub type Request =
   | count(family: Family, Within)  // count a family of topics, such as 100-199,305
   | find(family: Family, nth: Ordinal, Within)  // print the position of a family's nth paragraph
   | where(family: Family, Within)  // print a family's positions, with their codes
-  | top(limit: Ordinal, Among, Within)  // rank all topics, or those --among FAMILY
+  | top(limit: Ordinal, Ranked, Within)  // rank topics or themes --by WIDTH, all or --among FAMILY
   | batch  // run the commands on standard input, one on each line, and save all their edits or none
   | check  // read every page, and report any damage
 
@@ -37,11 +38,12 @@ pub data Within {
 
 pub Within is cli.Cli { from as "--from POSITION", to as "--to POSITION" }
 
-pub data Among {
+pub data Ranked {
   among: Family?,  // rank only these topics, such as 100-199,305 (default: all)
+  width: Width?,   // rank themes of this many codes, such as 100 for 0-99, 100-199 and so on
 }
 
-pub Among is cli.Cli { among as "--among FAMILY" }
+pub Ranked is cli.Cli { among as "--among FAMILY", width as "--by WIDTH" }
 
 pub type Refusal =
   | no_paragraph(position: Int, size: Int)
@@ -144,11 +146,12 @@ pub fn perform(edit sequence: Sequence, request: Request) -> Text {
     if succeeds and (old sequence).holds(store) { is_answer(result, request, store.codes) }
   }
 
-  // The search is given the limit, the family and the stretch that were asked for.
-  claim before leaders.leading(_, limit, family, _, stretch) {
+  // The search is given the limit, the family, the width and the stretch that were asked for.
+  claim before leaders.leading(_, limit, family, width, stretch) {
     request is :top(asked, options, within)
       and limit == asked
       and (if options.among is some(among) { family == among } else { family.is_everything() })
+      and width == (options.width else 1)
       and within.is_given_by(stretch, (old sequence).size())
   }
 
@@ -244,8 +247,14 @@ pub fn perform(edit sequence: Sequence, request: Request) -> Text {
     }
     :top(limit, options, within) => {
       family = options.among else Family.everything()
-      for leader in leaders.leading(edit sequence, limit, family, 1, stretch_of(within, size)) {
-        answer.add("{leader.code} {leader.count}\n")
+      width = options.width else 1
+      for leader in leaders.leading(edit sequence, limit, family, width, stretch_of(within, size)) {
+        if options.width is none {
+          answer.add("{leader.code} {leader.count}\n")
+        } else {
+          theme = theme_of(leader.code, width)
+          answer.add("{theme.first}-{theme.last} {leader.count}\n")
+        }
       }
     }
     :check => {
