@@ -1029,6 +1029,9 @@ test "a query reads a few paths of pages, however long its stretch" with scenari
       ("top 1", 2),
       ("top 1 --from 100 --to 19900", 2),
       ("top 1 --among 0-12 --from 100 --to 19900", 4),
+      ("top 1 --by 4 --from 100 --to 19900", 1),  // It stops halfway down.
+      ("top 1 --by 5 --from 100 --to 19900", 4),  // A theme has two ends, like a range.
+      ("top 9 --by 16 --from 100 --to 19900", 0),
     ] {
       for (reads, writes) in [pages_touched(command), pages_touched("batch", command)] {
         expect 0 < reads <= 1 + paths * path_pages and writes == 0
