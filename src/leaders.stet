@@ -41,6 +41,12 @@ spec fn outranks(codes: [Int], code: Int, other: Int) -> Bool {
     or (codes.count_of(code) == codes.count_of(other) and code < other)
 }
 
+spec fn is_count_of_theme(leader: Leader, codes: [Int], family: Family, width: Width) -> Bool {
+  leader.code % width == 0
+    and leader.count
+      == codes.count(code => family.has(code) and leader.code <= code < leader.code + width)
+}
+
 // For each of the family's paragraphs in a stretch, the first code of its theme.
 spec fn starts_in(codes: [Int], family: Family, width: Width, stretch: Stretch) -> [Int] {
   require stretch.to <= codes.size
@@ -61,6 +67,15 @@ pub fn leading(
   claim every store: Contents {
     if succeeds and (old sequence).holds(store) {
       is_ranking(result, starts_in(store.codes, family, width, stretch), limit)
+    }
+  }
+
+  // Each number is what a count of the theme's range would give, and a width of 1 ranks topics.
+  claim every store: Contents {
+    if succeeds and (old sequence).holds(store) {
+      codes = store.codes[stretch.from..stretch.to]
+      (every leader in result { is_count_of_theme(leader, codes, family, width) })
+        and (width > 1 or is_ranking(result, members_of(codes, family), limit))
     }
   }
 
@@ -92,7 +107,7 @@ pub fn leading(
 
     invariant every store: Contents {
       if (old sequence).holds(store) {
-        is_under_way(store.codes, layers, family, stretch, remaining.remaining(), leaders)
+        is_under_way(store.codes, layers, family, width, stretch, remaining.remaining(), leaders)
       }
     }
 
@@ -104,13 +119,14 @@ pub fn leading(
 
     prove every store: Contents {
       if (old sequence).holds(store) {
-        is_under_way(store.codes, layers, family, stretch, remaining.remaining(), leaders)
+        is_under_way(store.codes, layers, family, width, stretch, remaining.remaining(), leaders)
       }
     } by {
       went_on(
         store.codes,
         layers,
         family,
+        width,
         stretch,
         had,
         ranked,
@@ -123,10 +139,13 @@ pub fn leading(
 
   prove every store: Contents {
     if (old sequence).holds(store) {
-      is_ranking(leaders, members_of(store.codes[stretch.from..stretch.to], family), limit)
+      codes = store.codes[stretch.from..stretch.to]
+      (every leader in leaders { is_count_of_theme(leader, codes, family, width) })
+        and (width > 1
+          or starts_in(store.codes, family, width, stretch) == members_of(codes, family))
     }
   } by {
-    finished(store.codes, layers, family, stretch, remaining.remaining(), leaders, limit)
+    finished(store.codes, family, width, stretch, leaders)
   }
 
   leaders
@@ -136,8 +155,10 @@ fn start(edit sequence: Sequence, family: Family, stretch: Stretch) -> Frontier 
   spec layers = (old sequence).layer_count()
   claim if succeeds { sequence.is_same_as(old sequence) }
   claim every store: Contents {
-    if succeeds and (old sequence).holds(store) and stretch.to <= store.codes.size {
-      is_under_way(store.codes, layers, family, stretch, result.remaining(), [])
+    every width: Width {
+      if succeeds and (old sequence).holds(store) and stretch.to <= store.codes.size {
+        is_under_way(store.codes, layers, family, width, stretch, result.remaining(), [])
+      }
     }
   }
 
@@ -147,12 +168,14 @@ fn start(edit sequence: Sequence, family: Family, stretch: Stretch) -> Frontier 
   add_unless_empty(edit remaining, whole)
   prove remaining.remaining() == unless_empty(whole)
   prove every store: Contents {
-    if (old sequence).holds(store) and stretch.to <= store.codes.size {
-      is_under_way(store.codes, layers, family, stretch, remaining.remaining(), [])
+    every width: Width {
+      if (old sequence).holds(store) and stretch.to <= store.codes.size {
+        is_under_way(store.codes, layers, family, width, stretch, remaining.remaining(), [])
+      }
     }
   } by {
     prove is_run(store.codes, layers, 0, 0, stretch)
-    started(store.codes, layers, family, stretch, whole)
+    started(store.codes, layers, family, width, stretch, whole)
   }
 
   remaining
@@ -172,7 +195,7 @@ fn open_next(
     had.has(group) and is_ahead_of_all(group, had) and is_ahead_of_all(group, remaining.remaining())
   }
 
-  // No topic of the stretch is lost from the groups, and none is in two of them.
+  // No theme of the stretch is lost from the groups, and none is in two of them.
   claim every store: Contents {
     every stretch: Stretch {
       if succeeds and result is some(group) and (old sequence).holds(store) {
@@ -180,6 +203,7 @@ fn open_next(
           store.codes,
           sequence.layer_count(),
           family,
+          width,
           stretch,
           had,
           group,
@@ -200,7 +224,7 @@ fn open_next(
     prove every store: Contents {
       every stretch: Stretch {
         if (old sequence).holds(store) {
-          is_opened(store.codes, layers, family, stretch, had, group, remaining.remaining())
+          is_opened(store.codes, layers, family, width, stretch, had, group, remaining.remaining())
         }
       }
     } by {
@@ -208,6 +232,7 @@ fn open_next(
         store.codes,
         layers,
         family,
+        width,
         stretch,
         had,
         group,
@@ -220,10 +245,10 @@ fn open_next(
   } else {
     prove every store: Contents {
       every stretch: Stretch {
-        is_opened(store.codes, layers, family, stretch, had, group, rest)
+        is_opened(store.codes, layers, family, width, stretch, had, group, rest)
       }
     } by {
-      taken_out(store.codes, layers, family, stretch, had, group, rest)
+      taken_out(store.codes, layers, family, width, stretch, had, group, rest)
     }
   }
 
@@ -232,6 +257,9 @@ fn open_next(
 
 // Returns the first code of a group's theme, if it has just one.
 fn lone_theme(group: Group, layers: Int, width: Width) -> Code? {
+  claim (result is not none) == is_lone(group, layers, width)
+  claim if result is some(code) { code == last_start_in(group, layers, width) }
+
   highest = group.lowest + (Int.max_value() >> (max_layers - (layers - group.depth)))
   last_start = theme_of(highest, width).first
   if last_start - width < group.lowest { last_start } else { none }
@@ -247,7 +275,14 @@ fn open(edit sequence: Sequence, family: Family, width: Width, group: Group) -> 
   claim every store: Contents {
     if succeeds and (old sequence).holds(store) {
       are_halves(store.codes, layers, group, result.0, result.1)
-        and are_counted(store.codes, layers, family, group, result.0, result.1)
+    }
+  }
+
+  claim every store: Contents {
+    every stretch: Stretch {
+      if succeeds and (old sequence).holds(store) {
+        are_counted(store.codes, layers, family, width, stretch, group, result.0, result.1)
+      }
     }
   }
 
@@ -255,21 +290,10 @@ fn open(edit sequence: Sequence, family: Family, width: Width, group: Group) -> 
   depth = group.depth + 1
   shift = sequence.layer_count() - depth
   middle = group.lowest + (1 << shift)
-
-  spec prefix = group.lowest >> (shift + 1)
+  var low = Group { depth, lowest: group.lowest, stretch: zeros, population: 0 }
+  var high = Group { depth, lowest: middle, stretch: ones, population: 0 }
   prove every store: Contents {
-    if (old sequence).holds(store) and is_counted(store.codes, layers, family, group) {
-      members.are_halves(
-        store.codes, layers, family, group.depth, prefix, group.stretch, zeros, ones,
-      )
-        and is_lowest(group.lowest, shift)
-        and is_lowest(middle, shift)
-        and group.lowest >> shift == 2 * prefix
-        and middle >> shift == 2 * prefix + 1
-    }
-  } by {
-    members.divided(store.codes, layers, family, group.depth, prefix, group.stretch, zeros, ones)
-    halves_of_range(group.lowest, shift)
+    if (old sequence).holds(store) { are_halves(store.codes, layers, group, low, high) }
   }
 
   // One half's population gives the other's, so it counts at most the lower one's.
@@ -277,26 +301,71 @@ fn open(edit sequence: Sequence, family: Family, width: Width, group: Group) -> 
     // The lower half's themes may start some way into it, and end some way into the higher one.
     bounds = Range { first: group.lowest.round_up(width), last: middle.round_up(width) - 1 }
     counted = family.within(bounds)
-    members.count_in_group(edit sequence, counted, depth, group.lowest >> shift, zeros)
-      + members.count_in_group(edit sequence, counted, depth, middle >> shift, ones)
-  } else if members.evident_count(family, middle >> shift, shift, ones) is some(highs) {
+    inside = members.count_in_group(edit sequence, counted, depth, group.lowest >> shift, zeros)
+    beyond = members.count_in_group(edit sequence, counted, depth, middle >> shift, ones)
     prove every store: Contents {
-      if is_run(store.codes, layers, depth, middle >> shift, ones) {
-        highs == members_in(store.codes, layers, family, depth, ones)
+      every stretch: Stretch {
+        if (old sequence).holds(store)
+            and can_open(store.codes, layers, family, width, stretch, group) {
+          inside + beyond
+            == population_in(starts_in(store.codes, family, width, stretch), layers, low)
+        }
       }
     } by {
+      halves_are_placed(store.codes, layers, stretch, group, low, high)
+      straddled(store.codes, layers, family, width, stretch, group, low, high, bounds, counted)
+    }
+
+    inside + beyond
+  } else if members.evident_count(family, middle >> shift, shift, ones) is some(highs) {
+    prove every store: Contents {
+      every stretch: Stretch {
+        if (old sequence).holds(store)
+            and can_open(store.codes, layers, family, width, stretch, group) {
+          group.population - highs
+            == population_in(starts_in(store.codes, family, width, stretch), layers, low)
+        }
+      }
+    } by {
+      halves_are_placed(store.codes, layers, stretch, group, low, high)
       members.evident_is_right(store.codes, layers, family, depth, middle >> shift, ones, highs)
+      aligned(store.codes, layers, family, width, stretch, high)
+      halves_add_up(starts_in(store.codes, family, width, stretch), layers, group, low, high)
     }
 
     group.population - highs
   } else {
-    members.count_in_group(edit sequence, family, depth, group.lowest >> shift, zeros)
+    inside = members.count_in_group(edit sequence, family, depth, group.lowest >> shift, zeros)
+    prove every store: Contents {
+      every stretch: Stretch {
+        if (old sequence).holds(store)
+            and can_open(store.codes, layers, family, width, stretch, group) {
+          inside == population_in(starts_in(store.codes, family, width, stretch), layers, low)
+        }
+      }
+    } by {
+      halves_are_placed(store.codes, layers, stretch, group, low, high)
+      aligned(store.codes, layers, family, width, stretch, low)
+    }
+
+    inside
   }
 
-  (
-    Group { depth, lowest: group.lowest, stretch: zeros, population: lows },
-    Group { depth, lowest: middle, stretch: ones, population: group.population - lows },
-  )
+  low.population = lows
+  high.population = group.population - lows
+  prove every store: Contents {
+    every stretch: Stretch {
+      if (old sequence).holds(store)
+          and can_open(store.codes, layers, family, width, stretch, group) {
+        is_counted(store.codes, layers, family, width, stretch, low)
+          and is_counted(store.codes, layers, family, width, stretch, high)
+      }
+    }
+  } by {
+    halves_add_up(starts_in(store.codes, family, width, stretch), layers, group, low, high)
+  }
+
+  (low, high)
 }
 
 fn add_unless_empty(edit remaining: Frontier, group: Group) {

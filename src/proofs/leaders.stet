@@ -1,4 +1,4 @@
-// Why opening the most populous group first ranks the topics as a plain list does.
+// Why opening the most populous group first ranks the themes as a plain list does.
 part of leaders
 
 spec fn unless_empty(group: Group) -> [Group] {
@@ -13,47 +13,85 @@ spec fn is_ahead_of_all(group: Group, others: [Group]) -> Bool {
   every other in others { is_ahead(group.population, group.lowest, other) }
 }
 
-// Whether a code starts with a group's bits.
-spec fn covers(group: Group, layers: Int, code: Int) -> Bool {
+// The first code after those that start with a group's bits.
+spec fn end_of(group: Group, layers: Int) -> Int {
   shift = layers - group.depth
-  shift >= 0 and code >> shift == group.lowest >> shift
+  group.lowest + if 0 <= shift <= 63 { 1 << shift } else { 0 }
+}
+
+spec fn covers(group: Group, layers: Int, code: Int) -> Bool {
+  group.lowest <= code < end_of(group, layers)
+}
+
+spec fn last_start_in(group: Group, layers: Int, width: Width) -> Int {
+  theme_start(end_of(group, layers) - 1, width)
+}
+
+// Whether no more than one theme starts in a group.
+spec fn is_lone(group: Group, layers: Int, width: Width) -> Bool {
+  last_start_in(group, layers, width) - width < group.lowest
+}
+
+spec fn population_in(starts: [Int], layers: Int, group: Group) -> Int {
+  starts.count(start => covers(group, layers, start))
 }
 
 spec fn covering(groups: [Group], layers: Int, code: Int) -> Int {
   groups.count(group => covers(group, layers, code))
 }
 
-// Whether a group has some paragraphs, and just those of the stretch whose codes it covers.
+// Whether a group has some paragraphs, and is in the right place with the right population.
 spec fn is_true_group(
   codes: [Int],
   layers: Int,
   family: Family,
+  width: Width,
   stretch: Stretch,
   group: Group,
 ) -> Bool {
   group.population > 0
     and is_placed(codes, layers, stretch, group)
-    and is_counted(codes, layers, family, group)
+    and is_counted(codes, layers, family, width, stretch, group)
 }
 
-// Whether a group's population is the number of the family's paragraphs in it.
-spec fn is_counted(codes: [Int], layers: Int, family: Family, group: Group) -> Bool {
-  shift = layers - group.depth
-  is_lowest(group.lowest, shift)
-    and is_run(codes, layers, group.depth, group.lowest >> shift, group.stretch)
-    and group.population == members_in(codes, layers, family, group.depth, group.stretch)
+// Whether a group's population is the number of the family's paragraphs in the themes that start
+// in it.
+spec fn is_counted(
+  codes: [Int],
+  layers: Int,
+  family: Family,
+  width: Width,
+  stretch: Stretch,
+  group: Group,
+) -> Bool {
+  stretch.to <= codes.size
+    and group.population == population_in(starts_in(codes, family, width, stretch), layers, group)
+}
+
+spec fn can_open(
+  codes: [Int],
+  layers: Int,
+  family: Family,
+  width: Width,
+  stretch: Stretch,
+  group: Group,
+) -> Bool {
+  is_true_group(codes, layers, family, width, stretch, group) and not is_lone(group, layers, width)
 }
 
 spec fn are_counted(
   codes: [Int],
   layers: Int,
   family: Family,
+  width: Width,
+  stretch: Stretch,
   group: Group,
   low: Group,
   high: Group,
 ) -> Bool {
-  not is_counted(codes, layers, family, group)
-    or (is_counted(codes, layers, family, low) and is_counted(codes, layers, family, high))
+  not can_open(codes, layers, family, width, stretch, group)
+    or (is_counted(codes, layers, family, width, stretch, low)
+      and is_counted(codes, layers, family, width, stretch, high))
 }
 
 spec fn is_placed(codes: [Int], layers: Int, stretch: Stretch, group: Group) -> Bool {
@@ -65,22 +103,24 @@ spec fn is_placed(codes: [Int], layers: Int, stretch: Stretch, group: Group) -> 
 
 spec fn is_lowest(code: Int, shift: Int) -> Bool { shift >= 0 and (code >> shift) << shift == code }
 
-// Whether taking `group` out of true groups has left true ones. They cover each code of the stretch
-// as often as before, unless the group was that topic alone.
+// Whether taking `group` out of true groups has left true ones. They cover each theme of the
+// stretch as often as before, unless the group was that theme alone.
 spec fn is_opened(
   codes: [Int],
   layers: Int,
   family: Family,
+  width: Width,
   stretch: Stretch,
   had: [Group],
   group: Group,
   left: [Group],
 ) -> Bool {
   stretch.to > codes.size
-    or not are_true_groups(codes, layers, family, stretch, had)
-    or (are_true_groups(codes, layers, family, stretch, left)
-      and every code in members_of(codes[stretch.from..stretch.to], family) {
-        covering(left, layers, code) + Int(group.depth == layers and group.lowest == code)
+    or not are_true_groups(codes, layers, family, width, stretch, had)
+    or (are_true_groups(codes, layers, family, width, stretch, left)
+      and every code in starts_in(codes, family, width, stretch) {
+        covering(left, layers, code)
+            + Int(is_lone(group, layers, width) and covers(group, layers, code))
           == covering(had, layers, code)
       })
 }
@@ -89,38 +129,56 @@ spec fn are_true_groups(
   codes: [Int],
   layers: Int,
   family: Family,
+  width: Width,
   stretch: Stretch,
   groups: [Group],
 ) -> Bool {
-  every group in groups { is_true_group(codes, layers, family, stretch, group) }
+  every group in groups { is_true_group(codes, layers, family, width, stretch, group) }
 }
 
-// Each topic of the stretch is in one group or else among the leaders, which are ahead of every
-// group.
+// Each theme of the stretch is in one group or else among the leaders, which outrank all the rest.
 spec fn is_under_way(
   codes: [Int],
   layers: Int,
   family: Family,
+  width: Width,
   stretch: Stretch,
   groups: [Group],
   leaders: [Leader],
 ) -> Bool {
   stretch.to <= codes.size
-    and are_true_groups(codes, layers, family, stretch, groups)
-    and are_in_order(leaders, members_of(codes[stretch.from..stretch.to], family))
-    and (every code in members_of(codes[stretch.from..stretch.to], family) {
+    and are_true_groups(codes, layers, family, width, stretch, groups)
+    and are_in_order(leaders, starts_in(codes, family, width, stretch))
+    and (every code in starts_in(codes, family, width, stretch) {
       covering(groups, layers, code) + leaders.count(leader => leader.code == code) == 1
     })
-    and every leader in leaders {
-      every group in groups { is_ahead(leader.count, leader.code, group) }
-    }
+    and are_ahead_of_rest(leaders, starts_in(codes, family, width, stretch))
 }
 
-proof fn started(codes: [Int], layers: Int, family: Family, stretch: Stretch, whole: Group) {
+spec fn are_ahead_of_rest(leaders: [Leader], starts: [Int]) -> Bool {
+  every start in starts {
+    leaders.any(leader => leader.code == start)
+      or every leader in leaders { outranks(starts, leader.code, start) }
+  }
+}
+
+proof fn started(
+  codes: [Int],
+  layers: Int,
+  family: Family,
+  width: Width,
+  stretch: Stretch,
+  whole: Group,
+) {
   require sequence.are_codes(codes, layers), stretch.to <= codes.size
   require whole.depth == 0, whole.lowest == 0, whole.stretch == stretch
   require whole.population == members_in(codes, layers, family, 0, stretch)
-  claim is_under_way(codes, layers, family, stretch, unless_empty(whole), [])
+  claim is_under_way(codes, layers, family, width, stretch, unless_empty(whole), [])
+
+  prove every code in codes { covers(whole, layers, theme_start(code, width)) } by {
+    covers_by_bits(whole, layers, code)
+    prove 0 <= theme_start(code, width) <= code
+  }
 }
 
 proof fn halves_of_range(lowest: Int, shift: Int) {
@@ -132,31 +190,199 @@ proof fn halves_of_range(lowest: Int, shift: Int) {
   claim is_lowest(middle, shift) and middle >> shift == 2 * (lowest >> (shift + 1)) + 1
 }
 
-// A group has at least the paragraphs of each topic that it covers.
-proof fn topic_in_group(
+proof fn covers_by_bits(group: Group, layers: Int, code: Int) {
+  spec shift = layers - group.depth
+
+  require 0 <= shift <= 63, is_lowest(group.lowest, shift)
+
+  claim covers(group, layers, code) == (code >> shift == group.lowest >> shift)
+}
+
+// What's counted at a group's place in its layer is the stretch's members that it covers.
+proof fn members_covered(
   codes: [Int],
   layers: Int,
   family: Family,
   stretch: Stretch,
   group: Group,
-  code: Int,
 ) {
-  require is_placed(codes, layers, stretch, group), covers(group, layers, code)
-  require is_counted(codes, layers, family, group)
+  require is_placed(codes, layers, stretch, group)
+  claim members_in(codes, layers, family, group.depth, group.stretch)
+    == codes[stretch.from..stretch.to].count(
+      code => family.has(code) and covers(group, layers, code)
+    )
 
-  spec count = members_of(codes[stretch.from..stretch.to], family).count_of(code)
-  claim group.lowest <= code and count <= group.population
-  claim if group.depth == layers { count == group.population }
-
-  members_of_group(codes[stretch.from..stretch.to], family, code, layers - group.depth)
+  prove every code in codes[stretch.from..stretch.to] {
+    covers(group, layers, code)
+      == (code >> (layers - group.depth) == group.lowest >> (layers - group.depth))
+  } by {
+    covers_by_bits(group, layers, code)
+  }
 }
 
-proof fn members_of_group(codes: [Int], family: Family, code: Int, shift: Int) {
-  require shift >= 0
+// If a group starts and ends between themes, its population is its own members.
+proof fn aligned(
+  codes: [Int],
+  layers: Int,
+  family: Family,
+  width: Width,
+  stretch: Stretch,
+  group: Group,
+) {
+  spec shift = layers - group.depth
 
-  spec population = plain.member_count(matrix.starting_with(codes, code >> shift, shift), family)
-  claim members_of(codes, family).count_of(code) <= population
-  claim if shift == 0 { members_of(codes, family).count_of(code) == population }
+  require is_placed(codes, layers, stretch, group), (1 << shift) % width == 0
+
+  claim population_in(starts_in(codes, family, width, stretch), layers, group)
+    == members_in(codes, layers, family, group.depth, group.stretch)
+
+  (from, to) = (group.lowest, end_of(group, layers))
+  multiple_of_block(from, shift, width)
+  members_covered(codes, layers, family, stretch, group)
+  starts_between(codes[stretch.from..stretch.to], family, width, from, to, from, to)
+}
+
+proof fn multiple_of_block(lowest: Int, shift: Int, width: Width) {
+  require lowest >= 0, 0 <= shift <= 63, is_lowest(lowest, shift), (1 << shift) % width == 0
+  claim lowest % width == 0 and (lowest + (1 << shift)) % width == 0
+
+  prove lowest == (lowest >> shift) * (1 << shift)
+
+  multiple_of_multiple(lowest >> shift, 1 << shift, width)
+  multiple_of_multiple((lowest >> shift) + 1, 1 << shift, width)
+}
+
+proof fn multiple_of_multiple(times: Int, size: Int, width: Width) {
+  require times >= 0, size >= 0, size % width == 0
+  claim (times * size) % width == 0
+
+  prove times * size == (times * (size / width)) * width
+}
+
+// Whether `start` is the first theme's start from `code` on.
+spec fn is_next_start(code: Int, width: Width, start: Int) -> Bool {
+  0 <= code <= start < code + width and start % width == 0
+}
+
+proof fn starts_from(code: Int, width: Width, from: Int, start: Int) {
+  require code >= 0, is_next_start(from, width, start)
+  claim (theme_start(code, width) >= from) == (code >= start)
+}
+
+// The themes that start in `from..to` are made of the codes in `first..end`.
+proof fn starts_between(
+  codes: [Int],
+  family: Family,
+  width: Width,
+  from: Int,
+  to: Int,
+  first: Int,
+  end: Int,
+) {
+  require every code in codes { code >= 0 }
+  require is_next_start(from, width, first), is_next_start(to, width, end)
+  claim members_of(codes, family)
+      .map(code => theme_start(code, width))
+      .count(start => from <= start < to)
+    == codes.count(code => family.has(code) and first <= code < end)
+
+  prove every code in codes {
+    (from <= theme_start(code, width) < to) == (first <= code < end)
+  } by {
+    starts_from(code, width, from, first)
+    starts_from(code, width, to, end)
+  }
+}
+
+// With several themes in a group, those of its lower half end before the group does.
+proof fn straddled(
+  codes: [Int],
+  layers: Int,
+  family: Family,
+  width: Width,
+  stretch: Stretch,
+  group: Group,
+  low: Group,
+  high: Group,
+  bounds: Range,
+  counted: Family,
+) {
+  require is_placed(codes, layers, stretch, low), is_placed(codes, layers, stretch, high)
+  require are_ranges_of_halves(layers, group, low, high), not is_lone(group, layers, width)
+  require is_next_start(low.lowest, width, bounds.first),
+    is_next_start(high.lowest, width, bounds.last + 1)
+  require every code: Int {
+    counted.has(code) == (family.has(code) and bounds.first <= code <= bounds.last)
+  }
+
+  claim population_in(starts_in(codes, family, width, stretch), layers, low)
+    == members_in(codes, layers, counted, low.depth, low.stretch)
+      + members_in(codes, layers, counted, high.depth, high.stretch)
+
+  starts_from(end_of(group, layers) - 1, width, high.lowest, bounds.last + 1)
+  prove bounds.last < end_of(high, layers)
+  members_covered(codes, layers, counted, stretch, low)
+  members_covered(codes, layers, counted, stretch, high)
+  starts_between(
+    codes[stretch.from..stretch.to],
+    family,
+    width,
+    low.lowest,
+    high.lowest,
+    bounds.first,
+    bounds.last + 1,
+  )
+}
+
+spec fn are_ranges_of_halves(layers: Int, group: Group, low: Group, high: Group) -> Bool {
+  low.lowest == group.lowest
+    and high.lowest == end_of(low, layers)
+    and end_of(high, layers) == end_of(group, layers)
+    and high.lowest - low.lowest == end_of(high, layers) - high.lowest
+}
+
+proof fn halves_add_up(starts: [Int], layers: Int, group: Group, low: Group, high: Group) {
+  require are_ranges_of_halves(layers, group, low, high)
+  claim population_in(starts, layers, group)
+    == population_in(starts, layers, low) + population_in(starts, layers, high)
+}
+
+// A group has at least the paragraphs of each theme that starts in it.
+proof fn theme_in_group(starts: [Int], layers: Int, group: Group, start: Int) {
+  require covers(group, layers, start)
+  claim starts.count_of(start) <= population_in(starts, layers, group)
+}
+
+proof fn lone_in_group(
+  codes: [Int],
+  layers: Int,
+  family: Family,
+  width: Width,
+  stretch: Stretch,
+  group: Group,
+) {
+  require is_true_group(codes, layers, family, width, stretch, group), is_lone(group, layers, width)
+
+  spec (starts, only) =
+    (starts_in(codes, family, width, stretch), last_start_in(group, layers, width))
+  claim every start in starts { covers(group, layers, start) == (start == only) }
+  claim starts.count_of(only) == group.population and starts.has(only)
+
+  prove every code in codes {
+    not covers(group, layers, theme_start(code, width)) or theme_start(code, width) == only
+  } by {
+    lone_start(group, layers, width, code)
+  }
+
+  prove every start in starts { not covers(group, layers, start) or start == only }
+  prove any start in starts { covers(group, layers, start) }
+}
+
+proof fn lone_start(group: Group, layers: Int, width: Width, code: Int) {
+  require is_lone(group, layers, width), code >= 0
+  claim if covers(group, layers, theme_start(code, width)) {
+    theme_start(code, width) == last_start_in(group, layers, width)
+  }
 }
 
 spec fn are_halves(codes: [Int], layers: Int, group: Group, low: Group, high: Group) -> Bool {
@@ -164,8 +390,8 @@ spec fn are_halves(codes: [Int], layers: Int, group: Group, low: Group, high: Gr
   group.depth < layers
     and low.depth == group.depth + 1
     and high.depth == low.depth
-    and low.lowest == group.lowest
     and high.lowest == group.lowest + (1 << (layers - low.depth))
+    and are_ranges_of_halves(layers, group, low, high)
     and is_below(bits, false, group.stretch, low.stretch)
     and is_below(bits, true, group.stretch, high.stretch)
 }
@@ -180,6 +406,8 @@ proof fn halves_are_placed(
 ) {
   require is_placed(codes, layers, stretch, group), are_halves(codes, layers, group, low, high)
   claim is_placed(codes, layers, stretch, low) and is_placed(codes, layers, stretch, high)
+  claim is_run(codes, layers, low.depth, low.lowest >> (layers - low.depth), low.stretch)
+  claim is_run(codes, layers, high.depth, high.lowest >> (layers - high.depth), high.stretch)
 
   shift = layers - low.depth
   halves_of_range(group.lowest, shift)
@@ -206,33 +434,25 @@ proof fn halves_are_placed(
 }
 
 proof fn halves_cover(
-  codes: [Int],
+  starts: [Int],
   layers: Int,
-  family: Family,
-  stretch: Stretch,
   group: Group,
   low: Group,
   high: Group,
-  code: Int,
+  start: Int,
 ) {
-  require is_placed(codes, layers, stretch, group), are_halves(codes, layers, group, low, high)
-  require members_of(codes[stretch.from..stretch.to], family).has(code)
-  require is_counted(codes, layers, family, low), is_counted(codes, layers, family, high)
-  claim covering(unless_empty(low) + unless_empty(high), layers, code)
-    == Int(covers(group, layers, code))
-
-  halves_are_placed(codes, layers, stretch, group, low, high)
-  halves_of_range(group.lowest, layers - low.depth)
-  matrix.one_more_bit(code, layers - low.depth)
-  count_of_positive(members_of(codes[stretch.from..stretch.to], family), code)
-  if covers(low, layers, code) { topic_in_group(codes, layers, family, stretch, low, code) }
-  if covers(high, layers, code) { topic_in_group(codes, layers, family, stretch, high, code) }
+  require are_ranges_of_halves(layers, group, low, high), starts.has(start)
+  require low.population == population_in(starts, layers, low),
+    high.population == population_in(starts, layers, high)
+  claim covering(unless_empty(low) + unless_empty(high), layers, start)
+    == Int(covers(group, layers, start))
 }
 
 proof fn divided(
   codes: [Int],
   layers: Int,
   family: Family,
+  width: Width,
   stretch: Stretch,
   had: [Group],
   group: Group,
@@ -243,20 +463,23 @@ proof fn divided(
 ) {
   require is_permutation(rest + [group], had),
     is_permutation(left, rest + unless_empty(low) + unless_empty(high))
+  require not is_lone(group, layers, width)
 
   spec is_step = are_halves(codes, layers, group, low, high)
-    and are_counted(codes, layers, family, group, low, high)
-  claim if is_step { is_opened(codes, layers, family, stretch, had, group, left) }
+    and are_counted(codes, layers, family, width, stretch, group, low, high)
+  claim if is_step {
+    is_opened(codes, layers, family, width, stretch, had, group, left)
+  }
 
-  if is_step and are_true_groups(codes, layers, family, stretch, had) {
+  if is_step and are_true_groups(codes, layers, family, width, stretch, had) {
     prove had.has(group)
     halves_are_placed(codes, layers, stretch, group, low, high)
-    prove are_true_groups(codes, layers, family, stretch, rest)
-    prove are_true_groups(codes, layers, family, stretch, left)
-    prove every code in members_of(codes[stretch.from..stretch.to], family) {
+    prove are_true_groups(codes, layers, family, width, stretch, rest)
+    prove are_true_groups(codes, layers, family, width, stretch, left)
+    prove every code in starts_in(codes, family, width, stretch) {
       covering(left, layers, code) == covering(had, layers, code)
     } by {
-      halves_cover(codes, layers, family, stretch, group, low, high, code)
+      halves_cover(starts_in(codes, family, width, stretch), layers, group, low, high, code)
     }
   }
 }
@@ -265,19 +488,21 @@ proof fn taken_out(
   codes: [Int],
   layers: Int,
   family: Family,
+  width: Width,
   stretch: Stretch,
   had: [Group],
   group: Group,
   rest: [Group],
 ) {
-  require is_permutation(rest + [group], had), group.depth >= layers
-  claim is_opened(codes, layers, family, stretch, had, group, rest)
+  require is_permutation(rest + [group], had), is_lone(group, layers, width)
+  claim is_opened(codes, layers, family, width, stretch, had, group, rest)
 }
 
 proof fn went_on(
   codes: [Int],
   layers: Int,
   family: Family,
+  width: Width,
   stretch: Stretch,
   had: [Group],
   ranked: [Leader],
@@ -285,53 +510,57 @@ proof fn went_on(
   left: [Group],
   leaders: [Leader],
 ) {
-  require had.has(group), is_ahead_of_all(group, left)
-  require if group.depth == layers {
+  require had.has(group), is_ahead_of_all(group, had)
+  require if is_lone(group, layers, width) {
     leaders.size == ranked.size + 1
       and leaders[..ranked.size] == ranked
-      and leaders[ranked.size].code == group.lowest
+      and leaders[ranked.size].code == last_start_in(group, layers, width)
       and leaders[ranked.size].count == group.population
   } else {
     leaders == ranked
   }
 
-  spec is_step = is_under_way(codes, layers, family, stretch, had, ranked)
-    and is_opened(codes, layers, family, stretch, had, group, left)
-  claim if is_step { is_under_way(codes, layers, family, stretch, left, leaders) }
+  spec is_step = is_under_way(codes, layers, family, width, stretch, had, ranked)
+    and is_opened(codes, layers, family, width, stretch, had, group, left)
+  claim if is_step {
+    is_under_way(codes, layers, family, width, stretch, left, leaders)
+  }
 
-  if is_step and group.depth == layers {
-    topic_in_group(codes, layers, family, stretch, group, group.lowest)
-    prove covering(had, layers, group.lowest) > 0
-    prove ranked.count(leader => leader.code == group.lowest) == 0
-    prove every leader in ranked { leader.code != group.lowest }
+  if is_step and is_lone(group, layers, width) {
+    (starts, only) = (starts_in(codes, family, width, stretch), last_start_in(group, layers, width))
+    lone_in_group(codes, layers, family, width, stretch, group)
+    prove covering(had, layers, only) > 0
+    prove ranked.count(leader => leader.code == only) == 0
+    prove every leader in ranked { leader.code != only }
+    prove every leader in ranked { outranks(starts, leader.code, only) }
     prove leaders == ranked + [leaders[ranked.size]]
+    prove every start in starts {
+      start == only or ranked.any(leader => leader.code == start) or outranks(starts, only, start)
+    } by {
+      if had.first_where(other => covers(other, layers, start)) is some(other) {
+        theme_in_group(starts, layers, other, start)
+      }
+    }
+
+    prove are_ahead_of_rest(leaders, starts)
+    prove are_in_order(leaders, starts)
   }
 }
 
-proof fn finished(
-  codes: [Int],
-  layers: Int,
-  family: Family,
-  stretch: Stretch,
-  groups: [Group],
-  leaders: [Leader],
-  limit: Int,
-) {
-  require leaders.size <= max(limit, 0), leaders.size >= limit or groups.is_empty()
-  claim if is_under_way(codes, layers, family, stretch, groups, leaders) {
-    is_ranking(leaders, members_of(codes[stretch.from..stretch.to], family), limit)
+proof fn finished(codes: [Int], family: Family, width: Width, stretch: Stretch, leaders: [Leader]) {
+  require stretch.to <= codes.size, every code in codes { code >= 0 }
+  require are_in_order(leaders, starts_in(codes, family, width, stretch))
+
+  spec part = codes[stretch.from..stretch.to]
+  claim every leader in leaders { is_count_of_theme(leader, part, family, width) }
+  claim if width == 1 {
+    starts_in(codes, family, width, stretch) == members_of(part, family)
   }
 
-  if is_under_way(codes, layers, family, stretch, groups, leaders) {
-    searched = members_of(codes[stretch.from..stretch.to], family)
-    prove every code in searched {
-      leaders.any(leader => leader.code == code)
-        or (leaders.size >= limit
-          and every leader in leaders { outranks(searched, leader.code, code) })
-    } by {
-      if groups.first_where(group => covers(group, layers, code)) is some(group) {
-        topic_in_group(codes, layers, family, stretch, group, code)
-      }
-    }
+  prove every leader in leaders { is_count_of_theme(leader, part, family, width) } by {
+    prove starts_in(codes, family, width, stretch).has(leader.code)
+    prove leader.code % width == 0
+    (first, end) = (leader.code, leader.code + width)
+    starts_between(part, family, width, first, first + 1, first, end)
   }
 }
