@@ -215,8 +215,6 @@ proof fn members_covered(
   prove every code in codes[stretch.from..stretch.to] {
     covers(group, layers, code)
       == (code >> (layers - group.depth) == group.lowest >> (layers - group.depth))
-  } by {
-    covers_by_bits(group, layers, code)
   }
 }
 
@@ -237,26 +235,8 @@ proof fn aligned(
     == members_in(codes, layers, family, group.depth, group.stretch)
 
   (from, to) = (group.lowest, end_of(group, layers))
-  multiple_of_block(from, shift, width)
   members_covered(codes, layers, family, stretch, group)
   starts_between(codes[stretch.from..stretch.to], family, width, from, to, from, to)
-}
-
-proof fn multiple_of_block(lowest: Int, shift: Int, width: Width) {
-  require lowest >= 0, 0 <= shift <= 63, is_lowest(lowest, shift), (1 << shift) % width == 0
-  claim lowest % width == 0 and (lowest + (1 << shift)) % width == 0
-
-  prove lowest == (lowest >> shift) * (1 << shift)
-
-  multiple_of_multiple(lowest >> shift, 1 << shift, width)
-  multiple_of_multiple((lowest >> shift) + 1, 1 << shift, width)
-}
-
-proof fn multiple_of_multiple(times: Int, size: Int, width: Width) {
-  require times >= 0, size >= 0, size % width == 0
-  claim (times * size) % width == 0
-
-  prove times * size == (times * (size / width)) * width
 }
 
 // Whether `start` is the first theme's start from `code` on.
@@ -288,9 +268,6 @@ proof fn starts_between(
 
   prove every code in codes {
     (from <= theme_start(code, width) < to) == (first <= code < end)
-  } by {
-    starts_from(code, width, from, first)
-    starts_from(code, width, to, end)
   }
 }
 
@@ -368,21 +345,7 @@ proof fn lone_in_group(
   claim every start in starts { covers(group, layers, start) == (start == only) }
   claim starts.count_of(only) == group.population and starts.has(only)
 
-  prove every code in codes {
-    not covers(group, layers, theme_start(code, width)) or theme_start(code, width) == only
-  } by {
-    lone_start(group, layers, width, code)
-  }
-
   prove every start in starts { not covers(group, layers, start) or start == only }
-  prove any start in starts { covers(group, layers, start) }
-}
-
-proof fn lone_start(group: Group, layers: Int, width: Width, code: Int) {
-  require is_lone(group, layers, width), code >= 0
-  claim if covers(group, layers, theme_start(code, width)) {
-    theme_start(code, width) == last_start_in(group, layers, width)
-  }
 }
 
 spec fn are_halves(codes: [Int], layers: Int, group: Group, low: Group, high: Group) -> Bool {
@@ -530,10 +493,7 @@ proof fn went_on(
     (starts, only) = (starts_in(codes, family, width, stretch), last_start_in(group, layers, width))
     lone_in_group(codes, layers, family, width, stretch, group)
     prove covering(had, layers, only) > 0
-    prove ranked.count(leader => leader.code == only) == 0
     prove every leader in ranked { leader.code != only }
-    prove every leader in ranked { outranks(starts, leader.code, only) }
-    prove leaders == ranked + [leaders[ranked.size]]
     prove every start in starts {
       start == only or ranked.any(leader => leader.code == start) or outranks(starts, only, start)
     } by {
@@ -541,9 +501,6 @@ proof fn went_on(
         theme_in_group(starts, layers, other, start)
       }
     }
-
-    prove are_ahead_of_rest(leaders, starts)
-    prove are_in_order(leaders, starts)
   }
 }
 
@@ -558,8 +515,6 @@ proof fn finished(codes: [Int], family: Family, width: Width, stretch: Stretch, 
   }
 
   prove every leader in leaders { is_count_of_theme(leader, part, family, width) } by {
-    prove starts_in(codes, family, width, stretch).has(leader.code)
-    prove leader.code % width == 0
     (first, end) = (leader.code, leader.code + width)
     starts_between(part, family, width, first, first + 1, first, end)
   }
