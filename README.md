@@ -1,8 +1,8 @@
 # Counting Codes in Any Stretch
 
 `codes` keeps the topic codes of a consultation's paragraphs in a folder. You can insert, delete
-and recode paragraphs, merge topics, and count, locate and rank topics or whole families of them in
-any stretch without scanning it.
+and recode paragraphs, merge topics, and count, locate and rank topics or whole families and
+themes of them in any stretch without scanning it.
 
 ## Using it
 Build it with `stet release -o out/codes`, and put `out` on your PATH.
@@ -16,6 +16,9 @@ Build it with `stet release -o out/codes`, and put `out` on your PATH.
     $ codes survey top 2
     5 3
     1 2
+    $ codes survey top 2 --by 5
+    0-4 6
+    5-9 5
     $ printf 'delete 1\nrecode 1 4\ntop 2\nlist --to 3\n' | codes survey batch
     5 3, 4 2
     4, 5, 4
@@ -33,6 +36,10 @@ too. A range includes both ends, and may be of any width. Parts may come in any 
 overlap, but a paragraph counts once. A backward range, a missing end, an empty part or a number
 that isn't a code is a wrong command line.
 
+A theme is a block of WIDTH consecutive codes that starts at a multiple of WIDTH, such as `100-199`
+for a width of 100. The last one ends at the highest code, even if that leaves it short. A width is
+a whole number from 1 to 2^63 - 1.
+
 | `codes STORE …` | What it does |
 |-|-|
 | `create`, `load` | Makes a store: an empty one, or one with the codes on standard input. `load` refuses an input that has none |
@@ -44,6 +51,7 @@ that isn't a code is a wrong command line.
 | `find FAMILY NTH` | Prints the position of the nth of them, or `none` |
 | `where FAMILY` | Prints a line `POSITION CODE` for each of them, in order of position |
 | `top LIMIT` | Prints the leading topics with their counts, the lower code first in a tie. With `--among FAMILY`, it ranks only that family's |
+| `top LIMIT --by WIDTH` | Prints a line `LOW-HIGH COUNT` for each leading theme, the lower one first in a tie, and leaves out empty ones. With `--among FAMILY`, it counts only that family's paragraphs, but still names whole themes |
 | `list` | Prints the codes |
 | `batch` | Runs a command from each line of standard input, and saves all their edits or none. Each query's answer, and each merge's number, takes one line |
 | `check` | Reads every page, and prints `ok` or reports damage |
@@ -85,7 +93,9 @@ If the old store is empty, use `create` in place of `load`.
   the store, so never delete it.
 - Queries share a lock on the folder, which an edit has to itself. Each command first passes a
   second lock, on one of the store's files, and an edit keeps that one for as long as it waits.
-- `top` keeps opening the most populous remaining group of topics (src/leaders.stet).
+- `top` keeps opening the most populous remaining group of topics (src/leaders.stet). With `--by`, a
+  theme that straddles a group's halves goes whole to the one that it starts in, and the search
+  stops dividing once a group has just one theme.
 - A family's `count` only divides the groups that hold an end of one of its ranges, and its `find`
   keeps halving the stretch by such counts. `where` goes down to each of its topics, and carries
   their paragraphs back up. A merge locates those that have another code in the same way, and then
@@ -98,6 +108,9 @@ batch ran some 35,000 counts or inserts a second.
 On 10 million such paragraphs, a family's count or find took 1 to 2 ms, or 11 ms with 500 separate
 parts. A `where` of them all took 1.2 to 1.5 times as long as `list`, and a merge that changed a
 million took 6 s.
+
+On 10 million paragraphs with codes spread evenly below 2^24, the top ten themes took 4 ms with a
+width of a million, and 1.2 s with a width of 100, where 168,000 themes are nearly tied.
 
 ## What's proved, and what's tested
 The proofs of answers are about calls that succeed, so they don't rule out a panic or a false report
@@ -114,14 +127,18 @@ codes (`is_store` in src/sequence.stet). That loads, edits and saves leave it so
   first in a tie. The codes that the engine gives for a stretch are that list's, and so are a
   family's positions and codes. Turning those three into text, reading a long `list` or `where` in
   pieces and putting a batch's answers on their lines are only tested.
+- `top --by` finds that list's leading themes, for any width, the lower one first in a tie. Each
+  number is how many of the stretch's paragraphs, or of the family's, are in the theme's range. A
+  theme's two ends are the right ones, but putting them on its line is only tested.
 - A family has just the codes of its parts. Reading those parts from a word is only tested.
 
 **Proved, of the search**
 - It only opens the group that its queue has just given out, and that's the most populous one there.
   No group is opened after a smaller one. With `--among`, it also counts inside groups that the
-  family only partly covers, to learn their populations.
-- In a sound store, a group's population is the number of the family's paragraphs in it. Opening a
-  group loses none of the family's topics from the queue, and puts none in two groups.
+  family only partly covers, to learn their populations, and with `--by`, inside those that a theme
+  straddles.
+- In a sound store, a group's population is the number of the family's paragraphs in its topics, or
+  its themes. Opening a group loses none of those from the queue, and puts none in two groups.
 
 **Proved, of the edits**
 - Building, editing, splitting or joining a leaf or a branch gives the bits or the children that a
@@ -141,7 +158,8 @@ codes (`is_store` in src/sequence.stet). That loads, edits and saves leave it so
 - A count or a find of a lone code asks the layers at most three times as many questions as there
   are layers. A family's count asks at most four times as many for each of its ranges, however wide.
   Only `list` and `get` ask for the bits of a stretch. That a question takes one path from a root to
-  a leaf is only tested, and so is the work of a family's `find`, `where`, `top` and `merge`.
+  a leaf is only tested, and so is the work of `top --by`, and of a family's `find`, `where`, `top`
+  and `merge`.
 
 **Proved, of the files and the exit codes**
 - Apart from locks, and making and syncing the folder, only a commit changes anything on disk.
@@ -176,11 +194,13 @@ codes (`is_store` in src/sequence.stet). That loads, edits and saves leave it so
 - A change that a command has seen after a kill or a failed save outlasts a power cut.
 - If another store takes the folder's name during an edit, just one of the two is edited.
 - Each query and edit, alone or in a batch, reads and writes only a few paths of pages. `top` is
-  measured where one topic is well ahead, since it has to open more groups in a close race. A
-  family's `find` takes a few each time that it halves the stretch, and `where` and `merge` a few
+  measured where one topic or theme is well ahead, since it has to open more groups in a close race.
+  A family's `find` takes a few each time that it halves the stretch, and `where` and `merge` a few
   for each paragraph that they print or change.
 - Families' answers and merges agree with a plain list on three million paragraphs too, where a
   `where` of them all takes less than four times as long as `list`.
+- Themes agree with a plain list on two million paragraphs of nearly as many topics. Ranking wide
+  themes there, or finding a narrow one that's well ahead, takes under a twentieth of `list`'s time.
 - A page that's garbled, zeroed or in the wrong place is reported, and so is a damaged journal or a
   file of the wrong size.
 - However pages and journals from different versions are mixed, all the answers are those of one
