@@ -120,25 +120,26 @@ of damage. To read a module without its proofs, run `stet doc src/sequence.stet 
 
 These suppose that the store is sound: its pages, as they're read, hold the layers of some list of
 codes (`is_store` in src/sequence.stet). That loads, edits and saves leave it so is only tested.
-- `size`, `get`, `count` and `find` answer as that plain list would, down to the text of the answer.
-  The proof runs through the layers, their trees, the page cache and the bits in each word. It
-  covers any family, and the number that a merge prints.
+- `size`, `get`, `count` and `find` answer as that plain list would, for any family, down to the
+  text of the answer. So does the number that a merge prints.
 - `top` finds that list's leading topics with their counts, among all or a family's, the lower code
-  first in a tie. The codes that the engine gives for a stretch are that list's, and so are a
-  family's positions and codes. Turning those three into text, reading a long `list` or `where` in
-  pieces and putting a batch's answers on their lines are only tested.
-- `top --by` finds that list's leading themes, for any width, the lower one first in a tie. Each
-  number is how many of the stretch's paragraphs, or of the family's, are in the theme's range. A
-  theme's two ends are the right ones, but putting them on its line is only tested.
+  first in a tie.
+- `top --by` does the same for themes of any width. Each number is how many of the stretch's
+  paragraphs, or of the family's, are in the theme, and its two ends are the right ones.
+- The engine behind `list` and `where` gives that list's codes for any stretch, and its positions
+  and codes for any family. That those two commands ask it for the stretch and the family that you
+  gave is only tested.
 - A family has just the codes of its parts. Reading those parts from a word is only tested.
 
-**Proved, of the search**
-- It only opens the group that its queue has just given out, and that's the most populous one there.
-  No group is opened after a smaller one. With `--among`, it also counts inside groups that the
-  family only partly covers, to learn their populations, and with `--by`, inside those that a theme
-  straddles.
+Turning the answers of `top`, `list` and `where` into lines is only tested, and so is putting a
+batch's answers on theirs.
+
+**Proved, of the search for leading topics and themes**
+- It always opens the most populous group that's left, and never opens one after a smaller one.
 - In a sound store, a group's population is the number of the family's paragraphs in its topics, or
-  its themes. Opening a group loses none of those from the queue, and puts none in two groups.
+  its themes. Opening a group loses none of those, and puts none in two groups.
+- A plain `top` looks inside no other group. With `--among` or `--by`, it has to look inside some to
+  learn their populations, and how much work that takes is only tested.
 
 **Proved, of the edits**
 - Building, editing, splitting or joining a leaf or a branch gives the bits or the children that a
@@ -155,11 +156,12 @@ codes (`is_store` in src/sequence.stet). That loads, edits and saves leave it so
   rebalancing it, reusing freed pages and adding layers for a longer code are only tested.
 
 **Proved, of the work that's done**
-- A count or a find of a lone code asks the layers at most three times as many questions as there
-  are layers. A family's count asks at most four times as many for each of its ranges, however wide.
-  Only `list` and `get` ask for the bits of a stretch. That a question takes one path from a root to
-  a leaf is only tested, and so is the work of `top --by`, and of a family's `find`, `where`, `top`
-  and `merge`.
+- A count or a find of a lone code looks up at most two running counts per layer, and the find
+  then searches for at most one bit per layer.
+- A family's count looks up at most four running counts per layer for each range, however wide.
+- Only `list` and `get` read out the bits of a stretch, and only `check` checks a whole layer.
+- These limits don't cover every way to read a layer, or the pages that one lookup reads. So it's
+  only tested that a query never scans its stretch, and how much work `where` and `merge` do.
 
 **Proved, of the files and the exit codes**
 - Apart from locks, and making and syncing the folder, only a commit changes anything on disk.
@@ -171,8 +173,9 @@ codes (`is_store` in src/sequence.stet). That loads, edits and saves leave it so
   digest. That a commit leaves the right digests, and that they keep versions apart, are only
   tested.
 - A commit saves at most one journal entry, and doesn't touch the file of pages until that's
-  durable. It removes the entry only after that file is synced, with no write having failed. What
-  the entry holds, and reading it after a crash, are only tested.
+  durable. It removes the entry only after that file is synced, with no write having failed. That
+  the entry holds every changed page, that each is then written to its place in the file, and that
+  the entry is read after a crash, are only tested.
 - An edit that failed partway through the layers is never committed.
 - A `create`, a `load`, an edit or a batch of edits succeeds only if it was committed. An edit or a
   batch is committed at most once, and a batch only after each of its commands has succeeded, once
