@@ -45,3 +45,65 @@ No page mentions these two:
    user may have meant both. `--by` and `--from` do the same. Should a repeat be refused?
 9. **A batch with only CR between its lines is one line.** If it starts with a comment, as
    `# c\rappend 1\rappend 2\r` does, it makes no edit and exits with 0. `load` accepts such a file.
+
+## 2027-01-08, a second review, of commit 7b887b8
+**One bug was found.** It needs a hard link, so few users will meet it.
+
+### The bug: two folders that share `codes.pages` by a hard link lose edits, or ruin the store
+`cp -al` makes such a pair. So does running a deduplicator, such as `hardlink`, over a store and a
+fresh backup that was made as README.md says.
+
+    echo 1 2 3 | codes a load
+    cp -al a b
+    for s in a b; do
+      (for i in $(seq 200); do codes $s append 5 && echo done; done) &
+    done | wc -l
+    codes a count 5
+
+- **The right answer.** An edit that's reported as done is never lost, and commands that run at the
+  same time act as if one ran after the other (NOTES.md, rules 4 and 7). If `a` and `b` are one
+  store, the two numbers must be equal, as they are with `ln -s a b`. If they're two, each must have
+  just its own edits. Refusing such a file, as a symbolic link to it is refused, would be right too.
+  No page rules out hard links.
+- **What it did.** 400 appends exited with 0, the store gained 227 paragraphs, and `check` printed
+  `ok`. Each of six such runs lost over 150 edits.
+- **It can ruin the store.** Load `seq 0 199999 | awk '{print $1%1000}'`, and append `$i` in place
+  of 5. Afterwards `check` and `list` exit with 3 in both folders, as in `page 41 is from another
+  version of it`, and there's no journal. That happened in four runs of four, three of them with
+  random codes.
+- **One kill will do, with no two commands at once.** On a new pair with `1 2 3`, kill `a append 4`
+  just after it has saved its journal. Run `b append 5` and `a append 6`, which both exit with 0.
+  `b list` gives `1 2 3 4 6`, and `check` prints `ok`.
+- Even with neither, `a merge 1-3 9` silently turns the backup into `9 9 9`.
+
+### What else was tried, on the built program
+- Power cuts: 36,000 folders were rebuilt from traces of real loads and batches, 528 of them killed,
+  with unsynced writes and names dropped or torn at random. Each kept all that had been reported or
+  seen, passed `check`, and took the next edit. That's a model of a disk, and not a real cut.
+- Full-sized pages, in a store that grew from 3 to 4.2 million paragraphs, shrank to none and grew
+  again, so that branches and roots split and joined. `list` and `where` matched a plain list.
+- README.md's way to carry over an older store, by really building e325dea, with a journal that a
+  kill had left.
+- Four signals during input, pipes that don't block, limits on open files and on a file's size, and
+  a disk with no locks.
+- Queries among three editors that never pause: the longest took 0.07 s.
+- A store inside another, paths with `/./` and `..`, a parent that's renamed during a wait, empty
+  option values, a byte order mark, and 50 million codes on one line.
+- Other users' permissions still weren't tried, nor a network disk.
+
+### For the owner to decide
+These are besides the nine above. The worst is first.
+
+10. **A batch that's cut short is saved.** `printf 'delete 123\nappend 7\n' | head -c 9` deletes
+    paragraph 12, and exits with 0. NOTES.md only warns of this for `load`, which harms no existing
+    store. Should a last line with no ending be refused?
+11. **`load` skips a blank line.** So in an exported column with one uncoded paragraph, every later
+    one gets the wrong number: after loading `305\n\n104\n`, `where 104` prints `2 104`. Should a
+    blank line between codes get a warning?
+12. **A file of pages that can't be written doesn't freeze a store.** With write access to it denied
+    (by an injected error), `merge 1-3 9` still takes effect, through the journal, with a warning.
+    NOTES.md allows it, but someone who ran `chmod a-w survey/*` meant to stop edits.
+13. **The journal doesn't get the permissions of the file of pages.** With that at mode 600, a kill
+    left a journal at 644, from which the whole of a small store could be listed.
+14. **Case 7 starts at fewer topics in a large store.** On 100 million paragraphs, `list` took 22 s
+    with 5,000 topics, 50 s with 20,000, and 170 s with 65,000. An edit would wait that long.
