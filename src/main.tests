@@ -809,6 +809,44 @@ test "no command says anything about waiting, whatever it waits for" with scenar
   })
 }
 
+// Returns the name and the contents of each file in a store's folder.
+fn files_in(store: Str) -> List<(Text, List<u8>?)> {
+  names = main_host().run_function(() => io.list_names("./{store}"))
+  names.map(name => (copy name, read_file_bytes("{store}/{name}")))
+}
+
+// Does what `cp -al` does.
+fn link_folder(from: Str, to: Str) {
+  main_host().run_function(() => {
+    io.make_folders("./{to}")
+    for name in io.list_names("./{from}") {
+      file_details.make_hard_link("./{from}/{name}", "./{to}/{name}")
+    }
+  })
+}
+
+fn remove_folder(store: Str) { main_host().run_function(() => io.remove_tree("./{store}")) }
+
+const hard_linked =
+  "the file of pages has another hard link. A plain copy of the folder can be edited"
+
+test "an edit doesn't reach a backup that was made of hard links" with scenarios {
+  scenarios.run(main, autostart: false, () => {
+    expect run_command("a load", input: "1 2 3") == CommandResult {}
+    link_folder("a", "b")
+    files = files_in("a")
+
+    merged = run_command("a merge 1-3 9")
+    expect_answer("b list", "1\n2\n3\n")
+    expect merged == failure(1, hard_linked)
+    expect run_command("b append 5") == failure(1, hard_linked)
+    expect files_in("a") == files and files_in("b") == files
+
+    remove_folder("b")
+    expect_answer("a merge 1-3 9", "3\n")
+  })
+}
+
 // Gives the stores s and t each other's names, in one step.
 fn swap_stores() {
   expect main_host().run_function(() => io.Folder.open_to_edit(".").swap("s", "t"))
