@@ -809,10 +809,11 @@ test "no command says anything about waiting, whatever it waits for" with scenar
   })
 }
 
-// Returns the name and the contents of each file in a store's folder.
-fn files_in(store: Str) -> List<(Text, List<u8>?)> {
-  names = main_host().run_function(() => io.list_names("./{store}"))
-  names.map(name => (copy name, read_file_bytes("{store}/{name}")))
+// Returns the files in a store's folder. `read_file_bytes` only finds a file by one of its names.
+fn files_in(store: Str) -> Map<Text, List<u8>> {
+  main_host().run_function(() => {
+    Map.of(io.list_names("./{store}"), name => (copy name, io.read("./{store}/{name}")))
+  })
 }
 
 // Does what `cp -al` does.
@@ -844,6 +845,116 @@ test "an edit doesn't reach a backup that was made of hard links" with scenarios
 
     remove_folder("b")
     expect_answer("a merge 1-3 9", "3\n")
+  })
+}
+
+type Move = append | append_in_batch | append_to_journal | merge_nothing | link | unlink
+
+// The folders s and t start as stores of their own. `link` replaces one with hard links to the
+// other's files, and `unlink` replaces one with a plain copy of itself.
+test "however two folders come to share files, each store has just its own edits" (
+  start: Files,
+  steps: List<(Move, Bool)>,
+) with scenarios {
+  with_store(() => {
+    start.arrange()
+    expect run_command("t load", input: "7") == CommandResult {}
+    var lists: List<Text> = ["3, 1, 4, 1, 5, 9, 2, 6, 5, 3", "7"], is_shared = false
+    for number, (move, is_t) in steps {
+      (at, store, other) = if is_t { (1, "t", "s") } else { (0, "s", "t") }
+      files = files_in(store)
+      other_files = files_in(other)
+      match move {
+        :link => {
+          remove_folder(store)
+          link_folder(other, store)
+          lists[at] = copy lists[1 - at]
+          is_shared = other_files.has("codes.pages")
+        }
+        :unlink => {
+          remove_folder(store)
+          for name, bytes in files { write_file("{store}/{name}", bytes) }
+
+          is_shared = false
+        }
+        else => {
+          if move is :append_to_journal and not is_shared {
+            Disk.resize.answer_next(:failed(:full))
+          }
+
+          command = match move {
+            :append_in_batch => "batch"
+            :merge_nothing => "merge 0 0"
+            else => "append {number}"
+          }
+
+          result = run_command("{store} {command}", input: "size\nappend {number}\n")
+          if is_shared {
+            expect result == failure(1, hard_linked) and files_in(store) == files
+          } else {
+            expect result.exit_code == 0
+            if move is not :merge_nothing { lists[at].add(", {number}") }
+          }
+        }
+      }
+
+      expect files_in(other) == other_files
+      for index, name in ["s", "t"] {
+        expect run_command("{name} batch", input: "list\ncheck\n")
+          == CommandResult { stdout: "{lists[index]}\nok\n" }
+      }
+    }
+  })
+}
+
+test "whenever a backup of hard links is made during an edit, it keeps the version that it got"
+    with scenarios {
+  operation = each(1..=50)
+  with_store(() => {
+    (result, linked) = sim.pause_at_file_operation(
+      operation,
+      1m,
+      () => run_command("s delete 1"),
+      _ => {
+        link_folder("s", "t")
+        files_in("t")
+      },
+    )
+    if operation == 50 { expect linked is none }  // So no operation was left out.
+    backup = linked else return
+
+    // Pages that are written under the backup's own journal don't change what it holds.
+    if backup.has("codes.journal") {
+      expect result.exit_code == 0
+      expect_answer("t list", "1\n4\n1\n5\n9\n2\n6\n5\n3\n")
+    } else {
+      expect files_in("t").get("codes.pages") == backup.get("codes.pages")
+    }
+
+    if result.exit_code == 0 {
+      expect_codes("1 4 1 5 9 2 6 5 3")
+    } else {
+      expect result == failure(1, hard_linked)
+      expect files_in("s") == backup
+    }
+
+    for store in ["s", "t"] { expect_answer("{store} check", "ok\n") }
+  })
+}
+
+test "an edit is refused just if there's a hard link when its turn comes" with scenarios {
+  was_linked = each(false, true)
+  with_store(() => {
+    if was_linked { link_folder("s", "t") }
+    editor = main_host().run_function(() => {
+      _running = Sequence.open("s", :reading)
+      editor = start_waiting("s append 5")
+      if was_linked { remove_folder("t") } else { link_folder("s", "t") }
+      editor
+    })
+
+    expect editor.wait_for_exit(1s) == if was_linked { 0 } else { 1 }
+    expect_answer("s size", if was_linked { "11\n" } else { "10\n" })
   })
 }
 

@@ -7,6 +7,7 @@
 //
 // The header says which version of the store this is. Every other page is reached from it by
 // pointers, and is only read if it has its pointer's digest, so none can be from another version.
+import file_details
 import io
 import lru { Lru }
 import ./branch { PageNumber, Pointer }
@@ -180,6 +181,13 @@ pub fn Pager.free_pages(edit self) -> List<PageNumber> {
 // Where a commit has left its pages. They're durable in either case.
 pub type Committed = in_place | in_journal(why: io.Error)
 
+// Whether the latest look at a file's hard links was at this one's, and found no other.
+spec fn has_one_name(file: io.File) -> Bool {
+  last file_details.metadata_of<io.File>(seen) returned found
+    and identical(seen, file)
+    and found.links <= 1
+}
+
 // If this fails, the store on disk has either all of the changes or none.
 pub fn Pager.commit(edit self) -> Committed {
   require @access is :editing
@@ -194,6 +202,10 @@ pub fn Pager.commit(edit self) -> Committed {
 
   claim before io.File.resize(_, _) { io.Folder.save returned _ and io.File.sync never called }
   claim before io.File.write_at(_, _, _) { io.Folder.save returned _ and io.File.sync never called }
+
+  // A file with another name may be another folder's too, so it's never written.
+  claim before io.File.resize(file, _) { has_one_name(file) }
+  claim before io.File.write_at(file, _, _) { has_one_name(file) }
 
   // Only the entry is removed, once the pages have been written without a failure, and then synced.
   claim before io.Folder.remove(_, name, _) {
