@@ -25,6 +25,7 @@ None.
    run side by side, and write nothing.
 10. A merge recodes just the family's paragraphs in the stretch, and moves none. It's one edit, so a
     store has all of it or none, and its number is only printed once it's saved.
+11. An edit in one folder never changes another folder's store.
 
 ## Other rules that a user would notice
 - A position, `--from` or `--to` that names no paragraph is refused, and isn't cut down to fit. An
@@ -60,6 +61,9 @@ None.
 - Once a command has its turn, it stays with that store even if the folder is renamed. One that's
   still waiting goes to whichever store has the name by then.
 - A store's folder may be a symbolic link, but its two files may not.
+- A hard link that's made while an edit works refuses that edit too. If the edit has reached the
+  journal by then, it's done, and stays there with a warning.
+- Only a hard link to the file of pages stops edits, and not one to the journal.
 - A command reads all its input before it takes the store, and prints only after it has let go. So
   its input, its answers and its changed pages have to fit in memory.
 - A batch skips blank lines and anything after a `#`. If a line is refused, it prints no answers.

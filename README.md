@@ -73,6 +73,11 @@ To back up a store, copy its whole folder while nothing is editing it. To restor
 in the folder's place. Never copy its files into the old folder, where a journal would be taken for
 theirs, and the store would be reported as damaged or would act as the journal's version.
 
+A backup has to be a plain copy. While `codes.pages` has another hard link, as after `cp -al` or a
+run of a deduplicator, every edit and every batch with one is refused, even if it would change
+nothing. Queries and `check` still work in both folders, and edits work again once the other link is
+gone. A link that's made while an edit is already writing that file comes too late to be noticed.
+
 ### Stores in the older format
 A store that was made before pages had digests is refused, and left untouched. To carry its codes
 over, list them with the program that made it, here `old-codes`, and load them as a new store. If

@@ -3,6 +3,7 @@
 // Each run reads all its input, then holds the store while it works, and prints once it has let go.
 // So a slow pipe at either end keeps nobody waiting, and a pipeline can use the same store twice.
 import cli
+import file_details
 import io
 import ./page { Damage }
 import ./pager { FolderError, OlderFormat }
@@ -26,6 +27,7 @@ claim never uses files except [
   io.File.lock,
   io.File.stat,
   io.File.size,
+  file_details.metadata_of,
   io.File.read_exact,
   pager.Pager.commit,
 ]
@@ -84,7 +86,7 @@ fn read_batch() -> List<(Int, Request)> {
 fn save(edit sequence: Sequence) {
   proved require not sequence.is_torn
 
-  committed = sequence.commit() catch cause { fail SaveFailed { cause } }
+  committed = sequence.commit() catch io.Error(cause) { fail SaveFailed { cause } }
   if committed is :in_journal(why) {
     Log.line("codes: the change is saved, but stays in the journal until the next edit: {why}")
   }
@@ -201,7 +203,7 @@ fn main() -> u8 {
       NoCodes(_) =>
         io.report(refused, "codes: there are no codes to load. `create` makes an empty store")
       Refusal(refusal) => io.report(refused, "codes: {refusal}")
-      FolderError(error) => io.report(refused, "codes: {error.message}")
+      FolderError(error) => io.report(refused, "codes: {error}")
       Damage(damage) => io.report(store_failed, "codes: {damage}")
       OlderFormat(_) => io.report(
         store_failed,

@@ -942,6 +942,21 @@ test "whenever a backup of hard links is made during an edit, it keeps the versi
   })
 }
 
+test "a hard link that's made while an edit works refuses it, before anything is saved"
+    with scenarios {
+  with_store(() => {
+    files = files_in("s")
+    main_host().run_function(() => {
+      var sequence = Sequence.open("s", :editing)
+      sequence.delete(0)
+      link_folder("s", "t")
+      expect save(edit sequence) fails FolderError.hard_linked
+    })
+
+    expect files_in("s") == files
+  })
+}
+
 test "an edit is refused just if there's a hard link when its turn comes" with scenarios {
   was_linked = each(false, true)
   with_store(() => {

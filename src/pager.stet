@@ -29,6 +29,11 @@ pub type Access = reading | editing
 pub table FolderError | message: LogLine {
   no_store            | "there's no store in this folder"
   has_store           | "there's already a store in this folder"
+  hard_linked         | "the file of pages has another hard link. A plain copy of the folder can be edited"
+}
+
+pub FolderError is Shown {
+  fn text(self) -> LogLine { @message }
 }
 
 pub type OlderFormat {}
@@ -91,9 +96,15 @@ pub fn Pager.open(path: Path, access: Access, cache_size: Int = usual_cache_size
   claim before io.Folder.read(_, _, _) { io.Folder.lock returned _ }
   claim before io.File.read_exact(_, _, _) { io.Folder.lock returned _ }
   claim before io.File.size(_) { io.Folder.lock returned _ }
+  claim before refuse_unless_editable(_) { io.Folder.lock returned _ }
   claim before open_with_journal(_, _) { io.Folder.lock returned _ }
   claim before open_without_journal(_) { io.Folder.lock returned _ }
-  claim never uses io.Folder.open except [open_gate, open_with_journal, open_without_journal]
+  claim never uses io.Folder.open except [
+    open_gate,
+    refuse_unless_editable,
+    open_with_journal,
+    open_without_journal,
+  ]
   claim before io.Folder.lock(_, _, is_shared) { is_shared == (access is :reading) }
   claim if succeeds { result.access == access }
 
@@ -101,6 +112,7 @@ pub fn Pager.open(path: Path, access: Access, cache_size: Int = usual_cache_size
     fail FolderError.no_store
   }
 
+  if access is :editing { refuse_unless_editable(folder) }
   (changed, file) = match read_journal(folder) {
     some(entry) => open_with_journal(folder, entry)
     none => open_without_journal(folder)
@@ -178,8 +190,13 @@ pub fn Pager.free_pages(edit self) -> List<PageNumber> {
   pages
 }
 
+// A hard link may be made while an edit works, which for a large merge is minutes.
+pub fn Pager.refuse_new_hard_link(self) {
+  if @file is some(file) { refuse_hard_link(file) }
+}
+
 // Where a commit has left its pages. They're durable in either case.
-pub type Committed = in_place | in_journal(why: io.Error)
+pub type Committed = in_place | in_journal(why: LogLine)
 
 // Whether the latest look at a file's hard links was at this one's, and found no other.
 spec fn has_one_name(file: io.File) -> Bool {
@@ -215,6 +232,7 @@ pub fn Pager.commit(edit self) -> Committed {
   claim never uses files except [
     io.Folder.save,
     io.Folder.open_to_write,
+    file_details.metadata_of,
     io.File.resize,
     io.File.write_at,
     io.File.sync,
@@ -228,12 +246,13 @@ pub fn Pager.commit(edit self) -> Committed {
   @folder.save(journal_name, entry)
 
   // The change is made now. A caller who was told of a failure would make it a second time.
-  @write_in_place(entry) catch why { return :in_journal(why) }
+  @write_in_place(entry) catch why { return :in_journal("{why}") }
   :in_place
 }
 
 fn Pager.write_in_place(edit self, entry: [u8]) {
   file = @folder.open_to_write(pages_name, create: @changed.kept_pages == 0)
+  refuse_hard_link(file)
 
   // Blocks that an earlier attempt added and failed to sync can't be trusted until they're cut off.
   file.resize(@changed.kept_pages * page_bytes)
@@ -358,6 +377,18 @@ fn open_gate(folder: io.Folder) -> io.File? {
 
 fn is_gate(folder: io.Folder, file: read io.File?) -> Bool {
   file is some(held) and open_gate(folder) is some(gate) and held.stat().is_same_file(gate.stat())
+}
+
+// A store that's only in its journal has no file of pages yet, and a commit makes one of its own.
+fn refuse_unless_editable(folder: io.Folder) {
+  file = folder.open(pages_name) catch io.Error { reason: :missing, .. } { return }
+  refuse_hard_link(file)
+}
+
+// Pages are written in place, so they'd change in every folder that has the file. A journal can be
+// shared, since it's only ever replaced or removed.
+fn refuse_hard_link(file: io.File) {
+  if file_details.metadata_of(file).links > 1 { fail FolderError.hard_linked }
 }
 
 fn refuse_older_format(first_image: [u8]?) {

@@ -9,6 +9,15 @@ expect_answer() {
   [ "$answer" = "$expected" ] || { echo "$*: expected '$expected', but got '$answer'"; exit 1; }
 }
 
+expect_refusal() {
+  reason=$1
+  shift
+  status=0
+  "$PROGRAM" "$@" 2> complaint || status=$?
+  [ "$status" = 1 ] || { echo "$*: expected exit code 1, but got $status"; exit 1; }
+  grep -q "$reason" complaint
+}
+
 echo 3 1 4 1 5 9 2 6 5 3 | "$PROGRAM" survey load
 expect_answer "" survey insert 3 5
 expect_answer 3 survey count 5
@@ -30,3 +39,12 @@ if [ -w /dev/full ]; then
   grep -q "the work is done, but its output was lost" complaint
   expect_answer 8 survey get 12
 fi
+
+# While a backup shares the file of pages, neither folder can be edited.
+mkdir linked && ln survey/codes.pages linked/
+for store in survey linked; do
+  expect_refusal "hard link" "$store" merge 0-9 7
+  expect_answer "5 4" "$store" top 1
+done
+rm -r linked
+expect_answer "" survey append 7
