@@ -501,6 +501,24 @@ test "one bad line refuses a whole batch" with scenarios {
   })
 }
 
+fn unended(line: Int) -> CommandResult {
+  failure(1, "line {line}: it has no ending, so the batch may have been cut short")
+}
+
+test "a batch that's cut short in a line isn't saved" with scenarios {
+  scenarios.run(main, autostart: false, () => {
+    expect run_command("s load", input: "1 ".repeat(200)) == CommandResult {}
+    files = files_in("s")
+
+    result = run_command("s batch", input: "delete 123\nappend 7\n".first_bytes(9))
+    expect_answer("s size", "200\n")
+    expect result == unended(1)
+    expect run_command("s batch", input: "size\nappend 7\ndelete 1") == unended(3)
+    expect run_command("s batch", input: "# mend two codes\rrecode 1 7\rrecode 2 7\r") == unended(1)
+    expect files_in("s") == files
+  })
+}
+
 type Verb = insert | delete | recode | count | find | top | merge | family_queries | top_themes
 data Line { verb: Verb, first: u8, second: u8, topic: u8, range: (u8, u8), extra: u8 }
 
