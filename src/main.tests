@@ -519,6 +519,41 @@ test "a batch that's cut short in a line isn't saved" with scenarios {
   })
 }
 
+// What a line of a batch says, what that prints, and the code that it adds.
+table BatchLine | text: Str           | prints: Str | adds: Str {
+  edit_line     | "append 305"        | ""          | " 305"
+  noted_edit    | "append 17  # café" | ""          | " 17"
+  query         | "count 1 --to 10"   | "2\n"       | ""
+  comment       | "# append 8"        | ""          | ""
+  spaces        | " \t"               | ""          | ""
+  empty         | ""                  | ""          | ""
+}
+
+test "wherever a batch is cut, it's refused, or else just its whole lines are run" (
+  lines: List<(BatchLine, Bool)>,
+  has_byte_order_mark: Bool,
+  lost: u8,
+) with scenarios {
+  var whole = if has_byte_order_mark { "\u{feff}" } else { "" }, ends = List<Int>()
+  for (line, is_crlf) in lines {
+    whole.add(line.text + if is_crlf { "\r\n" } else { "\n" })
+    ends.push(whole.size)
+  }
+
+  size = whole.size - Int(lost) % (whole.size + 1)
+  kept = lines[..ends.count(end => end <= size)]
+  with_store(() => {
+    files = files_in("s")
+    result = run_command("s batch", input: whole.bytes[..size])
+    if size == 0 or ends.has(size) {
+      expect result == CommandResult { stdout: kept.map(((line, _)) => line.prints).join("") }
+      expect_codes("3 1 4 1 5 9 2 6 5 3{kept.map(((line, _)) => line.adds).join("")}")
+    } else {
+      expect result == unended(kept.size + 1) and files_in("s") == files
+    }
+  })
+}
+
 type Verb = insert | delete | recode | count | find | top | merge | family_queries | top_themes
 data Line { verb: Verb, first: u8, second: u8, topic: u8, range: (u8, u8), extra: u8 }
 
