@@ -26,6 +26,7 @@ None.
 10. A merge recodes just the family's paragraphs in the stretch, and moves none. It's one edit, so a
     store has all of it or none, and its number is only printed once it's saved.
 11. An edit in one folder never changes another folder's store.
+12. No part of a batch is run unless its last line is whole.
 
 ## Other rules that a user would notice
 - A position, `--from` or `--to` that names no paragraph is refused, and isn't cut down to fit. An
@@ -44,7 +45,6 @@ None.
   that it changes.
 - Only `create` and `load` make a store, and they never replace one. They refuse a folder that has
   one with exit 1, even if it's damaged or in the older format.
-- `load` can't tell an input that was cut short from a whole one, unless it has no codes at all.
 - A code with more bits than any before it adds layers, which takes time and space in proportion to
   the store's size. So small codes are cheaper than large ones.
 - Layers are never removed and the file never shrinks, though freed pages are used again. To make a
@@ -67,6 +67,7 @@ None.
 - A command reads all its input before it takes the store, and prints only after it has let go. So
   its input, its answers and its changed pages have to fit in memory.
 - A batch skips blank lines and anything after a `#`. If a line is refused, it prints no answers.
+- A batch with no last line feed is refused for that, even if an earlier line is wrong too.
 - An edit that reached the journal is done, even if the file of pages can't be written. It exits
   with 0 and a warning, and the next edit finishes the writing.
 - While there's a journal, every command syncs the folder first. If that fails, even a query exits

@@ -60,6 +60,11 @@ a whole number from 1 to 2^63 - 1.
 paragraphs of a stretch. Without them, they cover the whole store. The positions that they print are
 in the whole store.
 
+Every line of a batch has to end in a line feed, or in CRLF. If the last one doesn't, the batch may
+have been cut short, so all of it is refused. Nothing notices a batch that's cut exactly at a line's
+end. Nor does anything notice a `load` that's cut short after its first code begins, since `load`
+accepts a last line with no ending, as spreadsheets export.
+
 It exits with 1 if it refuses a request, 2 for a wrong command line, 3 if the store is damaged or in
 the older format or if a read or a save fails, and 4 if the work was done but its output was lost,
 or 141 if that's because its reader went away. If a save fails, the store has all of the change or

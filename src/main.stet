@@ -46,6 +46,8 @@ const store_failed: u8 = 3
 const output_lost: u8 = 4
 const pipe_closed: u8 = 141
 
+const byte_order_mark = "\u{feff}"
+
 type BadLine { number: Int, problem: LogLine }
 type NoCodes {}
 type SaveFailed { cause: io.Error }
@@ -68,17 +70,23 @@ fn read_codes() -> List<Code> {
 
 // Returns each request with the number of its line. Blank lines and # comments are skipped.
 fn read_batch() -> List<(Int, Request)> {
-  var batch = List<(Int, Request)>(), number = 0
-  io.each_stdin_line(line => {
-    number += 1
+  input = io.read_stdin()
+  if input.last() is some(last) and last != '\n' {
+    problem: LogLine = "it has no ending, so the batch may have been cut short"
+    fail BadLine { number: input.lines().size, problem }
+  }
+
+  var batch = List<(Int, Request)>()
+  for index, line in (input.strip_prefix(byte_order_mark) else input).lines() {
+    number = index + 1
     text = line.cut('#').0.utf8() else fail BadLine { number, problem: "it isn't UTF-8" }
-    if text.is_blank() { return }
+    if text.is_blank() { continue }
     request = cli.parse<Request>("codes", text.words().list()) catch e {
       fail BadLine { number, problem: e.text() }
     }
 
     batch.push((number, request))
-  })
+  }
 
   batch
 }

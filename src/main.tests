@@ -113,6 +113,7 @@ test "each answer about a family takes one line of a batch, even if it's empty" 
       where 102-109
       top 1 --among 102-109
       where 305,99-100
+
       """
     stdout = "7\n8\n13\n0\n10\n9\nnone\n110 3, 101 2, 100 1\n101 1, 199 1, 200 1\n\n\n"
       + "8 99, 10 305, 11 100\n"
@@ -140,6 +141,7 @@ test "a merge recodes a family in a stretch, and counts those that changed" with
       merge 0-9223372036854775807 0 --from 14
       list --from 12
       check
+
       """
     most = "9223372036854775807"
     stdout = "205, 110, 101, 300, 110, 110, 200, 99, 110, 110, 110, 300, 300, 110\n0\n5\n"
@@ -163,7 +165,7 @@ test "a merge that changes nothing prints 0, and adds no layers" with scenarios 
 test "a merge's number isn't printed unless it was saved" with scenarios {
   with_themes(() => {
     set_disk_fault(:full)
-    for result in [run_command("s merge 300 7"), run_command("s batch", input: "merge 300 7")] {
+    for result in [run_command("s merge 300 7"), run_command("s batch", input: "merge 300 7\n")] {
       expect result.exit_code == 3 and result.stdout == ""
     }
 
@@ -251,6 +253,7 @@ test "a ranking of themes takes one line of a batch, and names each theme whole"
       top 5 --by 100 --among 104,211,300-399
       top 5 --by 100 --among 400-499
       top 1 --by 9223372036854775807
+
       """
     stdout = "305 4, 104 2\n305-305 4, 104-104 2\n300-309 4, 100-109 3, 210-219 3\n0-999 14\n"
       + "300-399 4, 100-199 2, 200-299 1\n\n0-9223372036854775806 14\n"
@@ -515,6 +518,7 @@ test "a batch that's cut short in a line isn't saved" with scenarios {
     expect result == unended(1)
     expect run_command("s batch", input: "size\nappend 7\ndelete 1") == unended(3)
     expect run_command("s batch", input: "# mend two codes\rrecode 1 7\rrecode 2 7\r") == unended(1)
+    expect run_command("s batch", input: "sort\ndelete 1") == unended(2)
     expect files_in("s") == files
   })
 }
@@ -679,12 +683,12 @@ test "wherever a change was killed, a power cut takes back nothing that has been
     if operation == 50 { expect killed is none }  // So no operation was left out.
 
     // The batch is refused if the edit was made, and the create if the load was.
-    seen = run_command(chosen.look, input: "recode 10 3")
+    seen = run_command(chosen.look, input: "recode 10 3\n")
     power_loss()
     if chosen is :load_and_create {
       expect run_command("t size").stdout == if seen.exit_code == 0 { "0\n" } else { "3\n" }
     } else {
-      expect run_command(chosen.look, input: "recode 10 3") == seen
+      expect run_command(chosen.look, input: "recode 10 3\n") == seen
     }
   })
 }
@@ -776,7 +780,7 @@ test "whatever the files, every edit waits only for the queries that were runnin
       _running = Sequence.open("s", :reading)
       expect_answer("s size", "10\n")  // Queries run side by side.
       editor = start_waiting(chosen.arguments, chosen.input)
-      (editor, [start_waiting("s list"), start_waiting("s batch", "list")])
+      (editor, [start_waiting("s list"), start_waiting("s batch", "list\n")])
     })
 
     expect editor.wait_for_exit(1s) == 0
@@ -1182,7 +1186,7 @@ test "a store in the older format is refused as older, and left as it is" with s
     if pages is some(bytes) { write_file("old/codes.pages", bytes) }
     if journal is some(bytes) { write_file("old/codes.journal", bytes) }
     for command in ["size", "list", "check", "append 1", "batch"] {
-      expect run_command("old {command}", input: "delete 1")
+      expect run_command("old {command}", input: "delete 1\n")
         == failure(3, "this store's format is older. README.md says how to carry its codes over")
     }
 
@@ -1250,7 +1254,7 @@ test "a query reads a few paths of pages, however long its stretch" with scenari
       ("top 1 --by 5 --from 100 --to 19900", 4),  // A theme has two ends, like a range.
       ("top 9 --by 16 --from 100 --to 19900", 0),
     ] {
-      for (reads, writes) in [pages_touched(command), pages_touched("batch", command)] {
+      for (reads, writes) in [pages_touched(command), pages_touched("batch", "{command}\n")] {
         expect 0 < reads <= 1 + paths * path_pages and writes == 0
       }
     }
@@ -1267,7 +1271,7 @@ test "an edit reads and writes one path of pages in each layer" with scenarios {
       ("delete 15000", 1),
       ("recode 7000 11", 2),
     ] {
-      for (reads, writes) in [pages_touched(command), pages_touched("batch", command)] {
+      for (reads, writes) in [pages_touched(command), pages_touched("batch", "{command}\n")] {
         expect 0 < reads <= 1 + paths * path_pages
 
         // Each page is written twice, to the journal and then in place. The extra one is the

@@ -13,7 +13,7 @@ rng = random.Random(1)
 def run(command, lines):
     done = subprocess.run(
         [os.environ["PROGRAM"], "store", command],
-        input="\n".join(lines), stdout=subprocess.PIPE, text=True, check=True,
+        input="\n".join(lines) + "\n", stdout=subprocess.PIPE, text=True, check=True,
     )
     return done.stdout.splitlines()
 
