@@ -405,6 +405,22 @@ test "a load with no codes is refused, and makes nothing" with scenarios {
   })
 }
 
+fn uncoded(line: Int) -> CommandResult {
+  failure(1, "line {line}: it's blank, but every paragraph needs a code")
+}
+
+test "a load with an uncoded paragraph is refused, and makes nothing" with scenarios {
+  scenarios.run(main, autostart: false, () => {
+    expect run_command("s load", input: "305\n\n104\n") == uncoded(2)
+    expect run_command("s load", input: " \t\r\n305\r\n\r\n104\r\n") == uncoded(1)
+    expect not main_host().run_function(() => io.exists("s"))
+
+    input = "305 104\r\n210\r\n5\r\n305\r\n110\r\n \r\n\r\n"
+    expect run_command("s load", input: input) == CommandResult {}
+    expect_codes("305 104 210 5 305 110")
+  })
+}
+
 test "neither create nor load replaces a store that's only in its journal" with scenarios {
   with_store(() => {
     // This is what a kill leaves just after a load has saved its entry.
