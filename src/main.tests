@@ -421,6 +421,53 @@ test "a load with an uncoded paragraph is refused, and makes nothing" with scena
   })
 }
 
+table Blank | text: Str {
+  empty     | ""
+  space     | " "
+  mixed     | "\t \u{c}"
+}
+
+type Cell = coded(u8) | blank(Blank)
+
+test "each code in an exported column gets the number of its line, or the load is refused" (
+  cells: List<Cell>,
+  is_crlf: Bool,
+  has_last_ending: Bool,
+  has_byte_order_mark: Bool,
+) with scenarios {
+  var lines = List<Text>(), coded = List<Int>(), located = ""
+  for index, cell in cells {
+    match cell {
+      :coded(code) => {
+        lines.push("{code}")
+        coded.push(index + 1)
+        located.add("{index + 1} {code}\n")
+      }
+      :blank(blank) => lines.push(blank.text)
+    }
+  }
+
+  if has_last_ending { lines.push("") }
+  mark = if has_byte_order_mark { "\u{feff}" } else { "" }
+  input = mark + lines.join(if is_crlf { "\r\n" } else { "\n" })
+  scenarios.run(main, autostart: false, () => {
+    result = run_command("s load", input: input)
+    if coded.last() == coded.size {
+      expect result == CommandResult {}
+      expect_answer("s where 0-255", located)
+      return
+    }
+
+    expect not main_host().run_function(() => io.exists("s"))
+    if coded.is_empty() {
+      expect result == failure(1, "there are no codes to load. `create` makes an empty store")
+    } else {
+      expect result
+        == uncoded(1 + (cells.find_where(cell => cell is :blank(_)) else panic("a gap")))
+    }
+  })
+}
+
 test "neither create nor load replaces a store that's only in its journal" with scenarios {
   with_store(() => {
     // This is what a kill leaves just after a load has saved its entry.
