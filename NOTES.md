@@ -1,7 +1,9 @@
 # Notes
 
 ## Open questions about the spec
-None.
+- Should a lone CR end a line for `load`? Today only a line feed does, as in a batch, and a CR is
+  white space. So a column that's exported with only CR between its lines still loads, and an uncoded
+  paragraph in it isn't noticed.
 
 ## Rules that must always hold
 1. Every count and position, of a topic, a theme or a family, equals the answer from a plain list of
@@ -27,6 +29,7 @@ None.
     store has all of it or none, and its number is only printed once it's saved.
 11. An edit in one folder never changes another folder's store.
 12. No part of a batch is run unless its last line is whole.
+13. `load` never skips a blank line that comes before a code.
 
 ## Other rules that a user would notice
 - A position, `--from` or `--to` that names no paragraph is refused, and isn't cut down to fit. An
@@ -45,6 +48,8 @@ None.
   that it changes.
 - Only `create` and `load` make a store, and they never replace one. They refuse a folder that has
   one with exit 1, even if it's damaged or in the older format.
+- `load` only knows that a blank line is wrong when it reads a code after it. If a word that isn't a
+  code comes first, that's the fault that it reports.
 - A code with more bits than any before it adds layers, which takes time and space in proportion to
   the store's size. So small codes are cheaper than large ones.
 - Layers are never removed and the file never shrinks, though freed pages are used again. To make a

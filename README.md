@@ -60,6 +60,10 @@ a whole number from 1 to 2^63 - 1.
 paragraphs of a stretch. Without them, they cover the whole store. The positions that they print are
 in the whole store.
 
+`load` takes codes with any white space between them. It refuses a blank line, or one of only white
+space, anywhere before the last code, since every paragraph needs a code. It names the first such
+line, and makes no store. Blank lines after the last code are skipped, and so are any in a batch.
+
 Every line of a batch has to end in a line feed, or in CRLF. If the last one doesn't, the batch may
 have been cut short, so all of it is refused. Nothing notices a batch that's cut exactly at a line's
 end. Nor does anything notice a `load` that's cut short after its first code begins, since `load`

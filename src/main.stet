@@ -52,14 +52,23 @@ type BadLine { number: Int, problem: LogLine }
 type NoCodes {}
 type SaveFailed { cause: io.Error }
 
-// An input with no codes is most likely from a command that failed.
+// An input with no codes is most likely from a command that failed. A blank line before a code
+// is most likely an uncoded paragraph, and skipping it would renumber the later ones.
 fn read_codes() -> List<Code> {
-  var codes = List<Code>(), number = 0
+  var codes = List<Code>(), number = 0, last_coded = 0
   io.each_stdin_line(line => {
     number += 1
     for word in line.words() {
       code = word.parse_digits(10)
         else fail BadLine { number, problem: "a code is a whole number from 0 to 2^63 - 1" }
+      if number > last_coded + 1 {
+        fail BadLine {
+          number: last_coded + 1,
+          problem: "it's blank, but every paragraph needs a code",
+        }
+      }
+
+      last_coded = number
       codes.push(code)
     }
   })

@@ -13,7 +13,7 @@ import ./page { Capacity }
 // Runs a test's commands on a machine that has a store s, with ten paragraphs.
 fn with_store(scene: fn()) {
   scenarios.run(main, autostart: false, () => {
-    expect run_command("s load", input: "3 1 4 1 5\n\n9 2 6 5 3") == CommandResult {}
+    expect run_command("s load", input: "3 1 4 1 5\n9 2 6 5 3") == CommandResult {}
     scene()
   })
 }
