@@ -313,6 +313,27 @@ test "a wrong width is refused, and so is a width for any command but top" with 
   })
 }
 
+test "an option that's given twice is refused, and isn't dropped" with scenarios {
+  scenarios.run(main, autostart: false, () => {
+    expect run_command("s load", input: "305 104 210 5 305 110") == CommandResult {}
+    files = files_in("s")
+
+    merged = run_command("s merge 0-999 9 --from 2 --from 4")
+    expect_codes("305 104 210 5 305 110")
+    expect merged == failure(2, "--from was given twice (see --help)")
+    expect run_command("s batch", input: "delete 1\ntop 3 --among 5 --among 305\n")
+      == failure(1, "line 2: --among was given twice")
+    expect files_in("s") == files
+
+    // Each line of a batch is a command of its own.
+    input = "list\r\n\r\ntop 3 --among 5,305 --from 1 --to 6\r\ncount 305 --from 2\r\n"
+    expect run_command("s batch", input: input)
+      == CommandResult { stdout: "305, 104, 210, 5, 305, 110\n305 2, 5 1\n1\n" }
+    expect run_command("s batch", input: "count 305 --from 2  # not --from 1\n")
+      == CommandResult { stdout: "1\n" }
+  })
+}
+
 test "edits last from one run to the next" with scenarios {
   with_store(() => {
     for edit_command in ["insert 1 7", "insert 12 8", "delete 3", "recode 2 1000", "append 0"] {
