@@ -334,6 +334,36 @@ test "an option that's given twice is refused, and isn't dropped" with scenarios
   })
 }
 
+// The options come from each command's help, so one that's added later is tried too.
+test "a command is accepted just if none of its options is repeated, however they're spelled" (
+  picks: List<(u8, Bool, Bool)>,
+) with scenarios {
+  command = each("list", "count 1", "find 1 1", "where 1", "top 3", "merge 1 2")
+  with_store(() => {
+    help = run_command("s {command} --help").stdout
+    options =
+      help.lines().filter_map(line => line.words().first()).filter(word => word.starts_with("--"))
+    var line = "{command}", given = Set<Str>(), repeated: Str? = none
+    for (chosen, is_joined, is_larger) in picks {
+      option = options[Int(chosen) % options.size]
+      value = (if option == "--to" { 8 } else { 2 }) + (if is_larger { 1 } else { 0 })
+      line.add(if is_joined { " {option}={value}" } else { " {option} {value}" })
+      if given.has(option) { repeated = repeated else option }
+      given.add(option)
+    }
+
+    files = files_in("s")
+    (alone, batch) = (run_command("s {line}"), run_command("s batch", input: "delete 1\n{line}\n"))
+    if repeated is some(option) {
+      expect alone == failure(2, "{option} was given twice (see --help)")
+      expect batch == failure(1, "line 2: {option} was given twice")
+      expect files_in("s") == files
+    } else {
+      expect alone.exit_code == 0 and batch.exit_code == 0
+    }
+  })
+}
+
 test "edits last from one run to the next" with scenarios {
   with_store(() => {
     for edit_command in ["insert 1 7", "insert 12 8", "delete 3", "recode 2 1000", "append 0"] {
