@@ -30,6 +30,7 @@
 11. An edit in one folder never changes another folder's store.
 12. No part of a batch is run unless its last line is whole.
 13. `load` never skips a blank line that comes before a code.
+14. No option that was given is ever dropped in favor of another.
 
 ## Other rules that a user would notice
 - A position, `--from` or `--to` that names no paragraph is refused, and isn't cut down to fit. An

@@ -34,7 +34,8 @@ A code is a whole number from 0 to 2^63 - 1. Paragraphs are numbered from 1.
 A family is one word, of codes and ranges joined by commas, as in `100-199,305`. A lone code is one
 too. A range includes both ends, and may be of any width. Parts may come in any order and may
 overlap, but a paragraph counts once. A backward range, a missing end, an empty part or a number
-that isn't a code is a wrong command line.
+that isn't a code is a wrong command line. A comma always divides a family, and is never a thousands
+separator, so `1,200` is topics 1 and 200.
 
 A theme is a block of WIDTH consecutive codes that starts at a multiple of WIDTH, such as `100-199`
 for a width of 100. The last one ends at the highest code, even if that leaves it short. A width is
@@ -59,6 +60,9 @@ a whole number from 1 to 2^63 - 1.
 `count`, `find`, `where`, `top`, `list` and `merge` take `--from` and `--to`, the first and last
 paragraphs of a stretch. Without them, they cover the whole store. The positions that they print are
 in the whole store.
+
+An option that's given twice in one command is a wrong command line, in either spelling (`--from 2`
+or `--from=2`) and even with the same value. In a batch, it refuses the batch.
 
 `load` takes codes with any white space between them. It refuses a blank line, or one of only white
 space, anywhere before the last code, since every paragraph needs a code. It names the first such

@@ -5,6 +5,7 @@
 import cli
 import file_details
 import io
+import system
 import ./page { Damage }
 import ./pager { FolderError, OlderFormat }
 import ./requests { Refusal, Request }
@@ -77,6 +78,20 @@ fn read_codes() -> List<Code> {
   codes
 }
 
+// `cli.parse` has no `reject_repeats`. A request's options have only one name each, which is long,
+// and no value starts with two dashes.
+fn repeated_option(words: [Str]) -> Str? {
+  var given = Set<Str>()
+  for word in words {
+    if not word.starts_with("--") { continue }
+    name = word.cut('=').0
+    if given.has(name) { return name }
+    given.add(name)
+  }
+
+  none
+}
+
 // Returns each request with the number of its line. Blank lines and # comments are skipped.
 fn read_batch() -> List<(Int, Request)> {
   input = io.read_stdin()
@@ -90,7 +105,12 @@ fn read_batch() -> List<(Int, Request)> {
     number = index + 1
     text = line.cut('#').0.utf8() else fail BadLine { number, problem: "it isn't UTF-8" }
     if text.is_blank() { continue }
-    request = cli.parse<Request>("codes", text.words().list()) catch e {
+    words = text.words().list()
+    if repeated_option(words) is some(option) {
+      fail BadLine { number, problem: "{system.unquoted_line(option)} was given twice" }
+    }
+
+    request = cli.parse<Request>("codes", words) catch e {
       fail BadLine { number, problem: e.text() }
     }
 
@@ -213,7 +233,7 @@ fn main() -> u8 {
 
   claim every run(_, _) returned answer { result != 0 or io.printed() == answer.bytes }
 
-  options = cli.read<Options>("codes") catch e { return cli.report(e) }
+  options = cli.read<Options>("codes", reject_repeats: true) catch e { return cli.report(e) }
   answer = run(options.store.path(), options.request) catch e {
     return match e {
       BadLine(line) => io.report(refused, "codes: line {line.number}: {line.problem}")
