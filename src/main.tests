@@ -828,6 +828,7 @@ test "a merge and another command at once act as if one ran after the other" wit
 }
 
 test "of two loads at once, just one makes the store" with scenarios {
+  set_time_limit(120s)
   with_store(() => {
     check_concurrent("t load", "t load", reads: ["t list"], first_input: "1 2", second_input: "9")
   })
