@@ -1020,6 +1020,24 @@ test "an edit doesn't reach a backup that was made of hard links" with scenarios
   })
 }
 
+const write_protected = "the store is write-protected"
+
+fn set_mode(store: Str, mode: Int) {
+  main_host().run_function(() => file_details.chmod("./{store}/codes.pages", mode))
+}
+
+test "a write-protected store isn't edited" with scenarios {
+  scenarios.run(main, autostart: false, () => {
+    expect run_command("s load", input: "1 2 3") == CommandResult {}
+    set_mode("s", 0o444)
+    files = files_in("s")
+
+    merged = run_command("s merge 1-3 9")
+    expect_codes("1 2 3")
+    expect merged == failure(1, write_protected) and files_in("s") == files
+  })
+}
+
 type Move = append | append_in_batch | append_to_journal | merge_nothing | link | unlink
 
 // The folders s and t start as stores of their own. `link` replaces one with hard links to the
