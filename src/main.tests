@@ -1038,11 +1038,19 @@ test "a write-protected store isn't edited" with scenarios {
   })
 }
 
-type Move = append | append_in_batch | append_to_journal | merge_nothing | link | unlink
+type Move =
+  | append
+  | append_in_batch
+  | append_to_journal
+  | merge_nothing
+  | link
+  | unlink
+  | protect
+  | unprotect
 
 // The folders s and t start as stores of their own. `link` replaces one with hard links to the
 // other's files, and `unlink` replaces one with a plain copy of itself.
-test "however two folders come to share files, each store has just its own edits" (
+test "however two folders' files are shared or protected, each has just the edits that it may take" (
   start: Files,
   steps: List<(Move, Bool)>,
 ) with scenarios {
@@ -1050,6 +1058,7 @@ test "however two folders come to share files, each store has just its own edits
     start.arrange()
     expect run_command("t load", input: "7") == CommandResult {}
     var lists: List<Text> = ["3, 1, 4, 1, 5, 9, 2, 6, 5, 3", "7"], is_shared = false
+    var is_protected = [start is :read_only_pages, false]
     for number, (move, is_t) in steps {
       (at, store, other) = if is_t { (1, "t", "s") } else { (0, "s", "t") }
       files = files_in(store)
@@ -1060,15 +1069,21 @@ test "however two folders come to share files, each store has just its own edits
           link_folder(other, store)
           lists[at] = copy lists[1 - at]
           is_shared = other_files.has("codes.pages")
+          is_protected[at] = is_protected[1 - at]
         }
         :unlink => {
           remove_folder(store)
           for name, bytes in files { write_file("{store}/{name}", bytes) }
-
           is_shared = false
+          is_protected[at] = false
+        }
+        :protect | :unprotect => if files.has("codes.pages") {
+          set_mode(store, if move is :protect { 0o444 } else { 0o644 })
+          is_protected[at] = move is :protect
+          if is_shared { is_protected[1 - at] = move is :protect }
         }
         else => {
-          if move is :append_to_journal and not is_shared {
+          if move is :append_to_journal and not is_shared and not is_protected[at] {
             Disk.resize.answer_next(:failed(:full))
           }
 
@@ -1079,7 +1094,9 @@ test "however two folders come to share files, each store has just its own edits
           }
 
           result = run_command("{store} {command}", input: "size\nappend {number}\n")
-          if is_shared {
+          if is_protected[at] {
+            expect result == failure(1, write_protected) and files_in(store) == files
+          } else if is_shared {
             expect result == failure(1, hard_linked) and files_in(store) == files
           } else {
             expect result.exit_code == 0
@@ -1160,6 +1177,30 @@ test "an edit is refused just if there's a hard link when its turn comes" with s
 
     expect editor.wait_for_exit(1s) == if was_linked { 0 } else { 1 }
     expect_answer("s size", if was_linked { "11\n" } else { "10\n" })
+  })
+}
+
+test "every edit is refused just if it may not write the pages when its turn comes" with scenarios {
+  (files, chosen) = (each(Files.pages, Files.pages_and_journal), each(Edit.all))
+  (first_mode, mode) = each((0o644, 0o444), (0o644, 0o000), (0o444, 0o600))
+  with_store(() => {
+    files.arrange()
+    earlier = files_in("s")
+    set_mode("s", first_mode)
+    editor = main_host().run_function(() => {
+      _running = Sequence.open("s", :reading)
+      editor = start_waiting(chosen.arguments, chosen.input)
+      set_mode("s", mode)
+      editor
+    })
+
+    outcome = (editor.wait_for_exit(1s), editor.stderr())
+    set_mode("s", 0o644)
+    if mode == 0o600 {
+      expect outcome == (0, "") and files_in("s") != earlier
+    } else {
+      expect outcome == (1, "codes: {write_protected}\n") and files_in("s") == earlier
+    }
   })
 }
 
