@@ -31,6 +31,7 @@
 12. No part of a batch is run unless its last line is whole.
 13. `load` never skips a blank line that comes before a code.
 14. No option that was given is ever dropped in favor of another.
+15. No edit is made if the user may not write the store's file of pages when it gets its turn.
 
 ## Other rules that a user would notice
 - A position, `--from` or `--to` that names no paragraph is refused, and isn't cut down to fit. An
@@ -74,7 +75,11 @@
   its input, its answers and its changed pages have to fit in memory.
 - A batch skips blank lines and anything after a `#`. If a line is refused, it prints no answers.
 - A batch with no last line feed is refused for that, even if an earlier line is wrong too.
-- An edit that reached the journal is done, even if the file of pages can't be written. It exits
-  with 0 and a warning, and the next edit finishes the writing.
+- An edit that reached the journal is done, even if the file of pages then can't be written. It
+  exits with 0 and a warning, and the next edit finishes the writing.
+- A store on a read-only disk is write-protected too. If the file of pages can't be opened for
+  writing for any other reason when an edit gets its turn, the edit exits with 3 and changes nothing.
+- An edit is refused for write protection first, then for a hard link, and only then is the store
+  read. So either refusal comes before a report of damage, the older format or a wrong position.
 - While there's a journal, every command syncs the folder first. If that fails, even a query exits
   with 3, though a copy of the folder on a working disk can be read.

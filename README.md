@@ -91,6 +91,11 @@ run of a deduplicator, every edit and every batch with one is refused, even if i
 nothing. Queries and `check` still work in both folders, and edits work again once the other link is
 gone. A link that's made while an edit is already writing that file comes too late to be noticed.
 
+To freeze a store, run `chmod a-w survey/*`. If you may not write its `codes.pages` when an edit gets
+its turn, the edit, or the batch with one, is refused as write-protected. Queries still work. That
+doesn't stop a user who may write any file, as root may. An edit that meets a failure only after it
+has reached the journal is still done, with a warning.
+
 ### Stores in the older format
 A store that was made before pages had digests is refused, and left untouched. To carry its codes
 over, list them with the program that made it, here `old-codes`, and load them as a new store. If

@@ -30,6 +30,7 @@ claim never uses files except [
   io.File.size,
   file_details.metadata_of,
   io.File.read_exact,
+  pager.refuse_unless_editable,
   pager.Pager.commit,
 ]
 

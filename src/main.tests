@@ -898,9 +898,10 @@ test "whatever the files, every edit waits only for the queries that were runnin
       (editor, [start_waiting("s list"), start_waiting("s batch", "list\n")])
     })
 
-    expect editor.wait_for_exit(1s) == 0
+    is_refused = files is :read_only_pages
+    expect editor.wait_for_exit(1s) == if is_refused { 1 } else { 0 }
     edited = run_command("s list").stdout.words().list()
-    expect edited.join(" ") != "3 1 4 1 5 9 2 6 5 3"
+    expect (edited.join(" ") == "3 1 4 1 5 9 2 6 5 3") == is_refused
     for query in later {
       expect query.wait_for_exit(1s) == 0
       expect query.stdout().replace(",", "").words().list() == edited
@@ -961,7 +962,7 @@ test "a query works in a folder that it can't write" with scenarios {
     })
 
     expect_codes("3 1 4 1 5 9 2 6 5 3")
-    expect run_command("s delete 1").exit_code == 3
+    expect run_command("s delete 1").exit_code == if files is :journal { 3 } else { 1 }
   })
 }
 

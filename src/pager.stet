@@ -30,6 +30,7 @@ pub table FolderError | message: LogLine {
   no_store            | "there's no store in this folder"
   has_store           | "there's already a store in this folder"
   hard_linked         | "the file of pages has another hard link. A plain copy of the folder can be edited"
+  write_protected     | "the store is write-protected"
 }
 
 pub FolderError is Shown {
@@ -99,13 +100,9 @@ pub fn Pager.open(path: Path, access: Access, cache_size: Int = usual_cache_size
   claim before refuse_unless_editable(_) { io.Folder.lock returned _ }
   claim before open_with_journal(_, _) { io.Folder.lock returned _ }
   claim before open_without_journal(_) { io.Folder.lock returned _ }
-  claim never uses io.Folder.open except [
-    open_gate,
-    refuse_unless_editable,
-    open_with_journal,
-    open_without_journal,
-  ]
+  claim never uses io.Folder.open except [open_gate, open_with_journal, open_without_journal]
   claim before io.Folder.lock(_, _, is_shared) { is_shared == (access is :reading) }
+  claim if succeeds and access is :editing { refuse_unless_editable returned _ }
   claim if succeeds { result.access == access }
 
   (folder, lock) = locked_folder(path, access) catch io.Error { reason: :missing, .. } {
@@ -381,7 +378,16 @@ fn is_gate(folder: io.Folder, file: read io.File?) -> Bool {
 
 // A store that's only in its journal has no file of pages yet, and a commit makes one of its own.
 fn refuse_unless_editable(folder: io.Folder) {
-  file = folder.open(pages_name) catch io.Error { reason: :missing, .. } { return }
+  // It only opens the file, to learn whether it may, and changes nothing.
+  claim never uses files except [io.Folder.open_to_write, file_details.metadata_of]
+  claim before io.Folder.open_to_write(_, _, may_create, _, _) { not may_create }
+
+  file = folder.open_to_write(pages_name, create: false) catch error {
+    if error.reason is :missing { return }
+    if error.reason is :denied | :read_only { fail FolderError.write_protected }
+    fail error
+  }
+
   refuse_hard_link(file)
 }
 

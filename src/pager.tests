@@ -167,6 +167,18 @@ test "a commit that only reached the journal is read, and the next one finishes 
   expect stored_marks() == [11, 21, 31]
 }
 
+test "a commit whose pages were protected after its turn came stays in the journal" {
+  create_with([10])
+  var pager = Pager.open("s", :editing)
+  pager.put(1, marked(11))
+  file_details.chmod("s/codes.pages", 0o444)
+  expect pager.commit() is :in_journal(_)
+  _ = take pager
+
+  expect stored_marks() == [11]
+  expect Pager.open("s", :editing) fails FolderError.write_protected
+}
+
 test "damaged, misplaced and missing pages are reported" {
   create_with([10, 20])
   good = io.read("s/codes.pages")
