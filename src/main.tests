@@ -1152,7 +1152,12 @@ test "whenever a backup of hard links is made during an edit, it keeps the versi
 
 test "a hard link that's made while an edit works refuses it, before anything is saved"
     with scenarios {
+  is_first_commit_unfinished = each(false, true)
   with_store(() => {
+    if is_first_commit_unfinished {
+      write_file("s/codes.journal", entry_of(0, file_of("codes.pages")))
+    }
+
     files = files_in("s")
     main_host().run_function(() => {
       var sequence = Sequence.open("s", :editing)
@@ -1217,7 +1222,7 @@ fn swapped_lists() -> (Text, Text) {
 }
 
 test "whenever another store takes its name, an edit is made in one of the two" with scenarios {
-  operation = each(1..=45)
+  operation = each(1..=50)
   with_store(() => {
     expect run_command("t load", input: "70 80 90") == CommandResult {}
     (result, swapped) = sim.pause_at_file_operation(
@@ -1226,7 +1231,7 @@ test "whenever another store takes its name, an edit is made in one of the two" 
       () => run_command("s delete 1"),
       _ => swap_stores(),
     )
-    if operation == 45 { expect swapped is none }  // So no operation was left out.
+    if operation == 50 { expect swapped is none }  // So no operation was left out.
     if swapped is none { return }
 
     expect result == CommandResult {}

@@ -189,7 +189,8 @@ pub fn Pager.free_pages(edit self) -> List<PageNumber> {
 
 // A hard link may be made while an edit works, which for a large merge is minutes.
 pub fn Pager.refuse_new_hard_link(self) {
-  if @file is some(file) { refuse_hard_link(file) }
+  file = @folder.open(pages_name) catch io.Error { reason: :missing, .. } { return }
+  refuse_hard_link(file)
 }
 
 // Where a commit has left its pages. They're durable in either case.
