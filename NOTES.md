@@ -71,6 +71,7 @@
 - A hard link that's made while an edit works refuses that edit too. If the edit has reached the
   journal by then, it's done, and stays there with a warning.
 - Only a hard link to the file of pages stops edits, and not one to the journal.
+- While two folders share a file of pages, an edit that's waiting in one holds back commands in both.
 - A command reads all its input before it takes the store, and prints only after it has let go. So
   its input, its answers and its changed pages have to fit in memory.
 - A batch skips blank lines and anything after a `#`. If a line is refused, it prints no answers.

@@ -199,6 +199,8 @@ batch's answers on theirs.
   durable. It removes the entry only after that file is synced, with no write having failed. That
   the entry holds every changed page, that each is then written to its place in the file, and that
   the entry is read after a crash, are only tested.
+- A commit only writes to a file of pages once it has seen that the file has no other hard link.
+  That an edit is refused for such a link, or for write protection, is only tested.
 - An edit that failed partway through the layers is never committed.
 - A `create`, a `load`, an edit or a batch of edits succeeds only if it was committed. An edit or a
   batch is committed at most once, and a batch only after each of its commands has succeeded, once
@@ -234,7 +236,10 @@ batch's answers on theirs.
 - A store in the older format is refused as older and left as it is, with or without a journal.
 - Commands that run at the same time act as if one ran after the other.
 - A waiting edit holds back later queries until it's done or killed, and no wait prints anything.
-- Reading the command line, a batch's lines and the codes for `load`.
+- An edit in one folder never changes another's store, and a write-protected one isn't edited. That's
+  tried on generated histories of two folders, and with a link made at each file operation of an edit.
+- Reading the command line, a batch's lines and the codes for `load`. That includes refusing a
+  repeated option, a batch that's cut in a line, and a blank line before a code.
 
 **Checked as it runs**
 - Each page's checksum and number when it's read, and its digest and counts against its parent's.
