@@ -2,8 +2,8 @@
 
 ## Open questions about the spec
 - Should a lone CR end a line for `load`? Today only a line feed does, as in a batch, and a CR is
-  white space. So a column that's exported with only CR between its lines still loads, and an uncoded
-  paragraph in it isn't noticed.
+  white space. So a column that's exported with only CR between its lines still loads, and an
+  uncoded paragraph in it isn't noticed.
 
 ## Rules that must always hold
 1. Every count and position, of a topic, a theme or a family, equals the answer from a plain list of
@@ -71,7 +71,8 @@
 - A hard link that's made while an edit works refuses that edit too. If the edit has reached the
   journal by then, it's done, and stays there with a warning.
 - Only a hard link to the file of pages stops edits, and not one to the journal.
-- While two folders share a file of pages, an edit that's waiting in one holds back commands in both.
+- While two folders share a file of pages, an edit that's waiting in one holds back commands in
+  both.
 - A command reads all its input before it takes the store, and prints only after it has let go. So
   its input, its answers and its changed pages have to fit in memory.
 - A batch skips blank lines and anything after a `#`. If a line is refused, it prints no answers.
@@ -79,7 +80,8 @@
 - An edit that reached the journal is done, even if the file of pages then can't be written. It
   exits with 0 and a warning, and the next edit finishes the writing.
 - A store on a read-only disk is write-protected too. If the file of pages can't be opened for
-  writing for any other reason when an edit gets its turn, the edit exits with 3 and changes nothing.
+  writing for any other reason when an edit gets its turn, the edit exits with 3 and changes
+  nothing.
 - An edit is refused for write protection first, then for a hard link, and only then is the store
   read. So either refusal comes before a report of damage, the older format or a wrong position.
 - While there's a journal, every command syncs the folder first. If that fails, even a query exits

@@ -236,8 +236,9 @@ batch's answers on theirs.
 - A store in the older format is refused as older and left as it is, with or without a journal.
 - Commands that run at the same time act as if one ran after the other.
 - A waiting edit holds back later queries until it's done or killed, and no wait prints anything.
-- An edit in one folder never changes another's store, and a write-protected one isn't edited. That's
-  tried on generated histories of two folders, and with a link made at each file operation of an edit.
+- An edit in one folder never changes another's store, and a write-protected one isn't edited.
+  That's tried on generated histories of two folders, and with a link made at each file operation of
+  an edit.
 - Reading the command line, a batch's lines and the codes for `load`. That includes refusing a
   repeated option, a batch that's cut in a line, and a blank line before a code.
 
