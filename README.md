@@ -49,7 +49,7 @@ a whole number from 1 to 2^63 - 1.
 | `merge FAMILY CODE` | Gives the code to each of the family's paragraphs, as one edit. Once that's saved, it prints how many had another code |
 | `size`, `get POSITION` | Prints the number of paragraphs, or the code of one |
 | `count FAMILY` | Counts the family's paragraphs |
-| `find FAMILY NTH` | Prints the position of the nth of them, or `none` |
+| `find FAMILY NTH` | Prints the position of the nth of them in the stretch, or `none` |
 | `where FAMILY` | Prints a line `POSITION CODE` for each of them, in order of position |
 | `top LIMIT` | Prints the leading topics with their counts, the lower code first in a tie. With `--among FAMILY`, it ranks only that family's |
 | `top LIMIT --by WIDTH` | Prints a line `LOW-HIGH COUNT` for each leading theme, the lower one first in a tie, and leaves out empty ones. With `--among FAMILY`, it counts only that family's paragraphs, but still names whole themes |
@@ -95,6 +95,12 @@ To freeze a store, run `chmod a-w survey/*`. If you may not write its `codes.pag
 its turn, the edit, or the batch with one, is refused as write-protected. Queries still work. That
 doesn't stop a user who may write any file, as root may. An edit that meets a failure only after it
 has reached the journal is still done, with a warning.
+
+### Limits
+- Only a line feed ends a line. So a column with only CRs between its lines loads, but a blank in it
+  isn't noticed.
+- A merge takes about as long as recoding each paragraph that it changes. Merging nearly all of 10
+  million paragraphs takes over a minute, and other commands wait for it.
 
 ### Stores in the older format
 A store that was made before pages had digests is refused, and left untouched. To carry its codes
