@@ -101,6 +101,10 @@ has reached the journal is still done, with a warning.
   isn't noticed.
 - A merge takes about as long as recoding each paragraph that it changes. Merging nearly all of 10
   million paragraphs takes over a minute, and other commands wait for it.
+- `list` and `where` slow down with tens of thousands of topics. With 10 million paragraphs whose
+  codes mostly differ, `list` takes about 50 s.
+- A journal doesn't take the permissions of the file of pages. So someone who may not read
+  `codes.pages` may still be able to read a `codes.journal` that a crash has left.
 
 ### Stores in the older format
 A store that was made before pages had digests is refused, and left untouched. To carry its codes
