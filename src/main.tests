@@ -10,10 +10,13 @@ import sim
 import ./model
 import ./page { Capacity }
 
-// Runs a test's commands on a machine that has a store s, with ten paragraphs.
-fn with_store(scene: fn()) {
-  scenarios.run(main, autostart: false, () => {
-    expect run_command("s load", input: "3 1 4 1 5\n9 2 6 5 3") == CommandResult {}
+// Runs a test's commands on a machine that has no store yet.
+fn with_machine(scene: fn()) { scenarios.run(main, autostart: false, scene) }
+
+// Runs a test's commands on a machine that has a store s, which was loaded from these codes.
+fn with_store(codes: Str = "3 1 4 1 5\n9 2 6 5 3", scene: fn()) {
+  with_machine(() => {
+    expect run_command("s load", input: codes) == CommandResult {}
     scene()
   })
 }
@@ -54,17 +57,11 @@ test "queries number paragraphs from 1, and include both ends of a stretch" with
   })
 }
 
-// Runs a test's commands on a store s whose codebook has themes.
-fn with_themes(scene: fn()) {
-  scenarios.run(main, autostart: false, () => {
-    codes = "205 110 101 300 110 199 200 99 101 305 100 300 300 110\n"
-    expect run_command("s load", input: codes) == CommandResult {}
-    scene()
-  })
-}
+// Seven of these 14 paragraphs are in the family 100-199, with others just beyond both of its ends.
+const family_codes = "205 110 101 300 110 199 200 99 101 305 100 300 300 110\n"
 
 test "a family's paragraphs count once, however its parts overlap" with scenarios {
-  with_themes(() => {
+  with_store(family_codes, () => {
     expect_answer("s count 100-199", "7\n")
     expect_answer("s count 305,150-199,100-160,110", "8\n")
     expect_answer("s count 0-9223372036854775807 --from 2", "13\n")
@@ -74,7 +71,7 @@ test "a family's paragraphs count once, however its parts overlap" with scenario
 }
 
 test "a find takes a family's paragraphs in order of position" with scenarios {
-  with_themes(() => {
+  with_store(family_codes, () => {
     expect_answer("s find 100-199,305 6", "10\n")
     expect_answer("s find 100-199 2 --from 6", "9\n")
     expect_answer("s find 100-199 3 --from 6 --to 10", "none\n")
@@ -83,7 +80,7 @@ test "a find takes a family's paragraphs in order of position" with scenarios {
 }
 
 test "a ranking among a family leaves out the other topics" with scenarios {
-  with_themes(() => {
+  with_store(family_codes, () => {
     expect_answer("s top 3 --among 100-199", "110 3\n101 2\n100 1\n")
     expect_answer("s top 9 --among 101,199-299 --from 4", "101 1\n199 1\n200 1\n")
     expect_answer("s top 1 --among 102-109", "")
@@ -91,7 +88,7 @@ test "a ranking among a family leaves out the other topics" with scenarios {
 }
 
 test "where prints a family's paragraphs with their positions in the whole store" with scenarios {
-  with_themes(() => {
+  with_store(family_codes, () => {
     expect_answer("s where 100-199 --from 3 --to 11", "3 101\n5 110\n6 199\n9 101\n11 100\n")
     expect_answer("s where 305", "10 305\n")
     expect_answer("s where 102-109", "")
@@ -99,7 +96,7 @@ test "where prints a family's paragraphs with their positions in the whole store
 }
 
 test "each answer about a family takes one line of a batch, even if it's empty" with scenarios {
-  with_themes(() => {
+  with_store(family_codes, () => {
     input = """
       count 100-199
       count 305,150-199,100-160,110
@@ -122,7 +119,7 @@ test "each answer about a family takes one line of a batch, even if it's empty" 
 }
 
 test "a merge recodes a family in a stretch, and counts those that changed" with scenarios {
-  with_themes(() => {
+  with_store(family_codes, () => {
     expect_answer("s merge 100-199,305 110 --from 4", "4\n")
 
     // A later line that's refused undoes a merge, whether it's miswritten or out of range.
@@ -152,7 +149,7 @@ test "a merge recodes a family in a stretch, and counts those that changed" with
 }
 
 test "a merge that changes nothing prints 0, and adds no layers" with scenarios {
-  with_themes(() => {
+  with_store(family_codes, () => {
     pages = file_of("codes.pages")
     for merge in ["102-109 9223372036854775807", "305 1024 --to 9", "102-198 110"] {
       expect_answer("s merge {merge}", "0\n")
@@ -163,7 +160,7 @@ test "a merge that changes nothing prints 0, and adds no layers" with scenarios 
 }
 
 test "a merge's number isn't printed unless it was saved" with scenarios {
-  with_themes(() => {
+  with_store(family_codes, () => {
     set_disk_fault(:full)
     for result in [run_command("s merge 300 7"), run_command("s batch", input: "merge 300 7\n")] {
       expect result.exit_code == 3 and result.stdout == ""
@@ -175,7 +172,7 @@ test "a merge's number isn't printed unless it was saved" with scenarios {
 }
 
 test "a code that's given to paragraphs can't be a family" with scenarios {
-  with_themes(() => {
+  with_store(family_codes, () => {
     for command in ["recode 1 100-199", "insert 1 1,2", "append 1-1", "merge 100 100-199"] {
       expect run_command("s {command}").exit_code == 2
     }
@@ -185,7 +182,7 @@ test "a code that's given to paragraphs can't be a family" with scenarios {
 }
 
 test "the help shows the commands that take a family" with scenarios {
-  with_themes(() => {
+  with_store(family_codes, () => {
     lines = run_command("--help").stdout.lines().map(line => line.words().list().join(" "))
     expect lines.filter(line => line.contains("FAMILY")) == [
       "merge FAMILY CODE recode a family, and print how many changed",
@@ -207,7 +204,7 @@ table Miswritten | word: Str               | problem: Str {
 
 test "a miswritten family is refused with its fault, before the store is opened" with scenarios {
   chosen = each(Miswritten.all)
-  with_themes(() => {
+  with_store(family_codes, () => {
     for command in [
       "count {chosen.word}",
       "find {chosen.word} 1",
@@ -226,17 +223,11 @@ test "a miswritten family is refused with its fault, before the store is opened"
   })
 }
 
-// Runs a test's commands on a store s whose leading topic isn't in its leading theme.
-fn with_survey(scene: fn()) {
-  scenarios.run(main, autostart: false, () => {
-    codes = "305 104 210 305 110 5 107 305 208 104 210 110 305 211\n"
-    expect run_command("s load", input: codes) == CommandResult {}
-    scene()
-  })
-}
+// The leading topic, 305, isn't in the leading theme, 100-199.
+const theme_codes = "305 104 210 305 110 5 107 305 208 104 210 110 305 211\n"
 
 test "top ranks whole themes, the lower one first in a tie" with scenarios {
-  with_survey(() => {
+  with_store(theme_codes, () => {
     expect_answer("s top 3 --by 100", "100-199 5\n200-299 4\n300-399 4\n")
     expect_answer("s top 9 --by 100 --from 4 --to 9", "100-199 2\n300-399 2\n0-99 1\n200-299 1\n")
     expect_answer("s top 1 --by {each("+100", "0100")}", "100-199 5\n")
@@ -244,7 +235,7 @@ test "top ranks whole themes, the lower one first in a tie" with scenarios {
 }
 
 test "a ranking of themes takes one line of a batch, and names each theme whole" with scenarios {
-  with_survey(() => {
+  with_store(theme_codes, () => {
     input = """
       top 2
       top 2 --by 1
@@ -262,7 +253,7 @@ test "a ranking of themes takes one line of a batch, and names each theme whole"
 }
 
 test "a ranking of themes sees a batch's edits, up to the highest code" with scenarios {
-  with_survey(() => {
+  with_store(theme_codes, () => {
     input = "merge 305 210\ntop 9 --by 100\nappend 9223372036854775807\ntop 2 --by 1000\n"
     stdout =
       "4\n200-299 8, 100-199 5, 0-99 1\n" + "0-999 14, 9223372036854775000-9223372036854775807 1\n"
@@ -272,7 +263,7 @@ test "a ranking of themes sees a batch's edits, up to the highest code" with sce
 
 test "the number beside a theme is what count gives for its first word" with scenarios {
   width = each(1, 7, 64, 105, 1 << 62, Int.max_value())
-  with_survey(() => {
+  with_store(theme_codes, () => {
     expect_answer("s append 9223372036854775807", "")
     var total = 0
     for line in run_command("s top 99 --by {width} --from 3").stdout.lines() {
@@ -286,7 +277,7 @@ test "the number beside a theme is what count gives for its first word" with sce
 }
 
 test "a wrong width is refused, and so is a width for any command but top" with scenarios {
-  with_survey(() => {
+  with_store(theme_codes, () => {
     for command in [
       "top 3 --by 0",
       "top 3 --by -1",
@@ -314,8 +305,7 @@ test "a wrong width is refused, and so is a width for any command but top" with 
 }
 
 test "an option that's given twice is refused, and isn't dropped" with scenarios {
-  scenarios.run(main, autostart: false, () => {
-    expect run_command("s load", input: "305 104 210 5 305 110") == CommandResult {}
+  with_store("305 104 210 5 305 110", () => {
     files = files_in("s")
 
     merged = run_command("s merge 0-999 9 --from 2 --from 4")
@@ -461,7 +451,7 @@ fn uncoded(line: Int) -> CommandResult {
 }
 
 test "a load with an uncoded paragraph is refused, and makes nothing" with scenarios {
-  scenarios.run(main, autostart: false, () => {
+  with_machine(() => {
     expect run_command("s load", input: "305\n\n104\n") == uncoded(2)
     expect run_command("s load", input: " \t\r\n305\r\n\r\n104\r\n") == uncoded(1)
     expect not main_host().run_function(() => io.exists("s"))
@@ -501,7 +491,7 @@ test "each code in an exported column gets the number of its line, or the load i
   if has_last_ending { lines.push("") }
   mark = if has_byte_order_mark { "\u{feff}" } else { "" }
   input = mark + lines.join(if is_crlf { "\r\n" } else { "\n" })
-  scenarios.run(main, autostart: false, () => {
+  with_machine(() => {
     result = run_command("s load", input: input)
     if coded.last() == coded.size {
       expect result == CommandResult {}
@@ -623,8 +613,7 @@ fn unended(line: Int) -> CommandResult {
 }
 
 test "a batch that's cut short in a line isn't saved" with scenarios {
-  scenarios.run(main, autostart: false, () => {
-    expect run_command("s load", input: "1 ".repeat(200)) == CommandResult {}
+  with_store("1 ".repeat(200), () => {
     files = files_in("s")
 
     result = run_command("s batch", input: "delete 123\nappend 7\n".first_bytes(9))
@@ -1005,19 +994,18 @@ const hard_linked =
   "the file of pages has another hard link. A plain copy of the folder can be edited"
 
 test "an edit doesn't reach a backup that was made of hard links" with scenarios {
-  scenarios.run(main, autostart: false, () => {
-    expect run_command("a load", input: "1 2 3") == CommandResult {}
-    link_folder("a", "b")
-    files = files_in("a")
+  with_store("1 2 3", () => {
+    link_folder("s", "t")
+    files = files_in("s")
 
-    merged = run_command("a merge 1-3 9")
-    expect_answer("b list", "1\n2\n3\n")
+    merged = run_command("s merge 1-3 9")
+    expect_answer("t list", "1\n2\n3\n")
     expect merged == failure(1, hard_linked)
-    expect run_command("b append 5") == failure(1, hard_linked)
-    expect files_in("a") == files and files_in("b") == files
+    expect run_command("t append 5") == failure(1, hard_linked)
+    expect files_in("s") == files and files_in("t") == files
 
-    remove_folder("b")
-    expect_answer("a merge 1-3 9", "3\n")
+    remove_folder("t")
+    expect_answer("s merge 1-3 9", "3\n")
   })
 }
 
@@ -1028,8 +1016,7 @@ fn set_mode(store: Str, mode: Int) {
 }
 
 test "a write-protected store isn't edited" with scenarios {
-  scenarios.run(main, autostart: false, () => {
-    expect run_command("s load", input: "1 2 3") == CommandResult {}
+  with_store("1 2 3", () => {
     set_mode("s", 0o444)
     files = files_in("s")
 
@@ -1298,8 +1285,7 @@ fn expect_damage(command: Str) {
 }
 
 test "a page whose write the disk lost is reported" with scenarios {
-  scenarios.run(main, autostart: false, () => {
-    expect run_command("s load", input: "0 1 2 3") == CommandResult {}
+  with_store("0 1 2 3", () => {
     earlier = file_of("codes.pages")
     expect run_command("s batch", input: "recode 1 3\nrecode 4 0\n") == CommandResult {}
     later = file_of("codes.pages")
@@ -1316,8 +1302,7 @@ test "a page whose write the disk lost is reported" with scenarios {
 }
 
 test "a backup's pages under a later journal are reported" with scenarios {
-  scenarios.run(main, autostart: false, () => {
-    expect run_command("s load", input: "0 1 ".repeat(50_000)) == CommandResult {}
+  with_store("0 1 ".repeat(50_000), () => {
     backup = file_of("codes.pages")
     expect run_command("s batch", input: "recode 1 1\nrecode 2 0\n") == CommandResult {}
 
@@ -1387,7 +1372,7 @@ test "a header that's garbled into the older format's name is damaged" with scen
 // of its 4 layers has 358 leaves below two levels of branches, so a path through them all is 12
 // pages. Topic 0 has nearly half of the paragraphs.
 fn with_deep_store(scene: fn()) {
-  scenarios.run(main, autostart: false, () => {
+  with_machine(() => {
     main_host().run_function(() => {
       codes = List.filled_by(20_000, at => Code(if at % 5 < 2 { 0 } else { at * 7 % 16 }))
       _ = Sequence.create("s", codes, Capacity { leaf_bits: 64, children: 32 }).commit()
