@@ -4,7 +4,7 @@ import crc
 import file_details
 import server/scenarios {
   CommandResult, HostProcess, check_all_or_nothing, check_concurrent, main_host, power_loss,
-  read_file_bytes, remove_file, run_command, set_disk_fault, start_command, write_file,
+  remove_file, run_command, set_disk_fault, start_command, write_file,
 }
 import sim
 import ./model
@@ -31,12 +31,42 @@ fn failure(exit_code: Int, message: Str) -> CommandResult {
   CommandResult { exit_code, stderr: "codes: {message}\n" }
 }
 
-fn file_of(name: Str) -> List<u8> { read_file_bytes("s/{name}") else panic("{name} is missing") }
+// Returns each file in a store's folder by its name. The simulator's own `read_file_bytes` won't
+// do, as it only finds a file by one of its hard links.
+fn files_in(store: Str) -> Map<Text, List<u8>> {
+  main_host().run_function(() => {
+    Map.of(io.list_names("./{store}"), name => (copy name, io.read("./{store}/{name}")))
+  })
+}
+
+fn pages_in(store: Str) -> List<u8> {
+  files_in(store).get("codes.pages") else panic("the store has no file of pages")
+}
 
 fn entry_of(kept_pages: u64, images: [u8]) -> List<u8> {
   var entry = concat([kept_pages.le_bytes(), images])
   entry.put_le32(crc.crc32c(0, entry))
   entry
+}
+
+// Every command that's paused below ends before it has made this many file operations.
+const file_operation_limit = 50
+
+// Makes a test run once for each file operation of a command, with `during` called while the
+// command is paused just before it. That's given the process to kill, and its result is none in the
+// runs where the command ended first.
+fn pause_at_each_file_operation<T>(
+  command: Str,
+  input: Str = "",
+  during: concurrent fn(Int) -> T,
+) -> (CommandResult, T?) {
+  operation = each(1..=file_operation_limit)
+  outcome =
+    sim.pause_at_file_operation(operation, 1m, () => run_command(command, input: input), during)
+
+  // So no operation was left out.
+  if operation == file_operation_limit { expect outcome.1 is none }
+  outcome
 }
 
 test "queries number paragraphs from 1, and include both ends of a stretch" with scenarios {
@@ -150,12 +180,12 @@ test "a merge recodes a family in a stretch, and counts those that changed" with
 
 test "a merge that changes nothing prints 0, and adds no layers" with scenarios {
   with_store(family_codes, () => {
-    pages = file_of("codes.pages")
+    pages = pages_in("s")
     for merge in ["102-109 9223372036854775807", "305 1024 --to 9", "102-198 110"] {
       expect_answer("s merge {merge}", "0\n")
     }
 
-    expect file_of("codes.pages") == pages
+    expect pages_in("s") == pages
   })
 }
 
@@ -512,7 +542,7 @@ test "each code in an exported column gets the number of its line, or the load i
 test "neither create nor load replaces a store that's only in its journal" with scenarios {
   with_store(() => {
     // This is what a kill leaves just after a load has saved its entry.
-    write_file("s/codes.journal", entry_of(0, file_of("codes.pages")))
+    write_file("s/codes.journal", entry_of(0, pages_in("s")))
     remove_file("s/codes.pages")
 
     for command in ["s create", "s load"] {
@@ -523,7 +553,7 @@ test "neither create nor load replaces a store that's only in its journal" with 
     expect_codes("3 1 4 1 5 9 2 6 5 3")
     expect_answer("s delete 1", "")
     expect_codes("1 4 1 5 9 2 6 5 3")
-    expect read_file_bytes("s/codes.journal") is none
+    expect not files_in("s").has("codes.journal")
   })
 }
 
@@ -578,7 +608,7 @@ test "an edit that only reached the journal is done, with a warning" with scenar
     power_loss()
     expect_codes("1 4 1 5 9 2 6 5 3")
     expect_answer("s delete 1", "")
-    expect read_file_bytes("s/codes.journal") is none
+    expect not files_in("s").has("codes.journal")
     expect_codes("4 1 5 9 2 6 5 3")
   })
 }
@@ -774,16 +804,9 @@ table Look        | change: Str  | look: Str {
 
 test "wherever a change was killed, a power cut takes back nothing that has been seen since"
     with scenarios {
-  (chosen, operation) = (each(Look.all), each(1..=50))
+  chosen = each(Look.all)
   with_store(() => {
-    (_, killed) = sim.pause_at_file_operation(
-      operation,
-      1m,
-      () => run_command(chosen.change, input: "5 0 2"),
-      caller => sim.kill(caller),
-    )
-
-    if operation == 50 { expect killed is none }  // So no operation was left out.
+    _ = pause_at_each_file_operation(chosen.change, "5 0 2", caller => sim.kill(caller))
 
     // The batch is refused if the edit was made, and the create if the load was.
     seen = run_command(chosen.look, input: "recode 10 3\n")
@@ -857,7 +880,7 @@ test "an edit that waits for a minute says nothing about it" with scenarios {
 type Files = pages | read_only_pages | pages_and_journal | journal
 
 fn Files.arrange(self) {
-  pages = file_of("codes.pages")
+  pages = pages_in("s")
   match self {
     :pages => {}
     :read_only_pages => main_host().run_function(() => file_details.chmod("s/codes.pages", 0o444))
@@ -968,13 +991,6 @@ test "no command says anything about waiting, whatever it waits for" with scenar
     expect waiting.map(process => process.wait_for_exit(1s)) == [0, 0, 0, 1]
     expect waiting.map(process => process.stderr())
       == ["", "", "", "codes: there's already a store in this folder\n"]
-  })
-}
-
-// Returns the files in a store's folder. `read_file_bytes` only finds a file by one of its names.
-fn files_in(store: Str) -> Map<Text, List<u8>> {
-  main_host().run_function(() => {
-    Map.of(io.list_names("./{store}"), name => (copy name, io.read("./{store}/{name}")))
   })
 }
 
@@ -1104,18 +1120,12 @@ test "however two folders' files are shared or protected, each has just the edit
 
 test "whenever a backup of hard links is made during an edit, it keeps the version that it got"
     with scenarios {
-  operation = each(1..=50)
   with_store(() => {
-    (result, linked) = sim.pause_at_file_operation(
-      operation,
-      1m,
-      () => run_command("s delete 1"),
-      _ => {
-        link_folder("s", "t")
-        files_in("t")
-      },
-    )
-    if operation == 50 { expect linked is none }  // So no operation was left out.
+    (result, linked) = pause_at_each_file_operation("s delete 1", _ => {
+      link_folder("s", "t")
+      files_in("t")
+    })
+
     backup = linked else return
 
     // Pages that are written under the backup's own journal don't change what it holds.
@@ -1141,9 +1151,7 @@ test "a hard link that's made while an edit works refuses it, before anything is
     with scenarios {
   is_first_commit_unfinished = each(false, true)
   with_store(() => {
-    if is_first_commit_unfinished {
-      write_file("s/codes.journal", entry_of(0, file_of("codes.pages")))
-    }
+    if is_first_commit_unfinished { write_file("s/codes.journal", entry_of(0, pages_in("s"))) }
 
     files = files_in("s")
     main_host().run_function(() => {
@@ -1209,16 +1217,9 @@ fn swapped_lists() -> (Text, Text) {
 }
 
 test "whenever another store takes its name, an edit is made in one of the two" with scenarios {
-  operation = each(1..=50)
   with_store(() => {
     expect run_command("t load", input: "70 80 90") == CommandResult {}
-    (result, swapped) = sim.pause_at_file_operation(
-      operation,
-      1m,
-      () => run_command("s delete 1"),
-      _ => swap_stores(),
-    )
-    if operation == 50 { expect swapped is none }  // So no operation was left out.
+    (result, swapped) = pause_at_each_file_operation("s delete 1", _ => swap_stores())
     if swapped is none { return }
 
     expect result == CommandResult {}
@@ -1247,7 +1248,7 @@ test "an edit that has waited for its turn goes to the store that has the name b
 
 test "damage anywhere in the file is reported" (place: u16, flip: u8) with scenarios {
   with_store(() => {
-    var bytes = read_file_bytes("s/codes.pages") else panic("the store has no pages")
+    var bytes = pages_in("s")
     at = Int(place) * 331 % bytes.size
     bytes[at] ^= max(flip, 1)
     write_file("s/codes.pages", bytes)
@@ -1255,7 +1256,7 @@ test "damage anywhere in the file is reported" (place: u16, flip: u8) with scena
       expect run_command(command) == failure(3, "page {at / 4096} is damaged")
     }
 
-    expect read_file_bytes("s/codes.pages") == bytes
+    expect pages_in("s") == bytes
   })
 }
 
@@ -1266,15 +1267,15 @@ test "a damaged journal or a file of the wrong size is reported, and left as it 
       expect run_command(command) == failure(3, "the journal is damaged")
     }
 
-    expect read_file_bytes("s/codes.journal") == "not an entry".bytes
+    expect files_in("s").get("codes.journal") == "not an entry".bytes
     remove_file("s/codes.journal")
-    pages = read_file_bytes("s/codes.pages") else panic("the store has no pages")
+    pages = pages_in("s")
     write_file("s/codes.pages", pages[..8192])
     for command in ["s list", "s delete 1"] {
       expect run_command(command) == failure(3, "the file of pages has the wrong size")
     }
 
-    expect read_file_bytes("s/codes.pages") == pages[..8192]
+    expect pages_in("s") == pages[..8192]
   })
 }
 
@@ -1286,13 +1287,13 @@ fn expect_damage(command: Str) {
 
 test "a page whose write the disk lost is reported" with scenarios {
   with_store("0 1 2 3", () => {
-    earlier = file_of("codes.pages")
+    earlier = pages_in("s")
     expect run_command("s batch", input: "recode 1 3\nrecode 4 0\n") == CommandResult {}
-    later = file_of("codes.pages")
+    later = pages_in("s")
     mixed = concat([later[..4096], earlier[4096..8192], later[8192..]])
     write_file("s/codes.pages", mixed)
     for command in ["s list", "s check", "s delete 1"] { expect_damage(command) }
-    expect file_of("codes.pages") == mixed
+    expect pages_in("s") == mixed
 
     // A whole older copy is a good store.
     write_file("s/codes.pages", earlier)
@@ -1303,18 +1304,19 @@ test "a page whose write the disk lost is reported" with scenarios {
 
 test "a backup's pages under a later journal are reported" with scenarios {
   with_store("0 1 ".repeat(50_000), () => {
-    backup = file_of("codes.pages")
+    backup = pages_in("s")
     expect run_command("s batch", input: "recode 1 1\nrecode 2 0\n") == CommandResult {}
 
     // This leaves the journal, as a kill would.
     set_disk_fault(:error_after(2))
     expect run_command("s append 1").exit_code == 0
     set_disk_fault(:ok)
-    journal = file_of("codes.journal")
 
     write_file("s/codes.pages", backup)
+    files = files_in("s")
+    expect files.has("codes.journal")
     for command in ["s get 1", "s check", "s delete 1"] { expect_damage(command) }
-    expect file_of("codes.pages") == backup and file_of("codes.journal") == journal
+    expect files_in("s") == files
   })
 }
 
@@ -1345,7 +1347,7 @@ test "a store in the older format is refused as older, and left as it is" with s
       :pages_and_journal => (older, entry_of(2, older))
       :journal => (none, entry_of(0, older))
       :torn_pages_and_journal => (List.filled(8192, u8(0)), entry_of(2, older))
-      :under_new_journal => (older, entry_of(2, file_of("codes.pages")))
+      :under_new_journal => (older, entry_of(2, pages_in("s")))
     }
 
     if pages is some(bytes) { write_file("old/codes.pages", bytes) }
@@ -1356,14 +1358,14 @@ test "a store in the older format is refused as older, and left as it is" with s
     }
 
     expect run_command("old create") == failure(1, "there's already a store in this folder")
-    expect read_file_bytes("old/codes.pages") == pages
-    expect read_file_bytes("old/codes.journal") == journal
+    expect files_in("old").get("codes.pages") == pages
+    expect files_in("old").get("codes.journal") == journal
   })
 }
 
 test "a header that's garbled into the older format's name is damaged" with scenarios {
   with_store(() => {
-    write_file("s/codes.pages", file_of("codes.pages").replace("wavelet2", "wavelet1"))
+    write_file("s/codes.pages", pages_in("s").replace("wavelet2", "wavelet1"))
     expect run_command("s size") == failure(3, "page 0 is damaged")
   })
 }
