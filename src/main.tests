@@ -1,73 +1,20 @@
 // These tests run the real main on a simulated machine.
 import codec
-import crc
 import file_details
-import server/scenarios {
-  CommandResult, HostProcess, check_all_or_nothing, check_concurrent, main_host, power_loss,
-  remove_file, run_command, set_disk_fault, start_command, write_file,
-}
 import sim
+import server/scenarios {
+  CommandResult, check_all_or_nothing, check_concurrent, main_host, power_loss, remove_file,
+  run_command, set_disk_fault, start_command, write_file,
+}
 import ./model
 import ./page { Capacity }
+import ./commands/helpers {
+  Edit, Files, entry_of, expect_answer, expect_codes, failure, family_codes, files_in, link_folder,
+  pages_in, pause_at_each_file_operation, start_waiting, swap_stores, theme_codes, with_store,
+}
 
 // Runs a test's commands on a machine that has no store yet.
-fn with_machine(scene: fn()) { scenarios.run(main, autostart: false, scene) }
-
-// Runs a test's commands on a machine that has a store s, which was loaded from these codes.
-fn with_store(codes: Str = "3 1 4 1 5\n9 2 6 5 3", scene: fn()) {
-  with_machine(() => {
-    expect run_command("s load", input: codes) == CommandResult {}
-    scene()
-  })
-}
-
-fn expect_answer(command: Str, stdout: Str) {
-  expect run_command(command) == CommandResult { stdout }
-}
-
-fn expect_codes(codes: Str) { expect_answer("s list", "{codes.replace(" ", "\n")}\n") }
-
-fn failure(exit_code: Int, message: Str) -> CommandResult {
-  CommandResult { exit_code, stderr: "codes: {message}\n" }
-}
-
-// Returns each file in a store's folder by its name. The simulator's own `read_file_bytes` won't
-// do, as it only finds a file by one of its hard links.
-fn files_in(store: Str) -> Map<Text, List<u8>> {
-  main_host().run_function(() => {
-    Map.of(io.list_names("./{store}"), name => (copy name, io.read("./{store}/{name}")))
-  })
-}
-
-fn pages_in(store: Str) -> List<u8> {
-  files_in(store).get("codes.pages") else panic("the store has no file of pages")
-}
-
-fn entry_of(kept_pages: u64, images: [u8]) -> List<u8> {
-  var entry = concat([kept_pages.le_bytes(), images])
-  entry.put_le32(crc.crc32c(0, entry))
-  entry
-}
-
-// Every command that's paused below ends before it has made this many file operations.
-const file_operation_limit = 50
-
-// Makes a test run once for each file operation of a command, with `during` called while the
-// command is paused just before it. That's given the process to kill, and its result is none in the
-// runs where the command ended first.
-fn pause_at_each_file_operation<T>(
-  command: Str,
-  input: Str = "",
-  during: concurrent fn(Int) -> T,
-) -> (CommandResult, T?) {
-  operation = each(1..=file_operation_limit)
-  outcome =
-    sim.pause_at_file_operation(operation, 1m, () => run_command(command, input: input), during)
-
-  // So no operation was left out.
-  if operation == file_operation_limit { expect outcome.1 is none }
-  outcome
-}
+pub fn with_machine(scene: fn()) { scenarios.run(main, autostart: false, scene) }
 
 test "queries number paragraphs from 1, and include both ends of a stretch" with scenarios {
   with_store(() => {
@@ -86,9 +33,6 @@ test "queries number paragraphs from 1, and include both ends of a stretch" with
     expect_answer("s check", "ok\n")
   })
 }
-
-// Seven of these 14 paragraphs are in the family 100-199, with others just beyond both of its ends.
-const family_codes = "205 110 101 300 110 199 200 99 101 305 100 300 300 110\n"
 
 test "a family's paragraphs count once, however its parts overlap" with scenarios {
   with_store(family_codes, () => {
@@ -252,9 +196,6 @@ test "a miswritten family is refused with its fault, before the store is opened"
     expect_answer("s size", "14\n")
   })
 }
-
-// The leading topic, 305, isn't in the leading theme, 100-199.
-const theme_codes = "305 104 210 305 110 5 107 305 208 104 210 110 305 211\n"
 
 test "top ranks whole themes, the lower one first in a tie" with scenarios {
   with_store(theme_codes, () => {
@@ -773,15 +714,6 @@ test "a batch prints what a plain list would" (lines: List<Line>) with scenarios
   })
 }
 
-// One edit of each kind. The recoding and the merge add layers, and so make the file grow.
-table Edit | arguments: Str              | input: Str {
-  insert   | "s insert 4 7"              | ""
-  delete   | "s delete 6"                | ""
-  recode   | "s recode 2 40"             | ""
-  merge    | "s merge 1-4,9 20 --from 2" | ""
-  batch    | "s batch"                   | "delete 1\nappend 20\nrecode 3 0\n"
-}
-
 test "after a kill, a power cut or a disk fault, every layer has an edit or none has"
     with scenarios {
   chosen = each(Edit.all)
@@ -876,29 +808,6 @@ test "an edit that waits for a minute says nothing about it" with scenarios {
   })
 }
 
-// The states that the files of the store s can be in.
-type Files = pages | read_only_pages | pages_and_journal | journal
-
-fn Files.arrange(self) {
-  pages = pages_in("s")
-  match self {
-    :pages => {}
-    :read_only_pages => main_host().run_function(() => file_details.chmod("s/codes.pages", 0o444))
-    :pages_and_journal => write_file("s/codes.journal", entry_of(u64(pages.size / 4096), pages))
-    :journal => {
-      write_file("s/codes.journal", entry_of(0, pages))
-      remove_file("s/codes.pages")
-    }
-  }
-}
-
-// Starts a command, and sees that it's still waiting some time later.
-fn start_waiting(command: Str, input: Str = "") -> HostProcess {
-  process = start_command(command, piped_input: input.bytes)
-  expect process.wait_for_exit(300ms) is none
-  process
-}
-
 test "whatever the files, every edit waits only for the queries that were running" with scenarios {
   (files, chosen) = (each(Files.all), each(Edit.all))
   with_store(() => {
@@ -991,16 +900,6 @@ test "no command says anything about waiting, whatever it waits for" with scenar
     expect waiting.map(process => process.wait_for_exit(1s)) == [0, 0, 0, 1]
     expect waiting.map(process => process.stderr())
       == ["", "", "", "codes: there's already a store in this folder\n"]
-  })
-}
-
-// Does what `cp -al` does.
-fn link_folder(from: Str, to: Str) {
-  main_host().run_function(() => {
-    io.make_folders("./{to}")
-    for name in io.list_names("./{from}") {
-      file_details.make_hard_link("./{from}/{name}", "./{to}/{name}")
-    }
   })
 }
 
@@ -1203,11 +1102,6 @@ test "every edit is refused just if it may not write the pages when its turn com
       expect outcome == (1, "codes: {write_protected}\n") and files_in("s") == earlier
     }
   })
-}
-
-// Gives the stores s and t each other's names, in one step.
-fn swap_stores() {
-  expect main_host().run_function(() => io.Folder.open_to_edit(".").swap("s", "t"))
 }
 
 // Returns what the stores list after `swap_stores`, starting with the one that was s.
