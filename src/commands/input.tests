@@ -201,6 +201,36 @@ test "a load with no codes is refused, and makes nothing" with scenarios {
   })
 }
 
+// It has a byte order mark, a leading zero, lone CRs with nothing between them, and no last ending.
+const exported_codes = "\u{feff}305 007\r\r104\r200\n1 1200 305"
+
+test "a lone CR is only white space in a load, and doesn't end a line" with scenarios {
+  with_store(exported_codes, () => {
+    expect run_command("s load", input: "5\n")
+      == failure(1, "there's already a store in this folder")
+    expect_codes("305 7 104 200 1 1200 305")
+  })
+}
+
+test "a load refuses a plus sign, though a command accepts one" with scenarios {
+  with_store(exported_codes, () => {
+    expect run_command("t load", input: "5\n+5\n")
+      == failure(1, "line 2: a code is a whole number from 0 to 2^63 - 1")
+
+    input = "\u{feff}insert 8 +5  # after the last\nget 8\nwhere 1,200\n"
+      + "find 305 2 --from=2\nfind 305 1 --from=2\ntop 2 --by=0100 --to=4\n"
+    expect run_command("s batch", input: input)
+      == CommandResult { stdout: "5\n4 200, 5 1\nnone\n7\n0-99 1, 100-199 1\n" }
+
+    expect run_command("s insert 10 5") == failure(1, "can't insert at 10, as the store has only 8")
+    expect run_command("s merge 0-9999 5 --to 9")
+      == failure(1, "there's no paragraph 9, as the store has 8")
+    expect run_command("s batch", input: "delete 1\ncreate\n")
+      == failure(1, "line 2: create, load and batch can't be part of a batch")
+    expect_codes("305 7 104 200 1 1200 305 5")
+  })
+}
+
 fn uncoded(line: Int) -> CommandResult {
   failure(1, "line {line}: it's blank, but every paragraph needs a code")
 }
