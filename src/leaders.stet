@@ -16,23 +16,25 @@ import ./plain { members_of, theme_start }
 import ./sequence { Code, Contents, Sequence, Stretch, is_below, is_group, is_run }
 import ./themes { Width, theme_of }
 
-// `code` is the first of the theme.
-pub data Leader { code: Code, count: Int }
+// A theme, by its first code, and how many paragraphs it has.
+pub data Leader { first: Code, count: Int }
 
 // Whether these are the `limit` leading topics of a plain list, or all its topics if it has fewer.
 pub spec fn is_ranking(leaders: [Leader], codes: [Int], limit: Int) -> Bool {
   leaders.size <= max(limit, 0) and are_in_order(leaders, codes) and every code in codes {
-    leaders.any(leader => leader.code == code)
-      or (leaders.size >= limit and every leader in leaders { outranks(codes, leader.code, code) })
+    leaders.any(leader => leader.first == code)
+      or (leaders.size >= limit and every leader in leaders { outranks(codes, leader.first, code) })
   }
 }
 
 spec fn are_in_order(leaders: [Leader], codes: [Int]) -> Bool {
   (every leader in leaders {
-    leader.count == codes.count_of(leader.code) and leader.count > 0
+    leader.count == codes.count_of(leader.first) and leader.count > 0
   })
     and every later in 0..leaders.size {
-      every earlier in 0..later { outranks(codes, leaders[earlier].code, leaders[later].code) }
+      every earlier in 0..later {
+        outranks(codes, leaders[earlier].first, leaders[later].first)
+      }
     }
 }
 
@@ -42,9 +44,9 @@ spec fn outranks(codes: [Int], code: Int, other: Int) -> Bool {
 }
 
 spec fn is_count_of_theme(leader: Leader, codes: [Int], family: Family, width: Width) -> Bool {
-  leader.code % width == 0
+  leader.first % width == 0
     and leader.count
-      == codes.count(code => family.has(code) and leader.code <= code < leader.code + width)
+      == codes.count(code => family.has(code) and leader.first <= code < leader.first + width)
 }
 
 // For each of the family's paragraphs in a stretch, the first code of its theme.
@@ -113,8 +115,8 @@ pub fn leading(
 
     spec (had, ranked) = (remaining.remaining(), leaders)
     group = open_next(edit sequence, family, width, edit remaining) else break
-    if lone_theme(group, sequence.layer_count(), width) is some(code) {
-      leaders.push(Leader { code, count: group.population })
+    if lone_theme(group, sequence.layer_count(), width) is some(first) {
+      leaders.push(Leader { first, count: group.population })
     }
 
     prove every store: Contents {
@@ -258,7 +260,7 @@ fn open_next(
 // Returns the first code of a group's theme, if it has just one.
 fn lone_theme(group: Group, layers: Int, width: Width) -> Code? {
   claim (result is not none) == is_lone(group, layers, width)
-  claim if result is some(code) { code == last_start_in(group, layers, width) }
+  claim if result is some(first) { first == last_start_in(group, layers, width) }
 
   highest = group.lowest + (Int.max_value() >> (max_layers - (layers - group.depth)))
   last_start = theme_of(highest, width).first

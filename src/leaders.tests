@@ -1,6 +1,6 @@
 import random
 import system { FakeDisk }
-import ./model { Codebook, Theme }
+import ./model { Codebook, PlainFamily }
 import ./page { Capacity }
 
 with Fs, Disk, FileInfo, FileControl = FakeDisk.new()
@@ -10,7 +10,7 @@ fn created(codes: [Int]) -> Sequence {
 }
 
 fn pairs(leaders: [Leader]) -> List<(Int, Int)> {
-  leaders.map(leader => (Int(leader.code), leader.count))
+  leaders.map(leader => (Int(leader.first), leader.count))
 }
 
 // Returns the groups that a search opens until none remain.
@@ -45,9 +45,9 @@ test "a family's leading topics are those of a plain list" (book: Codebook, size
   var sequence = created(plain)
   for limit in [1, 3, 1000] {
     (from, to) = model.draw_stretch(plain.size, edit rng)
-    theme = book.draw_theme(edit rng)
-    expect pairs(leading(edit sequence, limit, theme.family(), 1, Stretch { from, to }))
-      == model.ranking(plain, from, to).filter(row => theme.has(row.0)).first_items(limit)
+    family = book.draw_family(edit rng)
+    expect pairs(leading(edit sequence, limit, family.for_engine(), 1, Stretch { from, to }))
+      == model.ranking(plain, from, to).filter(row => family.has(row.0)).first_items(limit)
   }
 }
 
@@ -58,9 +58,9 @@ test "the leading themes are those of a plain list" (book: Codebook, size: u8, s
   for limit in [1, 3, 1000] {
     (from, to) = model.draw_stretch(plain.size, edit rng)
     width = book.draw_width(edit rng)
-    for among in [Theme { parts: [(0, Int.max_value())] }, book.draw_theme(edit rng)] {
+    for among in [PlainFamily { parts: [(0, Int.max_value())] }, book.draw_family(edit rng)] {
       codes = plain[from..to].filter(code => among.has(code))
-      expect pairs(leading(edit sequence, limit, among.family(), width, Stretch { from, to }))
+      expect pairs(leading(edit sequence, limit, among.for_engine(), width, Stretch { from, to }))
         == model.theme_ranking(codes, width).first_items(limit).map(row => (row.0, row.2))
     }
   }
@@ -100,21 +100,21 @@ test "each group is opened once, with its true population, and never before a la
   var rng = random.new(seed)
   plain = book.draw_list(Int(size) / 2, edit rng)
   (from, to) = model.draw_stretch(plain.size, edit rng)
-  theme = if each(false, true) {
-    book.draw_theme(edit rng)
+  family = if each(false, true) {
+    book.draw_family(edit rng)
   } else {
-    Theme { parts: [(0, Int.max_value())] }
+    PlainFamily { parts: [(0, Int.max_value())] }
   }
 
   var sequence = created(plain), populations = Map<(Int, Int), Int>()
   layers = sequence.layer_count()
-  for (_, code) in theme.members(plain, from, to) {
+  for (_, code) in family.members(plain, from, to) {
     for depth in 0..=layers {
       populations.increment((depth, code >> (layers - depth) << (layers - depth)))
     }
   }
 
-  opened = opened_groups(edit sequence, theme.family(), 1, Stretch { from, to })
+  opened = opened_groups(edit sequence, family.for_engine(), 1, Stretch { from, to })
   expect opened.size == populations.size
   expect Map.of(opened, group => ((group.depth, Int(group.lowest)), Int(group.population)))
     == populations
@@ -129,11 +129,11 @@ test "a group holds whole themes, and is never opened before a larger one" (
   var rng = random.new(seed)
   plain = book.draw_list(Int(size) / 2, edit rng)
   (from, to) = model.draw_stretch(plain.size, edit rng)
-  (among, width) = (book.draw_theme(edit rng), book.draw_width(edit rng))
+  (among, width) = (book.draw_family(edit rng), book.draw_width(edit rng))
   rows = model.theme_ranking(plain[from..to].filter(code => among.has(code)), width)
 
   var sequence = created(plain)
-  opened = opened_groups(edit sequence, among.family(), width, Stretch { from, to })
+  opened = opened_groups(edit sequence, among.for_engine(), width, Stretch { from, to })
   for group in opened {
     shift = sequence.layer_count() - group.depth
     expect group.population

@@ -1,7 +1,7 @@
 import io
 import random
 import system { FakeDisk }
-import ./model { Codebook, Theme }
+import ./model { Codebook, PlainFamily }
 import ./page { Capacity, Damage }
 
 with Fs, Disk, FileInfo, FileControl = FakeDisk.new()
@@ -10,14 +10,20 @@ fn created(codes: [Int]) -> Sequence {
   Sequence.create("s", codes.map(code => Code(code)), Capacity { leaf_bits: 8, children: 4 })
 }
 
-fn expect_answers_of(edit sequence: Sequence, plain: [Int], theme: Theme, from: Int, to: Int) {
-  (family, stretch) = (theme.family(), Stretch { from, to })
-  expected = theme.members(plain, from, to)
-  expect count(edit sequence, family, stretch) == expected.size
-  expect locate(edit sequence, family, stretch).map(member => (member.at, Int(member.code)))
+fn expect_answers_of(
+  edit sequence: Sequence,
+  plain: [Int],
+  family: PlainFamily,
+  from: Int,
+  to: Int,
+) {
+  (asked, stretch) = (family.for_engine(), Stretch { from, to })
+  expected = family.members(plain, from, to)
+  expect count(edit sequence, asked, stretch) == expected.size
+  expect locate(edit sequence, asked, stretch).map(member => (member.at, Int(member.code)))
     == expected
   for skipped in 0..=expected.size {
-    expect find(edit sequence, family, skipped, stretch) == expected.get(skipped)?.0
+    expect find(edit sequence, asked, skipped, stretch) == expected.get(skipped)?.0
   }
 }
 
@@ -28,7 +34,7 @@ test "every range of codes on every stretch of a short sequence" {
     for from in 0..=to {
       for last in 0..10 {
         for first in 0..=last {
-          expect_answers_of(edit sequence, plain, Theme { parts: [(first, last)] }, from, to)
+          expect_answers_of(edit sequence, plain, PlainFamily { parts: [(first, last)] }, from, to)
         }
       }
     }
@@ -39,9 +45,9 @@ test "a family's answers are those of a plain list" (book: Codebook, size: u8, s
   var rng = random.new(seed)
   plain = book.draw_list(Int(size) / 2, edit rng)
   var sequence = created(plain)
-  for themes in [book, book, Codebook.dozens, Codebook.far_apart] {
+  for drawn_from in [book, book, Codebook.dozens, Codebook.far_apart] {
     (from, to) = model.draw_stretch(plain.size, edit rng)
-    expect_answers_of(edit sequence, plain, themes.draw_theme(edit rng), from, to)
+    expect_answers_of(edit sequence, plain, drawn_from.draw_family(edit rng), from, to)
   }
 }
 
@@ -56,32 +62,32 @@ test "merges leave the codes that a plain list would have" (
   var sequence = created(plain)
   for _ in 0..3 {
     (from, to) = model.draw_stretch(plain.size, edit rng)
-    (theme, code) = (book.draw_theme(edit rng), targets.draw(edit rng))
+    (family, code) = (book.draw_family(edit rng), targets.draw(edit rng))
     layers = sequence.layer_count()
-    changed = merge(edit sequence, theme.family(), code, Stretch { from, to })
-    expect changed == theme.merge(edit plain, code, from, to)
+    changed = merge(edit sequence, family.for_engine(), code, Stretch { from, to })
+    expect changed == family.merge(edit plain, code, from, to)
     expect changed > 0 or sequence.layer_count() == layers
     expect sequence.codes(Stretch { from: 0, to: sequence.size() }).map(each => Int(each)) == plain
   }
 
   sequence.check()
-  expect_answers_of(edit sequence, plain, book.draw_theme(edit rng), 0, plain.size)
+  expect_answers_of(edit sequence, plain, book.draw_family(edit rng), 0, plain.size)
 }
 
 test "with any one page damaged, a merge is made whole, or can't be committed in part" {
   plain = List.filled_by(60, at => at * at % 7)
   _ = created(plain).commit()
   good = io.read("s/codes.pages")
-  theme = Theme { parts: [(1, 2)] }
+  family = PlainFamily { parts: [(1, 2)] }
   var merged = copy plain, outcomes = Set<Text>()
-  changed = theme.merge(edit merged, 4, 9, 30)
+  changed = family.merge(edit merged, 4, 9, 30)
 
   for start in 4096..good.size by 4096 {
     Fs.files["s/codes.pages"] =
       concat([good[..start], List.filled(4096, u8(0)), good[start + 4096..]])
     var sequence = Sequence.open("s", :editing)
     outcome = {
-      answer = merge(edit sequence, theme.family(), 4, Stretch { from: 9, to: 30 })
+      answer = merge(edit sequence, family.for_engine(), 4, Stretch { from: 9, to: 30 })
       expect answer == changed
       "merged"
     } catch Damage(_) {

@@ -38,21 +38,23 @@ pub fn theme_ranking(codes: [Int], width: Int) -> List<(Int, Int, Int)> {
 }
 
 // A family, as the user wrote it: the two ends of each of its parts.
-pub data Theme { parts: List<(Int, Int)> }
+pub data PlainFamily { parts: List<(Int, Int)> }
 
-pub fn Theme.has(self, code: Int) -> Bool { @parts.any(((first, last)) => first <= code <= last) }
+pub fn PlainFamily.has(self, code: Int) -> Bool {
+  @parts.any(((first, last)) => first <= code <= last)
+}
 
-pub fn Theme.word(self) -> Text {
+pub fn PlainFamily.word(self) -> Text {
   @parts.map(((first, last)) => if first == last { "{first}" } else { "{first}-{last}" }).join(",")
 }
 
 // The same family, to hand to the engine.
-pub fn Theme.family(self) -> Family {
+pub fn PlainFamily.for_engine(self) -> Family {
   Family.of(@parts.map(((first, last)) => Range { first, last }))
 }
 
 // Returns the position and the code of each of the family's paragraphs in the stretch.
-pub fn Theme.members(self, codes: [Int], from: Int, to: Int) -> List<(Int, Int)> {
+pub fn PlainFamily.members(self, codes: [Int], from: Int, to: Int) -> List<(Int, Int)> {
   var found = List<(Int, Int)>()
   for at in from..to {
     if @has(codes[at]) { found.push((at, codes[at])) }
@@ -62,7 +64,7 @@ pub fn Theme.members(self, codes: [Int], from: Int, to: Int) -> List<(Int, Int)>
 }
 
 // Gives a code to the family's paragraphs in the stretch, and returns how many changed.
-pub fn Theme.merge(self, edit codes: List<Int>, code: Int, from: Int, to: Int) -> Int {
+pub fn PlainFamily.merge(self, edit codes: List<Int>, code: Int, from: Int, to: Int) -> Int {
   var changed = 0
   for at in from..to {
     if @has(codes[at]) and codes[at] != code {
@@ -91,7 +93,7 @@ pub fn Codebook.draw_list(self, size: Size, edit rng: random.Rng) -> List<Int> {
 }
 
 // Its parts end at the book's codes or just beside them, and may overlap.
-pub fn Codebook.draw_theme(self, edit rng: random.Rng) -> Theme {
+pub fn Codebook.draw_family(self, edit rng: random.Rng) -> PlainFamily {
   var parts = List<(Int, Int)>()
   for _ in 0..=rng.below(4) {
     one = @draw_near(edit rng)
@@ -99,7 +101,7 @@ pub fn Codebook.draw_theme(self, edit rng: random.Rng) -> Theme {
     parts.push((min(one, other), max(one, other)))
   }
 
-  Theme { parts }
+  PlainFamily { parts }
 }
 
 // Its themes are small, or else the first one ends at one of the book's codes or just beside it.

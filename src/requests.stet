@@ -250,9 +250,9 @@ pub fn perform(edit sequence: Sequence, request: Request) -> Text {
       width = options.width else 1
       for leader in leaders.leading(edit sequence, limit, family, width, stretch_of(within, size)) {
         if options.width is none {
-          answer.add("{leader.code} {leader.count}\n")
+          answer.add("{leader.first} {leader.count}\n")
         } else {
-          theme = theme_of(leader.code, width)
+          theme = theme_of(leader.first, width)
           answer.add("{theme.first}-{theme.last} {leader.count}\n")
         }
       }

@@ -74,8 +74,8 @@ for at in rng.sample(range(size), 20):
     plain[at] = 1000 + at % 3
 run("load", text=" ".join(map(str, plain)))
 
-theme, rare = [(305, 305), (100, 199)], [(1000, MOST)]
-compare(theme, 0, size)
+common, rare = [(305, 305), (100, 199)], [(1000, MOST)]
+compare(common, 0, size)
 compare(rare, 0, size)
 compare([(1, 1001)], 123_456, 1_500_000)
 compare([(code, code) for code in range(1, 1000, 2)], 2_000_000, size - 1)
@@ -84,8 +84,8 @@ listing = seconds("list")
 assert seconds("where", "1-1002") < 4 * listing
 assert seconds("where", word(rare)) < listing / 4
 
-merge(theme, 110, 500_000, 2_500_000)
+merge(common, 110, 500_000, 2_500_000)
 merge([(0, 50)], MOST, 2_400_000, 2_600_000)
 assert run("check") == ["ok"]
 assert run("list") == [str(code) for code in plain]
-compare(theme + rare, 2_000_000, size)
+compare(common + rare, 2_000_000, size)

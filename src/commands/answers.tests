@@ -224,7 +224,7 @@ test "a batch prints what a plain list would" (lines: List<Line>) with scenarios
     to = plain.size - Int(line.second) % (plain.size - from)
     within = "--from {from + 1} --to {to}"
     (lowest, extra) = (Int(line.range.0) % 20, Int(line.extra) % 20)
-    theme = model.Theme { parts: [(lowest, lowest + Int(line.range.1) % 8), (extra, extra)] }
+    family = model.PlainFamily { parts: [(lowest, lowest + Int(line.range.1) % 8), (extra, extra)] }
     match line.verb {
       :insert => {}
       :delete => {
@@ -250,17 +250,17 @@ test "a batch prints what a plain list would" (lines: List<Line>) with scenarios
         expected.add("{rows.join(", ")}\n")
       }
       :merge => {
-        input.add("merge {theme.word()} {code} {within}\n")
-        expected.add("{theme.merge(edit plain, code, from, to)}\n")
+        input.add("merge {family.word()} {code} {within}\n")
+        expected.add("{family.merge(edit plain, code, from, to)}\n")
       }
       :family_queries => {
         for query in ["count #", "find # 2", "where #", "top 3 --among #"] {
-          input.add("{query.replace("#", theme.word())} {within}\n")
+          input.add("{query.replace("#", family.word())} {within}\n")
         }
 
-        found = theme.members(plain, from, to)
+        found = family.members(plain, from, to)
         rows = model.ranking(plain, from, to)
-          .filter(row => theme.has(row.0))
+          .filter(row => family.has(row.0))
           .first_items(3)
           .map(row => "{row.0} {row.1}")
         expected.add("{found.size}\n")
@@ -270,7 +270,7 @@ test "a batch prints what a plain list would" (lines: List<Line>) with scenarios
       }
       :top_themes => for (among, codes) in [
         ("", copy plain[from..to]),
-        ("--among {theme.word()}", plain[from..to].filter(had => theme.has(had))),
+        ("--among {family.word()}", plain[from..to].filter(had => family.has(had))),
       ] {
         width = 1 + code % 10
         input.add("top 3 --by {width} {among} {within}\n")

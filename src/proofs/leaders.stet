@@ -150,15 +150,15 @@ spec fn is_under_way(
     and are_true_groups(codes, layers, family, width, stretch, groups)
     and are_in_order(leaders, starts_in(codes, family, width, stretch))
     and (every code in starts_in(codes, family, width, stretch) {
-      covering(groups, layers, code) + leaders.count(leader => leader.code == code) == 1
+      covering(groups, layers, code) + leaders.count(leader => leader.first == code) == 1
     })
     and are_ahead_of_rest(leaders, starts_in(codes, family, width, stretch))
 }
 
 spec fn are_ahead_of_rest(leaders: [Leader], starts: [Int]) -> Bool {
   every start in starts {
-    leaders.any(leader => leader.code == start)
-      or every leader in leaders { outranks(starts, leader.code, start) }
+    leaders.any(leader => leader.first == start)
+      or every leader in leaders { outranks(starts, leader.first, start) }
   }
 }
 
@@ -477,7 +477,7 @@ proof fn went_on(
   require if is_lone(group, layers, width) {
     leaders.size == ranked.size + 1
       and leaders[..ranked.size] == ranked
-      and leaders[ranked.size].code == last_start_in(group, layers, width)
+      and leaders[ranked.size].first == last_start_in(group, layers, width)
       and leaders[ranked.size].count == group.population
   } else {
     leaders == ranked
@@ -493,9 +493,9 @@ proof fn went_on(
     (starts, only) = (starts_in(codes, family, width, stretch), last_start_in(group, layers, width))
     lone_in_group(codes, layers, family, width, stretch, group)
     prove covering(had, layers, only) > 0
-    prove every leader in ranked { leader.code != only }
+    prove every leader in ranked { leader.first != only }
     prove every start in starts {
-      start == only or ranked.any(leader => leader.code == start) or outranks(starts, only, start)
+      start == only or ranked.any(leader => leader.first == start) or outranks(starts, only, start)
     } by {
       if had.first_where(other => covers(other, layers, start)) is some(other) {
         theme_in_group(starts, layers, other, start)
@@ -515,7 +515,7 @@ proof fn finished(codes: [Int], family: Family, width: Width, stretch: Stretch, 
   }
 
   prove every leader in leaders { is_count_of_theme(leader, part, family, width) } by {
-    (first, end) = (leader.code, leader.code + width)
+    (first, end) = (leader.first, leader.first + width)
     starts_between(part, family, width, first, first + 1, first, end)
   }
 }
