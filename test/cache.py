@@ -4,24 +4,16 @@
 import collections
 import os
 import random
-import subprocess
+
+from program import as_lines, run
 
 CACHE_BYTES = 64 << 20
 rng = random.Random(1)
 
-
-def run(command, lines):
-    done = subprocess.run(
-        [os.environ["PROGRAM"], "store", command],
-        input="\n".join(lines) + "\n", stdout=subprocess.PIPE, text=True, check=True,
-    )
-    return done.stdout.splitlines()
-
-
 # Codes of 63 bits make the most layers, and so the most pages for the fewest paragraphs.
 book = [str(rng.getrandbits(63)) for _ in range(12)]
 plain = rng.choices(book, k=8_000_000)
-run("load", plain)
+run("load", text=as_lines(plain))
 assert os.path.getsize("store/codes.pages") > CACHE_BYTES * 1.1
 
 places = rng.sample(range(len(plain) - 5000), 10)
@@ -63,4 +55,4 @@ for steps in ([ask, edit, ask, edit, ask], [ask]):
     expected.clear()
     for step in steps:
         step()
-    assert run("batch", commands) == expected
+    assert run("batch", text=as_lines(commands)) == expected

@@ -2,37 +2,12 @@
 # Compares the built program's families with a plain list, on three million paragraphs with
 # full-sized pages. It also sees that `where` keeps up with `list`, and doesn't scan.
 import collections
-import os
 import random
-import resource
-import subprocess
+
+from program import as_lines, run, seconds
 
 MOST = 2**63 - 1
 rng = random.Random(1)
-
-
-def run(*command, text=""):
-    done = subprocess.run(
-        [os.environ["PROGRAM"], "store", *command],
-        input=text, stdout=subprocess.PIPE, text=True, check=True,
-    )
-    return done.stdout.splitlines()
-
-
-# Processor time depends less on the machine's other work than the clock does.
-def seconds(*command):
-    def used():
-        usage = resource.getrusage(resource.RUSAGE_CHILDREN)
-        return usage.ru_utime + usage.ru_stime
-
-    times = []
-    for _ in range(3):
-        before = used()
-        subprocess.run(
-            [os.environ["PROGRAM"], "store", *command], stdout=subprocess.DEVNULL, check=True
-        )
-        times.append(used() - before)
-    return min(times)
 
 
 def word(parts):
@@ -52,7 +27,7 @@ def compare(parts, start, end):
     nths = [1, len(found) // 3 + 1, len(found), len(found) + 1]
     queries = [f"count {family}", f"where {family}", f"top 5 --among {family}"]
     queries += [f"find {family} {nth}" for nth in nths]
-    assert run("batch", text="".join(f"{query} {within}\n" for query in queries)) == [
+    assert run("batch", text=as_lines(f"{query} {within}" for query in queries)) == [
         str(len(found)),
         ", ".join(f"{at + 1} {plain[at]}" for at in found),
         ", ".join(f"{code} {counts[code]}" for code in ranking[:5]),
@@ -80,9 +55,9 @@ compare(rare, 0, size)
 compare([(1, 1001)], 123_456, 1_500_000)
 compare([(code, code) for code in range(1, 1000, 2)], 2_000_000, size - 1)
 
-listing = seconds("list")
-assert seconds("where", "1-1002") < 4 * listing
-assert seconds("where", word(rare)) < listing / 4
+listing = seconds("list", best_of=3)
+assert seconds("where", "1-1002", best_of=3) < 4 * listing
+assert seconds("where", word(rare), best_of=3) < listing / 4
 
 merge(common, 110, 500_000, 2_500_000)
 merge([(0, 50)], MOST, 2_400_000, 2_600_000)

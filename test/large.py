@@ -2,21 +2,12 @@
 # Compares the built program with a plain list, on three and four million paragraphs. The edits are
 # enough to split and join full-sized pages, and to make the smaller store's trees taller.
 import collections
-import os
 import random
 import shutil
-import subprocess
+
+from program import as_lines, run
 
 rng = random.Random(1)
-
-
-def run(command, lines=()):
-    text = "".join(f"{line}\n" for line in lines)
-    done = subprocess.run(
-        [os.environ["PROGRAM"], "store", command],
-        input=text, stdout=subprocess.PIPE, text=True, check=True,
-    )
-    return done.stdout.splitlines()
 
 
 def draw(count):
@@ -40,12 +31,12 @@ def compare(plain):
             str(places[99]) if len(places) >= 100 else "none",
             ", ".join(f"{code} {count}" for code, count in ranking[:5]),
         ]
-    assert run("batch", queries) == expected
+    assert run("batch", text=as_lines(queries)) == expected
 
 
 for size in (3_000_000, 4_000_000):
     plain = draw(size)
-    run("load", plain)
+    run("load", text=as_lines(plain))
     compare(plain)
 
     added = draw(400_000)
@@ -55,10 +46,10 @@ for size in (3_000_000, 4_000_000):
         at, code = rng.randrange(len(plain)), rng.randrange(40)
         edits.append(f"recode {at + 1} {code}")
         plain[at] = code
-    run("batch", edits)
+    run("batch", text=as_lines(edits))
     compare(plain)
 
-    run("batch", ["delete 2000001"] * 300_000)
+    run("batch", text="delete 2000001\n" * 300_000)
     del plain[2_000_000:2_300_000]
     compare(plain)
     shutil.rmtree("store")

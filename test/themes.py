@@ -2,32 +2,12 @@
 # Compares the built program's themes with a plain list, on two million paragraphs that nearly all
 # have different topics. It also sees that `top --by` visits neither every topic nor every theme.
 import collections
-import os
 import random
-import resource
-import subprocess
+
+from program import as_lines, run, seconds
 
 MOST = 2**63 - 1
 rng = random.Random(1)
-
-
-def run(*command, text=""):
-    done = subprocess.run(
-        [os.environ["PROGRAM"], "store", *command],
-        input=text, stdout=subprocess.PIPE, text=True, check=True,
-    )
-    return done.stdout.splitlines()
-
-
-# Processor time depends less on the machine's other work than the clock does.
-def seconds(*command):
-    def used():
-        usage = resource.getrusage(resource.RUSAGE_CHILDREN)
-        return usage.ru_utime + usage.ru_stime
-
-    before = used()
-    run(*command)
-    return used() - before
 
 
 def ranking(codes, width):
@@ -62,7 +42,7 @@ assert seconds("top", "1", "--by", "10") < listing / 20
 
 # Now there are 63 layers.
 added = [MOST - rng.getrandbits(rng.randrange(64)) for _ in range(2000)]
-run("batch", text="".join(f"append {code}\n" for code in added))
+run("batch", text=as_lines(f"append {code}" for code in added))
 plain += added
 for width in (1, 1000, 10**18, 2**62 + 1, MOST - 1, MOST):
     compare(width, size - 2000, len(plain))

@@ -6,13 +6,14 @@ import os
 import subprocess
 import time
 
-codes = [os.environ["PROGRAM"], "store"]
+from program import command_line, run
+
 started = []
 
 
 def start(*command):
     started.append(subprocess.Popen(
-        codes + list(command), stdout=subprocess.PIPE, stderr=subprocess.PIPE, text=True
+        command_line(*command), stdout=subprocess.PIPE, stderr=subprocess.PIPE, text=True
     ))
     return started[-1]
 
@@ -42,7 +43,7 @@ def first_query_held_back():
     raise AssertionError("the edit never held a query back")
 
 
-subprocess.run(codes + ["load"], input="1 2 3", text=True, check=True)
+run("load", text="1 2 3")
 running = os.open("store", os.O_RDONLY)
 fcntl.flock(running, fcntl.LOCK_SH)
 try:
