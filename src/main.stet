@@ -5,6 +5,7 @@
 import cli
 import file_details
 import io
+import ./answers
 import ./input { BadLine, NoCodes, read_batch, read_codes }
 import ./page { Damage }
 import ./pager { FolderError, OlderFormat }
@@ -82,7 +83,7 @@ fn run_one(folder: Path, request: Request) -> Text {
   answer
 }
 
-// Each answer takes one line, so that a caller can tell which is which.
+// A batch of queries alone is run as a query, side by side with others.
 fn run_batch(folder: Path, batch: [(Int, Request)]) -> Text {
   claim Sequence.commit.calls.size <= 1
   claim if succeeds and batch.any(((_, request)) => request.is_edit()) {
@@ -99,17 +100,17 @@ fn run_batch(folder: Path, batch: [(Int, Request)]) -> Text {
   }
 
   has_edits = batch.any(((_, request)) => request.is_edit())
-  var sequence = Sequence.open(folder, if has_edits { :editing } else { :reading }), answers = ""
+  var sequence = Sequence.open(folder, if has_edits { :editing } else { :reading }), printed = ""
   for (number, request) in batch {
     answer = requests.perform(edit sequence, request) catch Refusal(refusal) {
       fail BadLine { number, problem: refusal.text() }
     }
 
-    if request.has_answer() { answers.add("{answer.trim_end().replace("\n", ", ")}\n") }
+    if request.has_answer() { printed.add(answers.on_one_line(answer)) }
   }
 
   if has_edits { save(edit sequence) }
-  answers
+  printed
 }
 
 // Returns what to print.
@@ -132,7 +133,7 @@ fn run(folder: Path, request: Request) -> Text {
   claim if succeeds {
     match request {
       :create | :load => create returned _
-      :batch => any run_batch(_, _) returned answers { answers == result }
+      :batch => any run_batch(_, _) returned printed { printed == result }
       else => any run_one(_, _) returned answer { answer == result }
     }
   }

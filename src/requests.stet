@@ -1,13 +1,14 @@
 // What a user can ask of a store. Paragraphs are numbered from 1 here, and a stretch includes both
 // of its ends. Each number is checked against the store before it reaches the engine.
 import cli
+import ./answers
 import ./family { Family }
 import ./layer
 import ./leaders
 import ./members
 import ./plain { is_member_at, member_count }
 import ./sequence { Code, Contents, Sequence, Stretch }
-import ./themes { Width, theme_of }
+import ./themes { Width }
 
 pub type Ordinal = Int where it >= 1
 
@@ -60,6 +61,10 @@ pub Refusal is Shown {
   }
 }
 
+// Whether a request may change a store. `batch` may, since its lines aren't part of the request,
+// but a batch that's run is judged by those lines. So its case here only matters for a line that
+// says `batch`, which waits for an edit's turn and is then refused, like a `create` or a `load`
+// there.
 pub fn Request.is_edit(self) -> Bool {
   match self {
     :create
@@ -129,9 +134,6 @@ spec fn is_answer(answer: [u8], request: Request, codes: [Int]) -> Bool {
   }
 }
 
-// A long list is read from the layers in pieces of this many codes.
-const list_piece = 65_536
-
 // Carries out a request on an open store, and returns the lines of its answer. It commits nothing.
 pub fn perform(edit sequence: Sequence, request: Request) -> Text {
   require not sequence.is_torn
@@ -200,70 +202,48 @@ pub fn perform(edit sequence: Sequence, request: Request) -> Text {
   }
 
   size = sequence.size()
-  var answer = ""
   match request {
     :create | :load | :batch => fail Refusal.not_in_batch
     :insert(position, code) => {
       if position - 1 > size { fail Refusal.gap(position, size) }
       sequence.insert(position - 1, code)
+      ""
     }
-    :append(code) => sequence.insert(size, code)
-    :delete(position) => sequence.delete(index_of(position, size))
-    :recode(position, code) => sequence.recode(index_of(position, size), code)
+    :append(code) => {
+      sequence.insert(size, code)
+      ""
+    }
+    :delete(position) => {
+      sequence.delete(index_of(position, size))
+      ""
+    }
+    :recode(position, code) => {
+      sequence.recode(index_of(position, size), code)
+      ""
+    }
     :merge(family, code, within) =>
-      answer.add("{members.merge(edit sequence, family, code, stretch_of(within, size))}\n")
-    :size => answer.add("{size}\n")
+      answers.number(members.merge(edit sequence, family, code, stretch_of(within, size)))
+    :size => answers.number(size)
     :get(position) => {
       at = index_of(position, size)
-      answer.add("{sequence.codes(Stretch { from: at, to: at + 1 })[0]}\n")
+      answers.number(sequence.codes(Stretch { from: at, to: at + 1 })[0])
     }
-    :list(within) => {
-      stretch = stretch_of(within, size)
-      for from in stretch.from..stretch.to by list_piece {
-        piece = Stretch { from, to: min(from + list_piece, stretch.to) }
-        for code in sequence.codes(piece) { answer.add("{code}\n") }
-      }
-    }
+    :list(within) => answers.codes_in(edit sequence, stretch_of(within, size))
     :count(family, within) =>
-      answer.add("{members.count(edit sequence, family, stretch_of(within, size))}\n")
-    :find(family, nth, within) => {
-      match members.find(edit sequence, family, nth - 1, stretch_of(within, size)) {
-        some(at) => answer.add("{at + 1}\n")
-        none => answer.add("none\n")
-      }
-    }
-    :where(family, within) => {
-      // These pieces hold as many members as a list's hold codes, on average. So a rare family
-      // takes just one, however long the stretch.
-      stretch = stretch_of(within, size)
-      pieces = members.count(edit sequence, family, stretch) / list_piece + 1
-      step = stretch.size() / pieces + 1
-      for from in stretch.from..stretch.to by step {
-        piece = Stretch { from, to: min(from + step, stretch.to) }
-        for member in members.locate(edit sequence, family, piece) {
-          answer.add("{member.at + 1} {member.code}\n")
-        }
-      }
-    }
+      answers.number(members.count(edit sequence, family, stretch_of(within, size)))
+    :find(family, nth, within) =>
+      answers.position(members.find(edit sequence, family, nth - 1, stretch_of(within, size)))
+    :where(family, within) => answers.members_in(edit sequence, family, stretch_of(within, size))
     :top(limit, options, within) => {
-      family = options.among else Family.everything()
-      width = options.width else 1
-      for leader in leaders.leading(edit sequence, limit, family, width, stretch_of(within, size)) {
-        if options.width is none {
-          answer.add("{leader.first} {leader.count}\n")
-        } else {
-          theme = theme_of(leader.first, width)
-          answer.add("{theme.first}-{theme.last} {leader.count}\n")
-        }
-      }
+      (family, width) = (options.among else Family.everything(), options.width else 1)
+      leading = leaders.leading(edit sequence, limit, family, width, stretch_of(within, size))
+      answers.ranking(leading, options.width)
     }
     :check => {
       sequence.check()
-      answer.add("ok\n")
+      "ok\n"
     }
   }
-
-  answer
 }
 
 fn index_of(position: Ordinal, size: Int) -> Int {
