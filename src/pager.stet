@@ -7,6 +7,11 @@
 //
 // The header says which version of the store this is. Every other page is reached from it by
 // pointers, and is only read if it has its pointer's digest, so none can be from another version.
+//
+// This file has the cache, the free pages and the commit. The rest is in parts, and not in modules
+// of their own, so that no open folder or file is ever handed to other code.
+part pager/turns, pager/opening
+
 import file_details
 import io
 import lru { Lru }
@@ -20,12 +25,6 @@ const journal_name = "codes.journal"
 // This is 64 MiB. It doesn't limit the size of a store.
 pub const usual_cache_size = 16_384
 
-// A wait for a lock is made of any number of waits this long. One with no end would write to the
-// log.
-const lock_wait = 100ms
-
-pub type Access = reading | editing
-
 pub table FolderError | message: LogLine {
   no_store            | "there's no store in this folder"
   has_store           | "there's already a store in this folder"
@@ -36,8 +35,6 @@ pub table FolderError | message: LogLine {
 pub FolderError is Shown {
   fn text(self) -> LogLine { @message }
 }
-
-pub type OlderFormat {}
 
 // It holds the folder's lock until it's dropped. Readers share the lock, and an editor is alone.
 pub type Pager {
@@ -73,63 +70,6 @@ pub spec fn has_only_read(start: Pager, now: Pager) -> Bool {
   now.header == start.header and every pages: List<Page> {
     if reads_from(start, pages) { now.agrees_with(pages) }
   }
-}
-
-// Begins a store, which exists from its first commit.
-pub fn Pager.create(path: Path, capacity: Capacity) -> Pager {
-  // Either file is a store. The looks come after the lock, so no other run can make one meanwhile.
-  claim if succeeds { io.Folder.exists(_, pages_name) returned false }
-  claim if succeeds { io.Folder.exists(_, journal_name) returned false }
-  claim before io.Folder.exists(_, _) { io.Folder.lock(shared: false) returned _ }
-
-  io.make_folders(path)
-  (folder, lock) = locked_folder(path, :editing)
-  if folder.exists(pages_name) or folder.exists(journal_name) { fail FolderError.has_store }
-
-  changed = Entry { kept_pages: 0, pages: Map() }
-  Pager { header: Header { capacity }, folder, access: :editing, lock, file: none, changed }
-}
-
-// `cache_size` is the most unchanged pages that it keeps in memory.
-pub fn Pager.open(path: Path, access: Access, cache_size: Int = usual_cache_size) -> Pager {
-  // Until the folder is locked, a file is only opened as the gate, and nothing is read from it.
-  // Only readers share the lock.
-  claim before io.Folder.read(_, _, _) { io.Folder.lock returned _ }
-  claim before io.File.read_exact(_, _, _) { io.Folder.lock returned _ }
-  claim before io.File.size(_) { io.Folder.lock returned _ }
-  claim before refuse_unless_editable(_) { io.Folder.lock returned _ }
-  claim before open_with_journal(_, _) { io.Folder.lock returned _ }
-  claim before open_without_journal(_) { io.Folder.lock returned _ }
-  claim never uses io.Folder.open except [open_gate, open_with_journal, open_without_journal]
-  claim before io.Folder.lock(_, _, is_shared) { is_shared == (access is :reading) }
-  claim if succeeds and access is :editing { refuse_unless_editable returned _ }
-  claim if succeeds { result.access == access }
-
-  (folder, lock) = locked_folder(path, access) catch io.Error { reason: :missing, .. } {
-    fail FolderError.no_store
-  }
-
-  if access is :editing { refuse_unless_editable(folder) }
-  (changed, file) = match read_journal(folder) {
-    some(entry) => open_with_journal(folder, entry)
-    none => open_without_journal(folder)
-  }
-
-  first = match changed.pages.get(0) {
-    some(found) => copy found
-    none => {
-      image = read_image(file, 0)
-      refuse_older_format(image)
-      page_in(image, 0)
-    }
-  }
-
-  :header(header) = first else fail Damage.in_page(0)
-  if changed.pages.is_empty() and header.page_count != changed.kept_pages {
-    fail Damage.wrong_file_size
-  }
-
-  Pager { header, folder, access, lock, file, changed, cache: cache_of(cache_size) }
 }
 
 // Returns the page for reading only. An edit has to go through `change`, or it won't be saved.
@@ -311,72 +251,6 @@ fn page_in(image: [u8], number: PageNumber) -> Page {
   found
 }
 
-// Opens a store's folder, and waits for its lock.
-fn locked_folder(path: Path, access: Access) -> (io.Folder, io.Lock) {
-  loop {
-    folder = match access {
-      :reading => io.Folder.open_to_read(path)
-      :editing => io.Folder.open_to_edit(path)
-    }
-
-    lock = wait_for_turn(folder, access)
-
-    // Another store may have been moved into this one's place during the wait.
-    if io.stat(path) is some(named) and folder.stat() is some(held) and named.is_same_file(held) {
-      // Whoever saved an entry may not have synced its name, and what this run sees has to last.
-      if folder.exists(journal_name) { folder.sync() }
-      return (folder, lock)
-    }
-  }
-}
-
-// The folder's lock alone would let overlapping readers keep an editor out for good. So everyone
-// first goes through a gate, which is a second lock. A reader lets go of it at once, and an editor
-// keeps it until it has the folder.
-fn wait_for_turn(folder: io.Folder, access: Access) -> io.Lock {
-  var gate: io.File? = none
-  if access is :reading { _ = locked_gate(folder, access) }
-  loop {
-    // The editor that's ahead of this one may make or replace the file that's the gate.
-    if access is :editing and not is_gate(folder, gate) {
-      gate = none
-      gate = locked_gate(folder, access)
-    }
-
-    return folder.lock(lock_wait, shared: access is :reading) catch io.Error { reason: :busy, .. } {
-      continue
-    }
-  }
-}
-
-// The gate only orders the commands, and it's the folder's lock that keeps them apart. So one that
-// can't open or lock it goes on without, and reports any fault in the file when it comes to read
-// it.
-fn locked_gate(folder: io.Folder, access: Access) -> io.File? {
-  loop {
-    gate = try open_gate(folder)
-    gate.lock(lock_wait, shared: access is :reading) catch error {
-      if error.reason is :busy { continue }
-      return none
-    }
-
-    return gate
-  }
-}
-
-// The gate is one of the store's own files, so that nobody has to write anything to use it.
-fn open_gate(folder: io.Folder) -> io.File? {
-  for name in [pages_name, journal_name] {
-    return folder.open(name) catch _ { continue }
-  }
-
-  none
-}
-
-fn is_gate(folder: io.Folder, file: read io.File?) -> Bool {
-  file is some(held) and open_gate(folder) is some(gate) and held.stat().is_same_file(gate.stat())
-}
-
 // A store that's only in its journal has no file of pages yet, and a commit makes one of its own.
 fn refuse_unless_editable(folder: io.Folder) {
   // It only opens the file, to learn whether it may, and changes nothing.
@@ -396,33 +270,4 @@ fn refuse_unless_editable(folder: io.Folder) {
 // shared, since it's only ever replaced or removed.
 fn refuse_hard_link(file: io.File) {
   if file_details.metadata_of(file).links > 1 { fail FolderError.hard_linked }
-}
-
-fn refuse_older_format(first_image: [u8]?) {
-  if first_image is some(image) and page.is_older_header(image) { fail OlderFormat {} }
-}
-
-fn read_journal(folder: io.Folder) -> Entry? {
-  bytes = folder.read(journal_name) catch io.Error { reason: :missing, .. } { return none }
-  refuse_older_format(journal.first_image(bytes))
-  entry = journal.decode(bytes) else fail Damage.in_journal
-  entry
-}
-
-fn open_with_journal(folder: io.Folder, take entry: Entry) -> (Entry, io.File?) {
-  if entry.kept_pages == 0 { return (entry, none) }
-  file = folder.open(pages_name)
-  refuse_older_format(file.read_exact(0, page_bytes))
-  if file.size() < entry.kept_pages * page_bytes { fail Damage.wrong_file_size }
-  (entry, file)
-}
-
-fn open_without_journal(folder: io.Folder) -> (Entry, io.File?) {
-  file = folder.open(pages_name) catch io.Error { reason: :missing, .. } {
-    fail FolderError.no_store
-  }
-
-  size = file.size()
-  if size % page_bytes != 0 { fail Damage.wrong_file_size }
-  (Entry { kept_pages: size / page_bytes, pages: Map() }, file)
 }
