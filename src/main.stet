@@ -32,7 +32,7 @@ claim never uses files except [
   file_details.metadata_of,
   io.File.read_exact,
   pager.refuse_unless_editable,
-  pager.Pager.commit,
+  pager.Pager.save_changes,
 ]
 
 // A wait for a lock that has no end would, after a while, tell the user to end the run that has it.
@@ -151,7 +151,7 @@ fn run(folder: Path, request: Request) -> Text {
 fn main() -> u8 {
   // These spell out README's exit codes, so that a slip in the constants above can't hide.
   // A caller who is told that a request was refused can be sure that nothing was changed.
-  claim if result == 1 or result == 2 { pager.Pager.commit never called }
+  claim if result == 1 or result == 2 { pager.Pager.save_changes never called }
   claim if run failed _ { result == 1 or result == 3 }
   claim if run returned _ and io.write_stdout never failed { result == 0 }
   claim if io.write_stdout failed _ { result == 4 or result == 141 }

@@ -10,7 +10,7 @@
 //
 // This file has the cache, the free pages and the commit. The rest is in parts, and not in modules
 // of their own, so that no open folder or file is ever handed to other code.
-part pager/turns, pager/opening
+part pager/turns, pager/opening, pager/protection
 
 import file_details
 import io
@@ -127,26 +127,24 @@ pub fn Pager.free_pages(edit self) -> List<PageNumber> {
   pages
 }
 
-// A hard link may be made while an edit works, which for a large merge is minutes.
-pub fn Pager.refuse_new_hard_link(self) {
-  file = @folder.open(pages_name) catch io.Error { reason: :missing, .. } { return }
-  refuse_hard_link(file)
-}
-
 // Where a commit has left its pages. They're durable in either case.
 pub type Committed = in_place | in_journal(why: LogLine)
-
-// Whether the latest look at a file's hard links was at this one's, and found no other.
-spec fn has_one_name(file: io.File) -> Bool {
-  last file_details.metadata_of<io.File>(seen) returned found
-    and identical(seen, file)
-    and found.links <= 1
-}
 
 // If this fails, the store on disk has either all of the changes or none.
 pub fn Pager.commit(edit self) -> Committed {
   require @access is :editing
+  claim before Pager.save_changes(_) {
+    refuse_new_hard_link returned _ and Pager.save_changes never called
+  }
 
+  claim if succeeds { Pager.save_changes returned _ }
+
+  refuse_new_hard_link(@folder)
+  @save_changes()
+}
+
+// The part of a commit that changes the disk. From here on, the edit can't be refused.
+fn Pager.save_changes(edit self) -> Committed {
   // Changes are saved as one entry, and the file of pages isn't touched until that's durable.
   claim io.Folder.save.calls.size <= 1
   claim before io.Folder.save(_, name, _, _, is_durable) { name == journal_name and is_durable }
@@ -190,7 +188,7 @@ pub fn Pager.commit(edit self) -> Committed {
 
 fn Pager.write_in_place(edit self, entry: [u8]) {
   file = @folder.open_to_write(pages_name, create: @changed.kept_pages == 0)
-  refuse_hard_link(file)
+  refuse_hard_link(file)  // The last of the three looks in pager/protection.stet.
 
   // Blocks that an earlier attempt added and failed to sync can't be trusted until they're cut off.
   file.resize(@changed.kept_pages * page_bytes)
@@ -249,25 +247,4 @@ fn page_in(image: [u8], number: PageNumber) -> Page {
   (stated_number, found) = page.decode(image) else fail Damage.in_page(number)
   if stated_number != number { fail Damage.in_page(number) }
   found
-}
-
-// A store that's only in its journal has no file of pages yet, and a commit makes one of its own.
-fn refuse_unless_editable(folder: io.Folder) {
-  // It only opens the file, to learn whether it may, and changes nothing.
-  claim never uses files except [io.Folder.open_to_write, file_details.metadata_of]
-  claim before io.Folder.open_to_write(_, _, may_create, _, _) { not may_create }
-
-  file = folder.open_to_write(pages_name, create: false) catch error {
-    if error.reason is :missing { return }
-    if error.reason is :denied | :read_only { fail FolderError.write_protected }
-    fail error
-  }
-
-  refuse_hard_link(file)
-}
-
-// Pages are written in place, so they'd change in every folder that has the file. A journal can be
-// shared, since it's only ever replaced or removed.
-fn refuse_hard_link(file: io.File) {
-  if file_details.metadata_of(file).links > 1 { fail FolderError.hard_linked }
 }

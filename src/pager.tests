@@ -167,6 +167,17 @@ test "a commit that only reached the journal is read, and the next one finishes 
   expect stored_marks() == [11, 21, 31]
 }
 
+test "a commit looks for a new hard link by itself, even if it has nothing to save" {
+  create_with([10])
+  var pager = Pager.open("s", :editing)
+  if each(false, true) { pager.put(1, marked(11)) }
+  file_details.make_hard_link("s/codes.pages", "backup")
+  expect pager.commit() fails FolderError.hard_linked
+  _ = take pager
+
+  expect io.list_names("s") == ["codes.pages"] and stored_marks() == [10]
+}
+
 test "a commit whose pages were protected after its turn came stays in the journal" {
   create_with([10])
   var pager = Pager.open("s", :editing)

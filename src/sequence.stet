@@ -119,7 +119,6 @@ pub fn Sequence.commit(edit self) -> Committed {
   proved require not @is_torn
   claim if succeeds { Pager.commit returned _ }
 
-  @pager.refuse_new_hard_link()
   @pager.commit()
 }
 
