@@ -1,7 +1,6 @@
 // A family of topics, which a user writes as codes and ranges joined by commas: `100-199,305`.
 part proofs/family
 
-import ./matrix
 import ./sequence { Code }
 
 // The codes from `first` to `last`, including both.
@@ -27,12 +26,11 @@ pub spec fn Family.is_lone(self) -> Bool { @ranges is [only] and only.first == o
 
 pub spec fn Family.range_count(self) -> Int { @ranges.size }
 
-// How many ends of the family's ranges are `prefix` once their lowest `shift` bits are dropped.
-pub spec fn Family.ends_with_prefix(self, prefix: Int, shift: Int) -> Int {
-  require 0 <= shift <= 63
+// How many ends of the family's ranges are among the codes `from..to`.
+pub spec fn Family.ends_between(self, from: Int, to: Int) -> Int {
   claim 0 <= result <= 2 * @range_count()
 
-  ends_in(@ranges, prefix, shift)
+  @ranges.count(range => from <= range.first < to) + @ranges.count(range => from <= range.last < to)
 }
 
 pub spec fn Family.has_end_in(self, range: Range) -> Bool {

@@ -1,14 +1,13 @@
 // The groups that a search for leading topics has reached and not yet opened.
-import ./sequence { Code, Stretch }
+import ./groups { Group }
 
-// The paragraphs of the searched stretch whose codes share their first `depth` bits. They're at
-// `stretch` in the layer at that depth. `lowest` is the lowest code that has those bits. Its
-// `population` is the number of the searched family's paragraphs whose theme starts at a code with
-// those bits, though the last such theme may reach beyond `stretch`.
-pub data Group { depth: Int, lowest: Code, stretch: Stretch, population: Size }
+// A group that may hold a leader. Its `population` is the number of the searched family's
+// paragraphs whose theme starts at one of its codes, though the last such theme may reach beyond
+// it.
+pub data Candidate { group: Group, population: Size }
 
-pub type Frontier { groups: Heap<Group> = Heap() }
-  claim is_heap(@groups.items(), (a, b) => comes_before(a, b))
+pub type Frontier { candidates: Heap<Candidate> = Heap() }
+  claim is_heap(@candidates.items(), (a, b) => comes_before(a, b))
 
 pub fn Frontier.new() -> Frontier {
   claim result.remaining().is_empty()
@@ -16,15 +15,15 @@ pub fn Frontier.new() -> Frontier {
   Frontier {}
 }
 
-pub spec fn Frontier.remaining(self) -> [Group] { @groups.items() }
+pub spec fn Frontier.remaining(self) -> [Candidate] { @candidates.items() }
 
-pub fn Frontier.add(edit self, group: Group) {
-  claim is_permutation(@remaining(), (old self).remaining() + [group])
+pub fn Frontier.add(edit self, candidate: Candidate) {
+  claim is_permutation(@remaining(), (old self).remaining() + [candidate])
 
-  @groups.push(group, (a, b) => comes_before(a, b))
+  @candidates.push(candidate, (a, b) => comes_before(a, b))
 }
 
-pub fn Frontier.take_most_populous(edit self) -> Group? {
+pub fn Frontier.take_most_populous(edit self) -> Candidate? {
   claim (result is none) == (old self).remaining().is_empty()
   claim if result is none { @remaining().is_empty() }
 
@@ -37,13 +36,13 @@ pub fn Frontier.take_most_populous(edit self) -> Group? {
   claim if result is some(taken) {
     every other in (old self).remaining() {
       other.population < taken.population
-        or (other.population == taken.population and other.lowest >= taken.lowest)
+        or (other.population == taken.population and other.group.lowest >= taken.group.lowest)
     }
   }
 
-  @groups.pop((a, b) => comes_before(a, b))
+  @candidates.pop((a, b) => comes_before(a, b))
 }
 
-fn comes_before(a: Group, b: Group) -> Bool {
-  a.population > b.population or (a.population == b.population and a.lowest < b.lowest)
+fn comes_before(a: Candidate, b: Candidate) -> Bool {
+  a.population > b.population or (a.population == b.population and a.group.lowest < b.group.lowest)
 }

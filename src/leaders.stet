@@ -8,12 +8,11 @@
 part proofs/leaders
 
 import ./family { Family, Range }
-import ./frontier { Frontier, Group }
-import ./matrix
+import ./frontier { Candidate, Frontier }
+import ./groups { Group, are_halves, are_ranges_of_halves, covers, end_of, is_in_layer, is_lowest }
 import ./members { members_in }
-import ./page { max_layers }
 import ./plain { members_of, theme_start }
-import ./sequence { Code, Contents, Sequence, Stretch, is_below, is_group, is_run }
+import ./sequence { Code, Contents, Sequence, Stretch, is_group }
 import ./themes { Width, theme_of }
 
 // A theme, by its first code, and how many paragraphs it has.
@@ -83,7 +82,7 @@ pub fn leading(
 
   // It only opens the group that the queue has just given out as its most populous,
   claim before open(_, _, _, opened) {
-    last Frontier.take_most_populous returned some(group) and group == opened
+    last Frontier.take_most_populous returned some(taken) and taken == opened
   }
 
   // so no group is opened after a smaller one.
@@ -94,9 +93,9 @@ pub fn leading(
   // To rank all topics, there's nothing to count, so it divides no other group.
   claim before Sequence.divide(_, depth, divided) {
     not (family.is_everything() and width == 1)
-      or (last Frontier.take_most_populous returned some(group)
-        and group.depth == depth
-        and group.stretch == divided)
+      or (last Frontier.take_most_populous returned some(taken)
+        and taken.group.depth == depth
+        and taken.group.stretch == divided)
   }
 
   spec layers = sequence.layer_count()
@@ -104,7 +103,7 @@ pub fn leading(
   while leaders.size < limit {
     invariant sequence.is_same_as(old sequence) and leaders.size <= max(limit, 0)
     invariant every open(_, _, _, earlier) returned _ {
-      every group in remaining.remaining() { group.population <= earlier.population }
+      every other in remaining.remaining() { other.population <= earlier.population }
     }
 
     invariant every store: Contents {
@@ -114,9 +113,9 @@ pub fn leading(
     }
 
     spec (had, ranked) = (remaining.remaining(), leaders)
-    group = open_next(edit sequence, family, width, edit remaining) else break
-    if lone_theme(group, sequence.layer_count(), width) is some(first) {
-      leaders.push(Leader { first, count: group.population })
+    taken = open_next(edit sequence, family, width, edit remaining) else break
+    if lone_theme(taken.group, sequence.layer_count(), width) is some(first) {
+      leaders.push(Leader { first, count: taken.population })
     }
 
     prove every store: Contents {
@@ -132,7 +131,7 @@ pub fn leading(
         stretch,
         had,
         ranked,
-        group,
+        taken,
         remaining.remaining(),
         leaders,
       )
@@ -164,8 +163,8 @@ fn start(edit sequence: Sequence, family: Family, stretch: Stretch) -> Frontier 
     }
   }
 
-  population = members.count_in_group(edit sequence, family, 0, 0, stretch)
-  whole = Group { depth: 0, lowest: 0, stretch, population }
+  group = Group.whole(stretch)
+  whole = Candidate { group, population: members.count_in_group(edit sequence, family, group) }
   var remaining = Frontier.new()
   add_unless_empty(edit remaining, whole)
   prove remaining.remaining() == unless_empty(whole)
@@ -176,7 +175,7 @@ fn start(edit sequence: Sequence, family: Family, stretch: Stretch) -> Frontier 
       }
     }
   } by {
-    prove is_run(store.codes, layers, 0, 0, stretch)
+    prove is_in_layer(store.codes, layers, group)
     started(store.codes, layers, family, width, stretch, whole)
   }
 
@@ -189,18 +188,18 @@ fn open_next(
   family: Family,
   width: Width,
   edit remaining: Frontier,
-) -> Group? {
+) -> Candidate? {
   spec had = (old remaining).remaining()
   claim if succeeds { sequence.is_same_as(old sequence) }
   claim if succeeds and result is none { had.is_empty() and remaining.remaining().is_empty() }
-  claim if succeeds and result is some(group) {
-    had.has(group) and is_ahead_of_all(group, had) and is_ahead_of_all(group, remaining.remaining())
+  claim if succeeds and result is some(taken) {
+    had.has(taken) and is_ahead_of_all(taken, had) and is_ahead_of_all(taken, remaining.remaining())
   }
 
   // No theme of the stretch is lost from the groups, and none is in two of them.
   claim every store: Contents {
     every stretch: Stretch {
-      if succeeds and result is some(group) and (old sequence).holds(store) {
+      if succeeds and result is some(taken) and (old sequence).holds(store) {
         is_opened(
           store.codes,
           sequence.layer_count(),
@@ -208,7 +207,7 @@ fn open_next(
           width,
           stretch,
           had,
-          group,
+          taken,
           remaining.remaining(),
         )
       }
@@ -216,28 +215,28 @@ fn open_next(
   }
 
   spec layers = sequence.layer_count()
-  group = try remaining.take_most_populous()
+  taken = try remaining.take_most_populous()
   spec rest = remaining.remaining()
-  if lone_theme(group, sequence.layer_count(), width) is none {
-    (low, high) = open(edit sequence, family, width, group)
+  if lone_theme(taken.group, sequence.layer_count(), width) is none {
+    (low, high) = open(edit sequence, family, width, taken)
     add_unless_empty(edit remaining, low)
     add_unless_empty(edit remaining, high)
     prove is_permutation(remaining.remaining(), rest + unless_empty(low) + unless_empty(high))
     prove every store: Contents {
       every stretch: Stretch {
         if (old sequence).holds(store) {
-          is_opened(store.codes, layers, family, width, stretch, had, group, remaining.remaining())
+          is_opened(store.codes, layers, family, width, stretch, had, taken, remaining.remaining())
         }
       }
     } by {
-      divided(
+      replaced_by_halves(
         store.codes,
         layers,
         family,
         width,
         stretch,
         had,
-        group,
+        taken,
         rest,
         low,
         high,
@@ -247,14 +246,14 @@ fn open_next(
   } else {
     prove every store: Contents {
       every stretch: Stretch {
-        is_opened(store.codes, layers, family, width, stretch, had, group, rest)
+        is_opened(store.codes, layers, family, width, stretch, had, taken, rest)
       }
     } by {
-      taken_out(store.codes, layers, family, width, stretch, had, group, rest)
+      taken_out(store.codes, layers, family, width, stretch, had, taken, rest)
     }
   }
 
-  group
+  taken
 }
 
 // Returns the first code of a group's theme, if it has just one.
@@ -262,116 +261,114 @@ fn lone_theme(group: Group, layers: Int, width: Width) -> Code? {
   claim (result is not none) == is_lone(group, layers, width)
   claim if result is some(first) { first == last_start_in(group, layers, width) }
 
-  highest = group.lowest + (Int.max_value() >> (max_layers - (layers - group.depth)))
-  last_start = theme_of(highest, width).first
+  last_start = theme_of(group.codes(layers).last, width).first
   if last_start - width < group.lowest { last_start } else { none }
 }
 
 // Returns the two halves of a group that has several themes.
-fn open(edit sequence: Sequence, family: Family, width: Width, group: Group) -> (Group, Group) {
+fn open(
+  edit sequence: Sequence,
+  family: Family,
+  width: Width,
+  opened: Candidate,
+) -> (Candidate, Candidate) {
   spec layers = (old sequence).layer_count()
   claim if succeeds {
-    sequence.is_same_as(old sequence) and is_ahead_of_all(group, [result.0, result.1])
+    sequence.is_same_as(old sequence) and is_ahead_of_all(opened, [result.0, result.1])
   }
 
   claim every store: Contents {
     if succeeds and (old sequence).holds(store) {
-      are_halves(store.codes, layers, group, result.0, result.1)
+      are_halves(store.codes, layers, opened.group, result.0.group, result.1.group)
     }
   }
 
   claim every store: Contents {
     every stretch: Stretch {
       if succeeds and (old sequence).holds(store) {
-        are_counted(store.codes, layers, family, width, stretch, group, result.0, result.1)
+        are_counted(store.codes, layers, family, width, stretch, opened, result.0, result.1)
       }
     }
   }
 
-  (zeros, ones) = sequence.divide(group.depth, group.stretch)
-  depth = group.depth + 1
-  shift = sequence.layer_count() - depth
-  middle = group.lowest + (1 << shift)
-  var low = Group { depth, lowest: group.lowest, stretch: zeros, population: 0 }
-  var high = Group { depth, lowest: middle, stretch: ones, population: 0 }
-  prove every store: Contents {
-    if (old sequence).holds(store) { are_halves(store.codes, layers, group, low, high) }
-  }
+  (low, high) = groups.halves(edit sequence, opened.group)
 
   // One half's population gives the other's, so it counts at most the lower one's.
-  lows = if (1 << shift) % width != 0 {
+  lows = if (high.lowest - low.lowest) % width != 0 {
     // The lower half's themes may start some way into it, and end some way into the higher one.
-    bounds = Range { first: group.lowest.round_up(width), last: middle.round_up(width) - 1 }
+    bounds = Range { first: low.lowest.round_up(width), last: high.lowest.round_up(width) - 1 }
     counted = family.within(bounds)
-    inside = members.count_in_group(edit sequence, counted, depth, group.lowest >> shift, zeros)
-    beyond = members.count_in_group(edit sequence, counted, depth, middle >> shift, ones)
+    inside = members.count_in_group(edit sequence, counted, low)
+    beyond = members.count_in_group(edit sequence, counted, high)
     prove every store: Contents {
       every stretch: Stretch {
         if (old sequence).holds(store)
-            and can_open(store.codes, layers, family, width, stretch, group) {
+            and can_open(store.codes, layers, family, width, stretch, opened) {
           inside + beyond
             == population_in(starts_in(store.codes, family, width, stretch), layers, low)
         }
       }
     } by {
-      halves_are_placed(store.codes, layers, stretch, group, low, high)
-      straddled(store.codes, layers, family, width, stretch, group, low, high, bounds, counted)
+      halves_are_placed(store.codes, layers, stretch, opened.group, low, high)
+      straddled(
+        store.codes, layers, family, width, stretch, opened.group, low, high, bounds, counted,
+      )
     }
 
     inside + beyond
-  } else if members.evident_count(family, middle >> shift, shift, ones) is some(highs) {
+  } else if members.evident_count(family, high, sequence.layer_count()) is some(highs) {
     prove every store: Contents {
       every stretch: Stretch {
         if (old sequence).holds(store)
-            and can_open(store.codes, layers, family, width, stretch, group) {
-          group.population - highs
+            and can_open(store.codes, layers, family, width, stretch, opened) {
+          opened.population - highs
             == population_in(starts_in(store.codes, family, width, stretch), layers, low)
         }
       }
     } by {
-      halves_are_placed(store.codes, layers, stretch, group, low, high)
-      members.evident_is_right(store.codes, layers, family, depth, middle >> shift, ones, highs)
+      halves_are_placed(store.codes, layers, stretch, opened.group, low, high)
+      members.evident_is_right(store.codes, layers, family, high, highs)
       aligned(store.codes, layers, family, width, stretch, high)
-      halves_add_up(starts_in(store.codes, family, width, stretch), layers, group, low, high)
+      halves_add_up(starts_in(store.codes, family, width, stretch), layers, opened.group, low, high)
     }
 
-    group.population - highs
+    opened.population - highs
   } else {
-    inside = members.count_in_group(edit sequence, family, depth, group.lowest >> shift, zeros)
+    inside = members.count_in_group(edit sequence, family, low)
     prove every store: Contents {
       every stretch: Stretch {
         if (old sequence).holds(store)
-            and can_open(store.codes, layers, family, width, stretch, group) {
+            and can_open(store.codes, layers, family, width, stretch, opened) {
           inside == population_in(starts_in(store.codes, family, width, stretch), layers, low)
         }
       }
     } by {
-      halves_are_placed(store.codes, layers, stretch, group, low, high)
+      halves_are_placed(store.codes, layers, stretch, opened.group, low, high)
       aligned(store.codes, layers, family, width, stretch, low)
     }
 
     inside
   }
 
-  low.population = lows
-  high.population = group.population - lows
+  lower = Candidate { group: low, population: lows }
+  higher = Candidate { group: high, population: opened.population - lows }
   prove every store: Contents {
     every stretch: Stretch {
       if (old sequence).holds(store)
-          and can_open(store.codes, layers, family, width, stretch, group) {
-        is_counted(store.codes, layers, family, width, stretch, low)
-          and is_counted(store.codes, layers, family, width, stretch, high)
+          and can_open(store.codes, layers, family, width, stretch, opened) {
+        is_counted(store.codes, layers, family, width, stretch, lower)
+          and is_counted(store.codes, layers, family, width, stretch, higher)
       }
     }
   } by {
-    halves_add_up(starts_in(store.codes, family, width, stretch), layers, group, low, high)
+    halves_add_up(starts_in(store.codes, family, width, stretch), layers, opened.group, low, high)
   }
 
-  (low, high)
+  (lower, higher)
 }
 
-fn add_unless_empty(edit remaining: Frontier, group: Group) {
-  claim is_permutation(remaining.remaining(), (old remaining).remaining() + unless_empty(group))
+fn add_unless_empty(edit remaining: Frontier, candidate: Candidate) {
+  claim is_permutation(remaining.remaining(), (old remaining).remaining() + unless_empty(candidate))
 
-  if group.population > 0 { remaining.add(group) }
+  if candidate.population > 0 { remaining.add(candidate) }
 }

@@ -19,10 +19,10 @@ fn opened_groups(
   family: Family,
   width: Width,
   stretch: Stretch,
-) -> List<Group> {
-  var remaining = start(edit sequence, family, stretch), opened = List<Group>()
-  while open_next(edit sequence, family, width, edit remaining) is some(group) {
-    opened.push(group)
+) -> List<Candidate> {
+  var remaining = start(edit sequence, family, stretch), opened = List<Candidate>()
+  while open_next(edit sequence, family, width, edit remaining) is some(taken) {
+    opened.push(taken)
   }
 
   opened
@@ -116,9 +116,11 @@ test "each group is opened once, with its true population, and never before a la
 
   opened = opened_groups(edit sequence, family.for_engine(), 1, Stretch { from, to })
   expect opened.size == populations.size
-  expect Map.of(opened, group => ((group.depth, Int(group.lowest)), Int(group.population)))
-    == populations
-  expect opened.map(group => -group.population).is_sorted()
+  expect Map.of(
+    opened,
+    taken => ((taken.group.depth, Int(taken.group.lowest)), Int(taken.population)),
+  ) == populations
+  expect opened.map(taken => -taken.population).is_sorted()
 }
 
 test "a group holds whole themes, and is never opened before a larger one" (
@@ -134,13 +136,13 @@ test "a group holds whole themes, and is never opened before a larger one" (
 
   var sequence = created(plain)
   opened = opened_groups(edit sequence, among.for_engine(), width, Stretch { from, to })
-  for group in opened {
-    shift = sequence.layer_count() - group.depth
-    expect group.population
-      == rows.filter(row => row.0 >> shift == group.lowest >> shift).sum(row => row.2)
+  for taken in opened {
+    shift = sequence.layer_count() - taken.group.depth
+    expect taken.population
+      == rows.filter(row => row.0 >> shift == taken.group.lowest >> shift).sum(row => row.2)
   }
 
-  expect opened.map(group => -group.population).is_sorted()
+  expect opened.map(taken => -taken.population).is_sorted()
 }
 
 test "the search stops at the last leader that was asked for" {

@@ -1,16 +1,16 @@
 // Counts, locates and merges a family's paragraphs, its members. Positions here count from 0.
 //
-// A group is the paragraphs at `stretch` in the layer at `depth`, whose codes all start with the
-// bits of `prefix`. So its codes lie in one range, and a family may have all of that or none. In
-// each layer, only the groups that hold an end of one of the family's ranges are in doubt.
+// A group's codes lie in one range, and a family may have all of that or none. So in each layer,
+// only the groups that hold an end of one of the family's ranges are in doubt.
 part proofs/members
 
-import ./family { Family, Range, ends_in_halves }
+import ./family { Family, ends_in_halves }
+import ./groups { Group, are_halves, covers, end_of, is_in_layer }
 import ./layer
 import ./matrix { below, bit_at, bits_at, having, ones_last, order_at }
 import ./page { max_layers }
 import ./plain { is_member_at, member_count }
-import ./sequence { Code, Contents, Sequence, Stretch, are_above, is_below, is_half_of_run, is_run }
+import ./sequence { Code, Contents, Sequence, Stretch, are_above, is_below, is_half_of_run }
 
 pub data Member { at: Int, code: Code }
 
@@ -51,7 +51,7 @@ pub fn count(edit sequence: Sequence, family: Family, stretch: Stretch) -> Int {
   }
 
   if family.lone_code() is some(code) { return sequence.count(code, stretch) }
-  count_in_group(edit sequence, family, 0, 0, stretch)
+  count_in_group(edit sequence, family, Group.whole(stretch))
 }
 
 // Returns the position of the member that has `skipped` others before it in the stretch.
@@ -110,7 +110,7 @@ pub fn locate(edit sequence: Sequence, family: Family, stretch: Stretch) -> List
     }
   }
 
-  locate_in_group(edit sequence, family, 0, 0, stretch)
+  locate_in_group(edit sequence, family, Group.whole(stretch))
 }
 
 // Gives a code to each member in a stretch, and returns how many had another.
@@ -152,147 +152,122 @@ pub fn merge(edit sequence: Sequence, family: Family, code: Code, stretch: Stret
   others.size
 }
 
-// How many of the paragraphs at `stretch` in the layer at `depth` are members.
-pub spec fn members_in(
-  codes: [Int],
-  layers: Int,
-  family: Family,
-  depth: Int,
-  stretch: Stretch,
-) -> Int {
-  require stretch.to <= codes.size
+// How many of the paragraphs at a group's place in its layer are members.
+pub spec fn members_in(codes: [Int], layers: Int, family: Family, group: Group) -> Int {
+  require group.stretch.to <= codes.size
 
-  member_count(order_at(codes, layers, depth)[stretch.from..stretch.to], family)
+  member_count(order_at(codes, layers, group.depth)[group.stretch.from..group.stretch.to], family)
 }
 
-pub fn count_in_group(
-  edit sequence: Sequence,
-  family: Family,
-  depth: Int,
-  prefix: Code,
-  stretch: Stretch,
-) -> Int {
-  require 0 <= depth <= sequence.layer_count() <= max_layers
+pub fn count_in_group(edit sequence: Sequence, family: Family, group: Group) -> Int {
+  require 0 <= group.depth <= sequence.layer_count() <= max_layers
 
-  spec shift = (old sequence).layer_count() - depth
-  claim layer.tally_before.calls.size <= 2 * shift * family.ends_with_prefix(prefix, shift)
+  spec layers = (old sequence).layer_count()
+  claim layer.tally_before.calls.size
+    <= 2 * (layers - group.depth) * family.ends_between(group.lowest, end_of(group, layers))
   claim if family.is_everything() { Sequence.divide never called }
   claim if succeeds { sequence.is_same_as(old sequence) }
   claim every store: Contents {
-    if succeeds
-        and (old sequence).holds(store)
-        and is_run(store.codes, sequence.layer_count(), depth, prefix, stretch) {
-      result == members_in(store.codes, sequence.layer_count(), family, depth, stretch)
+    if succeeds and (old sequence).holds(store) and is_in_layer(store.codes, layers, group) {
+      result == members_in(store.codes, layers, family, group)
     }
   }
 
-  spec layers = sequence.layer_count()
-  if evident_count(family, prefix, sequence.layer_count() - depth, stretch) is some(known) {
-    return known
-  }
+  if evident_count(family, group, sequence.layer_count()) is some(known) { return known }
 
-  proof if shift > 0 { ends_in_halves(family, prefix, shift - 1) }
-  (zeros, ones) = sequence.divide(depth, stretch)
+  (low, high) = groups.halves(edit sequence, group)
+  proof ends_in_halves(family, low.lowest, high.lowest, end_of(high, layers))
   prove every store: Contents {
-    if (old sequence).holds(store) and is_run(store.codes, layers, depth, prefix, stretch) {
-      are_halves(store.codes, layers, family, depth, prefix, stretch, zeros, ones)
+    if (old sequence).holds(store) and is_in_layer(store.codes, layers, group) {
+      are_members_shared(store.codes, layers, family, group, low, high)
     }
   } by {
-    divided(store.codes, layers, family, depth, prefix, stretch, zeros, ones)
+    halves_share_members(store.codes, layers, family, group, low, high)
   }
 
-  low = count_in_group(edit sequence, family, depth + 1, prefix * 2, zeros)
-  high = count_in_group(edit sequence, family, depth + 1, prefix * 2 + 1, ones)
-  low + high
+  lows = count_in_group(edit sequence, family, low)
+  highs = count_in_group(edit sequence, family, high)
+  lows + highs
 }
 
-// Returns how many members a group has, if that's clear without dividing it. Its codes have `shift`
-// more bits after the prefix.
-pub fn evident_count(family: Family, prefix: Code, shift: Int, stretch: Stretch) -> Int? {
+// Returns how many members a group has, if that's clear without dividing it.
+pub fn evident_count(family: Family, group: Group, layers: Int) -> Int? {
   claim if family.is_everything() { result is not none }
   claim if result is none {
-    0 <= shift <= 63 and family.ends_with_prefix(prefix, shift) > 0
+    0 <= layers - group.depth <= 63 and family.ends_between(group.lowest, end_of(group, layers)) > 0
   }
 
-  claim if result is some(known) { is_evident(family, prefix, shift, stretch, known) }
+  claim if result is some(known) { is_evident(family, group, layers, known) }
 
-  if stretch.size() == 0 { return 0 }
-  match family.overlap(range_of(prefix, shift)) {
+  if group.stretch.size() == 0 { return 0 }
+  match family.overlap(group.codes(layers)) {
     :nothing => 0
     :partial => none
-    :whole => stretch.size()
+    :whole => group.stretch.size()
   }
 }
 
 // Returns a group's members, with their positions in its layer. It goes down to each of their
 // topics, and carries just the members back up.
-fn locate_in_group(
-  edit sequence: Sequence,
-  family: Family,
-  depth: Int,
-  prefix: Code,
-  stretch: Stretch,
-) -> List<Member> {
-  require 0 <= depth <= sequence.layer_count()
+fn locate_in_group(edit sequence: Sequence, family: Family, group: Group) -> List<Member> {
+  require 0 <= group.depth <= sequence.layer_count()
 
   // It never divides an empty group.
-  spec shift = (old sequence).layer_count() - depth
-  claim layer.tally_before.calls.size <= 2 * shift * stretch.size()
+  spec layers = (old sequence).layer_count()
+  spec shift = layers - group.depth
+  claim layer.tally_before.calls.size <= 2 * shift * group.stretch.size()
   claim if succeeds { sequence.is_same_as(old sequence) }
   claim every store: Contents {
-    if succeeds
-        and (old sequence).holds(store)
-        and is_run(store.codes, sequence.layer_count(), depth, prefix, stretch) {
-      are_members(result, order_at(store.codes, sequence.layer_count(), depth), family, stretch)
+    if succeeds and (old sequence).holds(store) and is_in_layer(store.codes, layers, group) {
+      are_members(result, order_at(store.codes, layers, group.depth), family, group.stretch)
     }
   }
 
-  spec layers = sequence.layer_count()
-  if evident_count(family, prefix, sequence.layer_count() - depth, stretch) == 0 {
+  if evident_count(family, group, sequence.layer_count()) == 0 {
     prove every store: Contents {
-      if is_run(store.codes, layers, depth, prefix, stretch) {
-        members_in(store.codes, layers, family, depth, stretch) == 0
+      if is_in_layer(store.codes, layers, group) {
+        members_in(store.codes, layers, family, group) == 0
       }
     } by {
-      evident_is_right(store.codes, layers, family, depth, prefix, stretch, 0)
+      evident_is_right(store.codes, layers, family, group, 0)
     }
 
     return []
   }
 
-  if depth == sequence.layer_count() {
-    return List.filled_by(stretch.size(), offset => Member {
-      at: stretch.from + offset,
-      code: prefix,
+  if group.depth == sequence.layer_count() {
+    return List.filled_by(group.stretch.size(), offset => Member {
+      at: group.stretch.from + offset,
+      code: group.lowest,
     })
   }
 
-  (zeros, ones) = sequence.divide(depth, stretch)
+  (low, high) = groups.halves(edit sequence, group)
   prove every store: Contents {
-    if (old sequence).holds(store) and is_run(store.codes, layers, depth, prefix, stretch) {
-      are_halves(store.codes, layers, family, depth, prefix, stretch, zeros, ones)
+    if (old sequence).holds(store) and is_in_layer(store.codes, layers, group) {
+      are_members_shared(store.codes, layers, family, group, low, high)
     }
   } by {
-    divided(store.codes, layers, family, depth, prefix, stretch, zeros, ones)
+    halves_share_members(store.codes, layers, family, group, low, high)
   }
 
-  proof work_of_halves(shift, zeros.size(), ones.size(), stretch.size())
-  var low = locate_in_group(edit sequence, family, depth + 1, prefix * 2, zeros)
-  var high = locate_in_group(edit sequence, family, depth + 1, prefix * 2 + 1, ones)
-  spec (low_below, high_below) = (low, high)
-  move_up(edit sequence, depth, false, edit low)
-  move_up(edit sequence, depth, true, edit high)
-  spec (lows, highs) = (low, high)
-  found = in_order(low, high)
+  proof work_of_halves(shift, low.stretch.size(), high.stretch.size(), group.stretch.size())
+  var lows = locate_in_group(edit sequence, family, low)
+  var highs = locate_in_group(edit sequence, family, high)
+  spec (lows_below, highs_below) = (lows, highs)
+  move_up(edit sequence, group.depth, false, edit lows)
+  move_up(edit sequence, group.depth, true, edit highs)
+  spec (lows_above, highs_above) = (lows, highs)
+  found = in_order(lows, highs)
   prove every store: Contents {
-    if (old sequence).holds(store) and is_run(store.codes, layers, depth, prefix, stretch) {
-      are_members(found, order_at(store.codes, layers, depth), family, stretch)
+    if (old sequence).holds(store) and is_in_layer(store.codes, layers, group) {
+      are_members(found, order_at(store.codes, layers, group.depth), family, group.stretch)
     }
   } by {
-    order = order_at(store.codes, layers, depth)
-    moved_up(order, layers - 1 - depth, family, stretch, false, zeros, low_below, lows)
-    moved_up(order, layers - 1 - depth, family, stretch, true, ones, high_below, highs)
-    halves_joined(order, layers - 1 - depth, family, stretch, lows, highs, found)
+    order = order_at(store.codes, layers, group.depth)
+    moved_up(order, shift - 1, family, group.stretch, false, low.stretch, lows_below, lows_above)
+    moved_up(order, shift - 1, family, group.stretch, true, high.stretch, highs_below, highs_above)
+    halves_joined(order, shift - 1, family, group.stretch, lows_above, highs_above, found)
   }
 
   found
@@ -341,13 +316,4 @@ fn in_order(take low: List<Member>, take high: List<Member>) -> List<Member> {
   joined.extend(low[lows..])
   joined.extend(high[highs..])
   joined
-}
-
-fn range_of(prefix: Code, shift: Int) -> Range {
-  claim every code: Code {
-    (result.first <= code <= result.last) == (code >> shift == prefix)
-  }
-
-  first = prefix << shift
-  Range { first, last: first + (Int.max_value() >> (max_layers - shift)) }
 }

@@ -1,26 +1,18 @@
 // Why opening the most populous group first ranks the themes as a plain list does.
 part of leaders
 
-spec fn unless_empty(group: Group) -> [Group] {
-  if group.population > 0 { [group] } else { [] }
+spec fn unless_empty(candidate: Candidate) -> [Candidate] {
+  if candidate.population > 0 { [candidate] } else { [] }
 }
 
-spec fn is_ahead(count: Int, code: Int, other: Group) -> Bool {
-  other.population < count or (other.population == count and other.lowest >= code)
+spec fn is_ahead(count: Int, code: Int, other: Candidate) -> Bool {
+  other.population < count or (other.population == count and other.group.lowest >= code)
 }
 
-spec fn is_ahead_of_all(group: Group, others: [Group]) -> Bool {
-  every other in others { is_ahead(group.population, group.lowest, other) }
-}
-
-// The first code after those that start with a group's bits.
-spec fn end_of(group: Group, layers: Int) -> Int {
-  shift = layers - group.depth
-  group.lowest + if 0 <= shift <= 63 { 1 << shift } else { 0 }
-}
-
-spec fn covers(group: Group, layers: Int, code: Int) -> Bool {
-  group.lowest <= code < end_of(group, layers)
+spec fn is_ahead_of_all(candidate: Candidate, others: [Candidate]) -> Bool {
+  every other in others {
+    is_ahead(candidate.population, candidate.group.lowest, other)
+  }
 }
 
 spec fn last_start_in(group: Group, layers: Int, width: Width) -> Int {
@@ -36,8 +28,8 @@ spec fn population_in(starts: [Int], layers: Int, group: Group) -> Int {
   starts.count(start => covers(group, layers, start))
 }
 
-spec fn covering(groups: [Group], layers: Int, code: Int) -> Int {
-  groups.count(group => covers(group, layers, code))
+spec fn covering(candidates: [Candidate], layers: Int, code: Int) -> Int {
+  candidates.count(candidate => covers(candidate.group, layers, code))
 }
 
 // Whether a group has some paragraphs, and is in the right place with the right population.
@@ -47,11 +39,11 @@ spec fn is_true_group(
   family: Family,
   width: Width,
   stretch: Stretch,
-  group: Group,
+  candidate: Candidate,
 ) -> Bool {
-  group.population > 0
-    and is_placed(codes, layers, stretch, group)
-    and is_counted(codes, layers, family, width, stretch, group)
+  candidate.population > 0
+    and is_placed(codes, layers, stretch, candidate.group)
+    and is_counted(codes, layers, family, width, stretch, candidate)
 }
 
 // Whether a group's population is the number of the family's paragraphs in the themes that start
@@ -62,10 +54,11 @@ spec fn is_counted(
   family: Family,
   width: Width,
   stretch: Stretch,
-  group: Group,
+  candidate: Candidate,
 ) -> Bool {
   stretch.to <= codes.size
-    and group.population == population_in(starts_in(codes, family, width, stretch), layers, group)
+    and candidate.population
+      == population_in(starts_in(codes, family, width, stretch), layers, candidate.group)
 }
 
 spec fn can_open(
@@ -74,9 +67,10 @@ spec fn can_open(
   family: Family,
   width: Width,
   stretch: Stretch,
-  group: Group,
+  opened: Candidate,
 ) -> Bool {
-  is_true_group(codes, layers, family, width, stretch, group) and not is_lone(group, layers, width)
+  is_true_group(codes, layers, family, width, stretch, opened)
+    and not is_lone(opened.group, layers, width)
 }
 
 spec fn are_counted(
@@ -85,11 +79,11 @@ spec fn are_counted(
   family: Family,
   width: Width,
   stretch: Stretch,
-  group: Group,
-  low: Group,
-  high: Group,
+  opened: Candidate,
+  low: Candidate,
+  high: Candidate,
 ) -> Bool {
-  not can_open(codes, layers, family, width, stretch, group)
+  not can_open(codes, layers, family, width, stretch, opened)
     or (is_counted(codes, layers, family, width, stretch, low)
       and is_counted(codes, layers, family, width, stretch, high))
 }
@@ -101,9 +95,7 @@ spec fn is_placed(codes: [Int], layers: Int, stretch: Stretch, group: Group) -> 
     and is_group(codes, layers, stretch, group.depth, group.lowest >> shift, group.stretch)
 }
 
-spec fn is_lowest(code: Int, shift: Int) -> Bool { shift >= 0 and (code >> shift) << shift == code }
-
-// Whether taking `group` out of true groups has left true ones. They cover each theme of the
+// Whether taking `taken` out of true groups has left true ones. They cover each theme of the
 // stretch as often as before, unless the group was that theme alone.
 spec fn is_opened(
   codes: [Int],
@@ -111,16 +103,16 @@ spec fn is_opened(
   family: Family,
   width: Width,
   stretch: Stretch,
-  had: [Group],
-  group: Group,
-  left: [Group],
+  had: [Candidate],
+  taken: Candidate,
+  left: [Candidate],
 ) -> Bool {
   stretch.to > codes.size
     or not are_true_groups(codes, layers, family, width, stretch, had)
     or (are_true_groups(codes, layers, family, width, stretch, left)
       and every code in starts_in(codes, family, width, stretch) {
         covering(left, layers, code)
-            + Int(is_lone(group, layers, width) and covers(group, layers, code))
+            + Int(is_lone(taken.group, layers, width) and covers(taken.group, layers, code))
           == covering(had, layers, code)
       })
 }
@@ -131,9 +123,11 @@ spec fn are_true_groups(
   family: Family,
   width: Width,
   stretch: Stretch,
-  groups: [Group],
+  candidates: [Candidate],
 ) -> Bool {
-  every group in groups { is_true_group(codes, layers, family, width, stretch, group) }
+  every candidate in candidates {
+    is_true_group(codes, layers, family, width, stretch, candidate)
+  }
 }
 
 // Each theme of the stretch is in one group or else among the leaders, which outrank all the rest.
@@ -143,14 +137,14 @@ spec fn is_under_way(
   family: Family,
   width: Width,
   stretch: Stretch,
-  groups: [Group],
+  candidates: [Candidate],
   leaders: [Leader],
 ) -> Bool {
   stretch.to <= codes.size
-    and are_true_groups(codes, layers, family, width, stretch, groups)
+    and are_true_groups(codes, layers, family, width, stretch, candidates)
     and are_in_order(leaders, starts_in(codes, family, width, stretch))
     and (every code in starts_in(codes, family, width, stretch) {
-      covering(groups, layers, code) + leaders.count(leader => leader.first == code) == 1
+      covering(candidates, layers, code) + leaders.count(leader => leader.first == code) == 1
     })
     and are_ahead_of_rest(leaders, starts_in(codes, family, width, stretch))
 }
@@ -168,34 +162,17 @@ proof fn started(
   family: Family,
   width: Width,
   stretch: Stretch,
-  whole: Group,
+  whole: Candidate,
 ) {
   require sequence.are_codes(codes, layers), stretch.to <= codes.size
-  require whole.depth == 0, whole.lowest == 0, whole.stretch == stretch
-  require whole.population == members_in(codes, layers, family, 0, stretch)
+  require whole.group == Group { depth: 0, lowest: 0, stretch }
+  require whole.population == members_in(codes, layers, family, whole.group)
   claim is_under_way(codes, layers, family, width, stretch, unless_empty(whole), [])
 
-  prove every code in codes { covers(whole, layers, theme_start(code, width)) } by {
-    covers_by_bits(whole, layers, code)
+  prove every code in codes { covers(whole.group, layers, theme_start(code, width)) } by {
+    groups.covers_by_bits(whole.group, layers, code)
     prove 0 <= theme_start(code, width) <= code
   }
-}
-
-proof fn halves_of_range(lowest: Int, shift: Int) {
-  require lowest >= 0, 0 <= shift < 63, is_lowest(lowest, shift + 1)
-
-  spec middle = lowest + (1 << shift)
-  claim is_lowest(lowest, shift) and lowest >> shift == 2 * (lowest >> (shift + 1))
-
-  claim is_lowest(middle, shift) and middle >> shift == 2 * (lowest >> (shift + 1)) + 1
-}
-
-proof fn covers_by_bits(group: Group, layers: Int, code: Int) {
-  spec shift = layers - group.depth
-
-  require 0 <= shift <= 63, is_lowest(group.lowest, shift)
-
-  claim covers(group, layers, code) == (code >> shift == group.lowest >> shift)
 }
 
 // What's counted at a group's place in its layer is the stretch's members that it covers.
@@ -207,10 +184,9 @@ proof fn members_covered(
   group: Group,
 ) {
   require is_placed(codes, layers, stretch, group)
-  claim members_in(codes, layers, family, group.depth, group.stretch)
-    == codes[stretch.from..stretch.to].count(
-      code => family.has(code) and covers(group, layers, code)
-    )
+  claim members_in(codes, layers, family, group) == codes[stretch.from..stretch.to].count(
+    code => family.has(code) and covers(group, layers, code)
+  )
 
   prove every code in codes[stretch.from..stretch.to] {
     covers(group, layers, code)
@@ -232,7 +208,7 @@ proof fn aligned(
   require is_placed(codes, layers, stretch, group), (1 << shift) % width == 0
 
   claim population_in(starts_in(codes, family, width, stretch), layers, group)
-    == members_in(codes, layers, family, group.depth, group.stretch)
+    == members_in(codes, layers, family, group)
 
   (from, to) = (group.lowest, end_of(group, layers))
   members_covered(codes, layers, family, stretch, group)
@@ -293,8 +269,7 @@ proof fn straddled(
   }
 
   claim population_in(starts_in(codes, family, width, stretch), layers, low)
-    == members_in(codes, layers, counted, low.depth, low.stretch)
-      + members_in(codes, layers, counted, high.depth, high.stretch)
+    == members_in(codes, layers, counted, low) + members_in(codes, layers, counted, high)
 
   starts_from(end_of(group, layers) - 1, width, high.lowest, bounds.last + 1)
   prove bounds.last < end_of(high, layers)
@@ -309,13 +284,6 @@ proof fn straddled(
     bounds.first,
     bounds.last + 1,
   )
-}
-
-spec fn are_ranges_of_halves(layers: Int, group: Group, low: Group, high: Group) -> Bool {
-  low.lowest == group.lowest
-    and high.lowest == end_of(low, layers)
-    and end_of(high, layers) == end_of(group, layers)
-    and high.lowest - low.lowest == end_of(high, layers) - high.lowest
 }
 
 proof fn halves_add_up(starts: [Int], layers: Int, group: Group, low: Group, high: Group) {
@@ -336,27 +304,17 @@ proof fn lone_in_group(
   family: Family,
   width: Width,
   stretch: Stretch,
-  group: Group,
+  candidate: Candidate,
 ) {
-  require is_true_group(codes, layers, family, width, stretch, group), is_lone(group, layers, width)
+  require is_true_group(codes, layers, family, width, stretch, candidate),
+    is_lone(candidate.group, layers, width)
 
   spec (starts, only) =
-    (starts_in(codes, family, width, stretch), last_start_in(group, layers, width))
-  claim every start in starts { covers(group, layers, start) == (start == only) }
-  claim starts.count_of(only) == group.population and starts.has(only)
+    (starts_in(codes, family, width, stretch), last_start_in(candidate.group, layers, width))
+  claim every start in starts { covers(candidate.group, layers, start) == (start == only) }
+  claim starts.count_of(only) == candidate.population and starts.has(only)
 
-  prove every start in starts { not covers(group, layers, start) or start == only }
-}
-
-spec fn are_halves(codes: [Int], layers: Int, group: Group, low: Group, high: Group) -> Bool {
-  bits = matrix.layer_at(codes, layers, group.depth)
-  group.depth < layers
-    and low.depth == group.depth + 1
-    and high.depth == low.depth
-    and high.lowest == group.lowest + (1 << (layers - low.depth))
-    and are_ranges_of_halves(layers, group, low, high)
-    and is_below(bits, false, group.stretch, low.stretch)
-    and is_below(bits, true, group.stretch, high.stretch)
+  prove every start in starts { not covers(candidate.group, layers, start) or start == only }
 }
 
 proof fn halves_are_placed(
@@ -369,11 +327,10 @@ proof fn halves_are_placed(
 ) {
   require is_placed(codes, layers, stretch, group), are_halves(codes, layers, group, low, high)
   claim is_placed(codes, layers, stretch, low) and is_placed(codes, layers, stretch, high)
-  claim is_run(codes, layers, low.depth, low.lowest >> (layers - low.depth), low.stretch)
-  claim is_run(codes, layers, high.depth, high.lowest >> (layers - high.depth), high.stretch)
+  claim is_in_layer(codes, layers, low) and is_in_layer(codes, layers, high)
 
   shift = layers - low.depth
-  halves_of_range(group.lowest, shift)
+  groups.halves_of_range(group.lowest, shift)
   sequence.next_group(
     codes,
     layers,
@@ -399,50 +356,50 @@ proof fn halves_are_placed(
 proof fn halves_cover(
   starts: [Int],
   layers: Int,
-  group: Group,
-  low: Group,
-  high: Group,
+  opened: Candidate,
+  low: Candidate,
+  high: Candidate,
   start: Int,
 ) {
-  require are_ranges_of_halves(layers, group, low, high), starts.has(start)
-  require low.population == population_in(starts, layers, low),
-    high.population == population_in(starts, layers, high)
+  require are_ranges_of_halves(layers, opened.group, low.group, high.group), starts.has(start)
+  require low.population == population_in(starts, layers, low.group),
+    high.population == population_in(starts, layers, high.group)
   claim covering(unless_empty(low) + unless_empty(high), layers, start)
-    == Int(covers(group, layers, start))
+    == Int(covers(opened.group, layers, start))
 }
 
-proof fn divided(
+proof fn replaced_by_halves(
   codes: [Int],
   layers: Int,
   family: Family,
   width: Width,
   stretch: Stretch,
-  had: [Group],
-  group: Group,
-  rest: [Group],
-  low: Group,
-  high: Group,
-  left: [Group],
+  had: [Candidate],
+  taken: Candidate,
+  rest: [Candidate],
+  low: Candidate,
+  high: Candidate,
+  left: [Candidate],
 ) {
-  require is_permutation(rest + [group], had),
+  require is_permutation(rest + [taken], had),
     is_permutation(left, rest + unless_empty(low) + unless_empty(high))
-  require not is_lone(group, layers, width)
+  require not is_lone(taken.group, layers, width)
 
-  spec is_step = are_halves(codes, layers, group, low, high)
-    and are_counted(codes, layers, family, width, stretch, group, low, high)
+  spec is_step = are_halves(codes, layers, taken.group, low.group, high.group)
+    and are_counted(codes, layers, family, width, stretch, taken, low, high)
   claim if is_step {
-    is_opened(codes, layers, family, width, stretch, had, group, left)
+    is_opened(codes, layers, family, width, stretch, had, taken, left)
   }
 
   if is_step and are_true_groups(codes, layers, family, width, stretch, had) {
-    prove had.has(group)
-    halves_are_placed(codes, layers, stretch, group, low, high)
+    prove had.has(taken)
+    halves_are_placed(codes, layers, stretch, taken.group, low.group, high.group)
     prove are_true_groups(codes, layers, family, width, stretch, rest)
     prove are_true_groups(codes, layers, family, width, stretch, left)
     prove every code in starts_in(codes, family, width, stretch) {
       covering(left, layers, code) == covering(had, layers, code)
     } by {
-      halves_cover(starts_in(codes, family, width, stretch), layers, group, low, high, code)
+      halves_cover(starts_in(codes, family, width, stretch), layers, taken, low, high, code)
     }
   }
 }
@@ -453,12 +410,12 @@ proof fn taken_out(
   family: Family,
   width: Width,
   stretch: Stretch,
-  had: [Group],
-  group: Group,
-  rest: [Group],
+  had: [Candidate],
+  taken: Candidate,
+  rest: [Candidate],
 ) {
-  require is_permutation(rest + [group], had), is_lone(group, layers, width)
-  claim is_opened(codes, layers, family, width, stretch, had, group, rest)
+  require is_permutation(rest + [taken], had), is_lone(taken.group, layers, width)
+  claim is_opened(codes, layers, family, width, stretch, had, taken, rest)
 }
 
 proof fn went_on(
@@ -467,38 +424,39 @@ proof fn went_on(
   family: Family,
   width: Width,
   stretch: Stretch,
-  had: [Group],
+  had: [Candidate],
   ranked: [Leader],
-  group: Group,
-  left: [Group],
+  taken: Candidate,
+  left: [Candidate],
   leaders: [Leader],
 ) {
-  require had.has(group), is_ahead_of_all(group, had)
-  require if is_lone(group, layers, width) {
+  require had.has(taken), is_ahead_of_all(taken, had)
+  require if is_lone(taken.group, layers, width) {
     leaders.size == ranked.size + 1
       and leaders[..ranked.size] == ranked
-      and leaders[ranked.size].first == last_start_in(group, layers, width)
-      and leaders[ranked.size].count == group.population
+      and leaders[ranked.size].first == last_start_in(taken.group, layers, width)
+      and leaders[ranked.size].count == taken.population
   } else {
     leaders == ranked
   }
 
   spec is_step = is_under_way(codes, layers, family, width, stretch, had, ranked)
-    and is_opened(codes, layers, family, width, stretch, had, group, left)
+    and is_opened(codes, layers, family, width, stretch, had, taken, left)
   claim if is_step {
     is_under_way(codes, layers, family, width, stretch, left, leaders)
   }
 
-  if is_step and is_lone(group, layers, width) {
-    (starts, only) = (starts_in(codes, family, width, stretch), last_start_in(group, layers, width))
-    lone_in_group(codes, layers, family, width, stretch, group)
+  if is_step and is_lone(taken.group, layers, width) {
+    (starts, only) =
+      (starts_in(codes, family, width, stretch), last_start_in(taken.group, layers, width))
+    lone_in_group(codes, layers, family, width, stretch, taken)
     prove covering(had, layers, only) > 0
     prove every leader in ranked { leader.first != only }
     prove every start in starts {
       start == only or ranked.any(leader => leader.first == start) or outranks(starts, only, start)
     } by {
-      if had.first_where(other => covers(other, layers, start)) is some(other) {
-        theme_in_group(starts, layers, other, start)
+      if had.first_where(other => covers(other.group, layers, start)) is some(other) {
+        theme_in_group(starts, layers, other.group, start)
       }
     }
   }

@@ -2,71 +2,54 @@
 part of members
 
 // Whether a group's count follows from its being empty, or from the codes that it could have.
-pub spec fn is_evident(
+pub spec fn is_evident(family: Family, group: Group, layers: Int, known: Int) -> Bool {
+  size = group.stretch.to - group.stretch.from
+  (known == 0 or known == size)
+    and (size == 0 or every code: Code {
+      if covers(group, layers, code) { family.has(code) == (known > 0) }
+    })
+}
+
+pub proof fn evident_is_right(codes: [Int], layers: Int, family: Family, group: Group, known: Int) {
+  require is_in_layer(codes, layers, group), is_evident(family, group, layers, known)
+  claim known == members_in(codes, layers, family, group)
+
+  run = order_at(codes, layers, group.depth)[group.stretch.from..group.stretch.to]
+  prove every code in run { covers(group, layers, code) } by {
+    groups.covers_by_bits(group, layers, code)
+  }
+}
+
+spec fn are_members_shared(
+  codes: [Int],
+  layers: Int,
   family: Family,
-  prefix: Int,
-  shift: Int,
-  stretch: Stretch,
-  known: Int,
+  group: Group,
+  low: Group,
+  high: Group,
 ) -> Bool {
-  (known == 0 or known == stretch.to - stretch.from)
-    and (stretch.from == stretch.to
-      or (0 <= shift <= 63 and prefix <= Int.max_value() >> shift and every code: Code {
-        if code >> shift == prefix { family.has(code) == (known > 0) }
-      }))
+  group.stretch.to <= codes.size
+    and is_in_layer(codes, layers, low)
+    and is_in_layer(codes, layers, high)
+    and members_in(codes, layers, family, group)
+      == members_in(codes, layers, family, low) + members_in(codes, layers, family, high)
 }
 
-pub proof fn evident_is_right(
+proof fn halves_share_members(
   codes: [Int],
   layers: Int,
   family: Family,
-  depth: Int,
-  prefix: Int,
-  stretch: Stretch,
-  known: Int,
+  group: Group,
+  low: Group,
+  high: Group,
 ) {
-  require is_run(codes, layers, depth, prefix, stretch),
-    is_evident(family, prefix, layers - depth, stretch, known)
-  claim known == members_in(codes, layers, family, depth, stretch)
-}
+  require is_in_layer(codes, layers, group), are_halves(codes, layers, group, low, high)
+  claim are_members_shared(codes, layers, family, group, low, high)
 
-pub spec fn are_halves(
-  codes: [Int],
-  layers: Int,
-  family: Family,
-  depth: Int,
-  prefix: Int,
-  stretch: Stretch,
-  zeros: Stretch,
-  ones: Stretch,
-) -> Bool {
-  stretch.to <= codes.size
-    and is_run(codes, layers, depth + 1, 2 * prefix, zeros)
-    and is_run(codes, layers, depth + 1, 2 * prefix + 1, ones)
-    and members_in(codes, layers, family, depth, stretch)
-      == members_in(codes, layers, family, depth + 1, zeros)
-        + members_in(codes, layers, family, depth + 1, ones)
-}
-
-pub proof fn divided(
-  codes: [Int],
-  layers: Int,
-  family: Family,
-  depth: Int,
-  prefix: Int,
-  stretch: Stretch,
-  zeros: Stretch,
-  ones: Stretch,
-) {
-  spec bits = matrix.layer_at(codes, layers, depth)
-
-  require is_run(codes, layers, depth, prefix, stretch), depth < layers
-  require is_below(bits, false, stretch, zeros), is_below(bits, true, stretch, ones)
-
-  claim are_halves(codes, layers, family, depth, prefix, stretch, zeros, ones)
-
-  prove is_half_of_run(codes, layers, depth, prefix, stretch, false, zeros)
-  prove is_half_of_run(codes, layers, depth, prefix, stretch, true, ones)
+  prefix = group.lowest >> (layers - group.depth)
+  groups.halves_of_range(group.lowest, layers - low.depth)
+  prove is_half_of_run(codes, layers, group.depth, prefix, group.stretch, false, low.stretch)
+  prove is_half_of_run(codes, layers, group.depth, prefix, group.stretch, true, high.stretch)
 }
 
 spec fn is_moved_up(bits: [Bool], bit: Bool, found: [Member], moved: [Member]) -> Bool {
