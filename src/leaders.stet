@@ -292,64 +292,7 @@ fn open(
   }
 
   (low, high) = groups.halves(edit sequence, opened.group)
-
-  // One half's population gives the other's, so it counts at most the lower one's.
-  lows = if (high.lowest - low.lowest) % width != 0 {
-    // The lower half's themes may start some way into it, and end some way into the higher one.
-    bounds = Range { first: low.lowest.round_up(width), last: high.lowest.round_up(width) - 1 }
-    counted = family.within(bounds)
-    inside = members.count_in_group(edit sequence, counted, low)
-    beyond = members.count_in_group(edit sequence, counted, high)
-    prove every store: Contents {
-      every stretch: Stretch {
-        if (old sequence).holds(store)
-            and can_open(store.codes, layers, family, width, stretch, opened) {
-          inside + beyond
-            == population_in(starts_in(store.codes, family, width, stretch), layers, low)
-        }
-      }
-    } by {
-      halves_are_placed(store.codes, layers, stretch, opened.group, low, high)
-      straddled(
-        store.codes, layers, family, width, stretch, opened.group, low, high, bounds, counted,
-      )
-    }
-
-    inside + beyond
-  } else if members.evident_count(family, high, sequence.layer_count()) is some(highs) {
-    prove every store: Contents {
-      every stretch: Stretch {
-        if (old sequence).holds(store)
-            and can_open(store.codes, layers, family, width, stretch, opened) {
-          opened.population - highs
-            == population_in(starts_in(store.codes, family, width, stretch), layers, low)
-        }
-      }
-    } by {
-      halves_are_placed(store.codes, layers, stretch, opened.group, low, high)
-      members.evident_is_right(store.codes, layers, family, high, highs)
-      aligned(store.codes, layers, family, width, stretch, high)
-      halves_add_up(starts_in(store.codes, family, width, stretch), layers, opened.group, low, high)
-    }
-
-    opened.population - highs
-  } else {
-    inside = members.count_in_group(edit sequence, family, low)
-    prove every store: Contents {
-      every stretch: Stretch {
-        if (old sequence).holds(store)
-            and can_open(store.codes, layers, family, width, stretch, opened) {
-          inside == population_in(starts_in(store.codes, family, width, stretch), layers, low)
-        }
-      }
-    } by {
-      halves_are_placed(store.codes, layers, stretch, opened.group, low, high)
-      aligned(store.codes, layers, family, width, stretch, low)
-    }
-
-    inside
-  }
-
+  lows = lower_population(edit sequence, family, width, opened, low, high)
   lower = Candidate { group: low, population: lows }
   higher = Candidate { group: high, population: opened.population - lows }
   prove every store: Contents {
@@ -365,6 +308,79 @@ fn open(
   }
 
   (lower, higher)
+}
+
+// Returns the population of a group's lower half, which leaves the rest for the higher one.
+fn lower_population(
+  edit sequence: Sequence,
+  family: Family,
+  width: Width,
+  opened: Candidate,
+  low: Group,
+  high: Group,
+) -> Int {
+  spec layers = (old sequence).layer_count()
+  claim if succeeds { sequence.is_same_as(old sequence) }
+  claim every store: Contents {
+    every stretch: Stretch {
+      if succeeds and (old sequence).holds(store) {
+        is_lower_population(store.codes, layers, family, width, stretch, opened, low, high, result)
+      }
+    }
+  }
+
+  // Unless the width divides a half's codes evenly, a theme may straddle the halves.
+  if (high.lowest - low.lowest) % width != 0 {
+    return straddling_population(edit sequence, family, width, low, high)
+  }
+
+  // Each half has whole themes, so its population is its own members. The higher one's may be clear
+  // without reading a page.
+  if members.evident_count(family, high, sequence.layer_count()) is some(highs) {
+    return opened.population - highs
+  }
+
+  members.count_in_group(edit sequence, family, low)
+}
+
+// Returns the population of a lower half whose themes may start some way into it, and end some way
+// into the higher one.
+fn straddling_population(
+  edit sequence: Sequence,
+  family: Family,
+  width: Width,
+  low: Group,
+  high: Group,
+) -> Int {
+  spec layers = (old sequence).layer_count()
+  claim if succeeds { sequence.is_same_as(old sequence) }
+  claim every store: Contents {
+    every stretch: Stretch {
+      if succeeds
+          and (old sequence).holds(store)
+          and can_straddle(store.codes, layers, width, stretch, low, high) {
+        result == population_in(starts_in(store.codes, family, width, stretch), layers, low)
+      }
+    }
+  }
+
+  bounds = Range { first: low.lowest.round_up(width), last: high.lowest.round_up(width) - 1 }
+  counted = family.within(bounds)
+  inside = members.count_in_group(edit sequence, counted, low)
+  beyond = members.count_in_group(edit sequence, counted, high)
+  prove every store: Contents {
+    every stretch: Stretch {
+      if (old sequence).holds(store)
+          and can_straddle(store.codes, layers, width, stretch, low, high) {
+        inside + beyond
+          == population_in(starts_in(store.codes, family, width, stretch), layers, low)
+      }
+    }
+  } by {
+    straddled(store.codes, layers, family, width, stretch, low, high, bounds, counted)
+  }
+
+  inside + beyond
 }
 
 fn add_unless_empty(edit remaining: Frontier, candidate: Candidate) {

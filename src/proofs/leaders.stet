@@ -95,7 +95,7 @@ spec fn is_placed(codes: [Int], layers: Int, stretch: Stretch, group: Group) -> 
     and is_group(codes, layers, stretch, group.depth, group.lowest >> shift, group.stretch)
 }
 
-// Whether taking `taken` out of true groups has left true ones. They cover each theme of the
+// Whether taking a group out of true groups has left true ones. They cover each theme of the
 // stretch as often as before, unless the group was that theme alone.
 spec fn is_opened(
   codes: [Int],
@@ -247,21 +247,36 @@ proof fn starts_between(
   }
 }
 
-// With several themes in a group, those of its lower half end before the group does.
+// Whether two groups are in their places and side by side, and a theme starts in the higher one.
+// Then the lower one's themes end before the higher one does.
+spec fn can_straddle(
+  codes: [Int],
+  layers: Int,
+  width: Width,
+  stretch: Stretch,
+  low: Group,
+  high: Group,
+) -> Bool {
+  is_placed(codes, layers, stretch, low)
+    and is_placed(codes, layers, stretch, high)
+    and is_in_layer(codes, layers, low)
+    and is_in_layer(codes, layers, high)
+    and high.lowest == end_of(low, layers)
+    and last_start_in(high, layers, width) >= high.lowest
+}
+
 proof fn straddled(
   codes: [Int],
   layers: Int,
   family: Family,
   width: Width,
   stretch: Stretch,
-  group: Group,
   low: Group,
   high: Group,
   bounds: Range,
   counted: Family,
 ) {
-  require is_placed(codes, layers, stretch, low), is_placed(codes, layers, stretch, high)
-  require are_ranges_of_halves(layers, group, low, high), not is_lone(group, layers, width)
+  require can_straddle(codes, layers, width, stretch, low, high)
   require is_next_start(low.lowest, width, bounds.first),
     is_next_start(high.lowest, width, bounds.last + 1)
   require every code: Int {
@@ -271,7 +286,7 @@ proof fn straddled(
   claim population_in(starts_in(codes, family, width, stretch), layers, low)
     == members_in(codes, layers, counted, low) + members_in(codes, layers, counted, high)
 
-  starts_from(end_of(group, layers) - 1, width, high.lowest, bounds.last + 1)
+  starts_from(end_of(high, layers) - 1, width, high.lowest, bounds.last + 1)
   prove bounds.last < end_of(high, layers)
   members_covered(codes, layers, counted, stretch, low)
   members_covered(codes, layers, counted, stretch, high)
@@ -351,6 +366,64 @@ proof fn halves_are_placed(
     true,
     high.stretch,
   )
+}
+
+// Whether `lows` is the population of `low`, if that's the lower half of a group that can be
+// opened.
+spec fn is_lower_population(
+  codes: [Int],
+  layers: Int,
+  family: Family,
+  width: Width,
+  stretch: Stretch,
+  opened: Candidate,
+  low: Group,
+  high: Group,
+  lows: Int,
+) -> Bool {
+  not can_open(codes, layers, family, width, stretch, opened)
+    or not are_halves(codes, layers, opened.group, low, high)
+    or lows == population_in(starts_in(codes, family, width, stretch), layers, low)
+}
+
+// Why each of `lower_population`'s three ways is right. The prover applies this by itself.
+proof fn ways_to_count_lower(
+  codes: [Int],
+  layers: Int,
+  family: Family,
+  width: Width,
+  stretch: Stretch,
+  opened: Candidate,
+  low: Group,
+  high: Group,
+  lows: Int,
+) {
+  about is_lower_population(codes, layers, family, width, stretch, opened, low, high, lows)
+  spec is_step = can_open(codes, layers, family, width, stretch, opened)
+    and are_halves(codes, layers, opened.group, low, high)
+  spec has_whole_themes = is_step and (high.lowest - low.lowest) % width == 0
+  spec is_right =
+    is_lower_population(codes, layers, family, width, stretch, opened, low, high, lows)
+
+  claim if is_step { can_straddle(codes, layers, width, stretch, low, high) }
+  claim if has_whole_themes and members.is_evident(family, high, layers, opened.population - lows) {
+    is_right
+  }
+
+  claim if has_whole_themes and lows == members_in(codes, layers, family, low) { is_right }
+
+  if is_step {
+    halves_are_placed(codes, layers, stretch, opened.group, low, high)
+  }
+
+  if has_whole_themes {
+    aligned(codes, layers, family, width, stretch, low)
+    aligned(codes, layers, family, width, stretch, high)
+    halves_add_up(starts_in(codes, family, width, stretch), layers, opened.group, low, high)
+    if members.is_evident(family, high, layers, opened.population - lows) {
+      members.evident_is_right(codes, layers, family, high, opened.population - lows)
+    }
+  }
 }
 
 proof fn halves_cover(
