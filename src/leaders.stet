@@ -167,7 +167,6 @@ fn start(edit sequence: Sequence, family: Family, stretch: Stretch) -> Frontier 
   whole = Candidate { group, population: members.count_in_group(edit sequence, family, group) }
   var remaining = Frontier.new()
   add_unless_empty(edit remaining, whole)
-  prove remaining.remaining() == unless_empty(whole)
   prove every store: Contents {
     every width: Width {
       if (old sequence).holds(store) and stretch.to <= store.codes.size {
@@ -175,7 +174,6 @@ fn start(edit sequence: Sequence, family: Family, stretch: Stretch) -> Frontier 
       }
     }
   } by {
-    prove is_in_layer(store.codes, layers, group)
     started(store.codes, layers, family, width, stretch, whole)
   }
 

@@ -14,6 +14,7 @@ pub proof fn evident_is_right(codes: [Int], layers: Int, family: Family, group: 
   require is_in_layer(codes, layers, group), is_evident(family, group, layers, known)
   claim known == members_in(codes, layers, family, group)
 
+  // The codes that start with the group's bits are just those in its range.
   run = order_at(codes, layers, group.depth)[group.stretch.from..group.stretch.to]
   prove every code in run { covers(group, layers, code) } by {
     groups.covers_by_bits(group, layers, code)
