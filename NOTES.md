@@ -27,8 +27,8 @@
 ## Other rules that a user would notice
 
 ### Input
-- A number in a command may have a plus sign or leading zeros, so `+5` and `05` are 5. `load` accepts
-  the zeros, but refuses the sign.
+- A number in a command may have a plus sign or leading zeros, so `+5` and `05` are 5. `load`
+  accepts the zeros, but refuses the sign.
 - A range may have one code, as `5-5` does. `-5` is refused as a number that isn't a code.
 - A position, `--from` or `--to` that names no paragraph is refused, and isn't cut down to fit. An
   insert may also go just after the last paragraph.
@@ -52,8 +52,8 @@
   its input, its answers and its changed pages have to fit in memory.
 - A code with more bits than any before it adds layers, which takes time and space in proportion to
   the store's size. Layers are never removed and the file never shrinks, though freed pages are used
-  again. To make a compact copy, save `list` to a file, see that it exited with 0, and `load` that as
-  another store.
+  again. To make a compact copy, save `list` to a file, see that it exited with 0, and `load` that
+  as another store.
 - A family's cost grows with the number of its separate ranges, and not with their width. So even a
   `where` that prints nothing, or a merge that changes nothing, looks up the ends of each range.
 - `top` opens every group that's more populous than its last answer. So its time grows with the
