@@ -1,13 +1,9 @@
 import random
 import system { FakeDisk }
 import ./model { Codebook, PlainFamily }
-import ./page { Capacity }
+import ./sequence { created }
 
 with Fs, Disk, FileInfo, FileControl = FakeDisk.new()
-
-fn created(codes: [Int]) -> Sequence {
-  Sequence.create("s", codes.map(code => Code(code)), Capacity { leaf_bits: 8, children: 4 })
-}
 
 fn pairs(leaders: [Leader]) -> List<(Int, Int)> {
   leaders.map(leader => (Int(leader.first), leader.count))

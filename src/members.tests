@@ -2,13 +2,10 @@ import io
 import random
 import system { FakeDisk }
 import ./model { Codebook, PlainFamily }
-import ./page { Capacity, Damage }
+import ./page { Damage }
+import ./sequence { created }
 
 with Fs, Disk, FileInfo, FileControl = FakeDisk.new()
-
-fn created(codes: [Int]) -> Sequence {
-  Sequence.create("s", codes.map(code => Code(code)), Capacity { leaf_bits: 8, children: 4 })
-}
 
 fn expect_answers_of(
   edit sequence: Sequence,

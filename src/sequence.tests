@@ -8,7 +8,8 @@ with Fs, Disk, FileInfo, FileControl = FakeDisk.new()
 // With so little in a page, a hundred paragraphs make layers that are three pages deep.
 const small = Capacity { leaf_bits: 8, children: 4 }
 
-fn created(codes: [Int], capacity: Capacity = small) -> Sequence {
+// Begins a store s with these codes. The tests of the modules above this one use it too.
+pub fn created(codes: [Int], capacity: Capacity = small) -> Sequence {
   Sequence.create("s", codes.map(code => Code(code)), capacity)
 }
 
